@@ -1,0 +1,25 @@
+// Rectangles on the field's grid. A cell is one metre square, and (0, 0) is the north-west corner.
+pub const max_side = 500
+
+pub type Coordinate = Int where 0 <= it < max_side
+pub type Length = Int where 1 <= it <= max_side
+
+pub data Rect { x: Coordinate, y: Coordinate, width: Length, height: Length }
+
+// The first column and the first row that are past the rectangle.
+pub fn Rect.right(self) -> Int { @x + @width }
+pub fn Rect.bottom(self) -> Int { @y + @height }
+
+pub fn Rect.overlaps(self, other: Rect) -> Bool {
+  @x < other.right() and other.x < @right() and @y < other.bottom() and other.y < @bottom()
+}
+
+pub data Field { width: Length, height: Length }
+
+pub fn Field.holds(self, rect: Rect) -> Bool { rect.right() <= @width and rect.bottom() <= @height }
+
+// Whether the rectangle is one cell deep, and lies along one of the field's sides.
+pub fn Field.has_on_edge(self, rect: Rect) -> Bool {
+  (rect.height == 1 and (rect.y == 0 or rect.bottom() == @height))
+    or (rect.width == 1 and (rect.x == 0 or rect.right() == @width))
+}

@@ -1,0 +1,37 @@
+import ./samples { layout_of }
+
+test "things may touch, but not share a cell" {
+  tacos = "place stall tacos 10 10 4 3"
+  for corner in ["14 10", "8 10", "10 13", "10 8"] {
+    expect layout_of([tacos, "place fence f {corner} 2 2"]).things.size == 2
+  }
+
+  for rect in ["13 12 2 2", "9 9 2 2", "11 11 1 1", "0 0 50 50", "11 0 1 50"] {
+    expect layout_of([tacos, "place crowd c {rect}"]) fails Refusal.overlaps("tacos")
+  }
+}
+
+test "a thing has to be on the field" {
+  expect layout_of(["place stall s 98 58 2 2"]).revision == 1
+  expect layout_of(["place stall s 99 58 2 2"]) fails Refusal.outside("s")
+  expect layout_of(["place stall s 98 59 2 2"]) fails Refusal.outside("s")
+}
+
+test "a gate lies along an edge" {
+  for rect in ["5 0 6 1", "5 59 6 1", "0 5 1 6", "99 5 1 6"] {
+    expect layout_of(["place gate g {rect}"]).revision == 1
+  }
+
+  for rect in ["5 1 6 1", "5 0 6 2", "5 0 1 6", "0 5 6 1"] {
+    expect layout_of(["place gate g {rect}"]) fails Refusal.off_edge("g")
+  }
+}
+
+expect layout_of(["place stall a 0 0 1 1", "place fence a 5 5 1 1"]) fails Refusal.exists("a")
+
+test "each kind has a quota" {
+  lines = List.filled_by(33, i => "place stage s{i} {i} 0 1 1")
+  var full = layout_of(lines[..32].map(line => line[..]))
+  expect full.apply(samples.change_of(lines[32])) fails Refusal.too_many(:stage)
+  full.apply(samples.change_of("place stall s32 32 0 1 1"))
+}

@@ -1,0 +1,45 @@
+// Reads a client's line as a request.
+import ./geometry { Coordinate, Length, Rect }
+import ./layout { Change }
+import ./things { Kind, Name, Thing }
+
+pub type Request = show | change(Change)
+
+// An `unknown` line may be some other protocol's. The rest are mistakes in one of our commands.
+pub type BadLine = unknown | usage | name | kind | number
+
+pub fn parse(line: [u8]) -> Request fails BadLine {
+  text = line.utf8() else fail BadLine.unknown
+  words = text.words().list()
+  match words {
+    ["show"] => :show
+    ["show", ..] => fail BadLine.usage
+    else => :change(parse_change(words))
+  }
+}
+
+fn parse_change(words: [Str]) -> Change fails BadLine {
+  match words {
+    ["place", kind, name, x, y, width, height] => :place(parse_name(name), Thing {
+      kind: Kind.from_name(kind) else fail BadLine.kind,
+      rect: Rect {
+        x: coordinate(x),
+        y: coordinate(y),
+        width: length(width),
+        height: length(height),
+      },
+    })
+    ["place", ..] => fail BadLine.usage
+    else => fail BadLine.unknown
+  }
+}
+
+fn parse_name(word: Str) -> Name fails BadLine { Name.of(word) else fail BadLine.name }
+
+fn number(word: Str) -> Int fails BadLine { word.to_int() else fail BadLine.number }
+
+fn coordinate(word: Str) -> Coordinate fails BadLine {
+  Coordinate.of(number(word)) else fail BadLine.number
+}
+
+fn length(word: Str) -> Length fails BadLine { Length.of(number(word)) else fail BadLine.number }

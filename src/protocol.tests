@@ -1,0 +1,18 @@
+expect parse(" show ") == :show
+
+expect parse("place stall tacos 1 2 3 4") == :change(:place("tacos", Thing {
+  kind: :stall,
+  rect: Rect { x: 1, y: 2, width: 3, height: 4 },
+}))
+
+expect parse("place tent tacos 1 2 3 4") fails BadLine.kind
+expect parse("place stall Tacos! 1 2 3 4") fails BadLine.name
+expect parse("place stall tacos -1 2 3 4") fails BadLine.number
+expect parse("place stall tacos 1 2 0 4") fails BadLine.number
+expect parse("place stall tacos 1 2 3 99999999999999999999") fails BadLine.number
+expect parse("place stall tacos") fails BadLine.usage
+expect parse([0xff]) fails BadLine.unknown
+
+test "no line makes the parser panic" (line: List<u8>) {
+  _ = parse(line) catch _ { return }
+}

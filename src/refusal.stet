@@ -1,0 +1,9 @@
+// Why a change can't be made. Each Name is the thing that's at fault or in the way.
+import ./things { Kind, Name }
+
+pub type Refusal =
+  | exists(Name)
+  | too_many(Kind)
+  | outside(Name)
+  | off_edge(Name)  // A gate has to lie along the field's edge.
+  | overlaps(Name)

@@ -1,0 +1,61 @@
+// Handles one connection: it reads each line, and sends the reply.
+import error
+import net
+import server/listener
+import server/rules
+import ./layout { Change }
+import ./protocol
+import ./refusal { Refusal }
+import ./state { database }
+import ./wording
+
+const max_line_size = 1024
+
+pub const options: listener.Options = listener.Options {
+  request_read_timeout: 30s,
+  shutdown_timeout: 10s,
+  files_per_connection: 0,
+  memory_per_connection: 1 << 20,  // A connection may hold the text of the whole plan.
+}
+
+pub fn handle_connection(edit connection: listener.Connection) {
+  loop {
+    connection.mark_idle()
+    request = protocol.parse(connection.read_line(max_line_size)) catch protocol.BadLine(problem) {
+      connection.send("error bad-line {problem.name}\n")
+
+      // The client may be speaking another protocol, so its later lines mustn't run as commands.
+      if problem is :unknown { return }
+      continue
+    }
+
+    connection.send(match request {
+      :show => wording.whole_plan(database.state().layout) + "ok\n"
+      :change(change) => make_change(change)
+    })
+  }
+}
+
+// Returns the reply, once the change is on disk.
+fn make_change(change: Change) -> Text {
+  revision = database.change(rules.no_caller(), (state, _) => state.apply(change)) catch e {
+    match e {
+      Refusal(refusal) => return "error {wording.refusal_words(refusal)}\n"
+      error.Error(failure) => {
+        Log.line("can't save a change: {failure}")
+        return if failure.had_no_effect() { "error not-saved\n" } else { "error maybe-saved\n" }
+      }
+    }
+  }
+
+  "ok {revision}\n"
+}
+
+pub fn send_goodbye(socket: net.Conn, reason: listener.EndReason) {
+  match reason {
+    :full => _ = Net.write(socket, "bye full\n")
+    :too_long => _ = Net.write(socket, "bye too-long\n")
+    :draining => _ = Net.write(socket, "bye shutdown\n")
+    :idle | :stopped(_) | :closed | :aborted => {}
+  }
+}

@@ -1,0 +1,20 @@
+// What organizers put on the field.
+import ./geometry { Rect }
+
+// The name of a thing or of an organizer. It's always one word of the protocol.
+pub type Name = Text where 1 <= it.size <= 32 and it.bytes.all(byte => is_name_byte(byte))
+
+fn is_name_byte(byte: u8) -> Bool { byte is 'a'..='z' | '0'..='9' | '-' | '_' }
+
+// `aid` is a first aid post, and `crowd` is the ground that's kept for an audience. Each of those,
+// and each gate, costs a search of the whole field at every change, so there's room for fewer.
+pub table Kind | max_count: Int {
+  stall        | 1000
+  fence        | 1000
+  stage        | 32
+  aid          | 32
+  gate         | 32
+  crowd        | 32
+}
+
+pub data Thing { kind: Kind, rect: Rect }

@@ -1,0 +1,25 @@
+// The lines that the server sends.
+import ./geometry { Rect }
+import ./layout { Layout }
+import ./refusal { Refusal }
+
+fn rect_words(rect: Rect) -> Text { "{rect.x} {rect.y} {rect.width} {rect.height}" }
+
+pub fn refusal_words(refusal: Refusal) -> Text {
+  match refusal {
+    :exists(name) => "exists {name}"
+    :too_many(kind) => "too-many {kind.name}"
+    :outside(name) => "outside {name}"
+    :off_edge(name) => "off-edge {name}"
+    :overlaps(name) => "overlaps {name}"
+  }
+}
+
+pub fn whole_plan(layout: Layout) -> Text {
+  var text = "plan {layout.revision}\nfield {layout.field.width} {layout.field.height}\n"
+  for name, thing in layout.things {
+    text.add("thing {thing.kind.name} {name} {rect_words(thing.rect)}\n")
+  }
+
+  text + "end\n"
+}
