@@ -4,13 +4,27 @@ pub const max_side = 500
 pub type Coordinate = Int where 0 <= it < max_side
 pub type Length = Int where 1 <= it <= max_side
 
+pub data Extent { width: Length, height: Length }
 pub data Rect { x: Coordinate, y: Coordinate, width: Length, height: Length }
 
 // The first column and the first row that are past the rectangle.
 pub fn Rect.right(self) -> Int { @x + @width }
 pub fn Rect.bottom(self) -> Int { @y + @height }
 
+pub spec fn Rect.covers(self, x: Int, y: Int) -> Bool {
+  @x <= x < @x + @width and @y <= y < @y + @height
+}
+
 pub fn Rect.overlaps(self, other: Rect) -> Bool {
+  claim result == any x: Int, y: Int { @covers(x, y) and other.covers(x, y) }
+
+  // If they share any cell, they share this one.
+  spec left = max(@x, other.x)
+  spec top = max(@y, other.y)
+  prove if @covers(left, top) and other.covers(left, top) {
+    any x: Int, y: Int { @covers(x, y) and other.covers(x, y) }
+  }
+
   @x < other.right() and other.x < @right() and @y < other.bottom() and other.y < @bottom()
 }
 

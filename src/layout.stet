@@ -1,25 +1,49 @@
 // The field and all that stands on it. Only this module can edit a Layout, and it keeps things
 // apart and on the field.
 import server/store
-import ./geometry { Field }
+import ./geometry { Coordinate, Extent, Field, Rect }
 import ./refusal { Refusal }
 import ./things { Name, Thing }
 
-pub type Change = place(Name, Thing)
+pub type Change =
+  | place(Name, Thing)
+  | move(Name, x: Coordinate, y: Coordinate, new_extent: Extent?)
+  | remove(Name)
+  | resize_field(Field)
 
 pub type Layout {
   pub readonly revision: Int = 0,  // how many changes have been made
   pub readonly field: Field = Field { width: 100, height: 60 },
   pub readonly things: Map<Name, Thing> = Map(),
 }
+  // No two things overlap.
+  // allow(slow-guard): only the store reads a Layout, and each kind of thing has a quota.
+  claim every name, thing in @things {
+    every other_name, other in @things { name == other_name or not thing.rect.overlaps(other.rect) }
+  }
+
+  // Everything is on the field, and every gate is on its edge.
+  claim every _, thing in @things {
+    @field.holds(thing.rect) and (thing.kind is not :gate or @field.has_on_edge(thing.rect))
+  }
 
 pub Layout is store.Row
 
 pub fn Layout.new() -> Layout { Layout {} }
 
+fn Layout.thing(self, name: Name) -> Thing fails Refusal {
+  @things.get(name) else fail Refusal.missing(name)
+}
+
 pub fn Layout.apply(edit self, change: Change) fails Refusal {
   match change {
     :place(name, thing) => @place(name, thing)
+    :move(name, x, y, new_extent) => @put(name, @thing(name).moved(x, y, new_extent))
+    :remove(name) => if @things.swap_remove(name) is none { fail Refusal.missing(name) }
+    :resize_field(field) => {
+      for name, thing in @things { check_fits(field, name, thing) }
+      @field = field
+    }
   }
 
   @revision += 1
@@ -36,6 +60,11 @@ fn Layout.place(edit self, name: Name, thing: Thing) fails Refusal {
 
 // Adds a thing, or replaces the one that has this name.
 fn Layout.put(edit self, name: Name, thing: Thing) fails Refusal {
+  claim if succeeds { @things.get(name) == thing }
+  claim every other: Name {
+    other == name or @things.get(other) == (old @things).get(other)
+  }
+
   check_fits(@field, name, thing)
   for other_name, other in @things {
     if other_name != name and other.rect.overlaps(thing.rect) { fail Refusal.overlaps(other_name) }

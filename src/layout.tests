@@ -35,3 +35,24 @@ test "each kind has a quota" {
   expect full.apply(samples.change_of(lines[32])) fails Refusal.too_many(:stage)
   full.apply(samples.change_of("place stall s32 32 0 1 1"))
 }
+
+test "a thing may move onto its own ground, and be turned, but not move onto another" {
+  start = ["place stall a 0 0 4 2", "place stall b 10 0 4 2"]
+  expect layout_of([start[0], "move a 1 0"]).things["a"].rect
+    == Rect { x: 1, y: 0, width: 4, height: 2 }
+  expect layout_of([start[0], "move a 0 0 2 4"]).things["a"].rect
+    == Rect { x: 0, y: 0, width: 2, height: 4 }
+  expect layout_of([start[0], start[1], "move a 7 1"]) fails Refusal.overlaps("b")
+  expect layout_of([start[0], start[1], "remove b", "move a 7 1"]).things.keys() == ["a"]
+}
+
+expect layout_of(["move a 1 1"]) fails Refusal.missing("a")
+expect layout_of(["remove a"]) fails Refusal.missing("a")
+expect layout_of(["place gate g 5 0 6 1", "move g 5 1"]) fails Refusal.off_edge("g")
+
+test "the field can't be resized from under a thing" {
+  expect layout_of(["place stall s 8 8 2 2", "field 10 10"]).field
+    == Field { width: 10, height: 10 }
+  expect layout_of(["place stall s 8 8 2 2", "field 9 10"]) fails Refusal.outside("s")
+  expect layout_of(["place gate g 99 5 1 6", "field 200 60"]) fails Refusal.off_edge("g")
+}

@@ -1,5 +1,5 @@
 // Reads a client's line as a request.
-import ./geometry { Coordinate, Length, Rect }
+import ./geometry { Coordinate, Extent, Field, Length, Rect }
 import ./layout { Change }
 import ./things { Kind, Name, Thing }
 
@@ -29,7 +29,15 @@ fn parse_change(words: [Str]) -> Change fails BadLine {
         height: length(height),
       },
     })
-    ["place", ..] => fail BadLine.usage
+    ["move", name, x, y] => :move(parse_name(name), coordinate(x), coordinate(y), none)
+    ["move", name, x, y, width, height] => {
+      extent = Extent { width: length(width), height: length(height) }
+      :move(parse_name(name), coordinate(x), coordinate(y), extent)
+    }
+    ["remove", name] => :remove(parse_name(name))
+    ["field", width, height] =>
+      :resize_field(Field { width: length(width), height: length(height) })
+    ["place" | "move" | "remove" | "field", ..] => fail BadLine.usage
     else => fail BadLine.unknown
   }
 }

@@ -2,6 +2,7 @@
 import ./things { Kind, Name }
 
 pub type Refusal =
+  | missing(Name)
   | exists(Name)
   | too_many(Kind)
   | outside(Name)

@@ -1,5 +1,5 @@
 // What organizers put on the field.
-import ./geometry { Rect }
+import ./geometry { Coordinate, Extent, Rect }
 
 // The name of a thing or of an organizer. It's always one word of the protocol.
 pub type Name = Text where 1 <= it.size <= 32 and it.bytes.all(byte => is_name_byte(byte))
@@ -18,3 +18,8 @@ pub table Kind | max_count: Int {
 }
 
 pub data Thing { kind: Kind, rect: Rect }
+
+pub fn Thing.moved(self, x: Coordinate, y: Coordinate, new_extent: Extent?) -> Thing {
+  extent = new_extent else Extent { width: @rect.width, height: @rect.height }
+  Thing { ..self, rect: Rect { x, y, width: extent.width, height: extent.height } }
+}

@@ -7,6 +7,7 @@ fn rect_words(rect: Rect) -> Text { "{rect.x} {rect.y} {rect.width} {rect.height
 
 pub fn refusal_words(refusal: Refusal) -> Text {
   match refusal {
+    :missing(name) => "missing {name}"
     :exists(name) => "exists {name}"
     :too_many(kind) => "too-many {kind.name}"
     :outside(name) => "outside {name}"
