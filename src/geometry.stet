@@ -11,6 +11,11 @@ pub data Rect { x: Coordinate, y: Coordinate, width: Length, height: Length }
 pub fn Rect.right(self) -> Int { @x + @width }
 pub fn Rect.bottom(self) -> Int { @y + @height }
 
+pub fn Rect.moved(self, x: Coordinate, y: Coordinate, new_extent: Extent?) -> Rect {
+  extent = new_extent else Extent { width: @width, height: @height }
+  Rect { x, y, width: extent.width, height: extent.height }
+}
+
 pub spec fn Rect.covers(self, x: Int, y: Int) -> Bool {
   @x <= x < @x + @width and @y <= y < @y + @height
 }

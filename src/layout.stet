@@ -3,10 +3,10 @@
 import server/store
 import ./geometry { Coordinate, Extent, Field, Rect }
 import ./refusal { Refusal }
-import ./things { Name, Thing }
+import ./things { Kind, Name, Stamp, Thing }
 
 pub type Change =
-  | place(Name, Thing)
+  | place(Name, Kind, Rect)
   | move(Name, x: Coordinate, y: Coordinate, new_extent: Extent?)
   | remove(Name)
   | resize_field(Field)
@@ -35,10 +35,14 @@ fn Layout.thing(self, name: Name) -> Thing fails Refusal {
   @things.get(name) else fail Refusal.missing(name)
 }
 
-pub fn Layout.apply(edit self, change: Change) fails Refusal {
+pub fn Layout.apply(edit self, change: Change, organizer: Name) fails Refusal {
+  stamp = Stamp { organizer, revision: @revision + 1 }
   match change {
-    :place(name, thing) => @place(name, thing)
-    :move(name, x, y, new_extent) => @put(name, @thing(name).moved(x, y, new_extent))
+    :place(name, kind, rect) => @place(name, Thing { kind, rect, placed: stamp })
+    :move(name, x, y, new_extent) => {
+      thing = @thing(name)
+      @put(name, Thing { ..thing, rect: thing.rect.moved(x, y, new_extent), placed: stamp })
+    }
     :remove(name) => if @things.swap_remove(name) is none { fail Refusal.missing(name) }
     :resize_field(field) => {
       for name, thing in @things { check_fits(field, name, thing) }
@@ -46,7 +50,7 @@ pub fn Layout.apply(edit self, change: Change) fails Refusal {
     }
   }
 
-  @revision += 1
+  @revision = stamp.revision
 }
 
 fn Layout.place(edit self, name: Name, thing: Thing) fails Refusal {

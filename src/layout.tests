@@ -32,8 +32,8 @@ expect layout_of(["place stall a 0 0 1 1", "place fence a 5 5 1 1"]) fails Refus
 test "each kind has a quota" {
   lines = List.filled_by(33, i => "place stage s{i} {i} 0 1 1")
   var full = layout_of(lines[..32].map(line => line[..]))
-  expect full.apply(samples.change_of(lines[32])) fails Refusal.too_many(:stage)
-  full.apply(samples.change_of("place stall s32 32 0 1 1"))
+  expect full.apply(samples.change_of(lines[32]), "ann") fails Refusal.too_many(:stage)
+  full.apply(samples.change_of("place stall s32 32 0 1 1"), "ann")
 }
 
 test "a thing may move onto its own ground, and be turned, but not move onto another" {

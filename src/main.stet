@@ -1,27 +1,38 @@
-// groundplan --listen HOST:PORT [--data DIR]
+// TOKENS=name:token,… groundplan --listen HOST:PORT [--data DIR]
 //
 // A server on which organizers lay out one festival field together. README.md has the protocol.
 import cli
 import net
 import system
 import tasks
+import server/config
 import server/listener
 import server/saved_state
 import ./state { database }
 import ./talk
+import ./things { Name }
 
 data Options is cli.Cli {
   listen: net.Address,  // where organizers connect
   data: cli.File?,      // the folder that holds the plan (data by default)
 }
 
-fn serve(address: net.Address) {
+fn read_tokens() -> config.Tokens {
+  tokens = config.tokens_from_env("TOKENS")
+  if tokens.names().any(name => Name.of(name) is none) {
+    fail config.exit_error(2, "each name in TOKENS has to be 1 to 32 of a-z, 0-9, - and _")
+  }
+
+  tokens
+}
+
+fn serve(address: net.Address, tokens: config.Tokens) {
   has_listened = listener.serve(
     address.host,
     address.port,
     talk.options,
     port => Console.line("listening on {address.line_with_port(port)}"),
-    connection => talk.handle_connection(edit connection),
+    connection => talk.handle_connection(edit connection, tokens),
     talk.send_goodbye,
   )
   if not has_listened { tasks.quit(1) }
@@ -30,8 +41,9 @@ fn serve(address: net.Address) {
 fn main() {
   system.private_file_modes()
   options = cli.read<Options>("groundplan")
+  tokens = read_tokens()
   data: Path = options.data?.path() else "data"
   with saved_state.Store = database.open_in(data, saved_state.Options {}) {
-    database.upkeep().run(() => serve(options.listen))
+    database.upkeep().run(() => serve(options.listen, tokens))
   }
 }

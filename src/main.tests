@@ -4,8 +4,18 @@ import server/scenarios { power_loss, start, write_bytes }
 
 with scenarios
 
+const organizers = "TOKENS=ann:ann-0123456789abcdef,bo:bo-0123456789abcdef,cy:cy-0123456789abcdef"
+
+// Starts the server, with ann and bo signed in on connections of those names.
 fn with_server(scenario: fn()) {
-  scenarios.run(main, settings: ["--listen", "127.0.0.1:8090"], scenario)
+  scenarios.run(main, settings: ["--listen", "127.0.0.1:8090", organizers], () => {
+    for organizer in ["ann", "bo"] { sign_in(organizer) }
+    scenario()
+  })
+}
+
+fn sign_in(organizer: Str) {
+  expect send(organizer, "hello {organizer}-0123456789abcdef").ends_with("ok {organizer}")
 }
 
 // Sends a line on the named connection, which stays open, and returns all that comes back.
@@ -18,7 +28,8 @@ test "a thing that was placed is still there after a power failure" {
     expect send("ann", "place stall tacos 10 20 4 3") == "ok 1"
     power_loss()
     start([])
-    expect send("bo", "show") == "plan 1\nfield 100 60\nthing stall tacos 10 20 4 3\nend\nok"
+    sign_in("cy")
+    expect send("cy", "show") == "plan 1\nfield 100 60\nthing stall tacos 10 20 4 3 ann\nend\nok"
   })
 }
 
@@ -38,5 +49,36 @@ test "a mistake in a command keeps the connection, and a line that's no command 
     expect reply.bytes() == "error bad-line unknown\n"
     expect reply.is_closed()
     expect send("bo", "show").starts_with("plan 0\n")
+  })
+}
+
+test "a stranger can neither see the plan nor change it" {
+  with_server(() => {
+    (line, answer) = each(
+      ("show", "error say-hello\n"),
+      ("hello ann", "error bad-token\n"),
+      ("hello", "error say-hello\n"),
+    )
+    reply = write_bytes("stranger", "{line}\nplace stall s 1 1 1 1\nshow\n", 1s)
+    expect reply.bytes() == answer
+    expect reply.is_closed()
+    expect send("ann", "show").starts_with("plan 0\n")
+  })
+}
+
+test "a thing bears the name of whoever put it where it is" {
+  with_server(() => {
+    _ = send("ann", "place stall tacos 10 20 4 3")
+    _ = send("bo", "move tacos 11 20")
+    expect send("ann", "show").contains("thing stall tacos 11 20 4 3 bo\n")
+  })
+}
+
+test "the server won't start with a name that isn't one word" {
+  settings = ["--listen", "127.0.0.1:8090", "TOKENS=ann lee:0123456789abcdef"]
+  scenarios.run(main, autostart: false, settings: settings.map(it => it[..]), () => {
+    since = scenarios.checkpoint()
+    start([])
+    expect since.exit_codes() == [2]
   })
 }

@@ -1,12 +1,18 @@
 // Reads a client's line as a request.
 import ./geometry { Coordinate, Extent, Field, Length, Rect }
 import ./layout { Change }
-import ./things { Kind, Name, Thing }
+import ./things { Kind, Name }
 
 pub type Request = show | change(Change)
 
 // An `unknown` line may be some other protocol's. The rest are mistakes in one of our commands.
 pub type BadLine = unknown | usage | name | kind | number
+
+// Returns the token in a connection's first line.
+pub fn parse_hello(line: [u8]) -> Text? {
+  ["hello", token] = (try line.utf8()).words().list() else return none
+  token
+}
 
 pub fn parse(line: [u8]) -> Request fails BadLine {
   text = line.utf8() else fail BadLine.unknown
@@ -20,15 +26,16 @@ pub fn parse(line: [u8]) -> Request fails BadLine {
 
 fn parse_change(words: [Str]) -> Change fails BadLine {
   match words {
-    ["place", kind, name, x, y, width, height] => :place(parse_name(name), Thing {
-      kind: Kind.from_name(kind) else fail BadLine.kind,
-      rect: Rect {
+    ["place", kind, name, x, y, width, height] => {
+      rect = Rect {
         x: coordinate(x),
         y: coordinate(y),
         width: length(width),
         height: length(height),
-      },
-    })
+      }
+
+      :place(parse_name(name), Kind.from_name(kind) else fail BadLine.kind, rect)
+    }
     ["move", name, x, y] => :move(parse_name(name), coordinate(x), coordinate(y), none)
     ["move", name, x, y, width, height] => {
       extent = Extent { width: length(width), height: length(height) }

@@ -1,9 +1,7 @@
 expect parse(" show ") == :show
 
-expect parse("place stall tacos 1 2 3 4") == :change(:place("tacos", Thing {
-  kind: :stall,
-  rect: Rect { x: 1, y: 2, width: 3, height: 4 },
-}))
+expect parse("place stall tacos 1 2 3 4")
+  == :change(:place("tacos", :stall, Rect { x: 1, y: 2, width: 3, height: 4 }))
 
 expect parse("place tent tacos 1 2 3 4") fails BadLine.kind
 expect parse("place stall Tacos! 1 2 3 4") fails BadLine.name

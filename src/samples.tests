@@ -10,6 +10,6 @@ pub fn change_of(line: Str) -> Change {
 
 pub fn layout_of(lines: [Str]) -> Layout {
   var built = Layout()
-  for line in lines { built.apply(change_of(line)) }
+  for line in lines { built.apply(change_of(line), "ann") }
   built
 }

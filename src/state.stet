@@ -3,6 +3,7 @@ import server/saved_state
 import server/store
 import ./layout { Change, Layout }
 import ./refusal { Refusal }
+import ./things { Name }
 
 // The layout is saved whole, since every rule is about all of it.
 pub type State { pub readonly layout: Layout = Layout() }
@@ -16,7 +17,7 @@ pub State is saved_state.Stored {
 pub const database = saved_state.Database<State>.new()
 
 // Returns the new revision.
-pub fn State.apply(edit self, change: Change) -> Int fails Refusal {
-  @layout.apply(change)
+pub fn State.apply(edit self, change: Change, organizer: Name) -> Int fails Refusal {
+  @layout.apply(change, organizer)
   @layout.revision
 }

@@ -1,12 +1,15 @@
 // Handles one connection: it reads each line, and sends the reply.
 import error
 import net
+import server/auth_throttle
+import server/config
 import server/listener
 import server/rules
 import ./layout { Change }
 import ./protocol
 import ./refusal { Refusal }
 import ./state { database }
+import ./things { Name }
 import ./wording
 
 const max_line_size = 1024
@@ -18,7 +21,26 @@ pub const options: listener.Options = listener.Options {
   memory_per_connection: 1 << 20,  // A connection may hold the text of the whole plan.
 }
 
-pub fn handle_connection(edit connection: listener.Connection) {
+// Returns none, after saying why, unless the first line has an organizer's token.
+fn sign_in(edit connection: listener.Connection, tokens: config.Tokens) -> Name? {
+  connection.mark_idle()
+  token = protocol.parse_hello(connection.read_line(max_line_size)) else {
+    connection.send("error say-hello\n")
+    return none
+  }
+
+  match auth_throttle.verify_token_text(connection.socket, token, tokens) {
+    :valid(name) => return Name.of(name) else panic("main has checked the organizers' names")
+    :invalid => connection.send("error bad-token\n")
+    :try_later => connection.send("error try-later\n")
+  }
+
+  none
+}
+
+pub fn handle_connection(edit connection: listener.Connection, tokens: config.Tokens) {
+  organizer = sign_in(edit connection, tokens) else return
+  connection.send("ok {organizer}\n")
   loop {
     connection.mark_idle()
     request = protocol.parse(connection.read_line(max_line_size)) catch protocol.BadLine(problem) {
@@ -31,14 +53,17 @@ pub fn handle_connection(edit connection: listener.Connection) {
 
     connection.send(match request {
       :show => wording.whole_plan(database.state().layout) + "ok\n"
-      :change(change) => make_change(change)
+      :change(change) => make_change(change, organizer)
     })
   }
 }
 
 // Returns the reply, once the change is on disk.
-fn make_change(change: Change) -> Text {
-  revision = database.change(rules.no_caller(), (state, _) => state.apply(change)) catch e {
+fn make_change(change: Change, organizer: Name) -> Text {
+  revision = database.change(
+    rules.no_caller(),
+    (state, _) => state.apply(change, organizer),
+  ) catch e {
     match e {
       Refusal(refusal) => return "error {wording.refusal_words(refusal)}\n"
       error.Error(failure) => {

@@ -1,5 +1,5 @@
 // What organizers put on the field.
-import ./geometry { Coordinate, Extent, Rect }
+import ./geometry { Rect }
 
 // The name of a thing or of an organizer. It's always one word of the protocol.
 pub type Name = Text where 1 <= it.size <= 32 and it.bytes.all(byte => is_name_byte(byte))
@@ -17,9 +17,7 @@ pub table Kind | max_count: Int {
   crowd        | 32
 }
 
-pub data Thing { kind: Kind, rect: Rect }
+// Who made a change, and which change it was.
+pub data Stamp { organizer: Name, revision: Int }
 
-pub fn Thing.moved(self, x: Coordinate, y: Coordinate, new_extent: Extent?) -> Thing {
-  extent = new_extent else Extent { width: @rect.width, height: @rect.height }
-  Thing { ..self, rect: Rect { x, y, width: extent.width, height: extent.height } }
-}
+pub data Thing { kind: Kind, rect: Rect, placed: Stamp }

@@ -19,7 +19,7 @@ pub fn refusal_words(refusal: Refusal) -> Text {
 pub fn whole_plan(layout: Layout) -> Text {
   var text = "plan {layout.revision}\nfield {layout.field.width} {layout.field.height}\n"
   for name, thing in layout.things {
-    text.add("thing {thing.kind.name} {name} {rect_words(thing.rect)}\n")
+    text.add("thing {thing.kind.name} {name} {rect_words(thing.rect)} {thing.placed.organizer}\n")
   }
 
   text + "end\n"
