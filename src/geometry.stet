@@ -33,6 +33,16 @@ pub fn Rect.overlaps(self, other: Rect) -> Bool {
   @x < other.right() and other.x < @right() and @y < other.bottom() and other.y < @bottom()
 }
 
+// How many columns the two share. It's 0 if they're side by side, and negative if there's a gap.
+pub fn Rect.shared_width(self, other: Rect) -> Int {
+  min(@right(), other.right()) - max(@x, other.x)
+}
+
+// The same for rows.
+pub fn Rect.shared_height(self, other: Rect) -> Int {
+  min(@bottom(), other.bottom()) - max(@y, other.y)
+}
+
 pub data Field { width: Length, height: Length }
 
 pub fn Field.holds(self, rect: Rect) -> Bool { rect.right() <= @width and rect.bottom() <= @height }

@@ -35,6 +35,11 @@ fn Layout.thing(self, name: Name) -> Thing fails Refusal {
   @things.get(name) else fail Refusal.missing(name)
 }
 
+// The things of one kind, in order of their names.
+pub fn Layout.all_of(self, kind: Kind) -> List<(Name, Thing)> {
+  @things.filter((_, thing) => thing.kind == kind).into_list().sorted_by(((name, _)) => name[..])
+}
+
 pub fn Layout.apply(edit self, change: Change, organizer: Name) fails Refusal {
   stamp = Stamp { organizer, revision: @revision + 1 }
   match change {

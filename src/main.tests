@@ -82,3 +82,35 @@ test "the server won't start with a name that isn't one word" {
     expect since.exit_codes() == [2]
   })
 }
+
+// Makes changes as ann, all of which have to be accepted.
+fn lay_out(lines: [Str]) {
+  for line in lines { expect last_line(send("ann", line)).starts_with("ok ") }
+}
+
+fn last_line(text: Str) -> Text { text.lines().last() else "" }
+
+// A crowd, with a wall between it and the east exit. The wall has a gap of 2 m at each end.
+fn lay_out_two_gaps() {
+  lay_out([
+    "field 20 10",
+    "place gate east 19 2 1 6",
+    "place crowd main 3 3 4 4",
+    "place fence wall 10 2 1 6",
+  ])
+}
+
+test "of two moves that together cut off an exit, exactly one is accepted" {
+  with_server(() => {
+    lay_out_two_gaps()
+    lay_out(["place stall tacos 0 0 2 2", "place stall beer 0 8 2 2"])
+    (anns, bos) = simulate(only: [], () => {
+      tasks.all(() => send("ann", "move tacos 10 0"), () => send("bo", "move beer 10 8"))
+    })
+
+    expect [last_line(anns), last_line(bos)].sorted() == ["error cuts-off east main", "ok 7"]
+    plan = send("ann", "show")
+    expect plan.contains("tacos 10 0") == anns.ends_with("ok 7")
+    expect plan.contains("beer 10 8") == bos.ends_with("ok 7")
+  })
+}

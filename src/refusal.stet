@@ -8,3 +8,5 @@ pub type Refusal =
   | outside(Name)
   | off_edge(Name)  // A gate has to lie along the field's edge.
   | overlaps(Name)
+  | no_exit(crowd: Name)
+  | cuts_off(gate: Name, crowd: Name)

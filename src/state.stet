@@ -1,12 +1,10 @@
-// What's saved, and the one way to change it.
+// What's saved.
 import server/saved_state
 import server/store
-import ./layout { Change, Layout }
-import ./refusal { Refusal }
-import ./things { Name }
+import ./safety { SafeLayout }
 
 // The layout is saved whole, since every rule is about all of it.
-pub type State { pub readonly layout: Layout = Layout() }
+pub type State { pub plan: SafeLayout = SafeLayout() }
 
 pub State is store.Tables
 
@@ -15,9 +13,3 @@ pub State is saved_state.Stored {
 }
 
 pub const database = saved_state.Database<State>.new()
-
-// Returns the new revision.
-pub fn State.apply(edit self, change: Change, organizer: Name) -> Int fails Refusal {
-  @layout.apply(change, organizer)
-  @layout.revision
-}

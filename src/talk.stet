@@ -52,17 +52,18 @@ pub fn handle_connection(edit connection: listener.Connection, tokens: config.To
     }
 
     connection.send(match request {
-      :show => wording.whole_plan(database.state().layout) + "ok\n"
+      :show => wording.whole_plan(database.state().plan.layout) + "ok\n"
       :change(change) => make_change(change, organizer)
     })
   }
 }
 
-// Returns the reply, once the change is on disk.
+// Returns the reply, once the change is on disk. The store runs changes one after another, so each
+// is judged together with all that came before it, and not against what its author happened to see.
 fn make_change(change: Change, organizer: Name) -> Text {
   revision = database.change(
     rules.no_caller(),
-    (state, _) => state.apply(change, organizer),
+    (state, _) => state.plan.apply(change, organizer),
   ) catch e {
     match e {
       Refusal(refusal) => return "error {wording.refusal_words(refusal)}\n"

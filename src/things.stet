@@ -8,13 +8,13 @@ fn is_name_byte(byte: u8) -> Bool { byte is 'a'..='z' | '0'..='9' | '-' | '_' }
 
 // `aid` is a first aid post, and `crowd` is the ground that's kept for an audience. Each of those,
 // and each gate, costs a search of the whole field at every change, so there's room for fewer.
-pub table Kind | max_count: Int {
-  stall        | 1000
-  fence        | 1000
-  stage        | 32
-  aid          | 32
-  gate         | 32
-  crowd        | 32
+pub table Kind | max_count: Int | stops_people: Bool {
+  stall        | 1000           | true
+  fence        | 1000           | true
+  stage        | 32             | true
+  aid          | 32             | true
+  gate         | 32             | false
+  crowd        | 32             | false
 }
 
 // Who made a change, and which change it was.

@@ -13,6 +13,8 @@ pub fn refusal_words(refusal: Refusal) -> Text {
     :outside(name) => "outside {name}"
     :off_edge(name) => "off-edge {name}"
     :overlaps(name) => "overlaps {name}"
+    :no_exit(crowd) => "no-exit {crowd}"
+    :cuts_off(gate, crowd) => "cuts-off {gate} {crowd}"
   }
 }
 

@@ -1,0 +1,48 @@
+import ./samples { change_of, layout_of }
+
+// A crowd, with a wall between it and the east exit. The wall has a gap at each end.
+const two_gaps: List<Text> = [
+  "field 20 10",
+  "place gate west 0 3 1 4",
+  "place gate east 19 3 1 4",
+  "place crowd main 3 3 4 4",
+  "place fence wall 10 1 1 8",
+]
+
+fn two_gaps_with(lines: [Str]) -> Layout { layout_of(two_gaps.map(line => line[..]) + lines) }
+
+test "either gap may be closed, but not both, even though the other exit stays open" {
+  (north, south) = ("place stall n 10 0 1 1", "place stall s 10 9 1 1")
+  check_layout(two_gaps_with([north]))
+  check_layout(two_gaps_with([south]))
+  expect check_layout(two_gaps_with([north, south])) fails Refusal.cuts_off("east", "main")
+}
+
+test "nobody squeezes between corners that touch" {
+  corners = two_gaps_with(["place stall n 11 0 1 1", "place stall s 9 9 1 1"])
+  expect check_layout(corners) fails Refusal.cuts_off("east", "main")
+}
+
+test "no crowd can be fenced in" {
+  penned =
+    two_gaps_with(["place crowd vip 18 0 2 1", "place fence a 17 0 1 2", "place fence b 18 1 2 1"])
+  expect check_layout(penned) fails Refusal.cuts_off("east", "vip")
+}
+
+test "the last exit stays while there's a crowd" {
+  check_layout(two_gaps_with(["remove east"]))
+  expect check_layout(two_gaps_with(["remove east", "remove west"])) fails Refusal.no_exit("main")
+  check_layout(two_gaps_with(["remove east", "remove west", "remove main"]))
+}
+
+fn rect(x: Int, y: Int, width: Int, height: Int) -> Rect { Rect { x, y, width, height } }
+
+test "the check rejects a tour that crosses a fence, jumps, leaves the field or misses a gate" {
+  plan = two_gaps_with([])
+  (west, north, east) = (rect(0, 0, 4, 4), rect(0, 0, 20, 1), rect(19, 0, 1, 4))
+  expect passes_as_tour(plan, [west, north, east])
+  expect not passes_as_tour(plan, [rect(0, 3, 20, 1)])
+  expect not passes_as_tour(plan, [west, east])
+  expect not passes_as_tour(plan, [west, rect(0, 0, 21, 1), east])
+  expect not passes_as_tour(plan, [west, north])
+}
