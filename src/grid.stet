@@ -38,6 +38,23 @@ pub fn Grid.for_walking(layout: Layout) -> Grid {
   grid
 }
 
+// A vehicle is a square as wide as the lane. A cell is open if its north-west corner can be there.
+pub fn Grid.for_driving(layout: Layout) -> Grid {
+  field = layout.field
+  reach = layout.lane_width - 1
+  var grid = Grid.all_open(field)
+  grid.fill(max(field.width - reach, 0), 0, field.width, field.height, false)
+  grid.fill(0, max(field.height - reach, 0), field.width, field.height, false)
+  for _, thing in layout.things {
+    rect = thing.rect
+    if thing.kind.stops_vehicles {
+      grid.fill(max(rect.x - reach, 0), max(rect.y - reach, 0), rect.right(), rect.bottom(), false)
+    }
+  }
+
+  grid
+}
+
 pub fn Grid.cell(self, x: Int, y: Int) -> Cell { (y + 1) * @stride + x + 1 }
 
 pub fn Grid.position(self, cell: Cell) -> (Int, Int) { (cell % @stride - 1, cell / @stride - 1) }

@@ -5,15 +5,19 @@ import ./geometry { Coordinate, Extent, Field, Rect }
 import ./refusal { Refusal }
 import ./things { Kind, Name, Stamp, Thing }
 
+pub type LaneWidth = Int where 1 <= it <= 20
+
 pub type Change =
   | place(Name, Kind, Rect)
   | move(Name, x: Coordinate, y: Coordinate, new_extent: Extent?)
   | remove(Name)
   | resize_field(Field)
+  | set_lane_width(LaneWidth)
 
 pub type Layout {
   pub readonly revision: Int = 0,  // how many changes have been made
   pub readonly field: Field = Field { width: 100, height: 60 },
+  pub readonly lane_width: LaneWidth = 4,
   pub readonly things: Map<Name, Thing> = Map(),
 }
   // No two things overlap.
@@ -53,6 +57,7 @@ pub fn Layout.apply(edit self, change: Change, organizer: Name) fails Refusal {
       for name, thing in @things { check_fits(field, name, thing) }
       @field = field
     }
+    :set_lane_width(width) => @lane_width = width
   }
 
   @revision = stamp.revision

@@ -1,6 +1,6 @@
 // Reads a client's line as a request.
 import ./geometry { Coordinate, Extent, Field, Length, Rect }
-import ./layout { Change }
+import ./layout { Change, LaneWidth }
 import ./things { Kind, Name }
 
 pub type Request = show | change(Change)
@@ -44,7 +44,8 @@ fn parse_change(words: [Str]) -> Change fails BadLine {
     ["remove", name] => :remove(parse_name(name))
     ["field", width, height] =>
       :resize_field(Field { width: length(width), height: length(height) })
-    ["place" | "move" | "remove" | "field", ..] => fail BadLine.usage
+    ["lane-width", width] => :set_lane_width(LaneWidth.of(number(width)) else fail BadLine.number)
+    ["place" | "move" | "remove" | "field" | "lane-width", ..] => fail BadLine.usage
     else => fail BadLine.unknown
   }
 }

@@ -10,3 +10,4 @@ pub type Refusal =
   | overlaps(Name)
   | no_exit(crowd: Name)
   | cuts_off(gate: Name, crowd: Name)
+  | blocks_lane(post: Name)

@@ -42,6 +42,12 @@ spec fn is_walkable(layout: Layout, x: Int, y: Int) -> Bool {
   }
 }
 
+spec fn is_drivable(layout: Layout, x: Int, y: Int) -> Bool {
+  is_on_field(layout, x, y) and every _, thing in layout.things {
+    if thing.rect.covers(x, y) { thing.kind is :gate }
+  }
+}
+
 // How many columns two rectangles have in common, and how many rows. A gap counts as negative.
 spec fn common_columns(a: Rect, b: Rect) -> Int {
   min(a.x + a.width, b.x + b.width) - max(a.x, b.x)
@@ -81,15 +87,51 @@ spec fn has_open_exits(layout: Layout) -> Bool {
   }
 }
 
-spec fn is_safe(layout: Layout) -> Bool { has_open_exits(layout) }
+// Touching at a corner isn't enough.
+spec fn share_side(a: Rect, b: Rect) -> Bool {
+  (common_columns(a, b) == 0 and common_rows(a, b) > 0)
+    or (common_rows(a, b) == 0 and common_columns(a, b) > 0)
+}
+
+// The leg takes in this much of the gate's opening.
+spec fn goes_through(leg: Rect, gate: Rect, width: Int) -> Bool {
+  share_square(leg, gate, 1)
+    and (common_columns(leg, gate) >= width or common_rows(leg, gate) >= width)
+}
+
+// An unbroken lane of the required width runs from the post's side out through a gate.
+spec fn is_lane(layout: Layout, post: Rect, legs: [Rect]) -> Bool {
+  legs.size > 0
+    and is_unbroken(legs, layout.lane_width)
+    and (every leg in legs {
+      every x: Int, y: Int {
+        if leg.covers(x, y) { is_drivable(layout, x, y) }
+      }
+    })
+    and share_side(legs[0], post)
+    and any _, thing in layout.things {
+      thing.kind is :gate and goes_through(legs[legs.size - 1], thing.rect, layout.lane_width)
+    }
+}
+
+spec fn has_open_lanes(layout: Layout) -> Bool {
+  every _, thing in layout.things {
+    if thing.kind is :aid {
+      any legs: [Rect] { is_lane(layout, thing.rect, legs) }
+    }
+  }
+}
+
+spec fn is_safe(layout: Layout) -> Bool { has_open_exits(layout) and has_open_lanes(layout) }
 
 // ## The checks
 
-// Fails if the layout cuts off an exit.
+// Fails if the layout cuts off an exit or blocks a lane.
 fn check_layout(layout: Layout) fails Refusal {
   claim if succeeds { is_safe(layout) }
 
   check_exits(layout)
+  check_lanes(layout)
 }
 
 fn check_exits(layout: Layout) fails Refusal {
@@ -121,6 +163,46 @@ fn is_clear_for_people(layout: Layout, leg: Rect) -> Bool {
 
   layout.field.holds(leg)
     and not layout.things.any((_, thing) => thing.rect.overlaps(leg) and thing.kind.stops_people)
+}
+
+fn check_lanes(layout: Layout) fails Refusal {
+  claim if succeeds { has_open_lanes(layout) }
+
+  lanes = routes.find_lanes(layout)
+  for name, thing in layout.things {
+    if thing.kind is :aid and not passes_as_lane(layout, thing.rect, lanes[name].legs) {
+      panic("the search found a lane that isn't open")
+    }
+  }
+}
+
+fn passes_as_lane(layout: Layout, post: Rect, legs: [Rect]) -> Bool {
+  claim if result { is_lane(layout, post, legs) }
+
+  if legs.is_empty() { return false }
+  (first, last) = (legs[0], legs[legs.size - 1])
+  (columns, rows) = (first.shared_width(post), first.shared_height(post))
+  begins_at_post = min(columns, rows) == 0 and max(columns, rows) > 0
+  ends_at_gate = layout.things.any((_, thing) => {
+    opening = max(last.shared_width(thing.rect), last.shared_height(thing.rect))
+    thing.kind is :gate and last.overlaps(thing.rect) and opening >= layout.lane_width
+  })
+
+  begins_at_post
+    and ends_at_gate
+    and legs_join(legs, layout.lane_width)
+    and legs.all(leg => is_clear_for_vehicles(layout, leg))
+}
+
+fn is_clear_for_vehicles(layout: Layout, leg: Rect) -> Bool {
+  claim if result {
+    every x: Int, y: Int {
+      if leg.covers(x, y) { is_drivable(layout, x, y) }
+    }
+  }
+
+  layout.field.holds(leg)
+    and not layout.things.any((_, thing) => thing.rect.overlaps(leg) and thing.kind.stops_vehicles)
 }
 
 fn legs_join(legs: [Rect], side: Int) -> Bool {

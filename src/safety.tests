@@ -1,4 +1,4 @@
-import ./samples { change_of, layout_of }
+import ./samples { layout_of }
 
 // A crowd, with a wall between it and the east exit. The wall has a gap at each end.
 const two_gaps: List<Text> = [
@@ -45,4 +45,50 @@ test "the check rejects a tour that crosses a fence, jumps, leaves the field or 
   expect not passes_as_tour(plan, [west, east])
   expect not passes_as_tour(plan, [west, rect(0, 0, 21, 1), east])
   expect not passes_as_tour(plan, [west, north])
+}
+
+// A post in the west, a gate in the east, and a wall that leaves 6 m open in the south.
+fn post_with(lines: [Str]) -> Layout {
+  start: List<Str> = [
+    "field 30 20",
+    "place gate east 29 2 1 4",
+    "place aid post 0 0 3 3",
+    "place fence wall 15 0 1 14",
+  ]
+  layout_of(start + lines)
+}
+
+test "a lane may be narrowed to the required width, and no further" {
+  check_layout(post_with(["place stall s 15 14 1 2"]))
+  expect check_layout(post_with(["place stall s 15 14 1 3"])) fails Refusal.blocks_lane("post")
+  check_layout(post_with(["place stall s 15 14 1 3", "lane-width 3"]))
+}
+
+test "a lane doesn't run through a crowd" {
+  expect check_layout(post_with(["place crowd c 15 14 1 3"])) fails Refusal.blocks_lane("post")
+}
+
+test "a lane needs one gate that's wide enough, and two side by side won't do" {
+  expect check_layout(post_with(["lane-width 5"])) fails Refusal.blocks_lane("post")
+  pair = post_with(["move east 29 2 1 3", "place gate next 29 5 1 3"])
+  expect check_layout(pair) fails Refusal.blocks_lane("post")
+  expect check_layout(post_with(["remove east"])) fails Refusal.blocks_lane("post")
+}
+
+test "a lane that reaches only a post's corner doesn't serve it" {
+  boxed = post_with(["place fence a 3 0 1 3", "place fence b 0 3 3 1"])
+  expect check_layout(boxed) fails Refusal.blocks_lane("post")
+}
+
+test "the check rejects a lane that's narrow, blocked, kinked or short" {
+  plan = post_with([])
+  post = plan.things["post"].rect
+  (down, across, up) = (rect(3, 0, 4, 18), rect(3, 14, 27, 4), rect(26, 2, 4, 16))
+  expect passes_as_lane(plan, post, [down, across, up])
+  expect not passes_as_lane(plan, post, [down, rect(3, 14, 27, 3), up])
+  expect not passes_as_lane(plan, post, [down, rect(3, 13, 27, 4), up])
+  expect not passes_as_lane(plan, post, [down, rect(4, 14, 26, 4), up])
+  expect not passes_as_lane(plan, post, [rect(4, 0, 4, 18), across, up])
+  expect not passes_as_lane(plan, post, [down, across, rect(26, 3, 4, 15)])
+  expect not passes_as_lane(plan, post, [])
 }

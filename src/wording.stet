@@ -15,11 +15,13 @@ pub fn refusal_words(refusal: Refusal) -> Text {
     :overlaps(name) => "overlaps {name}"
     :no_exit(crowd) => "no-exit {crowd}"
     :cuts_off(gate, crowd) => "cuts-off {gate} {crowd}"
+    :blocks_lane(post) => "blocks-lane {post}"
   }
 }
 
 pub fn whole_plan(layout: Layout) -> Text {
   var text = "plan {layout.revision}\nfield {layout.field.width} {layout.field.height}\n"
+  text.add("lane-width {layout.lane_width}\n")
   for name, thing in layout.things {
     text.add("thing {thing.kind.name} {name} {rect_words(thing.rect)} {thing.placed.organizer}\n")
   }
