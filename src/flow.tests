@@ -1,0 +1,77 @@
+import graph
+import random
+import ./layout { Layout }
+import ./samples { change_of, layout_of }
+import ./things { Kind }
+
+fn cells_of(plan: Layout, ground: Grid, kind: Kind) -> List<Cell> {
+  plan.all_of(kind).flat_map(((_, thing)) => ground.cells_in(thing.rect))
+}
+
+fn width_of(lines: [Str]) -> Int {
+  plan = layout_of(lines)
+  ground = Grid.for_walking(plan)
+  narrowest(ground, cells_of(plan, ground, :gate), cells_of(plan, ground, :crowd)).size
+}
+
+test "the width is that of the gate, of the gaps together, or of the crowd's own rim" {
+  (gate, crowd) = ("place gate g 0 10 1 20", "place crowd c 60 20 10 10")
+  expect width_of([gate, crowd]) == 20
+  expect width_of([gate, crowd, "place fence f 30 2 1 55"]) == 2 + 3
+  expect width_of([gate, crowd, "place fence f 30 0 1 60"]) == 0
+  expect width_of([gate, "place crowd c 60 20 3 3"]) == 8
+  expect width_of([crowd]) == 0
+}
+
+test "a diagonal gap counts as its longer side, which is never more than its true width" {
+  corners = ["place fence f 30 0 1 20", "place fence h 34 24 1 36"]
+  expect width_of(["place gate g 0 10 1 20", "place crowd c 60 20 10 10", corners[0], corners[1]])
+    == 4
+}
+
+// The library's maximum flow. Each cell is two nodes, with room for one between them.
+fn plain_width(ground: Grid, is_open: [Bool], sources: [Cell], sinks: [Cell]) -> Int {
+  (start, finish) = (2 * is_open.size, 2 * is_open.size + 1)
+  var edges = sources.map(cell => (start, 2 * cell)) + sinks.map(cell => (2 * cell + 1, finish))
+  for cell, can_enter in is_open {
+    if not can_enter { continue }
+    edges.push((2 * cell, 2 * cell + 1))
+    for next in ground.neighbors(cell) { edges.push((2 * cell + 1, 2 * next)) }
+  }
+
+  network = graph.Network.from_edges(finish + 1, edges) else panic("an edge has no node")
+  network.max_flow(start, finish, List.filled(edges.size, u32(1))).total
+}
+
+fn cluttered(seed: u32) -> Layout {
+  var rng = random.new(u64(seed)), plan = layout_of(["field 24 18"])
+  gates = ["0 {rng.below(9)} 1 9", "{rng.below(12)} 17 12 1", "23 0 1 {1 + rng.below(17)}"]
+  var lines = List.filled_by(3, i => "place gate g{i} {gates[i]}")
+  for i in 0..2 + rng.below(70) {
+    (kind, side) = if i < 2 { ("crowd", 8) } else { ("stall", 3) }
+    lines.push(
+      "place {kind} n{i} {rng.below(24)} {rng.below(18)} {1 + rng.below(side)} {1 + rng.below(side)}"
+    )
+  }
+
+  // Some don't fit.
+  for line in lines {
+    plan.apply(change_of(line), "ann") catch _ {}
+  }
+
+  plan
+}
+
+test "the cross-section is as wide as the library's maximum flow, and nobody gets around it" (
+  seed: u32,
+) {
+  plan = cluttered(seed)
+  ground = Grid.for_walking(plan)
+  (gates, crowds) = (cells_of(plan, ground, :gate), cells_of(plan, ground, :crowd))
+  cut = narrowest(ground, gates, crowds)
+  expect cut.size == plain_width(ground, ground.is_open, gates, crowds)
+
+  var is_open = copy ground.is_open
+  for cell in cut { is_open[cell] = false }
+  expect plain_width(ground, is_open, gates, crowds) == 0
+}
