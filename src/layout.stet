@@ -7,17 +7,22 @@ import ./things { Kind, Name, Stamp, Thing }
 
 pub type LaneWidth = Int where 1 <= it <= 20
 
+// How many people pass through one metre of width in a minute.
+pub type FlowRate = Int where 1 <= it <= 1000
+
 pub type Change =
   | place(Name, Kind, Rect)
   | move(Name, x: Coordinate, y: Coordinate, new_extent: Extent?)
   | remove(Name)
   | resize_field(Field)
   | set_lane_width(LaneWidth)
+  | set_flow_rate(FlowRate)
 
 pub type Layout {
   pub readonly revision: Int = 0,  // how many changes have been made
   pub readonly field: Field = Field { width: 100, height: 60 },
   pub readonly lane_width: LaneWidth = 4,
+  pub readonly flow_rate: FlowRate = 66,
   pub readonly things: Map<Name, Thing> = Map(),
 }
   // No two things overlap.
@@ -58,6 +63,7 @@ pub fn Layout.apply(edit self, change: Change, organizer: Name) fails Refusal {
       @field = field
     }
     :set_lane_width(width) => @lane_width = width
+    :set_flow_rate(rate) => @flow_rate = rate
   }
 
   @revision = stamp.revision

@@ -30,7 +30,7 @@ test "a thing that was placed is still there after a power failure" {
     start([])
     sign_in("cy")
     expect send("cy", "show")
-      == "plan 1\nfield 100 60\nlane-width 4\nthing stall tacos 10 20 4 3 ann\nend\nok"
+      == "plan 1\nfield 100 60\nlane-width 4\nflow-rate 66\nthing stall tacos 10 20 4 3 ann\nend\nok"
   })
 }
 

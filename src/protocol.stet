@@ -1,6 +1,6 @@
 // Reads a client's line as a request.
 import ./geometry { Coordinate, Extent, Field, Length, Rect }
-import ./layout { Change, LaneWidth }
+import ./layout { Change, FlowRate, LaneWidth }
 import ./things { Kind, Name }
 
 pub type Request = show | change(Change)
@@ -45,7 +45,8 @@ fn parse_change(words: [Str]) -> Change fails BadLine {
     ["field", width, height] =>
       :resize_field(Field { width: length(width), height: length(height) })
     ["lane-width", width] => :set_lane_width(LaneWidth.of(number(width)) else fail BadLine.number)
-    ["place" | "move" | "remove" | "field" | "lane-width", ..] => fail BadLine.usage
+    ["flow-rate", rate] => :set_flow_rate(FlowRate.of(number(rate)) else fail BadLine.number)
+    ["place" | "move" | "remove" | "field" | "lane-width" | "flow-rate", ..] => fail BadLine.usage
     else => fail BadLine.unknown
   }
 }

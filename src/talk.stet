@@ -9,6 +9,7 @@ import ./layout { Change }
 import ./protocol
 import ./refusal { Refusal }
 import ./state { database }
+import ./survey
 import ./things { Name }
 import ./wording
 
@@ -52,7 +53,7 @@ pub fn handle_connection(edit connection: listener.Connection, tokens: config.To
     }
 
     connection.send(match request {
-      :show => wording.whole_plan(database.state().plan.layout) + "ok\n"
+      :show => wording.whole_plan(survey.of(database.state().plan)) + "ok\n"
       :change(change) => make_change(change, organizer)
     })
   }

@@ -1,7 +1,8 @@
 // The lines that the server sends.
 import ./geometry { Rect }
-import ./layout { Layout }
 import ./refusal { Refusal }
+import ./survey { Survey }
+import ./things { Name }
 
 fn rect_words(rect: Rect) -> Text { "{rect.x} {rect.y} {rect.width} {rect.height}" }
 
@@ -19,12 +20,38 @@ pub fn refusal_words(refusal: Refusal) -> Text {
   }
 }
 
-pub fn whole_plan(layout: Layout) -> Text {
-  var text = "plan {layout.revision}\nfield {layout.field.width} {layout.field.height}\n"
-  text.add("lane-width {layout.lane_width}\n")
-  for name, thing in layout.things {
-    text.add("thing {thing.kind.name} {name} {rect_words(thing.rect)} {thing.placed.organizer}\n")
+fn settings_lines(survey: Survey) -> Text {
+  layout = survey.layout
+  "field {layout.field.width} {layout.field.height}\n"
+    + "lane-width {layout.lane_width}\n"
+    + "flow-rate {layout.flow_rate}\n"
+}
+
+// A thing's own line, and then all that was measured of it.
+fn thing_lines(survey: Survey, name: Name) -> Text {
+  all_things = survey.layout.things
+  thing = all_things[name]
+  var text = "thing {thing.kind.name} {name} {rect_words(thing.rect)} {thing.placed.organizer}\n"
+  if survey.passages.get(name) is some(passage) {
+    text.add("flow {name} {survey.people_per_minute(passage)} width {passage.width}\n")
+    if survey.walks.get(name) is some(walk) { text.add("walk {name} {walk}\n") }
+    for pinch in passage.pinches {
+      text.add("narrowest {name} {pinch.width} at {rect_words(pinch.rect)}")
+      for side in pinch.between { text.add(" {side}:{all_things[side].placed.organizer}") }
+      text.add("\n")
+    }
   }
 
+  if survey.lanes.get(name) is some(lane) {
+    legs = lane.legs.map(leg => "{leg.x},{leg.y},{leg.width},{leg.height}")
+    text.add("lane {name} {lane.length} {legs.join(" ")}\n")
+  }
+
+  text
+}
+
+pub fn whole_plan(survey: Survey) -> Text {
+  var text = "plan {survey.layout.revision}\n{settings_lines(survey)}"
+  for name in survey.layout.things.keys().sorted() { text.add(thing_lines(survey, name)) }
   text + "end\n"
 }

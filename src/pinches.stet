@@ -1,0 +1,101 @@
+// Turns the cells of a narrowest cross-section into places that an organizer can find.
+import ./geometry { Rect }
+import ./grid { Cell, Grid }
+import ./layout { Layout }
+import ./things { Name }
+
+// One opening in a cross-section. `rect` is where it is, and `between` is the things that form it.
+pub data Pinch { width: Int, rect: Rect, between: List<Name> }
+
+// Returns the openings from north to south, and then from west to east.
+pub fn of(layout: Layout, ground: Grid, cut: [Cell]) -> List<Pinch> {
+  groups = touching_groups(cut.map(cell => ground.position(cell)))
+  pinches = groups.map(group => {
+    spots = straightened(ground, group)
+    Pinch { width: spots.size, rect: bounds(spots), between: things_around(layout, spots) }
+  })
+
+  pinches.sorted_by(pinch => (pinch.rect.y, pinch.rect.x))
+}
+
+type Spot = (Int, Int)
+
+// Groups the spots that touch, if only at a corner.
+fn touching_groups(spots: [Spot]) -> List<List<Spot>> {
+  var left = Set.of(spots), groups = List<List<Spot>>()
+  for first in spots {
+    if not left.swap_remove(first) { continue }
+    var group: List<Spot> = [first], done = 0
+    while done < group.size {
+      (x, y) = group[done]
+      done += 1
+      for near_y in y - 1..=y + 1 {
+        for near_x in x - 1..=x + 1 {
+          if left.swap_remove((near_x, near_y)) { group.push((near_x, near_y)) }
+        }
+      }
+    }
+
+    groups.push(group)
+  }
+
+  groups
+}
+
+fn bounds(spots: [Spot]) -> Rect {
+  var (left, top) = spots[0]
+  var (right, bottom) = spots[0]
+  for (x, y) in spots {
+    (left, top, right, bottom) = (min(left, x), min(top, y), max(right, x), max(bottom, y))
+  }
+
+  Rect { x: left, y: top, width: right - left + 1, height: bottom - top + 1 }
+}
+
+// A cross-section may bow out of a gap, since a diagonal line takes no more cells than a straight
+// one. If there's a straight gap of the same width right by it, that's the place to show.
+fn straightened(ground: Grid, spots: [Spot]) -> List<Spot> {
+  box = bounds(spots)
+  if box.width == 1 or box.height == 1 { return copy spots }
+
+  if box.width == spots.size {
+    for y in box.y - 1..=box.bottom() {
+      row = List.filled_by(box.width + 2, i => (box.x - 1 + i, y))
+      if is_gap(ground, row) { return copy row[1..row.size - 1] }
+    }
+  }
+
+  if box.height == spots.size {
+    for x in box.x - 1..=box.right() {
+      column = List.filled_by(box.height + 2, i => (x, box.y - 1 + i))
+      if is_gap(ground, column) { return copy column[1..column.size - 1] }
+    }
+  }
+
+  copy spots
+}
+
+// Whether the line is closed at both ends, and open all the way between them.
+fn is_gap(ground: Grid, line: [Spot]) -> Bool {
+  is_open = line.map(((x, y)) => ground.is_open[ground.cell(x, y)])
+  not is_open[0] and not is_open[line.size - 1] and is_open[1..line.size - 1].all(it => it)
+}
+
+// The obstacles that touch these spots, and the gates and crowd areas that the spots are in.
+fn things_around(layout: Layout, spots: [Spot]) -> List<Name> {
+  box = bounds(spots)
+  var names = List<Name>()
+  for name, thing in layout.things {
+    reach = if thing.kind.stops_people { 1 } else { 0 }
+    if not is_within(thing.rect, reach, box) { continue }
+    if spots.any(((x, y)) => is_within(thing.rect, reach, Rect { x, y, width: 1, height: 1 })) {
+      names.push(name)
+    }
+  }
+
+  names.sorted()
+}
+
+fn is_within(rect: Rect, reach: Int, other: Rect) -> Bool {
+  rect.shared_width(other) > -reach and rect.shared_height(other) > -reach
+}

@@ -1,0 +1,65 @@
+import ./samples { survey_of }
+
+// The lines of the plan that begin with this.
+fn lines_of(commands: [Str], prefix: Str) -> List<Text> {
+  whole_plan(survey_of(commands))
+    .lines()
+    .filter(line => line.starts_with(prefix))
+    .map(line => copy line)
+}
+
+fn arena_with(lines: [Str]) -> List<Str> {
+  start: List<Str> = ["field 40 30", "place gate east 39 10 1 10", "place crowd main 5 10 10 10"]
+  start + lines
+}
+
+test "on an open field, the gate is the narrowest point" {
+  expect whole_plan(survey_of(arena_with(["place aid post 30 0 3 3"]))) == """
+    plan 4
+    field 40 30
+    lane-width 4
+    flow-rate 66
+    thing gate east 39 10 1 10 ann
+    flow east 660 width 10
+    narrowest east 10 at 39 10 1 10 east:ann
+    thing crowd main 5 10 10 10 ann
+    flow main 660 width 10
+    walk main 34
+    narrowest main 10 at 39 10 1 10 east:ann
+    thing aid post 30 0 3 3 ann
+    lane post 11 33,2,7,4 36,2,4,12
+    end
+
+    """
+}
+
+test "gaps in a wall are shown where they are, with the things that form them" {
+  wall = arena_with(["place fence a 25 3 1 10", "place fence b 25 18 1 12"])
+  expect lines_of(wall, "flow main") == ["flow main 528 width 8"]
+  expect lines_of(wall, "narrowest main")
+    == ["narrowest main 3 at 25 0 1 3 a:ann", "narrowest main 5 at 25 13 1 5 a:ann b:ann"]
+}
+
+test "a gap that runs east to west is shown straight too" {
+  turned: List<Str> = [
+    "place gate south 10 59 20 1",
+    "place crowd main 10 5 10 10",
+    "place fence a 0 30 12 1",
+    "place fence b 18 30 82 1",
+  ]
+  expect lines_of(turned, "narrowest main") == ["narrowest main 6 at 12 30 6 1 a:ann b:ann"]
+}
+
+test "a walk goes around what's in the way, to the nearest gate" {
+  wall = "place fence a 25 1 1 29"
+  expect lines_of(arena_with([wall]), "walk") == ["walk main {34 + 19 + 10}"]
+  expect lines_of(arena_with([wall, "place gate west 0 10 1 1"]), "walk") == ["walk main {14 + 9}"]
+}
+
+test "each gate is measured alone, and a crowd gets them all" {
+  two = arena_with(["place gate west 0 0 1 4", "place stall s 1 0 3 6", "flow-rate 80"])
+  expect lines_of(two, "flow ")
+    == ["flow east 800 width 10", "flow main 880 width 11", "flow west 80 width 1"]
+}
+
+expect lines_of(["place gate g 0 0 1 5"], "flow ") == []
