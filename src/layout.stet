@@ -3,7 +3,7 @@
 import server/store
 import ./geometry { Coordinate, Extent, Field, Rect }
 import ./refusal { Refusal }
-import ./things { Kind, Name, Stamp, Thing }
+import ./things { Kind, Name, Stamp, Target, Thing }
 
 pub type LaneWidth = Int where 1 <= it <= 20
 
@@ -14,6 +14,8 @@ pub type Change =
   | place(Name, Kind, Rect)
   | move(Name, x: Coordinate, y: Coordinate, new_extent: Extent?)
   | remove(Name)
+  | set_min_flow(Name, Target?)
+  | set_max_walk(Name, Target?)
   | resize_field(Field)
   | set_lane_width(LaneWidth)
   | set_flow_rate(FlowRate)
@@ -44,6 +46,12 @@ fn Layout.thing(self, name: Name) -> Thing fails Refusal {
   @things.get(name) else fail Refusal.missing(name)
 }
 
+fn Layout.crowd(self, name: Name) -> Thing fails Refusal {
+  thing = @thing(name)
+  if thing.kind is not :crowd { fail Refusal.not_a_crowd(name) }
+  thing
+}
+
 // The things of one kind, in order of their names.
 pub fn Layout.all_of(self, kind: Kind) -> List<(Name, Thing)> {
   @things.filter((_, thing) => thing.kind == kind).into_list().sorted_by(((name, _)) => name[..])
@@ -58,6 +66,8 @@ pub fn Layout.apply(edit self, change: Change, organizer: Name) fails Refusal {
       @put(name, Thing { ..thing, rect: thing.rect.moved(x, y, new_extent), placed: stamp })
     }
     :remove(name) => if @things.swap_remove(name) is none { fail Refusal.missing(name) }
+    :set_min_flow(name, min_flow) => @put(name, Thing { ..@crowd(name), min_flow })
+    :set_max_walk(name, max_walk) => @put(name, Thing { ..@crowd(name), max_walk })
     :resize_field(field) => {
       for name, thing in @things { check_fits(field, name, thing) }
       @field = field

@@ -56,3 +56,5 @@ test "the field can't be resized from under a thing" {
   expect layout_of(["place stall s 8 8 2 2", "field 9 10"]) fails Refusal.outside("s")
   expect layout_of(["place gate g 99 5 1 6", "field 200 60"]) fails Refusal.off_edge("g")
 }
+
+expect layout_of(["place stall s 0 0 1 1", "target s flow 5"]) fails Refusal.not_a_crowd("s")

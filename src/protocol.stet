@@ -1,7 +1,7 @@
 // Reads a client's line as a request.
 import ./geometry { Coordinate, Extent, Field, Length, Rect }
 import ./layout { Change, FlowRate, LaneWidth }
-import ./things { Kind, Name }
+import ./things { Kind, Name, Target }
 
 pub type Request = show | change(Change)
 
@@ -42,16 +42,24 @@ fn parse_change(words: [Str]) -> Change fails BadLine {
       :move(parse_name(name), coordinate(x), coordinate(y), extent)
     }
     ["remove", name] => :remove(parse_name(name))
+    ["target", name, "flow", value] => :set_min_flow(parse_name(name), parse_target(value))
+    ["target", name, "walk", value] => :set_max_walk(parse_name(name), parse_target(value))
     ["field", width, height] =>
       :resize_field(Field { width: length(width), height: length(height) })
     ["lane-width", width] => :set_lane_width(LaneWidth.of(number(width)) else fail BadLine.number)
     ["flow-rate", rate] => :set_flow_rate(FlowRate.of(number(rate)) else fail BadLine.number)
-    ["place" | "move" | "remove" | "field" | "lane-width" | "flow-rate", ..] => fail BadLine.usage
+    ["place" | "move" | "remove" | "target" | "field" | "lane-width" | "flow-rate", ..] =>
+      fail BadLine.usage
     else => fail BadLine.unknown
   }
 }
 
 fn parse_name(word: Str) -> Name fails BadLine { Name.of(word) else fail BadLine.name }
+
+fn parse_target(word: Str) -> Target? fails BadLine {
+  if word == "none" { return none }
+  some(Target.of(number(word)) else fail BadLine.number)
+}
 
 fn number(word: Str) -> Int fails BadLine { word.to_int() else fail BadLine.number }
 

@@ -8,6 +8,8 @@ expect parse("place stall Tacos! 1 2 3 4") fails BadLine.name
 expect parse("place stall tacos -1 2 3 4") fails BadLine.number
 expect parse("place stall tacos 1 2 0 4") fails BadLine.number
 expect parse("place stall tacos 1 2 3 99999999999999999999") fails BadLine.number
+expect parse("target main flow 0") fails BadLine.number
+expect parse("target main speed 5") fails BadLine.usage
 expect parse("place stall tacos") fails BadLine.usage
 expect parse([0xff]) fails BadLine.unknown
 

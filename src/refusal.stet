@@ -4,6 +4,7 @@ import ./things { Kind, Name }
 pub type Refusal =
   | missing(Name)
   | exists(Name)
+  | not_a_crowd(Name)
   | too_many(Kind)
   | outside(Name)
   | off_edge(Name)  // A gate has to lie along the field's edge.

@@ -20,4 +20,12 @@ pub table Kind | max_count: Int | stops_people: Bool | stops_vehicles: Bool {
 // Who made a change, and which change it was.
 pub data Stamp { organizer: Name, revision: Int }
 
-pub data Thing { kind: Kind, rect: Rect, placed: Stamp }
+pub type Target = Int where it >= 1
+
+pub data Thing {
+  kind: Kind,
+  rect: Rect,
+  placed: Stamp,
+  min_flow: Target? = none,  // people per minute, for a crowd area
+  max_walk: Target? = none,  // metres, for a crowd area
+}

@@ -2,7 +2,7 @@
 import ./geometry { Rect }
 import ./refusal { Refusal }
 import ./survey { Survey }
-import ./things { Name }
+import ./things { Name, Target }
 
 fn rect_words(rect: Rect) -> Text { "{rect.x} {rect.y} {rect.width} {rect.height}" }
 
@@ -10,6 +10,7 @@ pub fn refusal_words(refusal: Refusal) -> Text {
   match refusal {
     :missing(name) => "missing {name}"
     :exists(name) => "exists {name}"
+    :not_a_crowd(name) => "not-a-crowd {name}"
     :too_many(kind) => "too-many {kind.name}"
     :outside(name) => "outside {name}"
     :off_edge(name) => "off-edge {name}"
@@ -27,14 +28,24 @@ fn settings_lines(survey: Survey) -> Text {
     + "flow-rate {layout.flow_rate}\n"
 }
 
+fn verdict(target: Target?, is_met: fn(Target) -> Bool) -> Text {
+  value = target else return ""
+  " target {value} {if is_met(value) { "met" } else { "missed" }}"
+}
+
 // A thing's own line, and then all that was measured of it.
 fn thing_lines(survey: Survey, name: Name) -> Text {
   all_things = survey.layout.things
   thing = all_things[name]
   var text = "thing {thing.kind.name} {name} {rect_words(thing.rect)} {thing.placed.organizer}\n"
   if survey.passages.get(name) is some(passage) {
-    text.add("flow {name} {survey.people_per_minute(passage)} width {passage.width}\n")
-    if survey.walks.get(name) is some(walk) { text.add("walk {name} {walk}\n") }
+    people = survey.people_per_minute(passage)
+    flow_verdict = verdict(thing.min_flow, least => people >= least)
+    text.add("flow {name} {people} width {passage.width}{flow_verdict}\n")
+    if survey.walks.get(name) is some(walk) {
+      text.add("walk {name} {walk}{verdict(thing.max_walk, most => walk <= most)}\n")
+    }
+
     for pinch in passage.pinches {
       text.add("narrowest {name} {pinch.width} at {rect_words(pinch.rect)}")
       for side in pinch.between { text.add(" {side}:{all_things[side].placed.organizer}") }

@@ -63,3 +63,20 @@ test "each gate is measured alone, and a crowd gets them all" {
 }
 
 expect lines_of(["place gate g 0 0 1 5"], "flow ") == []
+
+test "a target is met when it's reached exactly, and missed just beyond that" {
+  met = arena_with(["target main flow 660", "target main walk 34"])
+  expect lines_of(met, "flow main") == ["flow main 660 width 10 target 660 met"]
+  expect lines_of(met, "walk main") == ["walk main 34 target 34 met"]
+
+  missed = arena_with(["target main flow 661", "target main walk 33"])
+  expect lines_of(missed, "flow main") == ["flow main 660 width 10 target 661 missed"]
+  expect lines_of(missed, "walk main") == ["walk main 34 target 33 missed"]
+}
+
+test "a target stays with its crowd area until it's cleared" {
+  moved = arena_with(["target main walk 34", "move main 4 10"])
+  expect lines_of(moved, "walk main") == ["walk main 35 target 34 missed"]
+  expect lines_of(arena_with(["target main walk 9", "target main walk none"]), "walk main")
+    == ["walk main 34"]
+}
