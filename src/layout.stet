@@ -21,7 +21,8 @@ pub type Change =
   | set_flow_rate(FlowRate)
 
 pub type Layout {
-  pub readonly revision: Int = 0,  // how many changes have been made
+  pub readonly revision: Int = 0,         // how many changes have been made
+  pub readonly changed_by: Name? = none,  // who made the last one
   pub readonly field: Field = Field { width: 100, height: 60 },
   pub readonly lane_width: LaneWidth = 4,
   pub readonly flow_rate: FlowRate = 66,
@@ -77,6 +78,7 @@ pub fn Layout.apply(edit self, change: Change, organizer: Name) fails Refusal {
   }
 
   @revision = stamp.revision
+  @changed_by = organizer
 }
 
 fn Layout.place(edit self, name: Name, thing: Thing) fails Refusal {

@@ -3,12 +3,16 @@
 // A server on which organizers lay out one festival field together. README.md has the protocol.
 import cli
 import net
+import semaphore
 import system
 import tasks
 import server/config
 import server/listener
 import server/saved_state
+import ./changes
+import ./room
 import ./state { database }
+import ./survey
 import ./talk
 import ./things { Name }
 
@@ -34,6 +38,7 @@ fn serve(address: net.Address, tokens: config.Tokens) {
     port => Console.line("listening on {address.line_with_port(port)}"),
     connection => talk.handle_connection(edit connection, tokens),
     talk.send_goodbye,
+    background: changes.announce_all,
   )
   if not has_listened { tasks.quit(1) }
 }
@@ -44,6 +49,9 @@ fn main() {
   tokens = read_tokens()
   data: Path = options.data?.path() else "data"
   with saved_state.Store = database.open_in(data, saved_state.Options {}) {
-    database.upkeep().run(() => serve(options.listen, tokens))
+    first_survey = survey.of(database.state().plan)
+    with room.Shared = room.new(first_survey), changes.Turn = semaphore.Semaphore.new(1) {
+      database.upkeep().run(() => serve(options.listen, tokens))
+    }
   }
 }

@@ -1,6 +1,8 @@
 // These tests run the real main on a simulated network, disk and clock.
 import tasks
-import server/scenarios { power_loss, start, write_bytes }
+import server/scenarios {
+  power_loss, send_sigterm, set_disk_fault, start, write_bytes, write_bytes_until,
+}
 
 with scenarios
 
@@ -18,14 +20,28 @@ fn sign_in(organizer: Str) {
   expect send(organizer, "hello {organizer}-0123456789abcdef").ends_with("ok {organizer}")
 }
 
-// Sends a line on the named connection, which stays open, and returns all that comes back.
+fn is_reply(line: Str) -> Bool { line.starts_with("ok") or line.starts_with("error") }
+
+// Sends a line on the named connection, which stays open. Returns all that comes, up to the reply.
 fn send(connection: Str, line: Str) -> Text {
-  write_bytes(connection, "{line}\n", 10s).bytes().utf8_lossy().trim_end()
+  arrived = write_bytes_until(connection, "{line}\n", 10s, so_far => {
+    so_far.bytes().ends_with("\n") and so_far.bytes().utf8_lossy().lines().any(is_reply)
+  })
+
+  arrived.bytes().utf8_lossy().trim_end()
 }
+
+// Returns just the reply, which is empty if there wasn't one.
+fn ask(connection: Str, line: Str) -> Text {
+  send(connection, line).lines().first_where(is_reply) else ""
+}
+
+// Returns the news that the connection hasn't read yet.
+fn listen(connection: Str) -> Text { write_bytes(connection, "", 1s).bytes().utf8_lossy() }
 
 test "a thing that was placed is still there after a power failure" {
   with_server(() => {
-    expect send("ann", "place stall tacos 10 20 4 3") == "ok 1"
+    expect ask("ann", "place stall tacos 10 20 4 3") == "ok 1"
     power_loss()
     start([])
     sign_in("cy")
@@ -38,7 +54,7 @@ test "when two organizers take the same ground at once, only one gets it" {
   with_server(() => {
     names = ["ann", "bo"]
     replies =
-      simulate(only: [], () => tasks.map(names, who => send(who, "place stall {who} 5 5 2 2")))
+      simulate(only: [], () => tasks.map(names, who => ask(who, "place stall {who} 5 5 2 2")))
     expect replies == ["ok 1", "error overlaps ann"] or replies == ["error overlaps bo", "ok 1"]
   })
 }
@@ -86,10 +102,8 @@ test "the server won't start with a name that isn't one word" {
 
 // Makes changes as ann, all of which have to be accepted.
 fn lay_out(lines: [Str]) {
-  for line in lines { expect last_line(send("ann", line)).starts_with("ok ") }
+  for line in lines { expect ask("ann", line).starts_with("ok ") }
 }
-
-fn last_line(text: Str) -> Text { text.lines().last() else "" }
 
 // A crowd, with a wall between it and the east exit. The wall has a gap of 2 m at each end.
 fn lay_out_two_gaps() {
@@ -106,12 +120,93 @@ test "of two moves that together cut off an exit, exactly one is accepted" {
     lay_out_two_gaps()
     lay_out(["place stall tacos 0 0 2 2", "place stall beer 0 8 2 2"])
     (anns, bos) = simulate(only: [], () => {
-      tasks.all(() => send("ann", "move tacos 10 0"), () => send("bo", "move beer 10 8"))
+      tasks.all(() => ask("ann", "move tacos 10 0"), () => ask("bo", "move beer 10 8"))
     })
 
-    expect [last_line(anns), last_line(bos)].sorted() == ["error cuts-off east main", "ok 7"]
+    expect [anns, bos].sorted() == ["error cuts-off east main", "ok 7"]
     plan = send("ann", "show")
     expect plan.contains("tacos 10 0") == anns.ends_with("ok 7")
     expect plan.contains("beer 10 8") == bos.ends_with("ok 7")
+  })
+}
+
+test "everyone hears at once whose change narrowed an exit" {
+  with_server(() => {
+    lay_out_two_gaps()
+    lay_out(["target main flow 200"])
+    _ = listen("bo")
+    bos = send("bo", "place stall beer 10 8 1 2")
+    anns = listen("ann")
+    expect anns == """
+      change 6 bo
+      thing stall beer 10 8 1 2 bo
+      thing gate east 19 2 1 6 ann
+      flow east 132 width 2
+      narrowest east 2 at 10 0 1 2 wall:ann
+      thing crowd main 3 3 4 4 ann
+      flow main 132 width 2 target 200 missed
+      walk main 22
+      narrowest main 2 at 10 0 1 2 wall:ann
+      narrowed main from 4 to 2 by bo
+      narrowed east from 4 to 2 by bo
+      end
+
+      """
+    expect bos == anns + "ok 6"
+  })
+}
+
+test "changes that are made at once are announced one by one, each under its author's name" {
+  with_server(() => {
+    sign_in("cy")
+    names = ["ann", "bo"]
+    replies = simulate(only: [], () => {
+      tasks.map_index(2, i => ask(names[i], "place stall {names[i]} {i} 0 1 1"))
+    })
+
+    expect replies.sorted() == ["ok 1", "ok 2"]
+    order = if replies[0] == "ok 1" { [0, 1] } else { [1, 0] }
+    blocks = List.filled_by(2, turn => {
+      name = names[order[turn]]
+      "change {turn + 1} {name}\nthing stall {name} {order[turn]} 0 1 1 {name}\nend\n"
+    })
+
+    expect listen("cy") == blocks.join("")
+  })
+}
+
+test "a change that can't be saved isn't shown to anyone" {
+  with_server(() => {
+    set_disk_fault(:full)
+    expect send("ann", "place stall tacos 1 1 1 1") == "error not-saved"
+    expect listen("bo") == ""
+    set_disk_fault(:ok)
+    expect ask("ann", "place stall tacos 1 1 1 1") == "ok 1"
+  })
+}
+
+test "whatever fails, a confirmed change is kept, and what's shown is what's saved" {
+  with_server(() => {
+    lay_out(["place stall tacos 1 1 1 1"])
+    reply = simulate(() => ask("ann", "move tacos 5 5"))
+
+    sign_in("cy")
+    expect ask("cy", "place stall beer 9 9 1 1").starts_with("ok ")
+    shown = send("cy", "show")
+    expect shown.contains("tacos 5 5") or (shown.contains("tacos 1 1") and reply != "ok 2")
+    if reply == "error not-saved" { expect shown.contains("tacos 1 1") }
+
+    power_loss()
+    start([])
+    expect send("later", "hello cy-0123456789abcdef") == shown + " cy"
+  })
+}
+
+test "a shutdown doesn't wait for those who are watching" {
+  with_server(() => {
+    since = scenarios.checkpoint()
+    send_sigterm()
+    expect since.exit_codes() == [0] and scenarios.checkpoint().at - since.at < 1000
+    expect listen("ann") == "bye shutdown\n"
   })
 }

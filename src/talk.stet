@@ -1,15 +1,13 @@
-// Handles one connection: it reads each line, and sends the reply.
-import error
+// Handles one connection: it answers each line, and passes on the news.
 import net
+import shared_state
 import server/auth_throttle
 import server/config
 import server/listener
-import server/rules
+import ./changes
 import ./layout { Change }
-import ./protocol
-import ./refusal { Refusal }
-import ./state { database }
-import ./survey
+import ./protocol { Request }
+import ./room { Shared }
 import ./things { Name }
 import ./wording
 
@@ -41,10 +39,21 @@ fn sign_in(edit connection: listener.Connection, tokens: config.Tokens) -> Name?
 
 pub fn handle_connection(edit connection: listener.Connection, tokens: config.Tokens) {
   organizer = sign_in(edit connection, tokens) else return
+  connection.idle_timeout = forever  // An organizer may only watch. TCP keepalive drops a dead one.
+  var session = Session { organizer }
+  session.send_plan(edit connection)
   connection.send("ok {organizer}\n")
   loop {
+    session.send_news(edit connection)
     connection.mark_idle()
-    request = protocol.parse(connection.read_line(max_line_size)) catch protocol.BadLine(problem) {
+    place = session.place_in_feed
+    line = connection.read_line_or(
+      max_line_size,
+      room.news_added,
+      () => shared_state.read(Shared, hall => hall.feed_end > place),
+    ) else continue
+
+    request = protocol.parse(line) catch protocol.BadLine(problem) {
       connection.send("error bad-line {problem.name}\n")
 
       // The client may be speaking another protocol, so its later lines mustn't run as commands.
@@ -52,30 +61,48 @@ pub fn handle_connection(edit connection: listener.Connection, tokens: config.To
       continue
     }
 
-    connection.send(match request {
-      :show => wording.whole_plan(survey.of(database.state().plan)) + "ok\n"
-      :change(change) => make_change(change, organizer)
-    })
+    // A reply comes after the news that its request caused.
+    reply = session.answer(edit connection, request)
+    session.send_news(edit connection)
+    connection.send("{reply}\n")
   }
 }
 
-// Returns the reply, once the change is on disk. The store runs changes one after another, so each
-// is judged together with all that came before it, and not against what its author happened to see.
-fn make_change(change: Change, organizer: Name) -> Text {
-  revision = database.change(
-    rules.no_caller(),
-    (state, _) => state.plan.apply(change, organizer),
-  ) catch e {
-    match e {
-      Refusal(refusal) => return "error {wording.refusal_words(refusal)}\n"
-      error.Error(failure) => {
-        Log.line("can't save a change: {failure}")
-        return if failure.had_no_effect() { "error not-saved\n" } else { "error maybe-saved\n" }
-      }
-    }
-  }
+type Session { organizer: Name, place_in_feed: Int = 0 }
 
-  "ok {revision}\n"
+fn Session.answer(edit self, edit connection: listener.Connection, request: Request) -> Text {
+  match request {
+    :show => {
+      @send_news(edit connection)
+      @send_plan(edit connection)
+      "ok"
+    }
+    :change(change) => @make_change(edit connection, change)
+  }
+}
+
+fn Session.make_change(self, edit connection: listener.Connection, change: Change) -> Text {
+  connection.flush()
+  match changes.make(change, @organizer) {
+    :saved(revision) => "ok {revision}"
+    :refused(refusal) => "error {wording.refusal_words(refusal)}"
+    :not_saved => "error not-saved"
+    :maybe_saved => "error maybe-saved"
+  }
+}
+
+fn Session.send_plan(edit self, edit connection: listener.Connection) {
+  (latest, feed_end) = shared_state.read(Shared, hall => (hall.survey, hall.feed_end))
+  @place_in_feed = feed_end
+  connection.send(wording.whole_plan(latest))
+}
+
+fn Session.send_news(edit self, edit connection: listener.Connection) {
+  place = @place_in_feed
+  (found, feed_end) = shared_state.read(Shared, hall => (hall.news_since(place), hall.feed_end))
+  news = found else return @send_plan(edit connection)
+  @place_in_feed = feed_end
+  connection.send(news)
 }
 
 pub fn send_goodbye(socket: net.Conn, reason: listener.EndReason) {

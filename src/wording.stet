@@ -66,3 +66,36 @@ pub fn whole_plan(survey: Survey) -> Text {
   for name in survey.layout.things.keys().sorted() { text.add(thing_lines(survey, name)) }
   text + "end\n"
 }
+
+// Tells a client that has `before` all that's different in `after`, and which ways out are
+// narrower.
+fn differences(before: Survey, after: Survey, organizer: Name) -> Text {
+  var text = ""
+  if settings_lines(after) != settings_lines(before) { text.add(settings_lines(after)) }
+  for name, _ in before.layout.things {
+    if not after.layout.things.has(name) { text.add("removed {name}\n") }
+  }
+
+  for name in after.layout.things.keys().sorted() {
+    lines = thing_lines(after, name)
+    if not before.layout.things.has(name) or lines != thing_lines(before, name) { text.add(lines) }
+  }
+
+  for name, passage in after.passages {
+    if before.passages.get(name) is some(earlier) and passage.width < earlier.width {
+      text.add("narrowed {name} from {earlier.width} to {passage.width} by {organizer}\n")
+    }
+  }
+
+  text
+}
+
+// If more than one change lies between the two, nobody can be named, so this is the whole plan.
+pub fn change_news(before: Survey, after: Survey) -> Text {
+  revision = after.layout.revision
+  if revision == before.layout.revision + 1 and after.layout.changed_by is some(organizer) {
+    "change {revision} {organizer}\n{differences(before, after, organizer)}end\n"
+  } else {
+    whole_plan(after)
+  }
+}

@@ -80,3 +80,24 @@ test "a target stays with its crowd area until it's cleared" {
   expect lines_of(arena_with(["target main walk 9", "target main walk none"]), "walk main")
     == ["walk main 34"]
 }
+
+fn news_of(start: [Str], lines: [Str]) -> Text {
+  change_news(survey_of(start), survey_of(start + lines))
+}
+
+test "news has only what a change affected" {
+  start = arena_with(["place stall s 20 0 1 1"])
+  expect news_of(start, ["move s 21 0"]) == "change 5 ann\nthing stall s 21 0 1 1 ann\nend\n"
+  expect news_of(start, ["remove s"]) == "change 5 ann\nremoved s\nend\n"
+  expect news_of(start, ["lane-width 5"])
+    == "change 5 ann\nfield 40 30\nlane-width 5\nflow-rate 66\nend\n"
+}
+
+test "a narrowed exit is reported, even if no crowd is held up there" {
+  spare = arena_with(["move main 5 10 1 3", "place gate west 0 0 1 3"])
+  lines = news_of(spare, ["move west 0 0 1 2"]).lines().filter(line => line.starts_with("narrowed"))
+  expect lines == ["narrowed west from 3 to 2 by ann"]
+}
+
+expect not news_of(arena_with([]), ["flow-rate 1"]).contains("narrowed")
+expect news_of([], ["field 9 9", "field 8 8"]).starts_with("plan 2\n")
