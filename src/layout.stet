@@ -10,9 +10,12 @@ pub type LaneWidth = Int where 1 <= it <= 20
 // How many people pass through one metre of width in a minute.
 pub type FlowRate = Int where 1 <= it <= 1000
 
-pub type Change =
+pub type Placement =
   | place(Name, Kind, Rect)
   | move(Name, x: Coordinate, y: Coordinate, new_extent: Extent?)
+
+pub type Change =
+  | put(Placement)
   | remove(Name)
   | set_min_flow(Name, Target?)
   | set_max_walk(Name, Target?)
@@ -43,7 +46,7 @@ pub Layout is store.Row
 
 pub fn Layout.new() -> Layout { Layout {} }
 
-fn Layout.thing(self, name: Name) -> Thing fails Refusal {
+pub fn Layout.thing(self, name: Name) -> Thing fails Refusal {
   @things.get(name) else fail Refusal.missing(name)
 }
 
@@ -61,8 +64,8 @@ pub fn Layout.all_of(self, kind: Kind) -> List<(Name, Thing)> {
 pub fn Layout.apply(edit self, change: Change, organizer: Name) fails Refusal {
   stamp = Stamp { organizer, revision: @revision + 1 }
   match change {
-    :place(name, kind, rect) => @place(name, Thing { kind, rect, placed: stamp })
-    :move(name, x, y, new_extent) => {
+    :put(:place(name, kind, rect)) => @place(name, Thing { kind, rect, placed: stamp })
+    :put(:move(name, x, y, new_extent)) => {
       thing = @thing(name)
       @put(name, Thing { ..thing, rect: thing.rect.moved(x, y, new_extent), placed: stamp })
     }

@@ -1,7 +1,7 @@
 // These tests run the real main on a simulated network, disk and clock.
 import tasks
 import server/scenarios {
-  power_loss, send_sigterm, set_disk_fault, start, write_bytes, write_bytes_until,
+  close, power_loss, send_sigterm, set_disk_fault, start, write_bytes, write_bytes_until,
 }
 
 with scenarios
@@ -208,5 +208,48 @@ test "a shutdown doesn't wait for those who are watching" {
     send_sigterm()
     expect since.exit_codes() == [0] and scenarios.checkpoint().at - since.at < 1000
     expect listen("ann") == "bye shutdown\n"
+  })
+}
+
+// ## Drags
+
+fn outlines_in(news: Str) -> List<Text> {
+  news.lines().filter(line => line.starts_with("outline")).map(line => copy line)
+}
+
+test "others see a drag as an outline, and nothing moves until it's dropped" {
+  with_server(() => {
+    lay_out(["place stall tacos 1 1 4 3"])
+    for x in [5, 6] { expect ask("ann", "drag move tacos {x} 1") == "ok 1" }
+    expect outlines_in(listen("bo"))
+      == ["outline 1 ann stall tacos 5 1 4 3", "outline 1 ann stall tacos 6 1 4 3"]
+
+    greeting = send("cy", "hello cy-0123456789abcdef")
+    expect greeting.contains(
+      "thing stall tacos 1 1 4 3 ann\nend\noutline 1 ann stall tacos 6 1 4 3\n"
+    )
+
+    expect ask("ann", "drop") == "ok 2"
+    expect listen("bo") == "change 2 ann\nthing stall tacos 6 1 4 3 ann\nend\noutline-gone 1\n"
+    expect ask("ann", "drop") == "error not-dragging"
+  })
+}
+
+test "an outline goes when its drag is canceled or its connection is lost" {
+  with_server(() => {
+    expect ask("ann", "drag place fence f 0 0 9 1") == "ok 1"
+    if each(true, false) { expect ask("ann", "cancel") == "ok" } else { close("ann") }
+    expect outlines_in(listen("bo")) == ["outline 1 ann fence f 0 0 9 1", "outline-gone 1"]
+    expect send("bo", "show") == "plan 0\nfield 100 60\nlane-width 4\nflow-rate 66\nend\nok"
+  })
+}
+
+test "an outline reserves no ground, and a drop is judged by what's there by then" {
+  with_server(() => {
+    expect ask("ann", "drag move tacos 5 5") == "error missing tacos"
+    expect ask("ann", "drag place stall tacos 5 5 2 2") == "ok 1"
+    expect ask("bo", "place stall beer 6 6 2 2") == "ok 1"
+    expect ask("ann", "drop") == "error overlaps beer"
+    expect outlines_in(listen("bo")) == ["outline-gone 1"]
   })
 }

@@ -1,9 +1,9 @@
 // Reads a client's line as a request.
 import ./geometry { Coordinate, Extent, Field, Length, Rect }
-import ./layout { Change, FlowRate, LaneWidth }
+import ./layout { Change, FlowRate, LaneWidth, Placement }
 import ./things { Kind, Name, Target }
 
-pub type Request = show | change(Change)
+pub type Request = show | change(Change) | drag(Placement) | drop | cancel
 
 // An `unknown` line may be some other protocol's. The rest are mistakes in one of our commands.
 pub type BadLine = unknown | usage | name | kind | number
@@ -19,12 +19,30 @@ pub fn parse(line: [u8]) -> Request fails BadLine {
   words = text.words().list()
   match words {
     ["show"] => :show
-    ["show", ..] => fail BadLine.usage
+    ["drag", ..] => :drag(parse_placement(words[1..]))
+    ["drop"] => :drop
+    ["cancel"] => :cancel
+    ["show" | "drop" | "cancel", ..] => fail BadLine.usage
     else => :change(parse_change(words))
   }
 }
 
 fn parse_change(words: [Str]) -> Change fails BadLine {
+  match words {
+    ["place" | "move", ..] => :put(parse_placement(words))
+    ["remove", name] => :remove(parse_name(name))
+    ["target", name, "flow", value] => :set_min_flow(parse_name(name), parse_target(value))
+    ["target", name, "walk", value] => :set_max_walk(parse_name(name), parse_target(value))
+    ["field", width, height] =>
+      :resize_field(Field { width: length(width), height: length(height) })
+    ["lane-width", width] => :set_lane_width(LaneWidth.of(number(width)) else fail BadLine.number)
+    ["flow-rate", rate] => :set_flow_rate(FlowRate.of(number(rate)) else fail BadLine.number)
+    ["remove" | "target" | "field" | "lane-width" | "flow-rate", ..] => fail BadLine.usage
+    else => fail BadLine.unknown
+  }
+}
+
+fn parse_placement(words: [Str]) -> Placement fails BadLine {
   match words {
     ["place", kind, name, x, y, width, height] => {
       rect = Rect {
@@ -41,16 +59,7 @@ fn parse_change(words: [Str]) -> Change fails BadLine {
       extent = Extent { width: length(width), height: length(height) }
       :move(parse_name(name), coordinate(x), coordinate(y), extent)
     }
-    ["remove", name] => :remove(parse_name(name))
-    ["target", name, "flow", value] => :set_min_flow(parse_name(name), parse_target(value))
-    ["target", name, "walk", value] => :set_max_walk(parse_name(name), parse_target(value))
-    ["field", width, height] =>
-      :resize_field(Field { width: length(width), height: length(height) })
-    ["lane-width", width] => :set_lane_width(LaneWidth.of(number(width)) else fail BadLine.number)
-    ["flow-rate", rate] => :set_flow_rate(FlowRate.of(number(rate)) else fail BadLine.number)
-    ["place" | "move" | "remove" | "target" | "field" | "lane-width" | "flow-rate", ..] =>
-      fail BadLine.usage
-    else => fail BadLine.unknown
+    else => fail BadLine.usage
   }
 }
 

@@ -1,7 +1,10 @@
 expect parse(" show ") == :show
 
 expect parse("place stall tacos 1 2 3 4")
-  == :change(:place("tacos", :stall, Rect { x: 1, y: 2, width: 3, height: 4 }))
+  == :change(:put(:place("tacos", :stall, Rect { x: 1, y: 2, width: 3, height: 4 })))
+
+expect parse("drag move tacos 1 2") == :drag(:move("tacos", 1, 2, none))
+expect parse("drag remove tacos") fails BadLine.usage
 
 expect parse("place tent tacos 1 2 3 4") fails BadLine.kind
 expect parse("place stall Tacos! 1 2 3 4") fails BadLine.name

@@ -1,10 +1,13 @@
-// What the connected organizers share: the latest survey, and a feed of news. None of it is saved.
+// What the connected organizers share: the latest survey, the drags under way, and a feed of news.
+// None of it is saved.
 //
 // There's one feed for everyone, so all hear the same news in the same order. Each connection keeps
 // its own place in it, so a slow one holds nobody up.
-import shared_state { Queue, SharedState, Tx, Visitor }
+import shared_state { Queue, SharedState, Table, Tx, Visitor }
 import tasks
+import ./drags { Outline }
 import ./survey { Survey }
+import ./wording
 
 // Older news is dropped. A client that still needed it is sent the whole plan instead.
 const max_feed_size = 1 << 20
@@ -18,9 +21,14 @@ pub type Room {
   pub readonly feed_end: Int = 0,  // how many items there have ever been
   feed: Queue<Text> = Queue(),
   feed_size: Int = 0,  // in bytes
+  drags: Table<Int, Outline> = Table(),
+  drags_begun: Int = 0,
 }
 
-fn Room.visit_tables(edit self, edit visitor: Visitor) { @feed.visit(edit visitor) }
+fn Room.visit_tables(edit self, edit visitor: Visitor) {
+  @feed.visit(edit visitor)
+  @drags.visit(edit visitor)
+}
 
 pub fn new(take first_survey: Survey) -> SharedState<Room> {
   shared_state.new(Room { survey: Frozen.of(first_survey) }, Room.visit_tables)
@@ -45,7 +53,39 @@ pub fn Room.news_since(self, place: Int) -> Text? {
   news
 }
 
-pub fn Room.show_survey(edit self, edit tx: Tx, latest: Frozen<Survey>, news: Str) {
+// Without news of how the survey differs from the last, everyone is sent the whole plan.
+pub fn Room.show_survey(edit self, edit tx: Tx, latest: Frozen<Survey>, news: Text?) {
   @survey = latest
-  @announce(edit tx, news)
+  @announce(edit tx, news else "")
+  if news is none {
+    @feed.retain(_ => false)
+    @feed_size = 0
+  }
+}
+
+// ## Drags
+
+// Returns the new drag's id.
+pub fn Room.begin_drag(edit self, edit tx: Tx, outline: Outline) -> Int {
+  @drags_begun += 1
+  @move_drag(edit tx, @drags_begun, outline)
+  @drags_begun
+}
+
+pub fn Room.move_drag(edit self, edit tx: Tx, id: Int, outline: Outline) {
+  @drags.put(id, outline)
+  @announce(edit tx, wording.outline_line(id, outline))
+}
+
+pub fn Room.end_drag(edit self, edit tx: Tx, id: Int) {
+  if not @drags.has(id) { return }
+  @drags.remove(id)
+  @announce(edit tx, wording.outline_gone_line(id))
+}
+
+pub fn Room.outline(self, id: Int) -> Outline { @drags.at(id) }
+
+// What a newcomer has to be told of the drags under way.
+pub fn Room.drag_lines(self) -> Text {
+  @drags.keys().sorted().map(id => wording.outline_line(id, @drags.at(id))).join("")
 }

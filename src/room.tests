@@ -15,3 +15,10 @@ test "the feed drops its oldest news, and says so to a reader who needed it" {
   expect hall.news_since(2) is none
   expect hall.news_since(3)?.size == max_feed_size + 1
 }
+
+test "after a survey with no news, every reader needs the whole plan" {
+  var hall = empty_room(), tx = Tx.for_test()
+  hall.announce(edit tx, "a")
+  hall.show_survey(edit tx, hall.survey, none)
+  expect hall.news_since(1) is none and hall.news_since(hall.feed_end) == ""
+}

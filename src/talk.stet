@@ -1,15 +1,12 @@
 // Handles one connection: it answers each line, and passes on the news.
 import net
-import shared_state
 import server/auth_throttle
 import server/config
 import server/listener
-import ./changes
-import ./layout { Change }
-import ./protocol { Request }
-import ./room { Shared }
+import ./protocol
+import ./room
+import ./sessions { Session }
 import ./things { Name }
-import ./wording
 
 const max_line_size = 1024
 
@@ -40,18 +37,13 @@ fn sign_in(edit connection: listener.Connection, tokens: config.Tokens) -> Name?
 pub fn handle_connection(edit connection: listener.Connection, tokens: config.Tokens) {
   organizer = sign_in(edit connection, tokens) else return
   connection.idle_timeout = forever  // An organizer may only watch. TCP keepalive drops a dead one.
-  var session = Session { organizer }
-  session.send_plan(edit connection)
-  connection.send("ok {organizer}\n")
+  var session = Session(organizer)
+  connection.send("{session.news_and_plan()}ok {organizer}\n")
   loop {
-    session.send_news(edit connection)
+    connection.send(session.news())
     connection.mark_idle()
-    place = session.place_in_feed
-    line = connection.read_line_or(
-      max_line_size,
-      room.news_added,
-      () => shared_state.read(Shared, hall => hall.feed_end > place),
-    ) else continue
+    line = connection.read_line_or(max_line_size, room.news_added, () => session.has_news())
+      else continue
 
     request = protocol.parse(line) catch protocol.BadLine(problem) {
       connection.send("error bad-line {problem.name}\n")
@@ -61,48 +53,9 @@ pub fn handle_connection(edit connection: listener.Connection, tokens: config.To
       continue
     }
 
-    // A reply comes after the news that its request caused.
-    reply = session.answer(edit connection, request)
-    session.send_news(edit connection)
-    connection.send("{reply}\n")
+    connection.flush()  // A change may have to wait its turn, and earlier replies shouldn't.
+    connection.send(session.answer(request))
   }
-}
-
-type Session { organizer: Name, place_in_feed: Int = 0 }
-
-fn Session.answer(edit self, edit connection: listener.Connection, request: Request) -> Text {
-  match request {
-    :show => {
-      @send_news(edit connection)
-      @send_plan(edit connection)
-      "ok"
-    }
-    :change(change) => @make_change(edit connection, change)
-  }
-}
-
-fn Session.make_change(self, edit connection: listener.Connection, change: Change) -> Text {
-  connection.flush()
-  match changes.make(change, @organizer) {
-    :saved(revision) => "ok {revision}"
-    :refused(refusal) => "error {wording.refusal_words(refusal)}"
-    :not_saved => "error not-saved"
-    :maybe_saved => "error maybe-saved"
-  }
-}
-
-fn Session.send_plan(edit self, edit connection: listener.Connection) {
-  (latest, feed_end) = shared_state.read(Shared, hall => (hall.survey, hall.feed_end))
-  @place_in_feed = feed_end
-  connection.send(wording.whole_plan(latest))
-}
-
-fn Session.send_news(edit self, edit connection: listener.Connection) {
-  place = @place_in_feed
-  (found, feed_end) = shared_state.read(Shared, hall => (hall.news_since(place), hall.feed_end))
-  news = found else return @send_plan(edit connection)
-  @place_in_feed = feed_end
-  connection.send(news)
 }
 
 pub fn send_goodbye(socket: net.Conn, reason: listener.EndReason) {

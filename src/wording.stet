@@ -1,4 +1,5 @@
 // The lines that the server sends.
+import ./drags { Outline }
 import ./geometry { Rect }
 import ./refusal { Refusal }
 import ./survey { Survey }
@@ -90,12 +91,16 @@ fn differences(before: Survey, after: Survey, organizer: Name) -> Text {
   text
 }
 
-// If more than one change lies between the two, nobody can be named, so this is the whole plan.
-pub fn change_news(before: Survey, after: Survey) -> Text {
+// Returns none if more than one change lies between the two, since then nobody can be named.
+pub fn change_news(before: Survey, after: Survey) -> Text? {
   revision = after.layout.revision
-  if revision == before.layout.revision + 1 and after.layout.changed_by is some(organizer) {
-    "change {revision} {organizer}\n{differences(before, after, organizer)}end\n"
-  } else {
-    whole_plan(after)
-  }
+  if revision != before.layout.revision + 1 { return none }
+  organizer = after.layout.changed_by else panic("a change has an author")
+  "change {revision} {organizer}\n{differences(before, after, organizer)}end\n"
 }
+
+pub fn outline_line(id: Int, outline: Outline) -> Text {
+  "outline {id} {outline.organizer} {outline.kind.name} {outline.name} {rect_words(outline.rect)}\n"
+}
+
+pub fn outline_gone_line(id: Int) -> Text { "outline-gone {id}\n" }

@@ -1,0 +1,96 @@
+// One signed-in connection: what it has heard so far, what it's dragging, and what it's answered.
+import shared_state
+import ./changes
+import ./drags
+import ./layout { Change, Placement }
+import ./protocol { Request }
+import ./room { Shared }
+import ./things { Name }
+import ./wording
+
+pub type Session { organizer: Name, place_in_feed: Int, drag: Drag? = none }
+
+// However the drag ends, even with its connection, its outline goes.
+unique type Drag { id: Int } cleanup end_drag(id)
+
+fn end_drag(id: Int) {
+  shared_state.change(Shared, (hall, tx) => hall.end_drag(edit tx, id))
+}
+
+pub fn Session.new(organizer: Name) -> Session {
+  Session { organizer, place_in_feed: shared_state.read(Shared, hall => hall.feed_end) }
+}
+
+pub fn Session.has_news(self) -> Bool {
+  place = @place_in_feed
+  shared_state.read(Shared, hall => hall.feed_end > place)
+}
+
+// Returns what the client hasn't heard yet, or the whole plan if it has fallen too far behind.
+pub fn Session.news(edit self) -> Text { @take_news() else whole_plan() }
+
+pub fn Session.news_and_plan(edit self) -> Text {
+  news = @take_news() else ""
+  news + whole_plan()  // Nothing here waits, so the plan is the one that the news led up to.
+}
+
+fn Session.take_news(edit self) -> Text? {
+  place = @place_in_feed
+  (news, feed_end) = shared_state.read(Shared, hall => (hall.news_since(place), hall.feed_end))
+  @place_in_feed = feed_end
+  news
+}
+
+fn whole_plan() -> Text {
+  (latest, drag_lines) = shared_state.read(Shared, hall => (hall.survey, hall.drag_lines()))
+  wording.whole_plan(latest) + drag_lines
+}
+
+// Returns the news so far, including any that the request caused, and then the reply.
+pub fn Session.answer(edit self, request: Request) -> Text {
+  reply = match request {
+    :show => return "{@news_and_plan()}ok\n"
+    :change(change) => @make_change(change)
+    :drag(placement) => @drag_to(placement)
+    :drop => @drop()
+    :cancel => {
+      @drag = none
+      "ok"
+    }
+  }
+
+  "{@news()}{reply}\n"
+}
+
+fn Session.make_change(self, change: Change) -> Text {
+  match changes.make(change, @organizer) {
+    :saved(revision) => "ok {revision}"
+    :refused(refusal) => "error {wording.refusal_words(refusal)}"
+    :not_saved => "error not-saved"
+    :maybe_saved => "error maybe-saved"
+  }
+}
+
+fn Session.drag_to(edit self, placement: Placement) -> Text {
+  latest = shared_state.read(Shared, hall => hall.survey)
+  outline = drags.outline_of(placement, @organizer, latest.layout) catch refusal {
+    return "error {wording.refusal_words(refusal)}"
+  }
+
+  if @drag?.id is some(id) {
+    shared_state.change(Shared, (hall, tx) => hall.move_drag(edit tx, id, outline))
+    return "ok {id}"
+  }
+
+  id = shared_state.change(Shared, (hall, tx) => hall.begin_drag(edit tx, outline))
+  @drag = Drag { id }
+  "ok {id}"
+}
+
+// The drag ends whether or not its change is accepted.
+fn Session.drop(edit self) -> Text {
+  id = @drag?.id else return "error not-dragging"
+  reply = @make_change(shared_state.read(Shared, hall => hall.outline(id).drop()))
+  @drag = none
+  reply
+}
