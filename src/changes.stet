@@ -1,9 +1,11 @@
 // Saves each change, measures its effect and tells everyone.
+import cores
 import error
 import semaphore
 import shared_state
 import tasks
 import server/rules
+import ./conflicts { Explanation }
 import ./layout { Change }
 import ./refusal { Refusal }
 import ./room { Shared }
@@ -15,7 +17,7 @@ import ./wording
 // One change is saved and announced before the next begins, so each effect has one author.
 pub shared port Turn = semaphore.Semaphore
 
-pub type Outcome = saved(revision: Int) | refused(Refusal) | not_saved | maybe_saved
+pub type Outcome = saved(revision: Int) | refused(Explanation) | not_saved | maybe_saved
 
 // Returns once the change is on disk and in the feed. The store runs changes one after another, so
 // each is judged with all that came before it, and not against what its author happened to see.
@@ -39,7 +41,7 @@ fn save(change: Change, organizer: Name) -> Outcome {
     (state, _) => state.plan.apply(change, organizer),
   ) catch e {
     match e {
-      Refusal(refusal) => return :refused(refusal)
+      Refusal(refusal) => return :refused(report_refusal(change, organizer, refusal))
       error.Error(failure) => {
         Log.line("can't save a change: {failure}")
         return if failure.had_no_effect() { :not_saved } else { :maybe_saved }
@@ -48,6 +50,19 @@ fn save(change: Change, organizer: Name) -> Outcome {
   }
 
   :saved(revision)
+}
+
+// Everyone hears of a change that would have been unsafe, since it may take two teams to settle.
+fn report_refusal(change: Change, organizer: Name, refusal: Refusal) -> Explanation {
+  current = database.state().plan.layout
+  explanation = cores.compute(() => conflicts.explain(current, change, organizer, refusal))
+    else Explanation { refusal, conflict: none }
+  if refusal.is_about_safety() {
+    news = wording.refused_line(organizer, explanation)
+    shared_state.change(Shared, (hall, tx) => hall.announce(edit tx, news))
+  }
+
+  explanation
 }
 
 fn shown_revision() -> Int {

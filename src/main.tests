@@ -123,7 +123,8 @@ test "of two moves that together cut off an exit, exactly one is accepted" {
       tasks.all(() => ask("ann", "move tacos 10 0"), () => ask("bo", "move beer 10 8"))
     })
 
-    expect [anns, bos].sorted() == ["error cuts-off east main", "ok 7"]
+    expect (anns == "ok 7" and bos == "error cuts-off east main with tacos:ann")
+      or (bos == "ok 7" and anns == "error cuts-off east main with beer:bo")
     plan = send("ann", "show")
     expect plan.contains("tacos 10 0") == anns.ends_with("ok 7")
     expect plan.contains("beer 10 8") == bos.ends_with("ok 7")
@@ -153,6 +154,15 @@ test "everyone hears at once whose change narrowed an exit" {
 
       """
     expect bos == anns + "ok 6"
+  })
+}
+
+test "everyone hears whose change would have blocked a lane, but not of a mere overlap" {
+  with_server(() => {
+    lay_out(["place gate east 99 10 1 6", "place aid post 0 0 3 3", "place fence wall 50 0 1 54"])
+    expect ask("bo", "place stall beer 50 53 2 3") == "error overlaps wall"
+    expect ask("bo", "place stall beer 50 54 2 3") == "error blocks-lane post with wall:ann"
+    expect listen("ann") == "refused bo blocks-lane post with wall:ann\n"
   })
 }
 

@@ -12,3 +12,8 @@ pub type Refusal =
   | no_exit(crowd: Name)
   | cuts_off(gate: Name, crowd: Name)
   | blocks_lane(post: Name)
+
+// Whether the change fits on the field, but would leave people without a way out or without help.
+pub fn Refusal.is_about_safety(self) -> Bool {
+  self is :no_exit(_) | :cuts_off(_, _) | :blocks_lane(_)
+}

@@ -34,7 +34,7 @@ pub fn new(take first_survey: Survey) -> SharedState<Room> {
   shared_state.new(Room { survey: Frozen.of(first_survey) }, Room.visit_tables)
 }
 
-fn Room.announce(edit self, edit tx: Tx, news: Str) {
+pub fn Room.announce(edit self, edit tx: Tx, news: Str) {
   while @feed_size + news.size > max_feed_size and @feed.pop_front() is some(oldest) {
     @feed_size -= oldest.size
   }

@@ -126,6 +126,11 @@ spec fn is_safe(layout: Layout) -> Bool { has_open_exits(layout) and has_open_la
 
 // ## The checks
 
+pub fn allows(layout: Layout) -> Bool {
+  check_layout(layout) catch _ { return false }
+  true
+}
+
 // Fails if the layout cuts off an exit or blocks a lane.
 fn check_layout(layout: Layout) fails Refusal {
   claim if succeeds { is_safe(layout) }

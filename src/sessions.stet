@@ -65,7 +65,7 @@ pub fn Session.answer(edit self, request: Request) -> Text {
 fn Session.make_change(self, change: Change) -> Text {
   match changes.make(change, @organizer) {
     :saved(revision) => "ok {revision}"
-    :refused(refusal) => "error {wording.refusal_words(refusal)}"
+    :refused(explanation) => "error {wording.explanation_words(explanation)}"
     :not_saved => "error not-saved"
     :maybe_saved => "error maybe-saved"
   }

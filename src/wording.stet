@@ -1,4 +1,5 @@
 // The lines that the server sends.
+import ./conflicts { Explanation }
 import ./drags { Outline }
 import ./geometry { Rect }
 import ./refusal { Refusal }
@@ -20,6 +21,16 @@ pub fn refusal_words(refusal: Refusal) -> Text {
     :cuts_off(gate, crowd) => "cuts-off {gate} {crowd}"
     :blocks_lane(post) => "blocks-lane {post}"
   }
+}
+
+pub fn explanation_words(explanation: Explanation) -> Text {
+  words = refusal_words(explanation.refusal)
+  conflict = explanation.conflict else return words
+  "{words} with {conflict.name}:{conflict.organizer}"
+}
+
+pub fn refused_line(organizer: Name, explanation: Explanation) -> Text {
+  "refused {organizer} {explanation_words(explanation)}\n"
 }
 
 fn settings_lines(survey: Survey) -> Text {
