@@ -66,7 +66,7 @@ fn report_refusal(change: Change, organizer: Name, refusal: Refusal) -> Explanat
 }
 
 fn shown_revision() -> Int {
-  shared_state.read(Shared, hall => hall.survey.layout.revision)
+  shared_state.read(Shared, hall => hall.survey.layout().revision)
 }
 
 // Runs in the background. It follows the store, and not the connections, so it announces a change
@@ -74,7 +74,7 @@ fn shown_revision() -> Int {
 pub fn announce_all() {
   while not tasks.is_canceled() {
     before = shared_state.read(Shared, hall => hall.survey)
-    revision = before.layout.revision
+    revision = before.layout().revision
     watch = database.watch(state => state.plan.layout.revision != revision) catch _ {
       panic("watching a field that's in memory can't fail")
     }

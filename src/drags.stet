@@ -6,6 +6,9 @@ import ./things { Kind, Name }
 
 pub data Outline { organizer: Name, name: Name, kind: Kind, rect: Rect, is_new: Bool }
 
+// What dropping this outline would do to this revision of the plan, as it was announced.
+pub data Preview { outline: Outline, revision: Int, news: Text }
+
 pub fn outline_of(placement: Placement, organizer: Name, current: Layout) -> Outline fails Refusal {
   match placement {
     :place(name, kind, rect) => Outline { organizer, name, kind, rect, is_new: true }

@@ -10,6 +10,7 @@ import server/config
 import server/listener
 import server/saved_state
 import ./changes
+import ./previews
 import ./room
 import ./state { database }
 import ./survey
@@ -38,7 +39,7 @@ fn serve(address: net.Address, tokens: config.Tokens) {
     port => Console.line("listening on {address.line_with_port(port)}"),
     connection => talk.handle_connection(edit connection, tokens),
     talk.send_goodbye,
-    background: changes.announce_all,
+    background: () => { _ = tasks.all(changes.announce_all, previews.announce_all) },
   )
   if not has_listened { tasks.quit(1) }
 }

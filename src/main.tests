@@ -263,3 +263,50 @@ test "an outline reserves no ground, and a drop is judged by what's there by the
     expect outlines_in(listen("bo")) == ["outline-gone 1"]
   })
 }
+
+test "a preview shows what a drop would do, and the drop then does just that" {
+  with_server(() => {
+    lay_out_two_gaps()
+    _ = listen("bo")
+    _ = ask("ann", "drag place stall tacos 10 0 1 1")
+    effect = listen("bo")
+        .strip_prefix("outline 1 ann stall tacos 10 0 1 1\npreview 1 4 tacos 10 0 1 1\n")
+      else ""
+    expect effect.contains("narrowed main from 4 to 3 by ann\n")
+    expect send("bo", "show").contains("flow main 264 width 4\n")
+
+    expect ask("ann", "drop") == "ok 5"
+    expect listen("bo") == "change 5 ann\n{effect}outline-gone 1\n"
+  })
+}
+
+test "a harmless preview turns into a warning when someone else's move is accepted" {
+  with_server(() => {
+    lay_out_two_gaps()
+    _ = ask("ann", "drag place stall tacos 10 0 1 2")
+    expect not listen("ann").contains("refused")
+
+    expect ask("bo", "place stall beer 10 8 1 2") == "ok 5"
+    warning = "preview 1 5 tacos 10 0 1 2\nrefused ann cuts-off east main with beer:bo\nend\n"
+    expect listen("ann").ends_with(warning)
+    expect send("cy", "hello cy-0123456789abcdef").ends_with("{warning}ok cy")
+    expect ask("ann", "drop") == "error cuts-off east main with beer:bo"
+  })
+}
+
+test "of two drops that together block a lane, exactly one is accepted" {
+  with_server(() => {
+    lay_out([
+      "field 30 12",
+      "place gate east 29 4 1 4",
+      "place aid post 0 0 2 2",
+      "place fence wall 15 4 1 4",
+    ])
+    _ = ask("ann", "drag place stall tacos 15 0 1 1")
+    _ = ask("bo", "drag place stall beer 15 11 1 1")
+    (anns, bos) =
+      simulate(only: [], () => tasks.all(() => ask("ann", "drop"), () => ask("bo", "drop")))
+    expect (anns == "ok 5" and bos == "error blocks-lane post with tacos:ann")
+      or (bos == "ok 5" and anns == "error blocks-lane post with beer:bo")
+  })
+}

@@ -5,7 +5,7 @@
 // its own place in it, so a slow one holds nobody up.
 import shared_state { Queue, SharedState, Table, Tx, Visitor }
 import tasks
-import ./drags { Outline }
+import ./drags { Outline, Preview }
 import ./survey { Survey }
 import ./wording
 
@@ -21,8 +21,16 @@ pub type Room {
   pub readonly feed_end: Int = 0,  // how many items there have ever been
   feed: Queue<Text> = Queue(),
   feed_size: Int = 0,  // in bytes
-  drags: Table<Int, Outline> = Table(),
+  drags: Table<Int, Drag> = Table(),
   drags_begun: Int = 0,
+}
+
+// Drags take turns at being previewed. `waiting_since` is a place in the feed.
+data Drag {
+  outline: Outline,
+  waiting_since: Int,
+  preview: Preview? = none,
+  is_dropped: Bool = false,
 }
 
 fn Room.visit_tables(edit self, edit visitor: Visitor) {
@@ -73,7 +81,7 @@ pub fn Room.begin_drag(edit self, edit tx: Tx, outline: Outline) -> Int {
 }
 
 pub fn Room.move_drag(edit self, edit tx: Tx, id: Int, outline: Outline) {
-  @drags.put(id, outline)
+  @drags.get_or_insert(id, Drag { outline, waiting_since: @feed_end }).outline = outline
   @announce(edit tx, wording.outline_line(id, outline))
 }
 
@@ -83,9 +91,46 @@ pub fn Room.end_drag(edit self, edit tx: Tx, id: Int) {
   @announce(edit tx, wording.outline_gone_line(id))
 }
 
-pub fn Room.outline(self, id: Int) -> Outline { @drags.at(id) }
+// Returns the outline, which stays in view while its change is made. It gets no more previews,
+// since they'd find the thing in its own way.
+pub fn Room.drop_drag(edit self, id: Int) -> Outline {
+  edit drag = @drags.at_to_edit(id)
+  drag.is_dropped = true
+  drag.outline
+}
+
+// Of the drags whose previews are out of date, the one that has waited longest.
+pub fn Room.next_to_preview(self) -> (Int, Outline)? {
+  revision = @survey.layout().revision
+  stale = @drags.keys_where((_, drag) => {
+    not drag.is_dropped
+      and not (drag.preview is some(last)
+        and last.outline == drag.outline
+        and last.revision == revision)
+  })
+
+  id = try stale.min_by(id => @drags.at(id).waiting_since)
+  (id, @drags.at(id).outline)
+}
+
+// A preview is dropped if its drag has ended or the plan has changed. It's still shown if the
+// outline has only moved on, or a drag that never paused would never get one.
+pub fn Room.show_preview(edit self, edit tx: Tx, id: Int, preview: Preview) {
+  if not @drags.has(id) or preview.revision != @survey.layout().revision { return }
+  @announce(edit tx, preview.news)
+  @drags.put(id, Drag { ..@drags.at(id), waiting_since: @feed_end, preview })
+}
 
 // What a newcomer has to be told of the drags under way.
 pub fn Room.drag_lines(self) -> Text {
-  @drags.keys().sorted().map(id => wording.outline_line(id, @drags.at(id))).join("")
+  var text = ""
+  for id in @drags.keys().sorted() {
+    drag = @drags.at(id)
+    text.add(wording.outline_line(id, drag.outline))
+    if drag.preview is some(last) and last.revision == @survey.layout().revision {
+      text.add(last.news)
+    }
+  }
+
+  text
 }

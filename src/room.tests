@@ -1,3 +1,4 @@
+import ./geometry { Rect }
 import ./samples { survey_of }
 
 fn empty_room() -> Room { Room { survey: Frozen.of(survey_of([])) } }
@@ -21,4 +22,44 @@ test "after a survey with no news, every reader needs the whole plan" {
   hall.announce(edit tx, "a")
   hall.show_survey(edit tx, hall.survey, none)
   expect hall.news_since(1) is none and hall.news_since(hall.feed_end) == ""
+}
+
+fn outline_at(x: Int) -> Outline {
+  Outline {
+    organizer: "ann",
+    name: "s",
+    kind: :stall,
+    rect: Rect { x, y: 0, width: 1, height: 1 },
+    is_new: true,
+  }
+}
+
+test "a drag that never pauses still gets previews, and doesn't starve another" {
+  var hall = empty_room(), tx = Tx.for_test()
+  busy = hall.begin_drag(edit tx, outline_at(0))
+  other = hall.begin_drag(edit tx, outline_at(9))
+  expect hall.next_to_preview() == (busy, outline_at(0))
+
+  hall.move_drag(edit tx, busy, outline_at(1))
+  place = hall.feed_end
+  hall.show_preview(edit tx, busy, Preview { outline: outline_at(0), revision: 0, news: "late" })
+  expect hall.news_since(place) == "late"
+  expect hall.next_to_preview() == (other, outline_at(9))
+
+  hall.show_preview(edit tx, other, Preview { outline: outline_at(9), revision: 0, news: "" })
+  expect hall.next_to_preview() == (busy, outline_at(1))
+}
+
+test "a preview of an older plan, or of a drag that has ended, isn't shown" {
+  var hall = empty_room(), tx = Tx.for_test()
+  id = hall.begin_drag(edit tx, outline_at(0))
+  if each(true, false) {
+    hall.end_drag(edit tx, id)
+  } else {
+    hall.show_survey(edit tx, Frozen.of(survey_of(["field 9 9"])), "")
+  }
+
+  place = hall.feed_end
+  hall.show_preview(edit tx, id, Preview { outline: outline_at(0), revision: 0, news: "stale" })
+  expect hall.feed_end == place
 }

@@ -73,7 +73,7 @@ fn Session.make_change(self, change: Change) -> Text {
 
 fn Session.drag_to(edit self, placement: Placement) -> Text {
   latest = shared_state.read(Shared, hall => hall.survey)
-  outline = drags.outline_of(placement, @organizer, latest.layout) catch refusal {
+  outline = drags.outline_of(placement, @organizer, latest.layout()) catch refusal {
     return "error {wording.refusal_words(refusal)}"
   }
 
@@ -90,7 +90,8 @@ fn Session.drag_to(edit self, placement: Placement) -> Text {
 // The drag ends whether or not its change is accepted.
 fn Session.drop(edit self) -> Text {
   id = @drag?.id else return "error not-dragging"
-  reply = @make_change(shared_state.read(Shared, hall => hall.outline(id).drop()))
+  outline = shared_state.change(Shared, (hall, _) => hall.drop_drag(id))
+  reply = @make_change(outline.drop())
   @drag = none
   reply
 }

@@ -12,7 +12,7 @@ import ./things { Name }
 pub data Passage { width: Int, pinches: List<Pinch> }
 
 pub data Survey {
-  layout: Layout,
+  plan: SafeLayout,
   // from each crowd area to all gates, and from all of them to each gate
   passages: Map<Name, Passage>,
   walks: Map<Name, Int>,  // from each crowd area's worst spot to the gate that's nearest to it
@@ -22,7 +22,7 @@ pub data Survey {
 pub fn of(plan: SafeLayout) -> Survey {
   layout = plan.layout
   lanes = routes.find_lanes(layout) catch _ { panic("a safe layout has its lanes") }
-  var survey = Survey { layout, passages: Map(), walks: Map(), lanes }
+  var survey = Survey { plan, passages: Map(), walks: Map(), lanes }
   ground = Grid.for_walking(layout)
   crowds = layout.all_of(:crowd).map(((name, crowd)) => (name, ground.cells_in(crowd.rect)))
   gates = layout.all_of(:gate).map(((name, gate)) => (name, ground.cells_in(gate.rect)))
@@ -50,4 +50,8 @@ pub fn of(plan: SafeLayout) -> Survey {
   survey
 }
 
-pub fn Survey.people_per_minute(self, passage: Passage) -> Int { passage.width * @layout.flow_rate }
+pub fn Survey.layout(self) -> read Layout { @plan.layout }
+
+pub fn Survey.people_per_minute(self, passage: Passage) -> Int {
+  passage.width * @layout().flow_rate
+}

@@ -34,7 +34,7 @@ pub fn refused_line(organizer: Name, explanation: Explanation) -> Text {
 }
 
 fn settings_lines(survey: Survey) -> Text {
-  layout = survey.layout
+  layout = survey.layout()
   "field {layout.field.width} {layout.field.height}\n"
     + "lane-width {layout.lane_width}\n"
     + "flow-rate {layout.flow_rate}\n"
@@ -47,7 +47,7 @@ fn verdict(target: Target?, is_met: fn(Target) -> Bool) -> Text {
 
 // A thing's own line, and then all that was measured of it.
 fn thing_lines(survey: Survey, name: Name) -> Text {
-  all_things = survey.layout.things
+  all_things = survey.layout().things
   thing = all_things[name]
   var text = "thing {thing.kind.name} {name} {rect_words(thing.rect)} {thing.placed.organizer}\n"
   if survey.passages.get(name) is some(passage) {
@@ -74,23 +74,25 @@ fn thing_lines(survey: Survey, name: Name) -> Text {
 }
 
 pub fn whole_plan(survey: Survey) -> Text {
-  var text = "plan {survey.layout.revision}\n{settings_lines(survey)}"
-  for name in survey.layout.things.keys().sorted() { text.add(thing_lines(survey, name)) }
+  var text = "plan {survey.layout().revision}\n{settings_lines(survey)}"
+  for name in survey.layout().things.keys().sorted() { text.add(thing_lines(survey, name)) }
   text + "end\n"
 }
 
 // Tells a client that has `before` all that's different in `after`, and which ways out are
 // narrower.
-fn differences(before: Survey, after: Survey, organizer: Name) -> Text {
+pub fn differences(before: Survey, after: Survey, organizer: Name) -> Text {
   var text = ""
   if settings_lines(after) != settings_lines(before) { text.add(settings_lines(after)) }
-  for name, _ in before.layout.things {
-    if not after.layout.things.has(name) { text.add("removed {name}\n") }
+  for name, _ in before.layout().things {
+    if not after.layout().things.has(name) { text.add("removed {name}\n") }
   }
 
-  for name in after.layout.things.keys().sorted() {
+  for name in after.layout().things.keys().sorted() {
     lines = thing_lines(after, name)
-    if not before.layout.things.has(name) or lines != thing_lines(before, name) { text.add(lines) }
+    if not before.layout().things.has(name) or lines != thing_lines(before, name) {
+      text.add(lines)
+    }
   }
 
   for name, passage in after.passages {
@@ -104,9 +106,9 @@ fn differences(before: Survey, after: Survey, organizer: Name) -> Text {
 
 // Returns none if more than one change lies between the two, since then nobody can be named.
 pub fn change_news(before: Survey, after: Survey) -> Text? {
-  revision = after.layout.revision
-  if revision != before.layout.revision + 1 { return none }
-  organizer = after.layout.changed_by else panic("a change has an author")
+  revision = after.layout().revision
+  if revision != before.layout().revision + 1 { return none }
+  organizer = after.layout().changed_by else panic("a change has an author")
   "change {revision} {organizer}\n{differences(before, after, organizer)}end\n"
 }
 
@@ -115,3 +117,7 @@ pub fn outline_line(id: Int, outline: Outline) -> Text {
 }
 
 pub fn outline_gone_line(id: Int) -> Text { "outline-gone {id}\n" }
+
+pub fn preview_news(id: Int, outline: Outline, revision: Int, effect: Str) -> Text {
+  "preview {id} {revision} {outline.name} {rect_words(outline.rect)}\n{effect}end\n"
+}
