@@ -221,6 +221,13 @@ test "a shutdown doesn't wait for those who are watching" {
   })
 }
 
+test "the map is of the latest plan" {
+  with_server(() => {
+    lay_out(["field 3 2", "place fence f 1 0 2 1"])
+    expect send("ann", "map") == "map 2\n|.##|\n|...|\nend\nok"
+  })
+}
+
 // ## Drags
 
 fn outlines_in(news: Str) -> List<Text> {

@@ -4,21 +4,22 @@ import ./grid { Cell, Grid }
 import ./layout { Layout }
 import ./things { Name }
 
-// One opening in a cross-section. `rect` is where it is, and `between` is the things that form it.
-pub data Pinch { width: Int, rect: Rect, between: List<Name> }
+pub type Spot = (Int, Int)  // x and y
+
+// One opening in a cross-section. It's as wide as it has spots, `rect` is the box around them, and
+// `between` is the things that form it.
+pub data Pinch { spots: List<Spot>, rect: Rect, between: List<Name> }
 
 // Returns the openings from north to south, and then from west to east.
 pub fn of(layout: Layout, ground: Grid, cut: [Cell]) -> List<Pinch> {
   groups = touching_groups(cut.map(cell => ground.position(cell)))
   pinches = groups.map(group => {
-    spots = straightened(ground, group)
-    Pinch { width: spots.size, rect: bounds(spots), between: things_around(layout, spots) }
+    spots = straightened(layout, ground, group)
+    Pinch { spots, rect: bounds(spots), between: things_around(layout, spots) }
   })
 
   pinches.sorted_by(pinch => (pinch.rect.y, pinch.rect.x))
 }
-
-type Spot = (Int, Int)
 
 // Groups the spots that touch, if only at a corner.
 fn touching_groups(spots: [Spot]) -> List<List<Spot>> {
@@ -53,10 +54,13 @@ fn bounds(spots: [Spot]) -> Rect {
 }
 
 // A cross-section may bow out of a gap, since a diagonal line takes no more cells than a straight
-// one. If there's a straight gap of the same width right by it, that's the place to show.
-fn straightened(ground: Grid, spots: [Spot]) -> List<Spot> {
+// one. If there's a straight gap of the same width right by it, that's the place to show, unless
+// the cross-section is in a gate.
+fn straightened(layout: Layout, ground: Grid, spots: [Spot]) -> List<Spot> {
   box = bounds(spots)
-  if box.width == 1 or box.height == 1 { return copy spots }
+  if layout.things.any((_, thing) => thing.kind is :gate and thing.rect.overlaps(box)) {
+    return copy spots
+  }
 
   if box.width == spots.size {
     for y in box.y - 1..=box.bottom() {

@@ -3,7 +3,7 @@ import ./geometry { Coordinate, Extent, Field, Length, Rect }
 import ./layout { Change, FlowRate, LaneWidth, Placement }
 import ./things { Kind, Name, Target }
 
-pub type Request = show | change(Change) | drag(Placement) | drop | cancel
+pub type Request = show | map | change(Change) | drag(Placement) | drop | cancel
 
 // An `unknown` line may be some other protocol's. The rest are mistakes in one of our commands.
 pub type BadLine = unknown | usage | name | kind | number
@@ -19,10 +19,11 @@ pub fn parse(line: [u8]) -> Request fails BadLine {
   words = text.words().list()
   match words {
     ["show"] => :show
+    ["map"] => :map
     ["drag", ..] => :drag(parse_placement(words[1..]))
     ["drop"] => :drop
     ["cancel"] => :cancel
-    ["show" | "drop" | "cancel", ..] => fail BadLine.usage
+    ["show" | "map" | "drop" | "cancel", ..] => fail BadLine.usage
     else => :change(parse_change(words))
   }
 }

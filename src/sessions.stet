@@ -3,8 +3,10 @@ import shared_state
 import ./changes
 import ./drags
 import ./layout { Change, Placement }
+import ./picture
 import ./protocol { Request }
 import ./room { Shared }
+import ./survey { Survey }
 import ./things { Name }
 import ./wording
 
@@ -41,6 +43,8 @@ fn Session.take_news(edit self) -> Text? {
   news
 }
 
+fn latest_survey() -> Frozen<Survey> { shared_state.read(Shared, hall => hall.survey) }
+
 fn whole_plan() -> Text {
   (latest, drag_lines) = shared_state.read(Shared, hall => (hall.survey, hall.drag_lines()))
   wording.whole_plan(latest) + drag_lines
@@ -50,6 +54,7 @@ fn whole_plan() -> Text {
 pub fn Session.answer(edit self, request: Request) -> Text {
   reply = match request {
     :show => return "{@news_and_plan()}ok\n"
+    :map => return "{@news()}{picture.draw(latest_survey())}ok\n"
     :change(change) => @make_change(change)
     :drag(placement) => @drag_to(placement)
     :drop => @drop()
@@ -72,7 +77,7 @@ fn Session.make_change(self, change: Change) -> Text {
 }
 
 fn Session.drag_to(edit self, placement: Placement) -> Text {
-  latest = shared_state.read(Shared, hall => hall.survey)
+  latest = latest_survey()
   outline = drags.outline_of(placement, @organizer, latest.layout()) catch refusal {
     return "error {wording.refusal_words(refusal)}"
   }

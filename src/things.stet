@@ -8,13 +8,13 @@ fn is_name_byte(byte: u8) -> Bool { byte is 'a'..='z' | '0'..='9' | '-' | '_' }
 
 // `aid` is a first aid post, and `crowd` is the ground that's kept for an audience. Each of those,
 // and each gate, costs a search of the whole field at every change, so there's room for fewer.
-pub table Kind | max_count: Int | stops_people: Bool | stops_vehicles: Bool {
-  stall        | 1000           | true               | true
-  fence        | 1000           | true               | true
-  stage        | 32             | true               | true
-  aid          | 32             | true               | true
-  gate         | 32             | false              | false
-  crowd        | 32             | false              | true
+pub table Kind | max_count: Int | stops_people: Bool | stops_vehicles: Bool | symbol: u8 {
+  stall        | 1000           | true               | true                 | 'S'
+  fence        | 1000           | true               | true                 | '#'
+  stage        | 32             | true               | true                 | 'T'
+  aid          | 32             | true               | true                 | '+'
+  gate         | 32             | false              | false                | 'G'
+  crowd        | 32             | false              | true                 | 'c'
 }
 
 // Who made a change, and which change it was.

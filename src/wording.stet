@@ -59,7 +59,7 @@ fn thing_lines(survey: Survey, name: Name) -> Text {
     }
 
     for pinch in passage.pinches {
-      text.add("narrowest {name} {pinch.width} at {rect_words(pinch.rect)}")
+      text.add("narrowest {name} {pinch.spots.size} at {rect_words(pinch.rect)}")
       for side in pinch.between { text.add(" {side}:{all_things[side].placed.organizer}") }
       text.add("\n")
     }
