@@ -1,7 +1,6 @@
 import graph
-import random
 import ./layout { Layout }
-import ./samples { change_of, layout_of }
+import ./samples { cluttered, layout_of }
 import ./things { Kind }
 
 fn cells_of(plan: Layout, ground: Grid, kind: Kind) -> List<Cell> {
@@ -41,25 +40,6 @@ fn plain_width(ground: Grid, is_open: [Bool], sources: [Cell], sinks: [Cell]) ->
 
   network = graph.Network.from_edges(finish + 1, edges) else panic("an edge has no node")
   network.max_flow(start, finish, List.filled(edges.size, u32(1))).total
-}
-
-fn cluttered(seed: u32) -> Layout {
-  var rng = random.new(u64(seed)), plan = layout_of(["field 24 18"])
-  gates = ["0 {rng.below(9)} 1 9", "{rng.below(12)} 17 12 1", "23 0 1 {1 + rng.below(17)}"]
-  var lines = List.filled_by(3, i => "place gate g{i} {gates[i]}")
-  for i in 0..2 + rng.below(70) {
-    (kind, side) = if i < 2 { ("crowd", 8) } else { ("stall", 3) }
-    lines.push(
-      "place {kind} n{i} {rng.below(24)} {rng.below(18)} {1 + rng.below(side)} {1 + rng.below(side)}"
-    )
-  }
-
-  // Some don't fit.
-  for line in lines {
-    plan.apply(change_of(line), "ann") catch _ {}
-  }
-
-  plan
 }
 
 test "the cross-section is as wide as the library's maximum flow, and nobody gets around it" (

@@ -25,6 +25,8 @@ fn Grid.fill(edit self, left: Int, top: Int, right: Int, bottom: Int, is_open: B
   }
 }
 
+pub fn Grid.close(edit self, x: Int, y: Int) { @fill(x, y, x + 1, y + 1, false) }
+
 // A cell is open if someone can stand in it.
 pub fn Grid.for_walking(layout: Layout) -> Grid {
   var grid = Grid.all_open(layout.field)

@@ -1,6 +1,7 @@
 // Turns the cells of a narrowest cross-section into places that an organizer can find.
+import ./flow
 import ./geometry { Rect }
-import ./grid { Cell, Grid }
+import ./grid { Cell, Grid, unreached }
 import ./layout { Layout }
 import ./things { Name }
 
@@ -11,14 +12,31 @@ pub type Spot = (Int, Int)  // x and y
 pub data Pinch { spots: List<Spot>, rect: Rect, between: List<Name> }
 
 // Returns the openings from north to south, and then from west to east.
-pub fn of(layout: Layout, ground: Grid, cut: [Cell]) -> List<Pinch> {
+pub fn narrowest_between(
+  layout: Layout,
+  ground: Grid,
+  gates: [Cell],
+  crowds: [Cell],
+) -> List<Pinch> {
+  cut = flow.narrowest(ground, gates, crowds)
   groups = touching_groups(cut.map(cell => ground.position(cell)))
-  pinches = groups.map(group => {
-    spots = straightened(layout, ground, group)
+  straight = groups.map(group => straightened(layout, ground, group))
+
+  // In clutter, the straight gap beside an opening can belong to some other way.
+  is_right =
+    straight == groups or separates(ground, straight.flat_map(spots => spots), gates, crowds)
+  pinches = (if is_right { straight } else { groups }).map(spots => {
     Pinch { spots, rect: bounds(spots), between: things_around(layout, spots) }
   })
 
   pinches.sorted_by(pinch => (pinch.rect.y, pinch.rect.x))
+}
+
+fn separates(ground: Grid, spots: [Spot], gates: [Cell], crowds: [Cell]) -> Bool {
+  var rest = copy ground
+  for (x, y) in spots { rest.close(x, y) }
+  distances = rest.distances_from(gates.filter(cell => rest.is_open[cell]))
+  crowds.all(cell => distances[cell] == unreached)
 }
 
 // Groups the spots that touch, if only at a corner.
@@ -62,21 +80,21 @@ fn straightened(layout: Layout, ground: Grid, spots: [Spot]) -> List<Spot> {
     return copy spots
   }
 
+  var lines = List<List<Spot>>()
   if box.width == spots.size {
     for y in box.y - 1..=box.bottom() {
-      row = List.filled_by(box.width + 2, i => (box.x - 1 + i, y))
-      if is_gap(ground, row) { return copy row[1..row.size - 1] }
+      lines.push(List.filled_by(box.width + 2, i => (box.x - 1 + i, y)))
     }
   }
 
   if box.height == spots.size {
     for x in box.x - 1..=box.right() {
-      column = List.filled_by(box.height + 2, i => (x, box.y - 1 + i))
-      if is_gap(ground, column) { return copy column[1..column.size - 1] }
+      lines.push(List.filled_by(box.height + 2, i => (x, box.y - 1 + i)))
     }
   }
 
-  copy spots
+  gaps = lines.filter(line => is_gap(ground, line)).map(line => copy line[1..line.size - 1])
+  gaps.first_where(gap => gap.has(spots[0])) else gaps.first() else copy spots
 }
 
 // Whether the line is closed at both ends, and open all the way between them.

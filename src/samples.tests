@@ -1,4 +1,5 @@
 // Builds layouts for tests from the protocol's own commands.
+import random
 import ./layout { Change, Layout }
 import ./protocol
 import ./safety { SafeLayout }
@@ -23,3 +24,23 @@ pub fn plan_of(lines: [Str]) -> SafeLayout {
 }
 
 pub fn survey_of(lines: [Str]) -> Survey { survey.of(plan_of(lines)) }
+
+// A small field with three gates, up to two crowds and many stalls. It may not be safe.
+pub fn cluttered(seed: u32) -> Layout {
+  var rng = random.new(u64(seed)), plan = layout_of(["field 24 18"])
+  gates = ["0 {rng.below(9)} 1 9", "{rng.below(12)} 17 12 1", "23 0 1 {1 + rng.below(17)}"]
+  var lines = List.filled_by(3, i => "place gate g{i} {gates[i]}")
+  for i in 0..2 + rng.below(70) {
+    (kind, side) = if i < 2 { ("crowd", 8) } else { ("stall", 3) }
+    lines.push(
+      "place {kind} n{i} {rng.below(24)} {rng.below(18)} {1 + rng.below(side)} {1 + rng.below(side)}"
+    )
+  }
+
+  // Some don't fit.
+  for line in lines {
+    plan.apply(change_of(line), "ann") catch _ {}
+  }
+
+  plan
+}

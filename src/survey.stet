@@ -1,7 +1,6 @@
 // Measures a layout: how wide the ways out are, how long the walks, and where the lanes run.
 import cores
-import ./flow
-import ./grid { Cell, Grid }
+import ./grid { Grid }
 import ./layout { Layout }
 import ./pinches { Pinch }
 import ./routes { Lane }
@@ -38,13 +37,13 @@ pub fn of(plan: SafeLayout) -> Survey {
 
   // This is nearly all of the work. It runs on helper threads, so the server keeps answering.
   survey.passages = Map.of_pairs(cores.map(crowds + gates, ((name, cells)) => {
-    cut = if layout.things[name].kind is :gate {
-      flow.narrowest(ground, cells, all_crowds)
+    found = if layout.things[name].kind is :gate {
+      pinches.narrowest_between(layout, ground, cells, all_crowds)
     } else {
-      flow.narrowest(ground, all_gates, cells)
+      pinches.narrowest_between(layout, ground, all_gates, cells)
     }
 
-    (name, Passage { width: cut.size, pinches: pinches.of(layout, ground, cut) })
+    (name, Passage { width: found.sum(pinch => pinch.spots.size), pinches: found })
   }))
 
   survey

@@ -1,0 +1,23 @@
+import graph
+import ./samples { cluttered }
+
+test "every way out goes through the places that are shown" {
+  for seed in 0..1000 {
+    plan = cluttered(u32(seed))
+    ground = Grid.for_walking(plan)
+    gates = plan.all_of(:gate).flat_map(((_, gate)) => ground.cells_in(gate.rect))
+    crowds = plan.all_of(:crowd).flat_map(((_, crowd)) => ground.cells_in(crowd.rect))
+    shown = Set.of(narrowest_between(plan, ground, gates, crowds).flat_map(pinch => pinch.spots))
+    expect (seed, shown.size) == (seed, flow.narrowest(ground, gates, crowds).size)
+
+    is_passable = List.filled_by(
+      ground.is_open.size,
+      cell => ground.is_open[cell] and not shown.has(ground.position(cell)),
+    )
+    reached = graph.reachable(
+      gates.filter(cell => is_passable[cell]),
+      cell => ground.neighbors(cell).filter(next => is_passable[next]),
+    )
+    expect (seed, crowds.any(cell => reached.has(cell))) == (seed, false)
+  }
+}
