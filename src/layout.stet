@@ -39,7 +39,9 @@ pub type Layout {
 
   // Everything is on the field, and every gate is on its edge.
   claim every _, thing in @things {
-    @field.holds(thing.rect) and (thing.kind is not :gate or @field.has_on_edge(thing.rect))
+    thing.rect.x + thing.rect.width <= @field.width
+      and thing.rect.y + thing.rect.height <= @field.height
+      and (thing.kind is not :gate or @field.has_on_edge(thing.rect))
   }
 
 pub Layout is store.Row
