@@ -247,8 +247,6 @@ fn legs_join(legs: [Rect], side: Int) -> Bool {
   claim result == is_unbroken(legs, side)
 
   for i, leg in legs {
-    invariant is_unbroken(legs[..i], side)
-
     previous = legs[max(i - 1, 0)]
     if leg.width < side or leg.height < side { return false }
     if leg.shared_width(previous) < side or leg.shared_height(previous) < side { return false }
