@@ -23,7 +23,7 @@ pub fn parse(line: [u8]) -> Request fails BadLine {
     ["drag", ..] => :drag(parse_placement(words[1..]))
     ["drop"] => :drop
     ["cancel"] => :cancel
-    ["show" | "map" | "drop" | "cancel", ..] => fail BadLine.usage
+    [] | ["show" | "map" | "drop" | "cancel", ..] => fail BadLine.usage
     else => :change(parse_change(words))
   }
 }

@@ -14,6 +14,7 @@ expect parse("place stall tacos 1 2 3 99999999999999999999") fails BadLine.numbe
 expect parse("target main flow 0") fails BadLine.number
 expect parse("target main speed 5") fails BadLine.usage
 expect parse("place stall tacos") fails BadLine.usage
+expect parse("") fails BadLine.usage
 expect parse([0xff]) fails BadLine.unknown
 
 test "no line makes the parser panic" (line: List<u8>) {
