@@ -15,3 +15,15 @@
 6. Everyone sees the same changes in the same order, each under the name of the organizer who made it.
 
 ## Other rules
+- People walk from cell to cell, never diagonally. So a slanting walk is overstated and a slanting gap counts as its longer side, both of which err on the safe side.
+- Each crowd area's flow is measured as if it were the only one leaving. Areas that share a gate can't all have theirs at once.
+- A flow is the narrowest cross-section's width times the flow rate. Of several that are equally narrow, the one nearest the gates is shown.
+- A field with no crowd area has no flows, and needs no gate. So place a gate before the first crowd area or first aid post.
+- A vehicle is a square as wide as the lane, and needs no more room to turn. It has to reach a side of the post, and fit through one gate. Lanes may overlap, and one is rerouted whenever there's another way.
+- Every organizer may change anything, including the settings and others' things. If two move the same thing, the later move stands.
+- An outline reserves no ground and locks nothing. A drop puts the thing where its outline is, at that size, and ends the drag even if it's refused.
+- A drag that moves faster than the field can be measured gets previews for only some of its positions, but always for the one where it rests.
+- The thing that a refusal names after `with` is the newest that matters, and is looked for only among the 16 obstacles that were placed last.
+- Resizing the field moves nothing, so it's refused if a gate would no longer be on an edge.
+- A client that falls more than 1 MiB of news behind is sent the whole plan in place of what it missed. One that reads nothing for a minute while news is waiting is disconnected.
+- A request may be 1,024 bytes long.

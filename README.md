@@ -1,3 +1,113 @@
 # Festival Ground Plan
 
-A TCP server on which organizers lay out one festival field together.
+A TCP server on which organizers lay out one festival field together. After each change it works out how far each crowd has to walk and how many people a minute can get out, compares that with the organizers' targets, and tells everyone where the narrowest points are and whose change narrowed them. Others see a drag as an outline, with a preview of its effect. A change that would cut off an exit or block a first aid post's vehicle lane is refused.
+
+## Running it
+
+    stet build
+    TOKENS=ann:change-me-0123456789,bo:change-me-9876543210 tmp/main --listen 127.0.0.1:7000 --data data
+
+`TOKENS` lists the organizers, each with a secret token. Use random ones. The connection isn't encrypted, so put a tunnel in front of it on a network that you don't trust. The plan is saved in the `--data` folder.
+
+Connect with any line client, such as `nc 127.0.0.1 7000`, and send:
+
+    hello change-me-0123456789
+    field 40 14
+    place gate east 39 3 1 8
+    place crowd main 4 2 10 6
+    place aid post 0 10 3 3
+    place fence wall 24 3 1 6
+    target main flow 450
+
+On a second connection, send `hello change-me-9876543210` and `drag place stall beer 24 0 3 2`. Both get this, with a few more lines about the gate:
+
+    outline 1 bo stall beer 24 0 3 2
+    preview 1 6 beer 24 0 3 2
+    thing stall beer 24 0 3 2 bo
+    thing crowd main 4 2 10 6 ann
+    flow main 396 width 6 target 450 missed
+    walk main 39
+    narrowest main 1 at 24 2 1 1 beer:bo wall:ann
+    narrowest main 5 at 24 9 1 5 wall:ann
+    narrowed main from 8 to 6 by bo
+    end
+
+`drop` makes that change. `place stall tacos 24 12 3 2` then gets `error blocks-lane post with wall:ann`, and `map` draws the field, with `!` for the narrowest points and `=` for the lane:
+
+    |........................SSS.............|
+    |........................SSS.............|
+    |....cccccccccc..........!...............|
+    |....cccccccccc..........#..............G|
+    |....cccccccccc..........#..............G|
+    |....cccccccccc..........#..............G|
+    |....cccccccccc..........#..............G|
+    |....cccccccccc..........#...........===G|
+    |........................#...........===G|
+    |...=====================!==============G|
+    |+++=====================!==============G|
+    |+++=====================!===============|
+    |+++=====================!===============|
+    |........................!...............|
+
+## The protocol
+A cell is one metre square. A RECT is `X Y WIDTH HEIGHT`, from the north-west corner at 0 0. A name is 1 to 32 of `a-z`, `0-9`, `-` and `_`.
+
+| Request | What it does |
+|-|-|
+| `hello TOKEN` | Signs in, and gets the plan. It has to come first |
+| `place KIND NAME RECT` | Adds a `stall`, `fence`, `stage`, `aid` (a first aid post), `crowd` (a crowd area) or `gate`. A gate is one cell deep, along the field's edge |
+| `move NAME X Y [WIDTH HEIGHT]`, `remove NAME` | Moves, resizes or removes a thing |
+| `drag place …`, `drag move …` | Begins this connection's drag, or moves it on |
+| `drop`, `cancel` | Ends the drag, with or without making its change |
+| `target CROWD flow N`, `target CROWD walk N` | Sets the least people a minute, or the most metres. `none` clears it |
+| `field WIDTH HEIGHT` | Sizes the field: 100 by 60 at first, and at most 500 by 500 |
+| `lane-width N` | Sets how wide lanes have to be: 4 m at first, and at most 20 |
+| `flow-rate N` | Sets how many people pass a metre of width in a minute: 66 at first, and at most 1,000 |
+| `show`, `map` | Sends the plan again, or draws it |
+
+Each request gets one reply, a line that begins with `ok` or `error`. `ok` is followed by the new revision for a change, which is on disk by then, and by the drag's id for a drag. A change's news comes before its reply.
+
+| Error | Meaning |
+|-|-|
+| `overlaps NAME`, `outside NAME`, `off-edge GATE` | It doesn't fit |
+| `cuts-off GATE CROWD`, `no-exit CROWD`, `blocks-lane POST` | It isn't safe. `with NAME:WHO` may follow, naming a thing without which it would have been |
+| `missing NAME`, `exists NAME`, `not-a-crowd NAME`, `not-dragging` | It doesn't suit the plan as it is |
+| `too-many KIND` | There's room for 1,000 stalls, 1,000 fences and 32 of each other kind |
+| `bad-line usage`, `name`, `kind` or `number` | The command has a mistake |
+| `bad-line unknown`, `say-hello`, `bad-token`, `try-later` | The server then closes the connection |
+| `not-saved`, `maybe-saved` | The disk failed or the server is stopping. After the second, look at the plan before you try again |
+
+News can come at any time between replies. The first three of these are blocks, which finish with `end`.
+
+| News | Meaning |
+|-|-|
+| `plan REVISION` | The whole plan. Forget what you had, outlines too. Drags under way follow it |
+| `change REVISION WHO` | What one change made different |
+| `preview ID REVISION NAME RECT` | What a drop at RECT would make different, or its `refused` line. It holds until the next change |
+| `outline ID WHO KIND NAME RECT`, `outline-gone ID` | A drag has moved, or ended |
+| `refused WHO ERROR` | Someone tried a change that isn't safe |
+| `bye REASON` | The server is closing the connection: `shutdown`, `full` or `too-long` |
+
+| Line in a block | Meaning |
+|-|-|
+| `field …`, `lane-width …`, `flow-rate …` | The settings |
+| `thing KIND NAME RECT WHO`, `removed NAME` | A thing, and who put it there. Its lines of the next four kinds follow, and replace all that it had |
+| `flow NAME PEOPLE width METRES` | People a minute, from a crowd area to all gates, or from all crowd areas to a gate. `target N met` or `target N missed` may follow |
+| `walk CROWD METRES` | The longest walk to a nearest gate. A target may follow here too |
+| `narrowest NAME METRES at RECT NAME:WHO …` | One opening of the narrowest cross-section, and the things that form it |
+| `lane POST METRES X,Y,WIDTH,HEIGHT …` | A shortest lane to a gate, as a chain of rectangles |
+| `narrowed NAME from METRES to METRES by WHO` | This change narrowed that crowd's way out, or that exit |
+
+## What's proved, checked and tested
+**Proved:** no two placed things share a cell, and all are on the field. A change that's refused leaves the plan as it was.
+
+**Checked on every change:** one unbroken walk joins every crowd area and every gate, and each first aid post has a clear lane of the required width from its side to a gate. A search finds those routes, and a small check goes over them. It's proved that the check passes only such routes, and that no change gets into the plan without passing it.
+
+**Only tested:** that a change does what was asked, and is refused only when it has to be (against a plain model); flows and narrowest points (against a library's maximum flow); walking distances and targets; who is named; the protocol, news and previews; changes that are made at the same time; and that a confirmed change survives a crash or a power failure.
+
+On four cores, a change to a 300 by 200 m field with 200 stalls is announced in about 10 ms, and one to the largest plan in 0.4 s. The worst layout that was tried, with 2,000 one-metre gaps, took 5 s.
+
+## The code
+- layout.stet keeps things apart, and safety.stet has the rules for exits and lanes, whose routes come from routes.stet.
+- survey.stet measures a plan, with flow.stet and pinches.stet.
+- changes.stet and previews.stet put news in room.stet's feed, and sessions.stet and talk.stet serve one connection. protocol.stet reads lines, and wording.stet writes them.
