@@ -22,6 +22,7 @@
 - A vehicle is a square as wide as the lane, and needs no more room to turn. It has to reach a side of the post, and fit through one gate. Lanes may overlap, and one is rerouted whenever there's another way.
 - Every organizer may change anything, including the settings and others' things. If two move the same thing, the later move stands.
 - An outline reserves no ground and locks nothing. A drop puts the thing where its outline is, at that size, and ends the drag even if it's refused.
+- A drag belongs to the thing that it picked up. Once that's removed, the drag's preview, its further moves and its drop all get `missing`, even if a newer thing has the same name.
 - A drag that moves faster than the field can be measured gets previews for only some of its positions, but always for the one where it rests.
 - The thing that a refusal names after `with` is the newest that matters, and is looked for only among the 16 obstacles that were placed last.
 - Resizing the field moves nothing, so it's refused if a gate would no longer be on an edge.

@@ -16,6 +16,7 @@ pub type Placement =
 
 pub type Change =
   | put(Placement)
+  | drop(Name, added: Int, Rect)  // moves a thing, unless a newer one has taken its name
   | remove(Name)
   | set_min_flow(Name, Target?)
   | set_max_walk(Name, Target?)
@@ -52,6 +53,13 @@ pub fn Layout.thing(self, name: Name) -> Thing fails Refusal {
   @things.get(name) else fail Refusal.missing(name)
 }
 
+// The thing that was added at this revision, and not a newer one of the same name.
+pub fn Layout.same_thing(self, name: Name, added: Int) -> Thing fails Refusal {
+  thing = @thing(name)
+  if thing.added != added { fail Refusal.missing(name) }
+  thing
+}
+
 fn Layout.crowd(self, name: Name) -> Thing fails Refusal {
   thing = @thing(name)
   if thing.kind is not :crowd { fail Refusal.not_a_crowd(name) }
@@ -66,11 +74,14 @@ pub fn Layout.all_of(self, kind: Kind) -> List<(Name, Thing)> {
 pub fn Layout.apply(edit self, change: Change, organizer: Name) fails Refusal {
   stamp = Stamp { organizer, revision: @revision + 1 }
   match change {
-    :put(:place(name, kind, rect)) => @place(name, Thing { kind, rect, placed: stamp })
+    :put(:place(name, kind, rect)) =>
+      @place(name, Thing { kind, rect, placed: stamp, added: stamp.revision })
     :put(:move(name, x, y, new_extent)) => {
       thing = @thing(name)
       @put(name, Thing { ..thing, rect: thing.rect.moved(x, y, new_extent), placed: stamp })
     }
+    :drop(name, added, rect) =>
+      @put(name, Thing { ..@same_thing(name, added), rect, placed: stamp })
     :remove(name) => if @things.swap_remove(name) is none { fail Refusal.missing(name) }
     :set_min_flow(name, min_flow) => @put(name, Thing { ..@crowd(name), min_flow })
     :set_max_walk(name, max_walk) => @put(name, Thing { ..@crowd(name), max_walk })

@@ -317,3 +317,55 @@ test "of two drops that together block a lane, exactly one is accepted" {
       or (bos == "ok 5" and anns == "error blocks-lane post with beer:bo")
   })
 }
+
+test "a drag never passes to a newer thing that has the same name" {
+  with_server(() => {
+    lay_out(["place stall k 5 5 2 2"])
+    expect ask("bo", "drag move k 10 10") == "ok 1"
+    kind = each("aid", "stall")
+    lay_out(["place gate g 0 0 9 1", "remove k", "place {kind} k 20 20 5 5"])
+    expect listen("bo").ends_with("preview 1 4 k 10 10 2 2\nrefused bo missing k\nend\n")
+
+    if each(true, false) { expect ask("bo", "drag move k 11 11") == "error missing k" }
+    expect ask("bo", "drop") == "error missing k"
+    expect send("bo", "show").contains("thing {kind} k 20 20 5 5 ann\n")
+
+    // The newer thing can be dragged like any other.
+    expect ask("bo", "drag move k 10 10") == "ok 2"
+    expect ask("bo", "drop") == "ok 5"
+    expect send("bo", "show").contains("thing {kind} k 10 10 5 5 bo\n")
+  })
+}
+
+test "a drop that races with its thing's replacement leaves the newer thing alone" {
+  with_server(() => {
+    sign_in("cy")
+    lay_out(["place gate g 0 0 9 1", "place stall k 5 5 2 2"])
+    expect ask("bo", "drag move k 10 10") == "ok 1"
+    (removal, placing, drop) = simulate(only: [], () => {
+      tasks.all(
+        () => ask("ann", "remove k"),
+        () => ask("cy", "place aid k 20 20 5 5"),
+        () => ask("bo", "drop"),
+      )
+    })
+
+    expect drop == if removal == "ok 3" { "error missing k" } else { "ok 3" }
+    lines = send("ann", "show").lines().filter(line => line.contains(" k ")).map(line => copy line)
+    if placing == "error exists k" {
+      expect lines.is_empty()
+    } else {
+      expect lines.first() == "thing aid k 20 20 5 5 cy"
+    }
+  })
+}
+
+test "a drag goes on if someone else only moves its thing" {
+  with_server(() => {
+    lay_out(["place stall k 5 5 2 2"])
+    expect ask("bo", "drag move k 10 10") == "ok 1"
+    lay_out(["move k 20 20 5 5"])
+    expect ask("bo", "drop") == "ok 3"
+    expect send("ann", "show").contains("thing stall k 10 10 2 2 bo\n")
+  })
+}

@@ -85,6 +85,8 @@ pub fn Room.move_drag(edit self, edit tx: Tx, id: Int, outline: Outline) {
   @announce(edit tx, wording.outline_line(id, outline))
 }
 
+pub fn Room.outline(self, id: Int) -> Outline { @drags.at(id).outline }
+
 pub fn Room.end_drag(edit self, edit tx: Tx, id: Int) {
   if not @drags.has(id) { return }
   @drags.remove(id)

@@ -30,7 +30,7 @@ fn outline_at(x: Int) -> Outline {
     name: "s",
     kind: :stall,
     rect: Rect { x, y: 0, width: 1, height: 1 },
-    is_new: true,
+    added: none,
   }
 }
 

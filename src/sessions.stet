@@ -78,7 +78,8 @@ fn Session.make_change(self, change: Change) -> Text {
 
 fn Session.drag_to(edit self, placement: Placement) -> Text {
   latest = latest_survey()
-  outline = drags.outline_of(placement, @organizer, latest.layout()) catch refusal {
+  previous = (@drag?.id).map(id => shared_state.read(Shared, hall => hall.outline(id)))
+  outline = drags.outline_of(placement, previous, @organizer, latest.layout()) catch refusal {
     return "error {wording.refusal_words(refusal)}"
   }
 

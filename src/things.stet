@@ -28,4 +28,7 @@ pub data Thing {
   placed: Stamp,
   min_flow: Target? = none,  // people per minute, for a crowd area
   max_walk: Target? = none,  // metres, for a crowd area
+  // The revision that added it, which tells it from an earlier thing of the same name. It's 0 for
+  // a thing that was saved before this was recorded.
+  added: Int = 0,
 }
