@@ -1,6 +1,7 @@
 // The field and all that stands on it. Only this module can edit a Layout, and it keeps things
 // apart and on the field.
 import server/store
+import ./effects
 import ./geometry { Coordinate, Extent, Field, Rect }
 import ./refusal { Refusal }
 import ./things { Kind, Name, Stamp, Target, Thing }
@@ -72,6 +73,8 @@ pub fn Layout.all_of(self, kind: Kind) -> List<(Name, Thing)> {
 }
 
 pub fn Layout.apply(edit self, change: Change, organizer: Name) fails Refusal {
+  claim if succeeds { effects.did_just(change, organizer, old self, self) }
+
   stamp = Stamp { organizer, revision: @revision + 1 }
   match change {
     :put(:place(name, kind, rect)) =>

@@ -1,5 +1,6 @@
 // What makes a layout safe, and the check that every layout has to pass before it's saved.
 import server/store
+import ./effects
 import ./geometry { Rect }
 import ./layout { Change, Layout }
 import ./refusal { Refusal }
@@ -20,6 +21,10 @@ pub fn SafeLayout.new() -> SafeLayout {
 // Returns the new revision.
 pub fn SafeLayout.apply(edit self, change: Change, organizer: Name) -> Int fails Refusal {
   claim if succeeds { is_safe(@layout) }
+  claim if succeeds {
+    effects.did_just(change, organizer, old @layout, @layout) and result == @layout.revision
+  }
+
   claim if fails { identical(@layout, old @layout) }
 
   var draft = copy @layout

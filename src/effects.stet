@@ -1,0 +1,80 @@
+// What each change asks for, in terms of the layout before and after it. Only claims use this. It's
+// written from README.md, and shares no code with what makes the changes.
+import ./layout { Change, Layout }
+import ./things { Name, Thing }
+
+// The change was made in full, under its organizer's name, and nothing else is different.
+pub spec fn did_just(change: Change, organizer: Name, before: Layout, after: Layout) -> Bool {
+  after.revision == before.revision + 1
+    and after.changed_by == organizer
+    and has_asked_settings(change, before, after)
+    and has_asked_thing(change, organizer, before, after)
+    and every name: Name {
+      is_about(change, name) or after.things.get(name) == before.things.get(name)
+    }
+}
+
+spec fn has_asked_settings(change: Change, before: Layout, after: Layout) -> Bool {
+  after.field == (if change is :resize_field(field) { field } else { before.field })
+    and after.lane_width
+      == (if change is :set_lane_width(width) { width } else { before.lane_width })
+    and after.flow_rate == (if change is :set_flow_rate(rate) { rate } else { before.flow_rate })
+}
+
+spec fn is_about(change: Change, name: Name) -> Bool {
+  match change {
+    :put(:place(subject, _, _))
+      | :put(:move(subject, _, _, _))
+      | :drop(subject, _, _)
+      | :remove(subject)
+      | :set_min_flow(subject, _)
+      | :set_max_walk(subject, _) => subject == name
+    :resize_field(_) | :set_lane_width(_) | :set_flow_rate(_) => false
+  }
+}
+
+spec fn has_asked_thing(change: Change, organizer: Name, before: Layout, after: Layout) -> Bool {
+  match change {
+    :put(:place(name, kind, rect)) => not before.things.has(name)
+      and after.things.get(name) is some(now)
+      and now == Thing { kind, rect, placed: now.placed, added: after.revision }
+      and is_signed(now, organizer, after)
+    :put(:move(name, x, y, extent)) => before.things.get(name) is some(was)
+      and after.things.get(name) is some(now)
+      and is_moved(
+        was,
+        now,
+        x,
+        y,
+        extent?.width else was.rect.width,
+        extent?.height else was.rect.height,
+      )
+      and is_signed(now, organizer, after)
+    :drop(name, added, rect) => before.things.get(name) is some(was)
+      and was.added == added
+      and after.things.get(name) is some(now)
+      and is_moved(was, now, rect.x, rect.y, rect.width, rect.height)
+      and is_signed(now, organizer, after)
+    :remove(name) => before.things.has(name) and not after.things.has(name)
+    :set_min_flow(name, min_flow) => before.things.get(name) is some(was)
+      and was.kind is :crowd
+      and after.things.get(name) == Thing { ..was, min_flow }
+    :set_max_walk(name, max_walk) => before.things.get(name) is some(was)
+      and was.kind is :crowd
+      and after.things.get(name) == Thing { ..was, max_walk }
+    :resize_field(_) | :set_lane_width(_) | :set_flow_rate(_) => true
+  }
+}
+
+// It keeps its kind and its targets.
+spec fn is_moved(was: Thing, now: Thing, x: Int, y: Int, width: Int, height: Int) -> Bool {
+  now == Thing { ..was, rect: now.rect, placed: now.placed }
+    and now.rect.x == x
+    and now.rect.y == y
+    and now.rect.width == width
+    and now.rect.height == height
+}
+
+spec fn is_signed(thing: Thing, organizer: Name, after: Layout) -> Bool {
+  thing.placed.organizer == organizer and thing.placed.revision == after.revision
+}
