@@ -47,8 +47,17 @@ pub data Field { width: Length, height: Length }
 
 pub fn Field.holds(self, rect: Rect) -> Bool { rect.right() <= @width and rect.bottom() <= @height }
 
-// Whether the rectangle is one cell deep, and lies along one of the field's sides.
+// All of its cells are in the field's first or last row, or all are in its first or last column.
+pub spec fn Rect.lies_along_a_side(self, field: Field) -> Bool {
+  (every y in @y..@y + @height { y == 0 })
+    or (every y in @y..@y + @height { y == field.height - 1 })
+    or (every x in @x..@x + @width { x == 0 })
+    or (every x in @x..@x + @width { x == field.width - 1 })
+}
+
 pub fn Field.has_on_edge(self, rect: Rect) -> Bool {
+  claim result == rect.lies_along_a_side(self)
+
   (rect.height == 1 and (rect.y == 0 or rect.bottom() == @height))
     or (rect.width == 1 and (rect.x == 0 or rect.right() == @width))
 }

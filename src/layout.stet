@@ -48,6 +48,20 @@ pub type Layout {
 
 pub Layout is store.Row
 
+// The store tests the claims above as it reads, so they have to call code. This says the same cell
+// by cell, and shares nothing with that code.
+pub proof fn things_are_apart_and_in_place(layout: Layout, name: Name, x: Int, y: Int) {
+  require layout.things.has(name) and layout.things[name].rect.covers(x, y)
+  claim 0 <= x < layout.field.width and 0 <= y < layout.field.height
+  claim every other_name, other in layout.things {
+    other_name == name or not other.rect.covers(x, y)
+  }
+
+  claim if layout.things[name].kind is :gate {
+    layout.things[name].rect.lies_along_a_side(layout.field)
+  }
+}
+
 pub fn Layout.new() -> Layout { Layout {} }
 
 pub fn Layout.thing(self, name: Name) -> Thing fails Refusal {
