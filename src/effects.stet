@@ -1,7 +1,8 @@
-// What each change asks for, in terms of the layout before and after it. Only claims use this. It's
+// What each change does to a layout, and when it's possible. Only claims use this. It's
 // written from README.md, and shares no code with what makes the changes.
+import ./geometry { Field, Rect }
 import ./layout { Change, Layout }
-import ./things { Name, Thing }
+import ./things { Kind, Name, Thing }
 
 // The change was made in full, under its organizer's name, and nothing else is different.
 pub spec fn did_just(change: Change, organizer: Name, before: Layout, after: Layout) -> Bool {
@@ -77,4 +78,47 @@ spec fn is_moved(was: Thing, now: Thing, x: Int, y: Int, width: Int, height: Int
 
 spec fn is_signed(thing: Thing, organizer: Name, after: Layout) -> Bool {
   thing.placed.organizer == organizer and thing.placed.revision == after.revision
+}
+
+// The change suits the layout as it is, and everything would fit. It may still be unsafe.
+pub spec fn is_possible(change: Change, layout: Layout) -> Bool {
+  match change {
+    :put(:place(name, kind, rect)) => {
+      not layout.things.has(name)
+        and layout.things.count((_, thing) => thing.kind == kind) < quota(kind)
+        and has_room(layout, name, kind, rect)
+    }
+    :put(:move(name, x, y, extent)) => {
+      thing = layout.things.get(name) else return false
+      width = extent?.width else thing.rect.width
+      height = extent?.height else thing.rect.height
+      has_room(layout, name, thing.kind, Rect { x, y, width, height })
+    }
+    :drop(name, added, rect) => {
+      thing = layout.things.get(name) else return false
+      thing.added == added and has_room(layout, name, thing.kind, rect)
+    }
+    :remove(name) => layout.things.has(name)
+    :set_min_flow(name, _) | :set_max_walk(name, _) =>
+      layout.things.get(name) is some(thing) and thing.kind is :crowd
+    :resize_field(field) => every _, thing in layout.things { fits(field, thing.kind, thing.rect) }
+    :set_lane_width(_) | :set_flow_rate(_) => true
+  }
+}
+
+spec fn quota(kind: Kind) -> Int {
+  if kind is :stall | :fence { 1000 } else { 32 }
+}
+
+spec fn fits(field: Field, kind: Kind, rect: Rect) -> Bool {
+  rect.x + rect.width <= field.width
+    and rect.y + rect.height <= field.height
+    and (kind is not :gate or rect.lies_along_a_side(field))
+}
+
+// A thing is never in its own way.
+spec fn has_room(layout: Layout, name: Name, kind: Kind, rect: Rect) -> Bool {
+  fits(layout.field, kind, rect) and every other_name, other in layout.things {
+    other_name == name or not any x: Int, y: Int { other.rect.covers(x, y) and rect.covers(x, y) }
+  }
 }

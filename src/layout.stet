@@ -87,6 +87,7 @@ pub fn Layout.all_of(self, kind: Kind) -> List<(Name, Thing)> {
 }
 
 pub fn Layout.apply(edit self, change: Change, organizer: Name) fails Refusal {
+  claim succeeds == effects.is_possible(change, old self)
   claim if succeeds { effects.did_just(change, organizer, old self, self) }
 
   stamp = Stamp { organizer, revision: @revision + 1 }
