@@ -1,11 +1,13 @@
 // What makes a layout safe, and the check that every layout has to pass before it's saved.
+part harms
+
 import server/store
 import ./effects
-import ./geometry { Rect }
+import ./geometry { Coordinate, Rect, max_side }
 import ./layout { Change, Layout }
 import ./refusal { Refusal }
 import ./routes
-import ./things { Name }
+import ./things { Name, Thing }
 
 pub type SafeLayout { pub readonly layout: Layout }
   claim every method { identical(@layout, old @layout) or is_safe(@layout) }
@@ -128,39 +130,6 @@ spec fn has_open_lanes(layout: Layout) -> Bool {
 }
 
 spec fn is_safe(layout: Layout) -> Bool { has_open_exits(layout) and has_open_lanes(layout) }
-
-// The harm that the first rule is there to prevent: however many moves it took, and whoever made
-// them, things never add up to a solid line across the field between a crowd and an exit.
-pub proof fn no_wall_before_an_exit(layout: Layout, crowd: Name, gate: Name, column: Int) {
-  require is_safe(layout)
-  require layout.things.has(crowd) and layout.things[crowd].kind is :crowd
-  require layout.things.has(gate) and layout.things[gate].kind is :gate
-  require (layout.things[crowd].rect.right() <= column < layout.things[gate].rect.x)
-    or (layout.things[gate].rect.right() <= column < layout.things[crowd].rect.x)
-  claim any y: Int { is_walkable(layout, column, y) }
-
-  prove every legs: [Rect] {
-    if is_tour(layout, legs) {
-      any y: Int { is_walkable(layout, column, y) }
-    }
-  } by {
-    if is_tour(layout, legs) {
-      crosses_or_keeps_to_one_side(legs, column)
-      prove every leg in legs {
-        if leg.x <= column < leg.x + leg.width { leg.covers(column, leg.y) }
-      }
-    }
-  }
-}
-
-proof fn crosses_or_keeps_to_one_side(legs: [Rect], column: Int) {
-  require is_unbroken(legs, 1)
-  claim (any leg in legs { leg.x <= column < leg.x + leg.width })
-    or (every leg in legs { leg.x + leg.width <= column })
-    or (every leg in legs { column < leg.x })
-
-  if legs.size > 1 { crosses_or_keeps_to_one_side(legs[..legs.size - 1], column) }
-}
 
 // ## The checks
 

@@ -1,0 +1,164 @@
+// What must never happen in a safe layout, however many moves it took and whoever made them. The
+// rules in safety.stet speak of routes, and these speak of being shut in.
+part of safety
+
+// Nobody can step from an open place that's inside to one that's outside, or back.
+spec fn is_sealed(is_inside: fn(Int, Int) -> Bool, is_open: fn(Int, Int) -> Bool) -> Bool {
+  every x in 0..max_side, y in 0..max_side {
+    if is_open(x, y) {
+      (not is_open(x + 1, y) or is_inside(x + 1, y) == is_inside(x, y))
+        and (not is_open(x, y + 1) or is_inside(x, y + 1) == is_inside(x, y))
+    }
+  }
+}
+
+// No enclosure of any shape, even one that uses the field's edge, has a part of a crowd area inside
+// it and a part of a gate outside.
+pub proof fn no_crowd_is_shut_in(
+  layout: Layout,
+  crowd: Thing,
+  gate: Thing,
+  is_inside: fn(Int, Int) -> Bool,
+  x: Coordinate,
+  y: Coordinate,
+  gate_x: Coordinate,
+  gate_y: Coordinate,
+) {
+  require is_safe(layout)
+  require is_placed(layout, crowd) and crowd.kind is :crowd and crowd.rect.covers(x, y)
+  require is_placed(layout, gate) and gate.kind is :gate and gate.rect.covers(gate_x, gate_y)
+  require is_sealed(is_inside, (a, b) => is_walkable(layout, a, b))
+  claim is_inside(x, y) == is_inside(gate_x, gate_y)
+
+  prove every legs: [Rect] {
+    if is_tour(layout, legs) { is_inside(x, y) == is_inside(gate_x, gate_y) }
+  } by {
+    if is_tour(layout, legs) {
+      is_with_the_tour(layout, legs, is_inside, crowd, x, y)
+      is_with_the_tour(layout, legs, is_inside, gate, gate_x, gate_y)
+    }
+  }
+}
+
+spec fn is_placed(layout: Layout, thing: Thing) -> Bool {
+  any _, other in layout.things { other == thing }
+}
+
+// Nor does it come to a solid line across the field between a crowd and an exit.
+pub proof fn no_wall_before_an_exit(layout: Layout, crowd: Name, gate: Name, column: Int) {
+  require is_safe(layout)
+  require layout.things.has(crowd) and layout.things[crowd].kind is :crowd
+  require layout.things.has(gate) and layout.things[gate].kind is :gate
+  require (layout.things[crowd].rect.right() <= column < layout.things[gate].rect.x)
+    or (layout.things[gate].rect.right() <= column < layout.things[crowd].rect.x)
+  claim any y: Int { is_walkable(layout, column, y) }
+
+  prove every legs: [Rect] {
+    if is_tour(layout, legs) {
+      any y: Int { is_walkable(layout, column, y) }
+    }
+  } by {
+    if is_tour(layout, legs) {
+      crosses_or_keeps_to_one_side(legs, column)
+      prove every leg in legs {
+        if leg.x <= column < leg.x + leg.width { leg.covers(column, leg.y) }
+      }
+    }
+  }
+}
+
+proof fn crosses_or_keeps_to_one_side(legs: [Rect], column: Int) {
+  require is_unbroken(legs, 1)
+  claim (any leg in legs { leg.x <= column < leg.x + leg.width })
+    or (every leg in legs { leg.x + leg.width <= column })
+    or (every leg in legs { column < leg.x })
+
+  if legs.size > 1 { crosses_or_keeps_to_one_side(legs[..legs.size - 1], column) }
+}
+
+// ## Lemmas
+
+// A square of this side, with this north-west corner, lies within the leg.
+spec fn holds_square(leg: Rect, side: Int, x: Int, y: Int) -> Bool {
+  leg.x <= x <= leg.x + leg.width - side and leg.y <= y <= leg.y + leg.height - side
+}
+
+spec fn is_open_leg(leg: Rect, side: Int, is_open: fn(Int, Int) -> Bool) -> Bool {
+  leg.x + leg.width <= max_side
+    and leg.y + leg.height <= max_side
+    and every x in 0..max_side, y in 0..max_side {
+      if holds_square(leg, side, x, y) { is_open(x, y) }
+    }
+}
+
+proof fn leg_keeps_to_one_side(
+  leg: Rect,
+  side: Int,
+  is_inside: fn(Int, Int) -> Bool,
+  is_open: fn(Int, Int) -> Bool,
+  x: Int,
+  y: Int,
+) {
+  require side >= 1, is_sealed(is_inside, is_open), is_open_leg(leg, side, is_open)
+  require holds_square(leg, side, x, y)
+  claim is_inside(x, y) == is_inside(leg.x, leg.y)
+  decreases x + y
+
+  if x > leg.x {
+    prove is_open(x - 1, y) and is_open(x, y)
+    leg_keeps_to_one_side(leg, side, is_inside, is_open, x - 1, y)
+  } else if y > leg.y {
+    prove is_open(x, y - 1) and is_open(x, y)
+    leg_keeps_to_one_side(leg, side, is_inside, is_open, x, y - 1)
+  }
+}
+
+proof fn route_keeps_to_one_side(
+  legs: [Rect],
+  side: Int,
+  is_inside: fn(Int, Int) -> Bool,
+  is_open: fn(Int, Int) -> Bool,
+  at: Int,
+  x: Int,
+  y: Int,
+) {
+  require side >= 1, is_sealed(is_inside, is_open), is_unbroken(legs, side)
+  require every leg in legs { is_open_leg(leg, side, is_open) }
+  require 0 <= at < legs.size, holds_square(legs[at], side, x, y)
+  claim is_inside(x, y) == is_inside(legs[0].x, legs[0].y)
+  decreases at
+
+  leg_keeps_to_one_side(legs[at], side, is_inside, is_open, x, y)
+  if at > 0 {
+    // The square can be here in both legs.
+    (left, top) = (max(legs[at - 1].x, legs[at].x), max(legs[at - 1].y, legs[at].y))
+    leg_keeps_to_one_side(legs[at], side, is_inside, is_open, left, top)
+    route_keeps_to_one_side(legs, side, is_inside, is_open, at - 1, left, top)
+  }
+}
+
+proof fn is_with_the_tour(
+  layout: Layout,
+  legs: [Rect],
+  is_inside: fn(Int, Int) -> Bool,
+  thing: Thing,
+  x: Int,
+  y: Int,
+) {
+  require is_tour(layout, legs), is_sealed(is_inside, (a, b) => is_walkable(layout, a, b))
+  require is_placed(layout, thing), thing.kind is :gate | :crowd, thing.rect.covers(x, y)
+  claim legs.size > 0 and is_inside(x, y) == is_inside(legs[0].x, legs[0].y)
+
+  rect = thing.rect
+  prove every leg in legs { is_open_leg(leg, 1, (a, b) => is_walkable(layout, a, b)) } by {
+    prove leg.covers(leg.x + leg.width - 1, leg.y + leg.height - 1)
+  }
+
+  prove is_open_leg(rect, 1, (a, b) => is_walkable(layout, a, b))
+  if legs.find_where(leg => share_square(leg, rect, 1)) is some(at) {
+    (left, top) = (max(legs[at].x, rect.x), max(legs[at].y, rect.y))
+    route_keeps_to_one_side(legs, 1, is_inside, (a, b) => is_walkable(layout, a, b), at, left, top)
+    leg_keeps_to_one_side(rect, 1, is_inside, (a, b) => is_walkable(layout, a, b), left, top)
+    leg_keeps_to_one_side(rect, 1, is_inside, (a, b) => is_walkable(layout, a, b), x, y)
+  }
+}
