@@ -76,6 +76,66 @@ proof fn crosses_or_keeps_to_one_side(legs: [Rect], column: Int) {
   if legs.size > 1 { crosses_or_keeps_to_one_side(legs[..legs.size - 1], column) }
 }
 
+// ## Lanes
+// A vehicle is a square as wide as the lane, and `x` and `y` are its north-west corner.
+
+spec fn vehicle_fits(layout: Layout, x: Int, y: Int) -> Bool {
+  every column in x..x + layout.lane_width, row in y..y + layout.lane_width {
+    is_drivable(layout, column, row)
+  }
+}
+
+// One step leads from one of the vehicle's cells into the post.
+spec fn is_beside(post: Rect, side: Int, x: Int, y: Int) -> Bool {
+  any column in x..x + side, row in y..y + side {
+    post.covers(column - 1, row)
+      or post.covers(column + 1, row)
+      or post.covers(column, row - 1)
+      or post.covers(column, row + 1)
+  }
+}
+
+// One whole side of the vehicle is in the gate.
+spec fn is_in_gate(gate: Rect, side: Int, x: Int, y: Int) -> Bool {
+  (every column in x..x + side { gate.covers(column, y) })
+    or (every column in x..x + side { gate.covers(column, y + side - 1) })
+    or (every row in y..y + side { gate.covers(x, row) })
+    or (every row in y..y + side { gate.covers(x + side - 1, row) })
+}
+
+// No first aid post is out of a vehicle's reach. Take any area that holds every place where one can
+// stand in a gate, and that it can't drive out of. It also holds a place beside the post.
+pub proof fn no_post_is_out_of_reach(layout: Layout, post: Thing, is_inside: fn(Int, Int) -> Bool) {
+  require is_safe(layout), is_placed(layout, post), post.kind is :aid
+  require is_sealed(is_inside, (x, y) => vehicle_fits(layout, x, y))
+  require holds_the_gates(layout, is_inside)
+  claim reaches(layout, post.rect, is_inside)
+
+  prove every legs: [Rect] {
+    if is_lane(layout, post.rect, legs) { reaches(layout, post.rect, is_inside) }
+  } by {
+    if is_lane(layout, post.rect, legs) { lane_leads_in(layout, post.rect, legs, is_inside) }
+  }
+}
+
+spec fn holds_the_gates(layout: Layout, is_inside: fn(Int, Int) -> Bool) -> Bool {
+  every _, gate in layout.things {
+    every x in 0..max_side, y in 0..max_side {
+      if gate.kind is :gate
+          and vehicle_fits(layout, x, y)
+          and is_in_gate(gate.rect, layout.lane_width, x, y) {
+        is_inside(x, y)
+      }
+    }
+  }
+}
+
+spec fn reaches(layout: Layout, post: Rect, is_inside: fn(Int, Int) -> Bool) -> Bool {
+  any x in 0..max_side, y in 0..max_side {
+    is_inside(x, y) and vehicle_fits(layout, x, y) and is_beside(post, layout.lane_width, x, y)
+  }
+}
+
 // ## Lemmas
 
 // A square of this side, with this north-west corner, lies within the leg.
@@ -161,4 +221,60 @@ proof fn is_with_the_tour(
     leg_keeps_to_one_side(rect, 1, is_inside, (a, b) => is_walkable(layout, a, b), left, top)
     leg_keeps_to_one_side(rect, 1, is_inside, (a, b) => is_walkable(layout, a, b), x, y)
   }
+}
+
+// The place within the leg where a square of this side is nearest to the rectangle's corner.
+spec fn nearest_place(leg: Rect, side: Int, rect: Rect) -> (Int, Int) {
+  (
+    max(leg.x, min(rect.x, leg.x + leg.width - side)),
+    max(leg.y, min(rect.y, leg.y + leg.height - side)),
+  )
+}
+
+proof fn lane_leads_in(layout: Layout, post: Rect, legs: [Rect], is_inside: fn(Int, Int) -> Bool) {
+  require is_lane(layout, post, legs), holds_the_gates(layout, is_inside)
+  require is_sealed(is_inside, (x, y) => vehicle_fits(layout, x, y))
+  claim reaches(layout, post, is_inside)
+
+  side = layout.lane_width
+  last = legs.size - 1
+  prove every leg in legs { is_open_leg(leg, side, (a, b) => vehicle_fits(layout, a, b)) } by {
+    prove leg.covers(leg.x + leg.width - 1, leg.y + leg.height - 1)
+  }
+
+  prove every _, gate in layout.things {
+    if gate.kind is :gate and goes_through(legs[last], gate.rect, side) {
+      is_inside(legs[0].x, legs[0].y)
+    }
+  } by {
+    if gate.kind is :gate and goes_through(legs[last], gate.rect, side) {
+      (x, y) = nearest_place(legs[last], side, gate.rect)
+      prove legs[last].covers(
+        legs[last].x + legs[last].width - 1,
+        legs[last].y + legs[last].height - 1,
+      )
+      prove holds_square(legs[last], side, x, y)
+      prove vehicle_fits(layout, x, y)
+      prove is_in_gate(gate.rect, side, x, y)
+      route_keeps_to_one_side(
+        legs,
+        side,
+        is_inside,
+        (a, b) => vehicle_fits(layout, a, b),
+        last,
+        x,
+        y,
+      )
+    }
+  }
+
+  (x, y) = nearest_place(legs[0], side, post)
+  route_keeps_to_one_side(legs, side, is_inside, (a, b) => vehicle_fits(layout, a, b), 0, x, y)
+  (column, row) = (max(x, min(post.x, x + side - 1)), max(y, min(post.y, y + side - 1)))
+  prove post.covers(column - 1, row)
+    or post.covers(column + 1, row)
+    or post.covers(column, row - 1)
+    or post.covers(column, row + 1)
+  prove is_beside(post, side, x, y)
+  prove vehicle_fits(layout, x, y) and is_inside(x, y)
 }
