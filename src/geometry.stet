@@ -4,6 +4,8 @@ pub const max_side = 500
 pub type Coordinate = Int where 0 <= it < max_side
 pub type Length = Int where 1 <= it <= max_side
 
+pub type Spot = (Int, Int)  // a cell's x and y
+
 pub data Extent { width: Length, height: Length }
 pub data Rect { x: Coordinate, y: Coordinate, width: Length, height: Length }
 
@@ -19,6 +21,8 @@ pub fn Rect.moved(self, x: Coordinate, y: Coordinate, new_extent: Extent?) -> Re
 pub spec fn Rect.covers(self, x: Int, y: Int) -> Bool {
   @x <= x < @x + @width and @y <= y < @y + @height
 }
+
+pub fn Rect.has(self, spot: Spot) -> Bool { @x <= spot.0 < @right() and @y <= spot.1 < @bottom() }
 
 pub fn Rect.overlaps(self, other: Rect) -> Bool {
   claim result == any x: Int, y: Int { @covers(x, y) and other.covers(x, y) }

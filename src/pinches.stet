@@ -1,11 +1,9 @@
 // Turns the cells of a narrowest cross-section into places that an organizer can find.
 import ./flow
-import ./geometry { Rect }
+import ./geometry { Rect, Spot }
 import ./grid { Cell, Grid, unreached }
 import ./layout { Layout }
 import ./things { Name }
-
-pub type Spot = (Int, Int)  // x and y
 
 // One opening in a cross-section. It's as wide as it has spots, `rect` is the box around them, and
 // `between` is the things that form it.

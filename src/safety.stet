@@ -43,7 +43,7 @@ spec fn is_on_field(layout: Layout, x: Int, y: Int) -> Bool {
   0 <= x < layout.field.width and 0 <= y < layout.field.height
 }
 
-spec fn is_walkable(layout: Layout, x: Int, y: Int) -> Bool {
+pub spec fn is_walkable(layout: Layout, x: Int, y: Int) -> Bool {
   is_on_field(layout, x, y) and every _, thing in layout.things {
     if thing.rect.covers(x, y) { thing.kind is :gate | :crowd }
   }

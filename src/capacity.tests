@@ -1,0 +1,44 @@
+import ./samples { layout_of }
+
+// The gates are `east` in the top two rows, and `south` in the last.
+// .c.#..G
+// .c....G
+// .......
+// .d....G
+fn yard() -> Layout {
+  layout_of([
+    "field 7 4",
+    "place crowd c 1 0 1 2",
+    "place crowd d 1 3 1 1",
+    "place fence f 3 0 1 1",
+    "place gate east 6 0 1 2",
+    "place gate south 6 3 1 1",
+  ])
+}
+
+// Straight from a crowd area to a gate.
+fn along(y: Int) -> List<Spot> { List.filled_by(6, i => (1 + i, y)) }
+
+test "the check passes files that walk out side by side, and only as many as there are" {
+  detour: List<Spot> = [(1, 0), (0, 0), (0, 1), (0, 2)] + along(2) + [(6, 3)]
+  expect confirms(yard(), "c", 2, [along(1), detour])
+  expect confirms(yard(), "south", 1, [along(3)]) and confirms(yard(), "south", 1, [detour])
+  expect not confirms(yard(), "c", 3, [along(1), detour])
+}
+
+test "the check rejects a file that shares a cell, crosses a fence, jumps or leaves the field" {
+  expect not confirms(yard(), "c", 2, [along(1), [(1, 0), (2, 0)] + along(1)[1..]])
+  expect not confirms(yard(), "c", 1, [along(0)])
+  expect not confirms(yard(), "c", 1, [[(1, 1), (6, 1)]])
+  expect not confirms(yard(), "c", 1, [[(1, 0)] + along(1)[1..]])
+  expect not confirms(yard(), "c", 1, [along(1) + [(7, 1), (7, 0), (6, 0)]])
+  expect not confirms(yard(), "d", 1, [[(1, 3)] + along(4) + [(6, 3)]])
+}
+
+test "the check rejects a file that stops short, or is another crowd's or another gate's" {
+  expect not confirms(yard(), "c", 1, [[]])
+  expect not confirms(yard(), "c", 1, [copy along(1)[1..]])
+  expect not confirms(yard(), "c", 1, [copy along(1)[..5]])
+  expect not confirms(yard(), "c", 1, [along(3)])
+  expect not confirms(yard(), "east", 1, [along(3)])
+}
