@@ -36,6 +36,8 @@ spec fn are_side_by_side(layout: Layout, name: Name, files: [List<Spot>]) -> Boo
 
 // This many people can walk out at once, and no two of them need the same cell.
 pub spec fn has_room_for(layout: Layout, name: Name, width: Int) -> Bool {
+  opaque
+
   any files: [List<Spot>] {
     files.size == width and are_side_by_side(layout, name, files)
   }

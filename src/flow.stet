@@ -4,6 +4,7 @@
 // files of people walking side by side. So this adds one file at a time, rerouting the earlier ones
 // where that helps, until no more fit: Ford and Fulkerson's method, with room for one in each cell.
 // graph.Network.max_flow gives the same answers, but it's too slow for a preview.
+import ./geometry { Spot }
 import ./grid { Cell, Grid, unreached }
 
 // Cell 0 is outside the field, so no search goes on from it.
@@ -25,9 +26,12 @@ type Files {
 // How the latest search to reach a loose end got there.
 data Visit { search: i32 = 0, from: i32 = nowhere, entered: i32 = nowhere }
 
-// Returns the cells of a narrowest cross-section. Of several, it's the one nearest to `sources`.
+// There's a file for each of the cells, and it runs from a sink to a source.
+pub data CrossSection { cells: List<Cell>, files: List<List<Spot>> }
+
+// Returns a narrowest cross-section. Of several, it's the one nearest to `sources`.
 // All the cells that it's given have to be open.
-pub fn narrowest(ground: Grid, sources: [Cell], sinks: [Cell]) -> List<Cell> {
+pub fn narrowest(ground: Grid, sources: [Cell], sinks: [Cell]) -> CrossSection {
   size = ground.is_open.size
   var files = Files {
     feeder: List.filled_by(size, cell => if ground.is_open[cell] { i32(cell) } else { nowhere }),
@@ -49,7 +53,8 @@ pub fn narrowest(ground: Grid, sources: [Cell], sinks: [Cell]) -> List<Cell> {
 
   cut = files.full_cells(ground, sources)
   if cut.size != files.count { panic("each file crosses the narrowest cross-section once") }
-  cut
+  ends = sinks.filter(sink => files.feeder[sink] != sink)
+  CrossSection { cells: cut, files: ends.map(end => files.trace_back(ground, end)) }
 }
 
 // The cells that a loose end can enter. Entering its own cell gives that up.
@@ -120,6 +125,16 @@ fn Files.take_over(edit self, sink: i32) {
   }
 
   @count += 1
+}
+
+fn Files.trace_back(self, ground: Grid, end: Cell) -> List<Spot> {
+  var spots = List<Spot>(), cell = end
+  while cell != nowhere {
+    spots.push(ground.position(cell))
+    cell = @feeder[cell]
+  }
+
+  spots
 }
 
 // The cells that one more file could get into, but not beyond.

@@ -1,4 +1,5 @@
 import graph
+import ./capacity
 import ./layout { Layout }
 import ./samples { cluttered, layout_of }
 import ./things { Kind }
@@ -10,7 +11,7 @@ fn cells_of(plan: Layout, ground: Grid, kind: Kind) -> List<Cell> {
 fn width_of(lines: [Str]) -> Int {
   plan = layout_of(lines)
   ground = Grid.for_walking(plan)
-  narrowest(ground, cells_of(plan, ground, :gate), cells_of(plan, ground, :crowd)).size
+  narrowest(ground, cells_of(plan, ground, :gate), cells_of(plan, ground, :crowd)).cells.size
 }
 
 test "the width is that of the gate, of the gaps together, or of the crowd's own rim" {
@@ -48,10 +49,25 @@ test "the cross-section is as wide as the library's maximum flow, and nobody get
   plan = cluttered(seed)
   ground = Grid.for_walking(plan)
   (gates, crowds) = (cells_of(plan, ground, :gate), cells_of(plan, ground, :crowd))
-  cut = narrowest(ground, gates, crowds)
+  cut = narrowest(ground, gates, crowds).cells
   expect cut.size == plain_width(ground, ground.is_open, gates, crowds)
 
   var is_open = copy ground.is_open
   for cell in cut { is_open[cell] = false }
   expect plain_width(ground, is_open, gates, crowds) == 0
+}
+
+// A survey panics if the check turns them down.
+test "the files always pass the check, for each gate and each crowd area" (seed: u32) {
+  plan = cluttered(seed)
+  ground = Grid.for_walking(plan)
+  for (name, thing) in plan.all_of(:gate) + plan.all_of(:crowd) {
+    section = if thing.kind is :gate {
+      narrowest(ground, ground.cells_in(thing.rect), cells_of(plan, ground, :crowd))
+    } else {
+      narrowest(ground, cells_of(plan, ground, :gate), ground.cells_in(thing.rect))
+    }
+
+    expect capacity.confirms(plan, name, section.cells.size, section.files)
+  }
 }

@@ -1,5 +1,4 @@
 // Turns the cells of a narrowest cross-section into places that an organizer can find.
-import ./flow
 import ./geometry { Rect, Spot }
 import ./grid { Cell, Grid, unreached }
 import ./layout { Layout }
@@ -10,13 +9,13 @@ import ./things { Name }
 pub data Pinch { spots: List<Spot>, rect: Rect, between: List<Name> }
 
 // Returns the openings from north to south, and then from west to east.
-pub fn narrowest_between(
+pub fn openings(
   layout: Layout,
   ground: Grid,
+  cut: [Cell],
   gates: [Cell],
   crowds: [Cell],
 ) -> List<Pinch> {
-  cut = flow.narrowest(ground, gates, crowds)
   groups = touching_groups(cut.map(cell => ground.position(cell)))
   straight = groups.map(group => straightened(layout, ground, group))
 

@@ -1,4 +1,5 @@
 import graph
+import ./flow
 import ./samples { cluttered }
 
 test "every way out goes through the places that are shown" {
@@ -7,8 +8,9 @@ test "every way out goes through the places that are shown" {
     ground = Grid.for_walking(plan)
     gates = plan.all_of(:gate).flat_map(((_, gate)) => ground.cells_in(gate.rect))
     crowds = plan.all_of(:crowd).flat_map(((_, crowd)) => ground.cells_in(crowd.rect))
-    shown = Set.of(narrowest_between(plan, ground, gates, crowds).flat_map(pinch => pinch.spots))
-    expect (seed, shown.size) == (seed, flow.narrowest(ground, gates, crowds).size)
+    cut = flow.narrowest(ground, gates, crowds).cells
+    shown = Set.of(openings(plan, ground, cut, gates, crowds).flat_map(pinch => pinch.spots))
+    expect (seed, shown.size) == (seed, cut.size)
 
     is_passable = List.filled_by(
       ground.is_open.size,

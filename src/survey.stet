@@ -1,6 +1,9 @@
 // Measures a layout: how wide the ways out are, how long the walks, and where the lanes run.
 import cores
-import ./grid { Grid }
+import ./capacity
+import ./flow
+import ./geometry { Spot }
+import ./grid { Cell, Grid }
 import ./layout { Layout }
 import ./pinches { Pinch }
 import ./routes { Lane }
@@ -10,47 +13,96 @@ import ./things { Name }
 // A way out, at its narrowest. Its width is that of its pinches together.
 pub data Passage { width: Int, pinches: List<Pinch> }
 
-pub data Survey {
-  plan: SafeLayout,
+pub type Survey {
+  pub readonly plan: SafeLayout,
   // from each crowd area to all gates, and from all of them to each gate
-  passages: Map<Name, Passage>,
-  walks: Map<Name, Int>,  // from each crowd area's worst spot to the gate that's nearest to it
-  lanes: Map<Name, Lane>,
+  pub readonly passages: Map<Name, Passage>,
+  // from each crowd area's worst spot to the gate that's nearest to it
+  pub readonly walks: Map<Name, Int>,
+  pub readonly lanes: Map<Name, Lane>,
 }
+  claim every name, passage in @passages {
+    capacity.has_room_for(@plan.layout, name, passage.width)
+  }
 
 pub fn of(plan: SafeLayout) -> Survey {
+  claim identical(result.plan, plan)
+
   layout = plan.layout
   lanes = routes.find_lanes(layout) catch _ { panic("a safe layout has its lanes") }
-  var survey = Survey { plan, passages: Map(), walks: Map(), lanes }
   ground = Grid.for_walking(layout)
   crowds = layout.all_of(:crowd).map(((name, crowd)) => (name, ground.cells_in(crowd.rect)))
   gates = layout.all_of(:gate).map(((name, gate)) => (name, ground.cells_in(gate.rect)))
-  if crowds.is_empty() { return survey }
+  if crowds.is_empty() { return Survey { plan, passages: Map(), walks: Map(), lanes } }
 
   all_crowds = crowds.flat_map(((_, cells)) => cells)
   all_gates = gates.flat_map(((_, cells)) => cells)
   distances = ground.distances_from(all_gates)
+  var walks = Map<Name, Int>()
   for (name, cells) in crowds {
-    survey.walks[name] =
-      cells.map(cell => Int(distances[cell])).max() else panic("a rectangle has a cell")
+    walks[name] = cells.map(cell => Int(distances[cell])).max() else panic("a rectangle has a cell")
   }
 
-  // This is nearly all of the work. It runs on helper threads, so the server keeps answering.
-  survey.passages = Map.of_pairs(cores.map(crowds + gates, ((name, cells)) => {
-    found = if layout.things[name].kind is :gate {
-      pinches.narrowest_between(layout, ground, cells, all_crowds)
+  Survey {
+    plan,
+    passages: measure_all(layout, ground, crowds + gates, all_gates, all_crowds),
+    walks,
+    lanes,
+  }
+}
+
+// This is nearly all of the work. It runs on helper threads, so the server keeps answering.
+fn measure_all(
+  layout: Layout,
+  ground: Grid,
+  ends: [(Name, List<Cell>)],
+  gates: [Cell],
+  crowds: [Cell],
+) -> Map<Name, Passage> {
+  claim every name, passage in result { capacity.has_room_for(layout, name, passage.width) }
+
+  measured = cores.map(ends, ((name, cells)) => {
+    passage = if layout.things[name].kind is :gate {
+      measure(layout, ground, name, cells, crowds)
     } else {
-      pinches.narrowest_between(layout, ground, all_gates, cells)
+      measure(layout, ground, name, gates, cells)
     }
 
-    (name, Passage { width: found.sum(pinch => pinch.spots.size), pinches: found })
-  }))
+    (name, passage)
+  })
 
-  survey
+  prove every pair in measured { capacity.has_room_for(layout, pair.0, pair.1.width) }
+  Map.of_pairs(measured)
+}
+
+fn measure(layout: Layout, ground: Grid, name: Name, gates: [Cell], crowds: [Cell]) -> Passage {
+  claim capacity.has_room_for(layout, name, result.width)
+
+  section = flow.narrowest(ground, gates, crowds)
+  found = pinches.openings(layout, ground, section.cells, gates, crowds)
+  width = found.sum(pinch => pinch.spots.size)
+  if not capacity.confirms(layout, name, width, section.files) {
+    panic("the search found more room than there is")
+  }
+
+  Passage { width, pinches: found }
 }
 
 pub fn Survey.layout(self) -> read Layout { @plan.layout }
 
 pub fn Survey.people_per_minute(self, passage: Passage) -> Int {
   passage.width * @layout().flow_rate
+}
+
+// Wherever a line is drawn across a way out, the flow is no more than that line lets through.
+pub proof fn no_flow_is_overstated(survey: Survey, name: Name, spots: [Spot]) {
+  require survey.passages.has(name), capacity.is_cross_section(survey.plan.layout, name, spots)
+  claim survey.people_per_minute(survey.passages[name]) <= spots.size * survey.plan.layout.flow_rate
+
+  capacity.no_cross_section_is_narrower(
+    survey.plan.layout,
+    name,
+    survey.passages[name].width,
+    spots,
+  )
 }
