@@ -1,14 +1,33 @@
 // A slow, plain model of the rules, written from the spec. It shares no code with the server, and
-// shows that a change is refused only when it has to be.
+// shows that a change does what was asked, and is refused only when it has to be.
 import random
+import ./geometry { Rect }
+import ./layout { Layout }
 import ./safety { SafeLayout }
-import ./samples { change_of }
+import ./samples { change_of, plan_of }
+import ./things { Name }
 
-const width = 9
-const height = 7
+data Item {
+  kind: Text,
+  x: Int,
+  y: Int,
+  width: Int,
+  height: Int,
+  organizer: Text,
+  targets: Map<Text, Int> = Map(),  // "flow" and "walk"
+}
 
-data Item { kind: Text, x: Int, y: Int, width: Int, height: Int }
-data Model { items: Map<Text, Item> = Map(), lane: Int = 2 }
+data Model {
+  items: Map<Text, Item> = Map(),
+  width: Int = 9,
+  height: Int = 7,
+  lane: Int = 2,
+  rate: Int = 66,
+}
+
+// These bring a new plan to where a model starts.
+const first_lines: List<Str> = ["field 9 7", "lane-width 2"]
+
 type Spot = (Int, Int)
 
 fn square(corner: Spot, across: Int, down: Int) -> List<Spot> {
@@ -22,7 +41,7 @@ fn around(spot: Spot) -> List<Spot> {
   [(x - 1, y), (x + 1, y), (x, y - 1), (x, y + 1)]
 }
 
-fn is_inside(spot: Spot) -> Bool { 0 <= spot.0 < width and 0 <= spot.1 < height }
+fn Model.is_inside(self, spot: Spot) -> Bool { 0 <= spot.0 < @width and 0 <= spot.1 < @height }
 
 fn Model.all(self, kind: Str) -> List<Item> { @items.values().filter(item => item.kind == kind) }
 
@@ -30,7 +49,7 @@ fn Model.all(self, kind: Str) -> List<Item> { @items.values().filter(item => ite
 fn Model.passable(self, open_kinds: [Str]) -> Set<Spot> {
   taken =
     Set.of(@items.values().filter(item => not open_kinds.has(item.kind)).flat_map(it => it.spots()))
-  Set.of(square((0, 0), width, height).filter(spot => not taken.has(spot)))
+  Set.of(square((0, 0), @width, @height).filter(spot => not taken.has(spot)))
 }
 
 fn flood(starts: [Spot], allowed: Set<Spot>) -> List<Spot> {
@@ -47,21 +66,24 @@ fn flood(starts: [Spot], allowed: Set<Spot>) -> List<Spot> {
 }
 
 // The ways across a gate that are as wide as a lane, or none if it isn't on an edge.
-fn Item.openings(self, lane: Int) -> List<List<Spot>>? {
-  spots = @spots()
+fn Model.openings(self, gate: Item) -> List<List<Spot>>? {
+  spots = gate.spots()
   is_on_edge = spots.all(it => it.0 == 0)
-    or spots.all(it => it.0 == width - 1)
+    or spots.all(it => it.0 == @width - 1)
     or spots.all(it => it.1 == 0)
-    or spots.all(it => it.1 == height - 1)
+    or spots.all(it => it.1 == @height - 1)
   if not is_on_edge { return none }
-  List.filled_by(max(spots.size - lane + 1, 0), i => copy spots[i..i + lane])
+  List.filled_by(max(spots.size - @lane + 1, 0), i => copy spots[i..i + @lane])
 }
 
 fn Model.verdict(self) -> Text {
   spots = @items.values().flat_map(item => item.spots())
   gates = @all("gate")
-  if not spots.all(is_inside) or Set.of(spots).size < spots.size { return "misplaced" }
-  if gates.any(gate => gate.openings(1) is none) { return "misplaced" }
+  if not spots.all(spot => @is_inside(spot)) or Set.of(spots).size < spots.size {
+    return "misplaced"
+  }
+
+  if gates.any(gate => @openings(gate) is none) { return "misplaced" }
 
   for crowd in @all("crowd") {
     reached = flood(crowd.spots(), @passable(["gate", "crowd"]))
@@ -70,7 +92,7 @@ fn Model.verdict(self) -> Text {
 
   road = @passable(["gate"])
   corners = Set.of(road.keys().filter(it => square(it, @lane, @lane).all(spot => road.has(spot))))
-  openings = gates.flat_map(gate => gate.openings(@lane) else [])
+  openings = gates.flat_map(gate => @openings(gate) else [])
   for post in @all("aid") {
     doorstep = post.spots().flat_map(around)
     starts = corners.keys().filter(it => square(it, @lane, @lane).any(spot => doorstep.has(spot)))
@@ -90,67 +112,114 @@ const kinds: List<Text> = [
 ]
 
 // Makes a random change to the model, and returns the command for it.
-fn Model.change(edit self, edit rng: random.Rng) -> Text {
-  if rng.below(12) == 0 {
-    @lane = 1 + rng.below(3)
-    return "lane-width {@lane}"
-  }
+fn Model.change(edit self, edit rng: random.Rng, organizer: Str) -> Text {
+  if rng.below(6) == 0 { return @change_setting(edit rng) }
 
   slot = rng.below(kinds.size)
   (name, kind) = ("n{slot}", kinds[slot])
-  if @items.has(name) and rng.below(8) == 0 {
-    @items.swap_remove(name)
-    return "remove {name}"
-  }
-
-  var item = Item {
-    kind,
-    x: rng.below(width),
-    y: rng.below(height),
-    width: 1 + rng.below(2),
-    height: 1 + rng.below(2),
-  }
-
+  (x, y) = (rng.below(@width), rng.below(@height))
+  var size = (1 + rng.below(2), 1 + rng.below(2))
   if kind == "gate" or kind == "fence" {
     length = 1 + rng.below(5)
-    (item.width, item.height) = if rng.below(2) == 0 { (length, 1) } else { (1, length) }
+    size = if rng.below(2) == 0 { (length, 1) } else { (1, length) }
   }
 
-  command = if @items.has(name) { "move" } else { "place {kind}" }
-  @items[name] = item
-  "{command} {name} {item.x} {item.y} {item.width} {item.height}"
+  (width, height) = size
+  if not @items.has(name) {
+    @items[name] = Item { kind, x, y, width, height, organizer }
+    return "place {kind} {name} {x} {y} {width} {height}"
+  }
+
+  if kind == "crowd" and rng.below(3) == 0 { return @items[name].change_target(edit rng, name) }
+  match rng.below(8) {
+    0 => {
+      @items.swap_remove(name)
+      "remove {name}"
+    }
+    1 | 2 => {
+      @items[name] = Item { ..@items[name], x, y, organizer }
+      "move {name} {x} {y}"
+    }
+    else => {
+      @items[name] = Item { ..@items[name], x, y, width, height, organizer }
+      "move {name} {x} {y} {width} {height}"
+    }
+  }
 }
 
-test "the server accepts exactly the changes that the model does" {
-  var tally = Map<Text, Int>()
+fn Model.change_setting(edit self, edit rng: random.Rng) -> Text {
+  match rng.below(5) {
+    0 | 1 => {
+      @lane = 1 + rng.below(3)
+      "lane-width {@lane}"
+    }
+    2 => {
+      @rate = 1 + rng.below(4)
+      "flow-rate {@rate}"
+    }
+    else => {
+      if rng.below(2) == 0 { @width = 7 + rng.below(4) } else { @height = 5 + rng.below(4) }
+      "field {@width} {@height}"
+    }
+  }
+}
+
+fn Item.change_target(edit self, edit rng: random.Rng, name: Str) -> Text {
+  measure = if rng.below(2) == 0 { "flow" } else { "walk" }
+  value = rng.below(9)
+  if value == 0 { @targets.swap_remove(measure) } else { @targets[measure] = value }
+  "target {name} {measure} {if value == 0 { "none" } else { "{value}" }}"
+}
+
+fn model_of(layout: Layout) -> Model {
+  items = layout.things.map((name, thing) => {
+    var targets = Map<Text, Int>()
+    if thing.min_flow is some(least) { targets["flow"] = least }
+    if thing.max_walk is some(most) { targets["walk"] = most }
+    Rect { x, y, width, height } = thing.rect
+    organizer = thing.placed.organizer
+    ("{name}", Item { kind: thing.kind.name, x, y, width, height, organizer, targets })
+  })
+
+  Model {
+    items: Map.of_pairs(items),
+    width: layout.field.width,
+    height: layout.field.height,
+    lane: layout.lane_width,
+    rate: layout.flow_rate,
+  }
+}
+
+const organizers: List<Name> = ["ann", "bo", "cy"]
+
+test "the server accepts exactly the changes that the model does, and makes them as it does" {
+  set_time_limit(120s)
+  var verdicts = Map<Text, Int>(), accepted = Map<Text, Int>()
   for seed in 0..20 {
-    var rng = random.new(u64(seed)), model = Model {}, plan = SafeLayout()
-    for line in ["field {width} {height}", "lane-width 2"] {
-      _ = plan.apply(change_of(line), "ann")
-    }
-
-    for _ in 0..300 {
+    var rng = random.new(u64(seed)), model = Model {}, plan = plan_of(first_lines)
+    for _ in 0..400 {
       var draft = copy model
-      line = draft.change(edit rng)
-      verdict = try_change(edit plan, line)
+      organizer = organizers[rng.below(3)]
+      line = draft.change(edit rng, organizer)
+      verdict = try_change(edit plan, line, organizer)
       expect (seed, line, verdict) == (seed, line, draft.verdict())
-      if verdict == "accepted" { model = draft }
-      tally.increment(verdict)
-    }
+      verdicts.increment(verdict)
+      if verdict == "accepted" {
+        model = draft
+        accepted.increment(line.cut(' ').0)
+      }
 
-    stored = plan.layout.things.map(
-      (name, it) => "{name} {it.rect.x} {it.rect.y} {it.rect.width} {it.rect.height}"
-    )
-    expect stored.sorted()
-      == model.items.map((name, it) => "{name} {it.x} {it.y} {it.width} {it.height}").sorted()
+      expect (seed, line, model_of(plan.layout)) == (seed, line, model)
+    }
   }
 
-  // The changes are varied enough to meet each verdict often.
-  expect tally.size == 4 and tally.all((_, count) => count > 100)
+  // The changes are varied enough to meet each verdict often, and to have each command accepted.
+  expect verdicts.size == 4 and verdicts.all((_, count) => count > 100)
+  expect accepted.size == 7 and accepted.all((_, count) => count > 100)
 }
 
-fn try_change(edit plan: SafeLayout, line: Str) -> Text {
-  _ = plan.apply(change_of(line), "ann") catch refusal {
+fn try_change(edit plan: SafeLayout, line: Str, organizer: Name) -> Text {
+  _ = plan.apply(change_of(line), organizer) catch refusal {
     return match refusal {
       :outside(_) | :off_edge(_) | :overlaps(_) => "misplaced"
       :no_exit(_) | :cuts_off(_, _) => "cut off"
