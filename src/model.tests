@@ -7,7 +7,7 @@ import ./safety { SafeLayout }
 import ./samples { change_of, plan_of }
 import ./things { Name }
 
-data Item {
+pub data Item {
   kind: Text,
   x: Int,
   y: Int,
@@ -17,7 +17,7 @@ data Item {
   targets: Map<Text, Int> = Map(),  // "flow" and "walk"
 }
 
-data Model {
+pub data Model {
   items: Map<Text, Item> = Map(),
   width: Int = 9,
   height: Int = 7,
@@ -26,40 +26,42 @@ data Model {
 }
 
 // These bring a new plan to where a model starts.
-const first_lines: List<Str> = ["field 9 7", "lane-width 2"]
+pub const first_lines: List<Str> = ["field 9 7", "lane-width 2"]
 
-type Spot = (Int, Int)
+pub type Spot = (Int, Int)
 
-fn square(corner: Spot, across: Int, down: Int) -> List<Spot> {
+pub fn square(corner: Spot, across: Int, down: Int) -> List<Spot> {
   List.filled_by(across * down, i => (corner.0 + i % across, corner.1 + i / across))
 }
 
-fn Item.spots(self) -> List<Spot> { square((@x, @y), @width, @height) }
+pub fn Item.spots(self) -> List<Spot> { square((@x, @y), @width, @height) }
 
-fn around(spot: Spot) -> List<Spot> {
+pub fn around(spot: Spot) -> List<Spot> {
   (x, y) = spot
   [(x - 1, y), (x + 1, y), (x, y - 1), (x, y + 1)]
 }
 
 fn Model.is_inside(self, spot: Spot) -> Bool { 0 <= spot.0 < @width and 0 <= spot.1 < @height }
 
-fn Model.all(self, kind: Str) -> List<Item> { @items.values().filter(item => item.kind == kind) }
+pub fn Model.all(self, kind: Str) -> List<Item> {
+  @items.values().filter(item => item.kind == kind)
+}
 
 // The spots that are bare, or hold one of `open_kinds`.
-fn Model.passable(self, open_kinds: [Str]) -> Set<Spot> {
+pub fn Model.passable(self, open_kinds: [Str]) -> Set<Spot> {
   taken =
     Set.of(@items.values().filter(item => not open_kinds.has(item.kind)).flat_map(it => it.spots()))
   Set.of(square((0, 0), @width, @height).filter(spot => not taken.has(spot)))
 }
 
-fn flood(starts: [Spot], allowed: Set<Spot>) -> List<Spot> {
-  var found = starts.filter(spot => allowed.has(spot)), done = 0
-  while done < found.size {
-    for next in around(found[done]) {
-      if allowed.has(next) { found.push_unique(next) }
-    }
-
-    done += 1
+// How many steps it takes to each allowed spot that can be reached.
+pub fn flood(starts: [Spot], allowed: Set<Spot>) -> Map<Spot, Int> {
+  var found = Map<Spot, Int>(), latest = copy starts, steps = 0
+  while not latest.is_empty() {
+    fresh = Set.of(latest.filter(spot => allowed.has(spot) and not found.has(spot))).keys()
+    for spot in fresh { found[spot] = steps }
+    latest = fresh.flat_map(around)
+    steps += 1
   }
 
   found
@@ -76,7 +78,7 @@ fn Model.openings(self, gate: Item) -> List<List<Spot>>? {
   List.filled_by(max(spots.size - @lane + 1, 0), i => copy spots[i..i + @lane])
 }
 
-fn Model.verdict(self) -> Text {
+pub fn Model.verdict(self) -> Text {
   spots = @items.values().flat_map(item => item.spots())
   gates = @all("gate")
   if not spots.all(spot => @is_inside(spot)) or Set.of(spots).size < spots.size {
@@ -90,21 +92,26 @@ fn Model.verdict(self) -> Text {
     if gates.is_empty() or gates.any(gate => not reached.has((gate.x, gate.y))) { return "cut off" }
   }
 
+  if @all("aid").any(post => @shortest_lane(post) is none) { "blocked" } else { "accepted" }
+}
+
+// A vehicle is known by its north-west corner.
+pub fn Model.is_beside(self, corner: Spot, post: Item) -> Bool {
+  doorstep = post.spots().flat_map(around)
+  square(corner, @lane, @lane).any(spot => doorstep.has(spot))
+}
+
+pub fn Model.is_in_a_gate(self, corner: Spot) -> Bool {
+  vehicle = square(corner, @lane, @lane)
+  openings = @all("gate").flat_map(gate => @openings(gate) else [])
+  openings.any(opening => opening.all(spot => vehicle.has(spot)))
+}
+
+pub fn Model.shortest_lane(self, post: Item) -> Int? {
   road = @passable(["gate"])
-  corners = Set.of(road.keys().filter(it => square(it, @lane, @lane).all(spot => road.has(spot))))
-  openings = gates.flat_map(gate => @openings(gate) else [])
-  for post in @all("aid") {
-    doorstep = post.spots().flat_map(around)
-    starts = corners.keys().filter(it => square(it, @lane, @lane).any(spot => doorstep.has(spot)))
-    gets_out = flood(starts, corners).any(corner => {
-      vehicle = square(corner, @lane, @lane)
-      openings.any(opening => opening.all(spot => vehicle.has(spot)))
-    })
-
-    if not gets_out { return "blocked" }
-  }
-
-  "accepted"
+  corners = road.keys().filter(it => square(it, @lane, @lane).all(spot => road.has(spot)))
+  reached = flood(corners.filter(it => @is_beside(it, post)), Set.of(corners))
+  reached.keys().filter(corner => @is_in_a_gate(corner)).map(corner => reached[corner]).min()
 }
 
 const kinds: List<Text> = [
@@ -112,7 +119,7 @@ const kinds: List<Text> = [
 ]
 
 // Makes a random change to the model, and returns the command for it.
-fn Model.change(edit self, edit rng: random.Rng, organizer: Str) -> Text {
+pub fn Model.change(edit self, edit rng: random.Rng, organizer: Str) -> Text {
   if rng.below(6) == 0 { return @change_setting(edit rng) }
 
   slot = rng.below(kinds.size)
@@ -190,7 +197,7 @@ fn model_of(layout: Layout) -> Model {
   }
 }
 
-const organizers: List<Name> = ["ann", "bo", "cy"]
+pub const organizers: List<Name> = ["ann", "bo", "cy"]
 
 test "the server accepts exactly the changes that the model does, and makes them as it does" {
   set_time_limit(120s)

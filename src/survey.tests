@@ -1,0 +1,178 @@
+// Compares each number that organizers are told with the plain model's, over many drawn changes.
+import graph
+import random
+import ./model { Item, Model, around, first_lines, flood, organizers, square }
+import ./samples { change_of, plan_of }
+import ./wording
+
+// The crowd areas' spots and the gates' spots that this thing's way out runs between.
+fn ends_of(plain: Model, item: Item) -> (List<Spot>, List<Spot>) {
+  crowds = if item.kind == "crowd" { [item] } else { plain.all("crowd") }
+  gates = if item.kind == "gate" { [item] } else { plain.all("gate") }
+  (crowds.flat_map(it => it.spots()), gates.flat_map(it => it.spots()))
+}
+
+// By the library's maximum flow. Each spot is two nodes, with room for one between them.
+fn plain_width(plain: Model, item: Item) -> Int {
+  open = plain.passable(["gate", "crowd"])
+  entries = Map.of(open.keys(), ((x, y)) => ((x, y), 2 + 2 * (y * plain.width + x)))
+  (crowds, gates) = ends_of(plain, item)
+  var edges = crowds.map(it => (0, entries[it])) + gates.map(it => (entries[it] + 1, 1))
+  for spot, entry in entries {
+    edges.push((entry, entry + 1))
+    edges.append(around(spot).filter(it => open.has(it)).map(it => (entry + 1, entries[it])))
+  }
+
+  network = graph.Network.from_edges(2 + 2 * plain.width * plain.height, edges)
+    else panic("an edge has no node")
+  network.max_flow(0, 1, List.filled(edges.size, u32(1))).total
+}
+
+fn plain_widths(plain: Model) -> Map<Text, Int> {
+  if plain.all("crowd").is_empty() { return Map() }
+  measured = plain.items.filter((_, item) => item.kind == "crowd" or item.kind == "gate")
+  Map.of_pairs(measured.map((name, item) => (name, plain_width(plain, item))))
+}
+
+fn plain_walk(plain: Model, crowd: Item) -> Int {
+  steps = flood(plain.all("gate").flat_map(it => it.spots()), plain.passable(["gate", "crowd"]))
+  crowd.spots().map(spot => steps[spot]).max() else panic("a crowd area has a spot")
+}
+
+fn target_words(target: Int?, is_missed: fn(Int) -> Bool) -> Text {
+  value = target else return ""
+  if is_missed(value) { " target {value} missed" } else { " target {value} met" }
+}
+
+// All of the plan's lines but `narrowest`, and without the legs of its lanes.
+fn plain_lines(plain: Model, widths: Map<Text, Int>) -> List<Text> {
+  var lines: List<Text> = [
+    "field {plain.width} {plain.height}",
+    "lane-width {plain.lane}",
+    "flow-rate {plain.rate}",
+  ]
+  for name in plain.items.keys().sorted() {
+    item = plain.items[name]
+    rect = "{item.x} {item.y} {item.width} {item.height}"
+    lines.push("thing {item.kind} {name} {rect} {item.organizer}")
+    if widths.get(name) is some(width) {
+      people = width * plain.rate
+      target = target_words(item.targets.get("flow"), least => people < least)
+      lines.push("flow {name} {people} width {width}{target}")
+    }
+
+    if item.kind == "crowd" {
+      walk = plain_walk(plain, item)
+      lines.push("walk {name} {walk}{target_words(item.targets.get("walk"), most => walk > most)}")
+    }
+
+    if item.kind == "aid" {
+      lines.push("lane {name} {plain.shortest_lane(item) else -1}")
+    }
+  }
+
+  lines
+}
+
+fn number(word: Str) -> Int { word.to_int() else panic("the plan has a word for a number") }
+
+// The legs are on the road, and take a vehicle from the post to a gate in just that many metres.
+fn expect_real_lane(plain: Model, post: Item, length: Int, legs: [Str]) {
+  road = plain.passable(["gate"])
+  var corners = Set<Spot>()
+  for leg in legs {
+    [x, y, width, height] = leg.split(',').map(number) else panic("a leg has four numbers")
+    expect square((x, y), width, height).all(spot => road.has(spot))
+    corners.extend(square((x, y), width - plain.lane + 1, height - plain.lane + 1))
+  }
+
+  reached = flood(corners.keys().filter(it => plain.is_beside(it, post)), corners)
+  expect corners.size == length + 1
+  expect reached.any((corner, steps) => steps == length and plain.is_in_a_gate(corner))
+}
+
+// The line of each opening names the obstacles that touch it and what it lies in, and together the
+// openings are as wide as the way out, and leave no way around them.
+fn expect_real_pinches(plain: Model, name: Text, passage: Passage, shown: [Str]) {
+  var lines = List<Text>(), open = plain.passable(["gate", "crowd"])
+  for pinch in passage.pinches {
+    (xs, ys) = (pinch.spots.map(it => it.0).sorted(), pinch.spots.map(it => it.1).sorted())
+    box = "{xs[0]} {ys[0]} {xs[xs.size - 1] - xs[0] + 1} {ys[ys.size - 1] - ys[0] + 1}"
+    near = pinch.spots.flat_map(((x, y)) => square((x - 1, y - 1), 3, 3))
+    var line = "narrowest {name} {pinch.spots.size} at {box}"
+    for other in plain.items.keys().sorted() {
+      item = plain.items[other]
+      is_ground = item.kind == "gate" or item.kind == "crowd"
+      if item.spots().any(it => if is_ground { pinch.spots.has(it) } else { near.has(it) }) {
+        line.add(" {other}:{item.organizer}")
+      }
+    }
+
+    lines.push(line)
+    for spot in pinch.spots { expect open.swap_remove(spot) }
+  }
+
+  (crowds, gates) = ends_of(plain, plain.items[name])
+  reached = flood(crowds, open)
+  expect not gates.any(spot => reached.has(spot))
+  expect passage.pinches.sum(pinch => pinch.spots.size) == passage.width
+  expect shown.filter(line => line.starts_with("narrowest {name} ")).join("\n") == lines.join("\n")
+}
+
+fn expect_plan_of(plain: Model, widths: Map<Text, Int>, survey: Survey) {
+  text = wording.whole_plan(survey)
+  shown = text.lines()
+  var lines = List<Text>()
+  for line in shown[1..shown.size - 1] {
+    words = line.words().list()
+    match words {
+      ["lane", post, length, ..] => {
+        expect_real_lane(plain, plain.items[post], number(length), words[3..])
+        lines.push("lane {post} {length}")
+      }
+      ["narrowest", ..] => {}
+      else => lines.push(line)
+    }
+  }
+
+  expect lines == plain_lines(plain, widths)
+  for name, passage in survey.passages { expect_real_pinches(plain, name, passage, shown) }
+}
+
+test "every flow, walk, lane, narrowest point and `narrowed` line is what the model finds" {
+  set_time_limit(120s)
+  var seen = Map<Text, Int>()
+  for seed in 0..20 {
+    var rng = random.new(u64(seed)), plain = Model {}, widths = Map<Text, Int>()
+    var latest = of(plan_of(first_lines))
+    for _ in 0..400 {
+      var draft = copy plain, plan = copy latest.plan
+      organizer = organizers[rng.below(3)]
+      line = draft.change(edit rng, organizer)
+      _ = plan.apply(change_of(line), organizer) catch _ { continue }
+
+      next = of(plan)
+      new_widths = plain_widths(draft)
+      expect_plan_of(draft, new_widths, next)
+
+      var narrowed = List<Text>()
+      for name, width in new_widths {
+        if widths.get(name) is some(earlier) and earlier > width {
+          narrowed.push("narrowed {name} from {earlier} to {width} by {organizer}")
+        }
+      }
+
+      news = wording.change_news(latest, next) else panic("it's one change")
+      told = news.lines().filter(it => it.starts_with("narrowed")).map(it => copy it)
+      expect (seed, line, told.sorted()) == (seed, line, narrowed.sorted())
+
+      for word in news.words() { seen.increment(word) }
+      (plain, widths, latest) = (draft, new_widths, next)
+    }
+  }
+
+  // The changes are varied enough to bring up each of these often.
+  for word in ["flow", "walk", "lane", "narrowest", "narrowed", "met", "missed"] {
+    expect (word, min(seen.get(word) else 0, 100)) == (word, 100)
+  }
+}
