@@ -1,8 +1,10 @@
 // These tests run the real main on a simulated network, disk and clock.
+import random
 import tasks
 import server/scenarios {
   close, power_loss, send_sigterm, set_disk_fault, start, write_bytes, write_bytes_until,
 }
+import ./clients { Block, Client, View, drawn_command, opening_lines, word }
 
 with scenarios
 
@@ -368,4 +370,84 @@ test "a drag goes on if someone else only moves its thing" {
     expect ask("bo", "drop") == "ok 3"
     expect send("ann", "show").contains("thing stall k 10 10 2 2 bo\n")
   })
+}
+
+// ## Following the news
+
+const team: List<Str> = ["ann", "bo", "cy"]
+
+// Lays out the opening plan, and returns a client for each of the team, on a connection of that
+// name.
+fn join_team() -> List<Client> {
+  lay_out(opening_lines)
+  sign_in("cy")
+  team.map(name => {
+    _ = listen(name)
+    var client = Client {}
+    client.hear(send(name, "show"))
+    Client { view: client.view }
+  })
+}
+
+// What someone is shown who has heard none of the news.
+fn newcomers_view() -> View {
+  var newcomer = Client {}
+  newcomer.hear(send("newcomer", "hello cy-0123456789abcdef"))
+  close("newcomer")
+  newcomer.view
+}
+
+// The preview of this organizer's drag, which has to be of where its outline rests.
+fn preview_of(view: View, organizer: Str) -> Block? {
+  id = try view.outlines.keys().first_where(id => word(view.outlines[id], 2) == organizer)
+  preview = view.previews.get(id) else panic("a drag that rests has a preview")
+  expect preview.header.words().list()[3..] == view.outlines[id].words().list()[4..]
+  preview
+}
+
+test "whoever follows the news has what `show` sends, and each drop does what its preview said" {
+  set_time_limit(120s)
+  var rng = random.new(u64(each(0..4))), seen = Map<Text, Int>()
+  with_server(() => {
+    var members = join_team()
+    for _ in 0..250 {
+      at = rng.below(team.size)
+      (name, before) = (team[at], copy members[at].view)
+      preview = preview_of(before, name)
+      line = drawn_command(edit rng, before, preview is not none)
+      members[at].hear(send(name, line))
+      for i, member in team { members[i].hear(listen(member)) }
+
+      // `show` starts its own client afresh, and repeats the drags.
+      shown = newcomers_view()
+      for i, member in members {
+        expect (line, member.view) == (line, shown)
+        if line != "show" { expect member.news == members[at].news }
+        expect member.changes == members[at].changes
+      }
+
+      [reply] = members[at].replies else panic("a request gets one reply")
+      is_change = word(line, 0) is not ("drag" | "cancel" | "show") and reply.starts_with("ok")
+      if is_change {
+        expect reply == "ok {shown.revision}"
+        expect members[at].changes.map(it => it.header) == ["change {shown.revision} {name}"]
+      } else {
+        expect shown == View { ..before, outlines: shown.outlines, previews: shown.previews }
+      }
+
+      if line == "drop" and preview is some(promise) {
+        refusal = "refused {name} {reply.trim_prefix("error ")}"
+        expect promise.body == if is_change { members[at].changes[0].body } else { [refusal] }
+        expect preview_of(shown, name) is none
+        seen.increment("drop {word(reply, 0)}")
+      }
+
+      for news in members[at].news { seen.increment(word(news, 0)) }
+      members = members.map(member => Client { view: member.view })
+    }
+  })
+
+  for kind in ["drop ok", "drop error", "removed", "narrowed", "refused", "lane", "field"] {
+    expect (kind, min(seen.get(kind) else 0, 3)) == (kind, 3)
+  }
 }
