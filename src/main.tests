@@ -451,3 +451,47 @@ test "whoever follows the news has what `show` sends, and each drop does what it
     expect (kind, min(seen.get(kind) else 0, 3)) == (kind, 3)
   }
 }
+
+test "when all act at once, all hear the same story, and a power failure loses none of it" {
+  set_time_limit(120s)
+  var rng = random.new(u64(each(0..3)))
+  with_server(() => {
+    var members = join_team()
+    start_view = copy members[0].view
+    scripts = team.map(_ => {
+      lines = List.filled_by(15, i => drawn_command(edit rng, start_view, i % 2 == 1))
+
+      // Whatever the order, nothing can refuse the new rate.
+      lines.filter(line => line != "show") + ["flow-rate {1 + rng.below(99)}", "cancel"]
+    })
+
+    // Each sends its whole script without waiting for a reply.
+    heard = simulate(only: [], () => tasks.map_index(team.size, i => {
+      arrived = write_bytes_until(team[i], scripts[i].join("\n") + "\n", 60s, so_far => {
+        so_far.bytes().utf8_lossy().lines().count(is_reply) == scripts[i].size
+      })
+
+      arrived.bytes().utf8_lossy()
+    }))
+
+    for i, name in team { members[i].hear(heard[i] + listen(name)) }
+    shown = newcomers_view()
+    var confirmed = List<Text>()
+    for i, member in members {
+      expect member.view == shown and member.news == members[0].news
+      expect member.replies.size == scripts[i].size
+      for at, reply in member.replies {
+        if word(reply, 0) == "ok" and word(scripts[i][at], 0) is not ("drag" | "cancel") {
+          confirmed.push("change {word(reply, 1)} {team[i]}")
+        }
+      }
+    }
+
+    expect confirmed.sorted() == members[0].changes.map(change => change.header).sorted()
+    expect Set.of(confirmed.map(header => word(header, 2))).size == team.size
+
+    power_loss()
+    start([])
+    expect newcomers_view() == shown
+  })
+}
