@@ -129,7 +129,7 @@ spec fn has_open_lanes(layout: Layout) -> Bool {
   }
 }
 
-spec fn is_safe(layout: Layout) -> Bool { has_open_exits(layout) and has_open_lanes(layout) }
+pub spec fn is_safe(layout: Layout) -> Bool { has_open_exits(layout) and has_open_lanes(layout) }
 
 // ## The checks
 
