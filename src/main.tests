@@ -2,7 +2,7 @@
 import random
 import tasks
 import server/scenarios {
-  close, power_loss, send_sigterm, set_disk_fault, start, write_bytes, write_bytes_until,
+  close, power_loss, send_sigterm, set_disk_fault, start, wait, write_bytes, write_bytes_until,
 }
 import ./clients { Block, Client, View, drawn_command, opening_lines, word }
 
@@ -493,5 +493,25 @@ test "when all act at once, all hear the same story, and a power failure loses n
     power_loss()
     start([])
     expect newcomers_view() == shown
+  })
+}
+
+test "whoever follows the news has what `show` sends, even if the disk fails for a while" {
+  with_server(() => {
+    var members = join_team()
+    set_disk_fault(each(:full, :error, :slow(3s)))
+    for x in 4..7 { members[0].hear(send("ann", "place stall s{x} {x} 7 1 1")) }
+    set_disk_fault(:ok)
+    wait(1m)
+    members[0].hear(send("ann", "flow-rate 50"))
+    for i, name in team { members[i].hear(listen(name)) }
+
+    shown = newcomers_view()
+    for member in members { expect member.view == shown }
+    expect members[0].replies[3] == "ok {shown.revision}"
+    for x in 4..7 {
+      reply = members[0].replies[x - 4]
+      if reply != "error maybe-saved" { expect shown.things.has("s{x}") == reply.starts_with("ok") }
+    }
   })
 }
