@@ -82,7 +82,6 @@ pub fn confirms(layout: Layout, name: Name, width: Int, files: [List<Spot>]) -> 
 
   var is_free = walkable_cells(layout)
   for done, file in files {
-    invariant is_free.size == layout.field.height * max_side
     invariant are_side_by_side(layout, name, files[..done])
     invariant every x in 0..max_side, y in 0..layout.field.height {
       if is_free[y * max_side + x] {
@@ -109,7 +108,6 @@ fn walkable_cells(layout: Layout) -> List<Bool> {
   var cells = List.filled(layout.field.height * max_side, true)
   close(edit cells, layout.field.width, 0, max_side, layout.field.height)
   for _, thing in layout.things {
-    invariant cells.size == layout.field.height * max_side
     invariant every x in 0..max_side, y in 0..layout.field.height {
       if cells[y * max_side + x] {
         x < layout.field.width and every name, other in layout.things {
@@ -139,13 +137,6 @@ fn close(edit cells: List<Bool>, left: Int, top: Int, right: Int, bottom: Int) {
   claim every x in left..right, y in top..bottom { not cells[y * max_side + x] }
 
   for row in top..bottom {
-    invariant cells.size == (old cells).size
-    invariant every i in 0..cells.size {
-      if cells[i] { (old cells)[i] }
-    }
-
-    invariant every x in left..right, y in top..row { not cells[y * max_side + x] }
-
     cells[row * max_side + left..row * max_side + right].fill(false)
   }
 }

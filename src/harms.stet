@@ -34,6 +34,7 @@ pub proof fn no_crowd_is_shut_in(
     if is_tour(layout, legs) { is_inside(x, y) == is_inside(gate_x, gate_y) }
   } by {
     if is_tour(layout, legs) {
+      // Both are on the same side as the tour's start.
       is_with_the_tour(layout, legs, is_inside, crowd, x, y)
       is_with_the_tour(layout, legs, is_inside, gate, gate_x, gate_y)
     }
@@ -165,10 +166,8 @@ proof fn leg_keeps_to_one_side(
   decreases x + y
 
   if x > leg.x {
-    prove is_open(x - 1, y) and is_open(x, y)
     leg_keeps_to_one_side(leg, side, is_inside, is_open, x - 1, y)
   } else if y > leg.y {
-    prove is_open(x, y - 1) and is_open(x, y)
     leg_keeps_to_one_side(leg, side, is_inside, is_open, x, y - 1)
   }
 }
@@ -188,6 +187,7 @@ proof fn route_keeps_to_one_side(
   claim is_inside(x, y) == is_inside(legs[0].x, legs[0].y)
   decreases at
 
+  // Within one leg, the square can slide anywhere.
   leg_keeps_to_one_side(legs[at], side, is_inside, is_open, x, y)
   if at > 0 {
     // The square can be here in both legs.
@@ -249,11 +249,6 @@ proof fn lane_leads_in(layout: Layout, post: Rect, legs: [Rect], is_inside: fn(I
   } by {
     if gate.kind is :gate and goes_through(legs[last], gate.rect, side) {
       (x, y) = nearest_place(legs[last], side, gate.rect)
-      prove legs[last].covers(
-        legs[last].x + legs[last].width - 1,
-        legs[last].y + legs[last].height - 1,
-      )
-      prove holds_square(legs[last], side, x, y)
       prove vehicle_fits(layout, x, y)
       prove is_in_gate(gate.rect, side, x, y)
       route_keeps_to_one_side(
@@ -275,6 +270,4 @@ proof fn lane_leads_in(layout: Layout, post: Rect, legs: [Rect], is_inside: fn(I
     or post.covers(column + 1, row)
     or post.covers(column, row - 1)
     or post.covers(column, row + 1)
-  prove is_beside(post, side, x, y)
-  prove vehicle_fits(layout, x, y) and is_inside(x, y)
 }
