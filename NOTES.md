@@ -12,7 +12,8 @@
 3. Every first aid post keeps a connected lane of the required width to a gate.
 4. A change that was confirmed is never lost. One that was refused, or is still being dragged, changes nothing.
 5. The plan never shows more people getting out than the narrowest point lets through.
-6. Everyone sees the same changes in the same order, each under the name of the organizer who made it.
+6. Everyone sees the same changes in the same order, each under the name of the organizer who made it. A client that follows the news has the plan that `show` sends.
+7. An accepted change does what was asked, and leaves every other thing alone. A drop does what its preview said, unless the outline or the plan has changed since.
 
 ## Other rules
 - People walk from cell to cell, never diagonally. So a slanting walk is overstated and a slanting gap counts as its longer side, both of which err on the safe side.

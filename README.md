@@ -99,15 +99,29 @@ News can come at any time between replies. The first three of these are blocks, 
 | `narrowed NAME from METRES to METRES by WHO` | This change narrowed that crowd's way out, or that exit |
 
 ## What's proved, checked and tested
-**Proved:** no two placed things share a cell, and all are on the field. A change that's refused leaves the plan as it was.
+**Proved:**
+- No two placed things share a cell, all are on the field, and every gate lies along one of its sides.
+- An accepted change does what was asked, under its organizer's name, and leaves every other thing and setting alone. A drop moves only the thing that its outline records, and never a newer one of that name. A refused change leaves the plan as it was.
+- A change gets as far as the check of exits and lanes exactly when it suits the plan, fits, and is within the quotas.
+- Each save that alters the plan is its next revision. The store also checks that as it writes.
 
-**Checked on every change:** one unbroken walk joins every crowd area and every gate, and each first aid post has a clear lane of the required width from its side to a gate. A search finds those routes, and a small check goes over them. It's proved that the check passes only such routes, and that no change gets into the plan without passing it.
+Those proofs begin at a request that has been parsed, and end at the plan that's handed to the store. Reading the line, making an outline, choosing which error to name and writing the news are only tested.
 
-**Only tested:** that a change does what was asked, and is refused only when it has to be (against a plain model); flows and narrowest points (against a library's maximum flow); walking distances and targets; who is named; the protocol, news and previews; changes that are made at the same time; and that a confirmed change survives a crash or a power failure.
+**Checked on every change:** a search finds each of these, and a small check goes over what it found. It's proved that the check passes only what's true, and that nothing is saved, or measured for showing, without passing it. That the searches succeed is only tested.
+- One unbroken walk joins every crowd area and every gate. It's proved to follow that no enclosure, of any shape, has part of a crowd area on one side and part of a gate on the other.
+- Each first aid post has a clear lane of the required width from its side to a gate. It's proved to follow that a vehicle of that width can get from a gate to the post's side.
+- For each flow, in a plan or a preview, as many people as its width can walk out side by side. It's proved to follow that no cross-section of that way out, anywhere, lets fewer people through than the flow. This is about each flow alone, and writing it into its line is only tested.
+
+A plan that's read from disk is tested again for overlaps and for the field's edges, but its exits and lanes are next checked at the following change.
+
+**Only tested:**
+- Against a plain model, over thousands of drawn changes on small fields: that a change is refused as unsafe only when it has to be, that a flow isn't understated, and each walk, lane length, target, narrowest point and `narrowed` line.
+- Through the whole server, over drawn changes and drags: that a client who follows the news has what `show` sends, that all hear the same changes in the same order and under the right names, even when they act at once, and that each drop does what its preview said.
+- By examples and simulated faults: the protocol, signing in, which thing a refusal blames, a client that falls behind, and that a confirmed change survives a crash or a power failure.
 
 On four cores, a change to a 300 by 200 m field with 200 stalls is announced in about 10 ms, and one to the largest plan in 0.4 s. The worst layout that was tried, with 2,000 one-metre gaps, took 5 s.
 
 ## The code
-- layout.stet keeps things apart, and safety.stet has the rules for exits and lanes, whose routes come from routes.stet.
-- survey.stet measures a plan, with flow.stet and pinches.stet.
+- layout.stet keeps things apart, and safety.stet has the rules for exits and lanes, whose routes come from routes.stet. effects.stet says what each change has to do, and harms.stet what must never happen. Only proofs use those two.
+- survey.stet measures a plan, with flow.stet and pinches.stet, and capacity.stet checks each flow.
 - changes.stet and previews.stet put news in room.stet's feed, and sessions.stet and talk.stet serve one connection. protocol.stet reads lines, and wording.stet writes them.
