@@ -2,12 +2,15 @@
 // rules in safety.stet speak of routes, and these speak of being shut in.
 part of safety
 
+// Any part of the field, whatever its shape.
+type Area = Set<Spot>
+
 // Nobody can step from an open place that's inside to one that's outside, or back.
-spec fn is_sealed(is_inside: fn(Int, Int) -> Bool, is_open: fn(Int, Int) -> Bool) -> Bool {
+spec fn is_sealed(inside: Area, is_open: fn(Int, Int) -> Bool) -> Bool {
   every x in 0..max_side, y in 0..max_side {
     if is_open(x, y) {
-      (not is_open(x + 1, y) or is_inside(x + 1, y) == is_inside(x, y))
-        and (not is_open(x, y + 1) or is_inside(x, y + 1) == is_inside(x, y))
+      (not is_open(x + 1, y) or inside.has((x + 1, y)) == inside.has((x, y)))
+        and (not is_open(x, y + 1) or inside.has((x, y + 1)) == inside.has((x, y)))
     }
   }
 }
@@ -18,7 +21,7 @@ pub proof fn no_crowd_is_shut_in(
   layout: Layout,
   crowd: Thing,
   gate: Thing,
-  is_inside: fn(Int, Int) -> Bool,
+  inside: Area,
   x: Coordinate,
   y: Coordinate,
   gate_x: Coordinate,
@@ -27,16 +30,16 @@ pub proof fn no_crowd_is_shut_in(
   require is_safe(layout)
   require is_placed(layout, crowd) and crowd.kind is :crowd and crowd.rect.covers(x, y)
   require is_placed(layout, gate) and gate.kind is :gate and gate.rect.covers(gate_x, gate_y)
-  require is_sealed(is_inside, (a, b) => is_walkable(layout, a, b))
-  claim is_inside(x, y) == is_inside(gate_x, gate_y)
+  require is_sealed(inside, (a, b) => is_walkable(layout, a, b))
+  claim inside.has((x, y)) == inside.has((gate_x, gate_y))
 
   prove every legs: [Rect] {
-    if is_tour(layout, legs) { is_inside(x, y) == is_inside(gate_x, gate_y) }
+    if is_tour(layout, legs) { inside.has((x, y)) == inside.has((gate_x, gate_y)) }
   } by {
     if is_tour(layout, legs) {
       // Both are on the same side as the tour's start.
-      is_with_the_tour(layout, legs, is_inside, crowd, x, y)
-      is_with_the_tour(layout, legs, is_inside, gate, gate_x, gate_y)
+      is_with_the_tour(layout, legs, inside, crowd, x, y)
+      is_with_the_tour(layout, legs, inside, gate, gate_x, gate_y)
     }
   }
 }
@@ -106,34 +109,34 @@ spec fn is_in_gate(gate: Rect, side: Int, x: Int, y: Int) -> Bool {
 
 // No first aid post is out of a vehicle's reach. Take any area that holds every place where one can
 // stand in a gate, and that it can't drive out of. It also holds a place beside the post.
-pub proof fn no_post_is_out_of_reach(layout: Layout, post: Thing, is_inside: fn(Int, Int) -> Bool) {
+pub proof fn no_post_is_out_of_reach(layout: Layout, post: Thing, inside: Area) {
   require is_safe(layout), is_placed(layout, post), post.kind is :aid
-  require is_sealed(is_inside, (x, y) => vehicle_fits(layout, x, y))
-  require holds_the_gates(layout, is_inside)
-  claim reaches(layout, post.rect, is_inside)
+  require is_sealed(inside, (x, y) => vehicle_fits(layout, x, y))
+  require holds_the_gates(layout, inside)
+  claim reaches(layout, post.rect, inside)
 
   prove every legs: [Rect] {
-    if is_lane(layout, post.rect, legs) { reaches(layout, post.rect, is_inside) }
+    if is_lane(layout, post.rect, legs) { reaches(layout, post.rect, inside) }
   } by {
-    if is_lane(layout, post.rect, legs) { lane_leads_in(layout, post.rect, legs, is_inside) }
+    if is_lane(layout, post.rect, legs) { lane_leads_in(layout, post.rect, legs, inside) }
   }
 }
 
-spec fn holds_the_gates(layout: Layout, is_inside: fn(Int, Int) -> Bool) -> Bool {
+spec fn holds_the_gates(layout: Layout, inside: Area) -> Bool {
   every _, gate in layout.things {
     every x in 0..max_side, y in 0..max_side {
       if gate.kind is :gate
           and vehicle_fits(layout, x, y)
           and is_in_gate(gate.rect, layout.lane_width, x, y) {
-        is_inside(x, y)
+        inside.has((x, y))
       }
     }
   }
 }
 
-spec fn reaches(layout: Layout, post: Rect, is_inside: fn(Int, Int) -> Bool) -> Bool {
+spec fn reaches(layout: Layout, post: Rect, inside: Area) -> Bool {
   any x in 0..max_side, y in 0..max_side {
-    is_inside(x, y) and vehicle_fits(layout, x, y) and is_beside(post, layout.lane_width, x, y)
+    inside.has((x, y)) and vehicle_fits(layout, x, y) and is_beside(post, layout.lane_width, x, y)
   }
 }
 
@@ -155,59 +158,59 @@ spec fn is_open_leg(leg: Rect, side: Int, is_open: fn(Int, Int) -> Bool) -> Bool
 proof fn leg_keeps_to_one_side(
   leg: Rect,
   side: Int,
-  is_inside: fn(Int, Int) -> Bool,
+  inside: Area,
   is_open: fn(Int, Int) -> Bool,
   x: Int,
   y: Int,
 ) {
-  require side >= 1, is_sealed(is_inside, is_open), is_open_leg(leg, side, is_open)
+  require side >= 1, is_sealed(inside, is_open), is_open_leg(leg, side, is_open)
   require holds_square(leg, side, x, y)
-  claim is_inside(x, y) == is_inside(leg.x, leg.y)
+  claim inside.has((x, y)) == inside.has((leg.x, leg.y))
   decreases x + y
 
   if x > leg.x {
-    leg_keeps_to_one_side(leg, side, is_inside, is_open, x - 1, y)
+    leg_keeps_to_one_side(leg, side, inside, is_open, x - 1, y)
   } else if y > leg.y {
-    leg_keeps_to_one_side(leg, side, is_inside, is_open, x, y - 1)
+    leg_keeps_to_one_side(leg, side, inside, is_open, x, y - 1)
   }
 }
 
 proof fn route_keeps_to_one_side(
   legs: [Rect],
   side: Int,
-  is_inside: fn(Int, Int) -> Bool,
+  inside: Area,
   is_open: fn(Int, Int) -> Bool,
   at: Int,
   x: Int,
   y: Int,
 ) {
-  require side >= 1, is_sealed(is_inside, is_open), is_unbroken(legs, side)
+  require side >= 1, is_sealed(inside, is_open), is_unbroken(legs, side)
   require every leg in legs { is_open_leg(leg, side, is_open) }
   require 0 <= at < legs.size, holds_square(legs[at], side, x, y)
-  claim is_inside(x, y) == is_inside(legs[0].x, legs[0].y)
+  claim inside.has((x, y)) == inside.has((legs[0].x, legs[0].y))
   decreases at
 
   // Within one leg, the square can slide anywhere.
-  leg_keeps_to_one_side(legs[at], side, is_inside, is_open, x, y)
+  leg_keeps_to_one_side(legs[at], side, inside, is_open, x, y)
   if at > 0 {
     // The square can be here in both legs.
     (left, top) = (max(legs[at - 1].x, legs[at].x), max(legs[at - 1].y, legs[at].y))
-    leg_keeps_to_one_side(legs[at], side, is_inside, is_open, left, top)
-    route_keeps_to_one_side(legs, side, is_inside, is_open, at - 1, left, top)
+    leg_keeps_to_one_side(legs[at], side, inside, is_open, left, top)
+    route_keeps_to_one_side(legs, side, inside, is_open, at - 1, left, top)
   }
 }
 
 proof fn is_with_the_tour(
   layout: Layout,
   legs: [Rect],
-  is_inside: fn(Int, Int) -> Bool,
+  inside: Area,
   thing: Thing,
   x: Int,
   y: Int,
 ) {
-  require is_tour(layout, legs), is_sealed(is_inside, (a, b) => is_walkable(layout, a, b))
+  require is_tour(layout, legs), is_sealed(inside, (a, b) => is_walkable(layout, a, b))
   require is_placed(layout, thing), thing.kind is :gate | :crowd, thing.rect.covers(x, y)
-  claim legs.size > 0 and is_inside(x, y) == is_inside(legs[0].x, legs[0].y)
+  claim legs.size > 0 and inside.has((x, y)) == inside.has((legs[0].x, legs[0].y))
 
   rect = thing.rect
   prove every leg in legs { is_open_leg(leg, 1, (a, b) => is_walkable(layout, a, b)) } by {
@@ -217,9 +220,9 @@ proof fn is_with_the_tour(
   prove is_open_leg(rect, 1, (a, b) => is_walkable(layout, a, b))
   if legs.find_where(leg => share_square(leg, rect, 1)) is some(at) {
     (left, top) = (max(legs[at].x, rect.x), max(legs[at].y, rect.y))
-    route_keeps_to_one_side(legs, 1, is_inside, (a, b) => is_walkable(layout, a, b), at, left, top)
-    leg_keeps_to_one_side(rect, 1, is_inside, (a, b) => is_walkable(layout, a, b), left, top)
-    leg_keeps_to_one_side(rect, 1, is_inside, (a, b) => is_walkable(layout, a, b), x, y)
+    route_keeps_to_one_side(legs, 1, inside, (a, b) => is_walkable(layout, a, b), at, left, top)
+    leg_keeps_to_one_side(rect, 1, inside, (a, b) => is_walkable(layout, a, b), left, top)
+    leg_keeps_to_one_side(rect, 1, inside, (a, b) => is_walkable(layout, a, b), x, y)
   }
 }
 
@@ -231,10 +234,10 @@ spec fn nearest_place(leg: Rect, side: Int, rect: Rect) -> (Int, Int) {
   )
 }
 
-proof fn lane_leads_in(layout: Layout, post: Rect, legs: [Rect], is_inside: fn(Int, Int) -> Bool) {
-  require is_lane(layout, post, legs), holds_the_gates(layout, is_inside)
-  require is_sealed(is_inside, (x, y) => vehicle_fits(layout, x, y))
-  claim reaches(layout, post, is_inside)
+proof fn lane_leads_in(layout: Layout, post: Rect, legs: [Rect], inside: Area) {
+  require is_lane(layout, post, legs), holds_the_gates(layout, inside)
+  require is_sealed(inside, (x, y) => vehicle_fits(layout, x, y))
+  claim reaches(layout, post, inside)
 
   side = layout.lane_width
   last = legs.size - 1
@@ -244,27 +247,19 @@ proof fn lane_leads_in(layout: Layout, post: Rect, legs: [Rect], is_inside: fn(I
 
   prove every _, gate in layout.things {
     if gate.kind is :gate and goes_through(legs[last], gate.rect, side) {
-      is_inside(legs[0].x, legs[0].y)
+      inside.has((legs[0].x, legs[0].y))
     }
   } by {
     if gate.kind is :gate and goes_through(legs[last], gate.rect, side) {
       (x, y) = nearest_place(legs[last], side, gate.rect)
       prove vehicle_fits(layout, x, y)
       prove is_in_gate(gate.rect, side, x, y)
-      route_keeps_to_one_side(
-        legs,
-        side,
-        is_inside,
-        (a, b) => vehicle_fits(layout, a, b),
-        last,
-        x,
-        y,
-      )
+      route_keeps_to_one_side(legs, side, inside, (a, b) => vehicle_fits(layout, a, b), last, x, y)
     }
   }
 
   (x, y) = nearest_place(legs[0], side, post)
-  route_keeps_to_one_side(legs, side, is_inside, (a, b) => vehicle_fits(layout, a, b), 0, x, y)
+  route_keeps_to_one_side(legs, side, inside, (a, b) => vehicle_fits(layout, a, b), 0, x, y)
   (column, row) = (max(x, min(post.x, x + side - 1)), max(y, min(post.y, y + side - 1)))
   prove post.covers(column - 1, row)
     or post.covers(column + 1, row)

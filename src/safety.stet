@@ -3,7 +3,7 @@ part harms
 
 import server/store
 import ./effects
-import ./geometry { Coordinate, Rect, max_side }
+import ./geometry { Coordinate, Rect, Spot, max_side }
 import ./layout { Change, Layout }
 import ./refusal { Refusal }
 import ./routes
