@@ -102,12 +102,12 @@ News can come at any time between replies. The first three of these are blocks, 
 **Proved:**
 - No two placed things share a cell, all are on the field, and every gate lies along one of its sides.
 - An accepted change does what was asked, under its organizer's name, and leaves every other thing and setting alone. A drop moves only the thing that its outline records, and never a newer one of that name. A refused change leaves the plan as it was.
-- A change gets as far as the check of exits and lanes exactly when it suits the plan, fits, and is within the quotas.
+- The step that edits the plan, before exits and lanes are checked, takes a change exactly when it suits the plan, fits, and is within the quotas.
 - Each save that alters the plan is its next revision. The store also checks that as it writes.
 
 Those proofs begin at a request that has been parsed, and end at the plan that's handed to the store. Reading the line, making an outline, choosing which error to name and writing the news are only tested.
 
-**Checked on every change:** a search finds each of these, and a small check goes over what it found. It's proved that the check passes only what's true, and that nothing is saved, or measured for showing, without passing it. That the searches succeed is only tested.
+**Checked on every change:** a search finds each of these, and a small check goes over what it found. It's proved that the check passes only what's true, and that no saved change or measured flow can skip it. That the searches succeed is only tested.
 - One unbroken walk joins every crowd area and every gate. It's proved to follow that no enclosure, of any shape, has part of a crowd area on one side and part of a gate on the other.
 - Each first aid post has a clear lane of the required width from its side to a gate. It's proved to follow that a vehicle of that width can get from a gate to the post's side.
 - For each flow, in a plan or a preview, as many people as its width can walk out side by side. It's proved to follow that no cross-section of that way out, anywhere, lets fewer people through than the flow. This is about each flow alone, and writing it into its line is only tested.
