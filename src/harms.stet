@@ -222,7 +222,6 @@ proof fn is_with_the_tour(
     (left, top) = (max(legs[at].x, rect.x), max(legs[at].y, rect.y))
     route_keeps_to_one_side(legs, 1, inside, (a, b) => is_walkable(layout, a, b), at, left, top)
     leg_keeps_to_one_side(rect, 1, inside, (a, b) => is_walkable(layout, a, b), left, top)
-    leg_keeps_to_one_side(rect, 1, inside, (a, b) => is_walkable(layout, a, b), x, y)
   }
 }
 
@@ -252,7 +251,6 @@ proof fn lane_leads_in(layout: Layout, post: Rect, legs: [Rect], inside: Area) {
   } by {
     if gate.kind is :gate and goes_through(legs[last], gate.rect, side) {
       (x, y) = nearest_place(legs[last], side, gate.rect)
-      prove vehicle_fits(layout, x, y)
       prove is_in_gate(gate.rect, side, x, y)
       route_keeps_to_one_side(legs, side, inside, (a, b) => vehicle_fits(layout, a, b), last, x, y)
     }
