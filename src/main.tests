@@ -187,6 +187,16 @@ test "changes that are made at once are announced one by one, each under its aut
   })
 }
 
+test "an organizer whose change is waiting its turn still hears of the one before it" {
+  with_server(() => {
+    set_disk_fault(:slow(10s))
+    for who in ["ann", "bo"] { _ = write_bytes(who, "flow-rate 50\n", 100ms) }
+    wait(11s)
+    expect listen("ann").ends_with("ok 1\n")
+    expect listen("bo") == "change 1 ann\nfield 100 60\nlane-width 4\nflow-rate 50\nend\n"
+  })
+}
+
 test "a change that can't be saved isn't shown to anyone" {
   with_server(() => {
     set_disk_fault(:full)
