@@ -525,3 +525,28 @@ test "whoever follows the news has what `show` sends, even if the disk fails for
     }
   })
 }
+
+test "whatever they have asked for, nobody hears the news later than someone who only watches" {
+  set_time_limit(120s)
+  var rng = random.new(u64(each(0..3)))
+  with_server(() => {
+    var members = join_team(), watcher = Client {}
+    watcher.hear(send("watcher", "hello cy-0123456789abcdef"))
+    start_view = copy watcher.view
+    set_disk_fault(:slow(10s))
+    for i, name in team {
+      lines = List.filled_by(12, at => drawn_command(edit rng, start_view, at % 2 == 1))
+      members[i].hear(write_bytes(name, lines.join("\n") + "\n", 1s).bytes().utf8_lossy())
+    }
+
+    while members.any(member => member.replies.size < 12) {
+      watcher.hear(listen("watcher"))
+      for i, name in team {
+        members[i].hear(listen(name))
+        expect members[i].news.first_items(watcher.news.size) == watcher.news
+      }
+    }
+
+    expect watcher.changes.size > 1
+  })
+}
