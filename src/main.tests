@@ -233,6 +233,22 @@ test "a shutdown doesn't wait for those who are watching" {
   })
 }
 
+test "a shutdown answers the changes that are under way, however slow the disk is" {
+  with_server(() => {
+    (delay, replies) = each((2s, ["ok 1", "ok 2"]), (30s, ["error maybe-saved", "error not-saved"]))
+    set_disk_fault(:slow(delay))
+    names = ["ann", "bo"]
+    for who in names { _ = write_bytes(who, "flow-rate 50\n", 100ms) }
+    sign_in("cy")
+    _ = ask("cy", "drag place stall tacos 1 1 1 1")
+
+    since = scenarios.checkpoint()
+    send_sigterm()
+    expect since.exit_codes() == [0]
+    for i, who in names { expect listen(who).lines().filter(is_reply) == [replies[i]] }
+  })
+}
+
 test "the map is of the latest plan" {
   with_server(() => {
     lay_out(["field 3 2", "place fence f 1 0 2 1"])
@@ -270,6 +286,25 @@ test "an outline goes when its drag is canceled or its connection is lost" {
     if each(true, false) { expect ask("ann", "cancel") == "ok" } else { close("ann") }
     expect outlines_in(listen("bo")) == ["outline 1 ann fence f 0 0 9 1", "outline-gone 1"]
     expect send("bo", "show") == "plan 0\nfield 100 60\nlane-width 4\nflow-rate 66\nend\nok"
+  })
+}
+
+test "a drop is announced under its author's name, even if they leave while it's being saved" {
+  with_server(() => {
+    sign_in("cy")
+    _ = ask("ann", "drag place stall tacos 1 1 1 1")
+    set_disk_fault(:slow(10s))
+    _ = write_bytes("ann", "drop\n", 100ms)
+    close("ann")
+
+    // The server finds out as it sends her these.
+    for x in 5..9 { _ = ask("bo", "drag place stall beer {x} 5 1 1") }
+    _ = write_bytes("bo", "drop\n", 100ms)
+    _ = listen("cy")
+    wait(30s)
+    expect listen("cy")
+      == "change 1 ann\nthing stall tacos 1 1 1 1 ann\nend\noutline-gone 1\n"
+        + "change 2 bo\nthing stall beer 8 5 1 1 bo\nend\noutline-gone 2\n"
   })
 }
 
@@ -536,7 +571,10 @@ test "whatever they have asked for, nobody hears the news later than someone who
     set_disk_fault(:slow(10s))
     for i, name in team {
       lines = List.filled_by(12, at => drawn_command(edit rng, start_view, at % 2 == 1))
-      members[i].hear(write_bytes(name, lines.join("\n") + "\n", 1s).bytes().utf8_lossy())
+
+      // `show` repeats the drags to its own client, which would count here as news.
+      script = lines.map(line => if line == "show" { "cancel\n" } else { "{line}\n" }).join("")
+      members[i].hear(write_bytes(name, script, 1s).bytes().utf8_lossy())
     }
 
     while members.any(member => member.replies.size < 12) {

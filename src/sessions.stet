@@ -1,5 +1,7 @@
 // One signed-in connection: what it has heard so far, what it's dragging, and what it's answered.
 import shared_state
+import tasks
+import server/listener { Connection, EndReason }
 import ./changes
 import ./drags
 import ./layout { Change, Placement }
@@ -50,14 +52,18 @@ fn whole_plan() -> Text {
   wording.whole_plan(latest) + drag_lines
 }
 
-// Returns the news so far, including any that the request caused, and then the reply.
-pub fn Session.answer(edit self, request: Request) -> Text {
+// Returns the news that hasn't been sent yet, including any that the request caused, and then the
+// reply.
+pub fn Session.answer(edit self, edit connection: Connection, request: Request) -> Text {
   reply = match request {
     :show => return "{@news_and_plan()}ok\n"
     :map => return "{@news()}{picture.draw(latest_survey())}ok\n"
-    :change(change) => @make_change(change)
+    :change(change) => {
+      organizer = @organizer
+      @send_news_during(edit connection, () => make_change(change, organizer))
+    }
     :drag(placement) => @drag_to(placement)
-    :drop => @drop()
+    :drop => @drop(edit connection)
     :cancel => {
       @drag = none
       "ok"
@@ -67,8 +73,60 @@ pub fn Session.answer(edit self, request: Request) -> Text {
   "{@news()}{reply}\n"
 }
 
-fn Session.make_change(self, change: Change) -> Text {
-  match changes.make(change, @organizer) {
+shared port Work = Progress { finish, is_finished }
+
+type Progress { is_done: Bool = false }
+
+fn Progress.is_finished(self) -> Bool { @is_done }
+
+fn Progress.finish(edit self) {
+  @is_done = true
+  room.news_added.wake_all()
+}
+
+// A change may wait for seconds, behind others or for the disk. Neither task here may cancel the
+// other: that would cut a send short, or give up a change's turn before it has been announced.
+fn Session.send_news_during(
+  edit self,
+  edit connection: Connection,
+  work: concurrent fn() -> Text,
+) -> Text {
+  with Work = Progress {} {
+    (lost, reply) = tasks.all(
+      () => @send_news_until_finished(edit connection),
+      () => {
+        text = work()
+        Work.finish()
+        text
+      },
+    )
+
+    if lost is some(reason) { fail reason }
+    reply
+  }
+}
+
+// Returns why the connection was lost, if it was.
+fn Session.send_news_until_finished(edit self, edit connection: Connection) -> EndReason? {
+  while room.news_added.wait_until(() => Work.is_finished() or @has_news())
+      and not Work.is_finished() {
+    @send_news_now(edit connection) catch reason { return reason }
+  }
+
+  none
+}
+
+fn Session.send_news_now(edit self, edit connection: Connection) {
+  connection.send(@news())
+  connection.flush()
+
+  // A read tells the listener that this output is whole, so a shutdown won't reset the connection.
+  // Unlike `mark_idle`, it still has the shutdown wait for the change.
+  _ = connection.read_exact(0)
+}
+
+fn make_change(change: Change, organizer: Name) -> Text {
+  match changes.make(change, organizer) {
     :saved(revision) => "ok {revision}"
     :refused(explanation) => "error {wording.explanation_words(explanation)}"
     :not_saved => "error not-saved"
@@ -94,10 +152,15 @@ fn Session.drag_to(edit self, placement: Placement) -> Text {
 }
 
 // The drag ends whether or not its change is accepted.
-fn Session.drop(edit self) -> Text {
+fn Session.drop(edit self, edit connection: Connection) -> Text {
   id = @drag?.id else return "error not-dragging"
   outline = shared_state.change(Shared, (hall, _) => hall.drop_drag(id))
-  reply = @make_change(outline.drop())
+  reply = @send_news_during(edit connection, () => {
+    text = make_change(outline.drop(), outline.organizer)
+    end_drag(id)  // Others shouldn't have to wait for this client to read its news.
+    text
+  })
+
   @drag = none
   reply
 }

@@ -54,7 +54,8 @@ pub fn handle_connection(edit connection: listener.Connection, tokens: config.To
     }
 
     connection.flush()  // A change may have to wait its turn, and earlier replies shouldn't.
-    connection.send(session.answer(request))
+    answer = session.answer(edit connection, request)
+    connection.send(answer)
   }
 }
 
