@@ -34,6 +34,16 @@ fn outline_at(x: Int) -> Outline {
   }
 }
 
+test "a reader who keeps up hears whose drop it was, even if its news is over 1 MiB" {
+  var hall = empty_room(), tx = Tx.for_test()
+  id = hall.begin_drag(edit tx, outline_at(0))
+  place = hall.feed_end
+  change = "change 1 ann\n" + "narrowest main 1 at 0 0 1 1 s:ann\n".repeat(40_000) + "end\n"
+  hall.show_survey(edit tx, hall.survey, change)
+  hall.end_drag(edit tx, id)
+  expect hall.news_since(place) == change + "outline-gone 1\n"
+}
+
 test "a drag that never pauses still gets previews, and doesn't starve another" {
   var hall = empty_room(), tx = Tx.for_test()
   busy = hall.begin_drag(edit tx, outline_at(0))
