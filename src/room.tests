@@ -1,3 +1,4 @@
+import random
 import ./geometry { Rect }
 import ./samples { survey_of }
 
@@ -15,6 +16,17 @@ test "the feed drops its oldest news, and says so to a reader who needed it" {
   hall.announce(edit tx, "d".repeat(max_feed_size + 1))
   expect hall.news_since(2) is none
   expect hall.news_since(3)?.size == max_feed_size + 1
+}
+
+// A few items can be announced before a connection's task gets its turn.
+test "a reader who is three items behind misses nothing, however long any item is" {
+  var hall = empty_room(), tx = Tx.for_test(), rng = random.new(1), items = List<Text>()
+  for i in 0..100 {
+    items.push("{i}" + "x".repeat(rng.below(max_feed_size << 1) >> (4 * rng.below(4))))
+    hall.announce(edit tx, items[i])
+    latest = items.last_items(3)
+    expect (i, hall.news_since(hall.feed_end - latest.size) == latest.join("")) == (i, true)
+  }
 }
 
 test "after a survey with no news, every reader needs the whole plan" {
