@@ -27,5 +27,5 @@
 - A drag that moves faster than the field can be measured gets previews for only some of its positions, but always for the one where it rests.
 - The thing that a refusal names after `with` is the newest that matters, and is looked for only among the 16 obstacles that were placed last.
 - Resizing the field moves nothing, so it's refused if a gate would no longer be on an edge.
-- A client that falls more than 1 MiB of news behind is sent the whole plan in place of what it missed. One that reads nothing for a minute while news is waiting is disconnected.
+- A client that falls more than 1 MiB of news behind is sent the whole plan in place of what it missed. A block counts for at most 256 KiB of that. A client that reads nothing for a minute while news is waiting is disconnected.
 - A request may be 1,024 bytes long.

@@ -12,6 +12,10 @@ import ./wording
 // Older news is dropped. A client that still needed it is sent the whole plan instead.
 const max_feed_size = 1 << 20
 
+// One block can be longer than the whole feed, and mustn't push out news that nobody has had time
+// to read.
+fn counted_size(news: Str) -> Int { min(news.size, max_feed_size / 4) }
+
 pub const news_added = tasks.Notify.new()
 
 pub shared port Shared = SharedState<Room>
@@ -20,7 +24,7 @@ pub type Room {
   pub readonly survey: Frozen<Survey>,
   pub readonly feed_end: Int = 0,  // how many items there have ever been
   feed: Queue<Text> = Queue(),
-  feed_size: Int = 0,  // in bytes
+  feed_size: Int = 0,  // the sum of its items' counted sizes
   drags: Table<Int, Drag> = Table(),
   drags_begun: Int = 0,
 }
@@ -43,12 +47,12 @@ pub fn new(take first_survey: Survey) -> SharedState<Room> {
 }
 
 pub fn Room.announce(edit self, edit tx: Tx, news: Str) {
-  while @feed_size + news.size > max_feed_size and @feed.pop_front() is some(oldest) {
-    @feed_size -= oldest.size
+  while @feed_size + counted_size(news) > max_feed_size and @feed.pop_front() is some(oldest) {
+    @feed_size -= counted_size(oldest)
   }
 
   @feed.push_back(news)
-  @feed_size += news.size
+  @feed_size += counted_size(news)
   @feed_end += 1
   tx.wake_all(news_added)
 }

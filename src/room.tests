@@ -9,13 +9,14 @@ test "the feed drops its oldest news, and says so to a reader who needed it" {
   for news in ["a", "b"] { hall.announce(edit tx, news) }
   expect hall.news_since(0) == "ab" and hall.news_since(1) == "b" and hall.news_since(2) == ""
 
-  hall.announce(edit tx, "c".repeat(max_feed_size - 1))
+  quarter = max_feed_size / 4
+  for size in [quarter - 1, quarter, quarter, quarter] { hall.announce(edit tx, "c".repeat(size)) }
   expect hall.news_since(0) is none
   expect hall.news_since(1)?.size == max_feed_size
 
   hall.announce(edit tx, "d".repeat(max_feed_size + 1))
   expect hall.news_since(2) is none
-  expect hall.news_since(3)?.size == max_feed_size + 1
+  expect hall.news_since(3)?.size == 3 * quarter + max_feed_size + 1
 }
 
 // A few items can be announced before a connection's task gets its turn.
