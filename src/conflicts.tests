@@ -1,4 +1,5 @@
-import ./samples { change_of, plan_of }
+import tasks
+import ./samples { change_of, layout_of, plan_of }
 
 // The name of the thing that the last line conflicts with.
 fn culprit(lines: [Str], last: Str) -> Text {
@@ -31,4 +32,31 @@ test "a post isn't blamed for its own lane, but a crowd that's in the lane is" {
     "place aid post 0 0 2 2",
   ]
   expect culprit(lines, "place stall s 50 58 2 2") == "main"
+}
+
+// Between one crowd and everything else lies a queue that bends at each of 2,000 obstacles.
+fn zigzag() -> Layout {
+  var rects: List<Text> = ["1 9 499 1"]
+  for row in 0..8 {
+    rects.push("{row % 2} {12 + 3 * row} 499 1")
+    for i in 2..248 { rects.push("{2 * i} {10 + 3 * row + i % 2} 1 1") }
+  }
+
+  var lines: List<Text> = ["field 500 60", "place crowd band 0 0 5 5", "place aid post 400 45 2 2"]
+  for i, rect in rects { lines.push("place {["stall", "fence"][i % 2]} o{i} {rect}") }
+  for i in 0..31 {
+    lines.append(["place gate g{i} {10 * i} 59 6 1", "place crowd c{i} {10 * i} 40 5 5"])
+  }
+
+  layout_of(lines.map(line => line[..]))
+}
+
+test "a refusal is soon explained, however winding the ways out are" {
+  set_time_limit(120s)
+  plan = zigzag()
+  explanation = tasks.isolated(limits: tasks.Limits { cpu: :total(10s) }, () => {
+    explain(plan, change_of("lane-width 10"), "bo", Refusal.blocks_lane("post"))
+  })
+
+  expect explanation.conflict is none
 }
