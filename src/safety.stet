@@ -142,6 +142,10 @@ pub fn allows(layout: Layout) -> Bool {
 fn check_layout(layout: Layout) fails Refusal {
   claim if succeeds { is_safe(layout) }
 
+  // Checking a winding route costs far more than finding it, and explaining one refusal tries many
+  // layouts that fail.
+  claim if fails { passes_as_tour never called and passes_as_lane never called }
+
   check_exits(layout)
   check_lanes(layout)
 }
