@@ -6,7 +6,7 @@ import ./effects
 import ./geometry { Coordinate, Rect, Spot, max_side }
 import ./layout { Change, Layout }
 import ./refusal { Refusal }
-import ./routes
+import ./routes { Lane }
 import ./things { Name, Thing }
 
 pub type SafeLayout { pub readonly layout: Layout }
@@ -146,15 +146,16 @@ fn check_layout(layout: Layout) fails Refusal {
   // layouts that fail.
   claim if fails { passes_as_tour never called and passes_as_lane never called }
 
-  check_exits(layout)
-  check_lanes(layout)
+  tour = routes.find_tour(layout)
+  lanes = routes.find_lanes(layout)
+  check_exits(layout, tour)
+  check_lanes(layout, lanes)
 }
 
-fn check_exits(layout: Layout) fails Refusal {
-  claim if succeeds { has_open_exits(layout) }
+fn check_exits(layout: Layout, tour: [Rect]) {
+  claim has_open_exits(layout)
 
   if not layout.things.any((_, thing) => thing.kind is :crowd) { return }
-  tour = routes.find_tour(layout)
   if not layout.things.any((_, thing) => thing.kind is :gate) or not passes_as_tour(layout, tour) {
     panic("the search found a walk that isn't open")
   }
@@ -181,10 +182,9 @@ fn is_clear_for_people(layout: Layout, leg: Rect) -> Bool {
     and not layout.things.any((_, thing) => thing.rect.overlaps(leg) and thing.kind.stops_people)
 }
 
-fn check_lanes(layout: Layout) fails Refusal {
-  claim if succeeds { has_open_lanes(layout) }
+fn check_lanes(layout: Layout, lanes: Map<Name, Lane>) {
+  claim has_open_lanes(layout)
 
-  lanes = routes.find_lanes(layout)
   for name, thing in layout.things {
     if thing.kind is :aid and not passes_as_lane(layout, thing.rect, lanes[name].legs) {
       panic("the search found a lane that isn't open")
