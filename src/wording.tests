@@ -99,5 +99,11 @@ test "a narrowed exit is reported, even if no crowd is held up there" {
   expect lines == ["narrowed west from 3 to 2 by ann"]
 }
 
+test "taking a crowd area away narrows no exit" {
+  news = news_of(arena_with(["place crowd vip 20 0 2 2"]), ["remove main"])
+  expect news.contains("flow east 264 width 4\n")
+  expect news.lines().filter(line => line.starts_with("narrowed")) == []
+}
+
 expect not news_of(arena_with([]), ["flow-rate 1"]).contains("narrowed")
 expect news_of([], ["field 9 9", "field 8 8"]) == "no news"
