@@ -139,6 +139,14 @@ fn expect_plan_of(plain: Model, widths: Map<Text, Int>, survey: Survey) {
   for name, passage in survey.passages { expect_real_pinches(plain, name, passage, shown) }
 }
 
+// Nobody narrows an exit without taking some of the gate, or some ground that people could walk on.
+fn may_have_narrowed(before: Model, after: Model, name: Text) -> Bool {
+  item = after.items[name]
+  item.kind != "gate"
+    or not Set.of(item.spots()).has_all(Set.of(before.items[name].spots()))
+    or not after.passable(["gate", "crowd"]).has_all(before.passable(["gate", "crowd"]))
+}
+
 test "every flow, walk, lane, narrowest point and `narrowed` line is what the model finds" {
   set_time_limit(120s)
   var seen = Map<Text, Int>()
@@ -157,7 +165,9 @@ test "every flow, walk, lane, narrowest point and `narrowed` line is what the mo
 
       var narrowed = List<Text>()
       for name, width in new_widths {
-        if widths.get(name) is some(earlier) and earlier > width {
+        if widths.get(name) is some(earlier)
+            and earlier > width
+            and may_have_narrowed(plain, draft, name) {
           narrowed.push("narrowed {name} from {earlier} to {width} by {organizer}")
         }
       }
