@@ -96,7 +96,7 @@ News can come at any time between replies. The first three of these are blocks, 
 | `walk CROWD METRES` | The longest walk to a nearest gate. A target may follow here too |
 | `narrowest NAME METRES at RECT NAME:WHO …` | One opening of the narrowest cross-section, and the things that form it |
 | `lane POST METRES X,Y,WIDTH,HEIGHT …` | A shortest lane to a gate, as a chain of rectangles |
-| `narrowed NAME from METRES to METRES by WHO` | This change narrowed that crowd's way out, or that exit |
+| `narrowed NAME from METRES to METRES by WHO` | This change narrowed that crowd's way out, or that exit. A change to a crowd area may lower an exit's flow, but doesn't narrow it |
 
 ## What's proved, checked and tested
 **Proved:**

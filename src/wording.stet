@@ -95,7 +95,10 @@ pub fn differences(before: Survey, after: Survey, organizer: Name) -> Text {
     }
   }
 
+  // A gate's flow also depends on where the crowds are, but they stand in nobody's way.
+  has_same_crowds = after.layout().all_of(:crowd) == before.layout().all_of(:crowd)
   for name, passage in after.passages {
+    if after.layout().things[name].kind is :gate and not has_same_crowds { continue }
     if before.passages.get(name) is some(earlier) and passage.width < earlier.width {
       text.add("narrowed {name} from {earlier.width} to {passage.width} by {organizer}\n")
     }
