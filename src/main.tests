@@ -5,6 +5,8 @@ import server/scenarios {
   close, power_loss, send_sigterm, set_disk_fault, start, wait, write_bytes, write_bytes_until,
 }
 import ./clients { Block, Client, View, drawn_command, opening_lines, word }
+import ./lax
+import ./samples { layout_of }
 
 with scenarios
 
@@ -100,6 +102,26 @@ test "the server won't start with a name that isn't one word" {
     start([])
     expect since.exit_codes() == [2]
   })
+}
+
+test "the server won't start with a saved plan that isn't safe, and says what's wrong with it" {
+  (kind, problem) = each(("crowd", "cuts-off east far"), ("aid", "blocks-lane far"))
+  walled =
+    layout_of(["place gate east 99 0 1 6", "place {kind} far 0 0 5 5", "place fence f 50 0 1 60"])
+  settings: List<Str> = ["--listen", "127.0.0.1:8090", organizers]
+  scenarios.run(
+    () => {
+      lax.save(walled)
+      main()
+    },
+    autostart: false,
+    settings: settings,
+    () => {
+      since = scenarios.checkpoint()
+      start([])
+      expect since.exit_codes() == [1] and since.was_logged(problem)
+    },
+  )
 }
 
 // Makes changes as ann, all of which have to be accepted.
