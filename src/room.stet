@@ -6,6 +6,7 @@
 import shared_state { Queue, SharedState, Table, Tx, Visitor }
 import tasks
 import ./drags { Outline, Preview }
+import ./safety
 import ./survey { Survey }
 import ./wording
 
@@ -43,6 +44,8 @@ fn Room.visit_tables(edit self, edit visitor: Visitor) {
 }
 
 pub fn new(take first_survey: Survey) -> SharedState<Room> {
+  proved require safety.is_safe(first_survey.plan.layout)
+
   shared_state.new(Room { survey: Frozen.of(first_survey) }, Room.visit_tables)
 }
 
