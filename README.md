@@ -112,7 +112,7 @@ Those proofs begin at a request that has been parsed, and end at the plan that's
 - Each first aid post has a clear lane of the required width from its side to a gate. It's proved to follow that a vehicle of that width can get from a gate to the post's side.
 - For each flow, in a plan or a preview, as many people as its width can walk out side by side. It's proved to follow that no cross-section of that way out, anywhere, lets fewer people through than the flow. This is about each flow alone, and writing it into its line is only tested.
 
-A plan that's read from disk is tested again for overlaps and for the field's edges, but its exits and lanes are next checked at the following change.
+A plan that's read from disk is checked again for overlaps, edges, exits and lanes, and the server won't start if it fails.
 
 **Only tested:**
 - Against a plain model, over thousands of drawn changes on small fields: that a change is refused as unsafe only when it has to be, that a flow isn't understated, and each walk, lane length, target, narrowest point and `narrowed` line.

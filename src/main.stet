@@ -12,10 +12,12 @@ import server/saved_state
 import ./changes
 import ./previews
 import ./room
+import ./safety { SafeLayout }
 import ./state { database }
 import ./survey
 import ./talk
 import ./things { Name }
+import ./wording
 
 data Options is cli.Cli {
   listen: net.Address,  // where organizers connect
@@ -29,6 +31,18 @@ fn read_tokens() -> config.Tokens {
   }
 
   tokens
+}
+
+// The store tests what it reads for overlaps and edges, but not for exits and lanes.
+fn read_plan() -> SafeLayout {
+  claim if succeeds { safety.is_safe(result.layout) }
+
+  plan = database.state().plan
+  safety.check_layout(plan.layout) catch refusal {
+    fail config.exit_error(1, "the saved plan isn't safe: {wording.refusal_words(refusal)}")
+  }
+
+  plan
 }
 
 fn serve(address: net.Address, tokens: config.Tokens) {
@@ -50,7 +64,7 @@ fn main() {
   tokens = read_tokens()
   data: Path = options.data?.path() else "data"
   with saved_state.Store = database.open_in(data, saved_state.Options {}) {
-    first_survey = survey.of(database.state().plan)
+    first_survey = survey.of(read_plan())
     with room.Shared = room.new(first_survey), changes.Turn = semaphore.Semaphore.new(1) {
       database.upkeep().run(() => serve(options.listen, tokens))
     }

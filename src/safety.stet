@@ -139,7 +139,7 @@ pub fn allows(layout: Layout) -> Bool {
 }
 
 // Fails if the layout cuts off an exit or blocks a lane.
-fn check_layout(layout: Layout) fails Refusal {
+pub fn check_layout(layout: Layout) fails Refusal {
   claim if succeeds { is_safe(layout) }
 
   // Checking a winding route costs far more than finding it, and explaining one refusal tries many
