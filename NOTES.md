@@ -1,6 +1,9 @@
 # Notes
 
 ## Open questions about the spec
+- **Should crowd areas that share a way out be measured together?** Here each is measured as if it were the only one leaving. So two that each need 600 people a minute are both told `met` by one gate that passes 660. The alternative is to also compare their targets with what can get out when all leave at once.
+- **Is an exit narrowed when its flow stays the same?** Here it isn't. Halving a 10 m gate that lies beyond a 4 m gap gets no `narrowed` line. The alternative is to measure the gate's own opening too.
+- **Should a refusal always name the earlier move that it collides with?** Here the thing after `with` is the newest that matters among the 16 obstacles that were placed last, so an older one goes unnamed. Trying them all would hold up other changes for seconds on a large plan.
 - **Is every gate an exit?** Here it is. A gate lies on the field's edge, and serves people and, if it's wide enough, vehicles. An opening in an inner fence is just a gap.
 - **When is an exit cut off?** Here, as soon as any one crowd area can't walk to it, even if other exits are open. That's the safer reading, but it rules out a sealed backstage yard with a gate of its own.
 - **Does a missed target stop a change?** Here it doesn't. The spec only says to compare, and a plan under way will often miss its targets. Everyone is told instead.
@@ -17,7 +20,6 @@
 
 ## Other rules
 - People walk from cell to cell, never diagonally. So a slanting walk is overstated and a slanting gap counts as its longer side, both of which err on the safe side.
-- Each crowd area's flow is measured as if it were the only one leaving. Areas that share a gate can't all have theirs at once.
 - A flow is the narrowest cross-section's width times the flow rate. Of several that are equally narrow, the one nearest the gates is shown.
 - A field with no crowd area has no flows, and needs no gate. So place a gate before the first crowd area or first aid post.
 - A vehicle is a square as wide as the lane, and needs no more room to turn. It has to reach a side of the post, and fit through one gate. Lanes may overlap, and one is rerouted whenever there's another way.
@@ -25,7 +27,8 @@
 - An outline reserves no ground and locks nothing. A drop puts the thing where its outline is, at that size, and ends the drag even if it's refused.
 - A drag belongs to the thing that it picked up. Once that's removed, the drag's preview, its further moves and its drop all get `missing`, even if a newer thing has the same name.
 - A drag that moves faster than the field can be measured gets previews for only some of its positions, but always for the one where it rests.
-- The thing that a refusal names after `with` is the newest that matters, and is looked for only among the 16 obstacles that were placed last.
+- A `drag move` with no size takes the size of the thing on the field, even if the drag had resized its outline.
+- The map draws things over narrowest points, so one that's in a gate or a crowd area has no `!`.
 - Resizing the field moves nothing, so it's refused if a gate would no longer be on an edge.
 - A client that falls more than 1 MiB of news behind is sent the whole plan in place of what it missed. A block counts for at most 256 KiB of that. A client that reads nothing for a minute while news is waiting is disconnected.
-- A request may be 1,024 bytes long.
+- A request may be 1,024 bytes long. One that takes over 30 s to arrive ends its connection.

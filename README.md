@@ -101,11 +101,11 @@ News can come at any time between replies. The first three of these are blocks, 
 ## What's proved, checked and tested
 **Proved:**
 - No two placed things share a cell, all are on the field, and every gate lies along one of its sides.
-- An accepted change does what was asked, under its organizer's name, and leaves every other thing and setting alone. A drop moves only the thing that its outline records, and never a newer one of that name. A refused change leaves the plan as it was.
+- An accepted change does what was asked, under its organizer's name, and leaves every other thing and setting alone. A move that records which thing was picked up never moves a newer one of that name. A refused change leaves the plan as it was.
 - The step that edits the plan, before exits and lanes are checked, takes a change exactly when it suits the plan, fits, and is within the quotas.
 - Each save that alters the plan is its next revision. The store also checks that as it writes.
 
-Those proofs begin at a request that has been parsed, and end at the plan that's handed to the store. Reading the line, making an outline, choosing which error to name and writing the news are only tested.
+Those proofs begin where a change and an organizer's name are handed to the plan, and end at the plan that's handed to the store. Reading the line, making an outline, turning it into a move, handing over the right change and name, choosing which error to name and writing the news are only tested.
 
 **Checked on every change:** a search finds each of these, and a small check goes over what it found. It's proved that the check passes only what's true, and that no saved change or measured flow can skip it. That the searches succeed is only tested.
 - One unbroken walk joins every crowd area and every gate. It's proved to follow that no enclosure, of any shape, has part of a crowd area on one side and part of a gate on the other.
@@ -116,7 +116,7 @@ A plan that's read from disk is checked again for overlaps, edges, exits and lan
 
 **Only tested:**
 - Against a plain model, over thousands of drawn changes on small fields: that a change is refused as unsafe only when it has to be, that a flow isn't understated, and each walk, lane length, target, narrowest point and `narrowed` line.
-- Through the whole server, over drawn changes and drags: that a client who follows the news has what `show` sends, that all hear the same changes in the same order and under the right names, even when they act at once, and that each drop does what its preview said.
+- Through the whole server, over drawn changes and drags: that a client who follows the news has what `show` sends, that all hear the same changes in the same order and under the right names, even when they act at once, that waiting for a reply delays nobody's news, and that each drop does what its preview said.
 - By examples and simulated faults: the protocol, signing in, which thing a refusal blames, a client that falls behind, and that a confirmed change survives a crash or a power failure.
 
 On four cores, a change to a 300 by 200 m field with 200 stalls is announced in about 10 ms, and one to the largest plan in 0.4 s. The worst layout that was tried, with 2,000 one-metre gaps, took 5 s.
