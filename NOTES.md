@@ -3,11 +3,6 @@
 ## Open questions about the spec
 - **Should crowd areas that share a way out be measured together?** Here each is measured as if it were the only one leaving. So two that each need 600 people a minute are both told `met` by one gate that passes 660. The alternative is to also compare their targets with what can get out when all leave at once.
 - **Is an exit narrowed when its flow stays the same?** Here it isn't. Halving a 10 m gate that lies beyond a 4 m gap gets no `narrowed` line. The alternative is to measure the gate's own opening too.
-- **Should a refusal always name the earlier move that it collides with?** Here the thing after `with` is the newest that matters among the 16 obstacles that were placed last, so an older one goes unnamed. Trying them all would hold up other changes for seconds on a large plan.
-- **Is every gate an exit?** Here it is. A gate lies on the field's edge, and serves people and, if it's wide enough, vehicles. An opening in an inner fence is just a gap.
-- **When is an exit cut off?** Here, as soon as any one crowd area can't walk to it, even if other exits are open. That's the safer reading, but it rules out a sealed backstage yard with a gate of its own.
-- **Does a missed target stop a change?** Here it doesn't. The spec only says to compare, and a plan under way will often miss its targets. Everyone is told instead.
-- **May a vehicle lane cross a crowd area, or a stall stand in one?** Here neither may.
 
 ## Rules that must always hold
 1. Placed things never overlap, and all of them are on the field.
@@ -19,6 +14,10 @@
 7. An accepted change does what was asked, and leaves every other thing alone. A drop does what its preview said, unless the outline or the plan has changed since.
 
 ## Other rules
+- Every gate is an exit, and every crowd area must be able to walk to each one, even if others are open. A gate serves people and, if it's wide enough, vehicles. An opening in an inner fence is just a gap.
+- A missed target warns, and never stops a change.
+- No lane crosses a crowd area, and nothing stands in one.
+- A refusal looks for the thing after `with` among the 16 obstacles that were placed or moved last, and names the newest that matters. An older one goes unnamed.
 - People walk from cell to cell, never diagonally. So a slanting walk is overstated and a slanting gap counts as its longer side, both of which err on the safe side.
 - A flow is the narrowest cross-section's width times the flow rate. Of several that are equally narrow, the one nearest the gates is shown.
 - A field with no crowd area has no flows, and needs no gate. So place a gate before the first crowd area or first aid post.

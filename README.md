@@ -70,7 +70,7 @@ Each request gets one reply, a line that begins with `ok` or `error`. `ok` is fo
 | Error | Meaning |
 |-|-|
 | `overlaps NAME`, `outside NAME`, `off-edge GATE` | It doesn't fit |
-| `cuts-off GATE CROWD`, `no-exit CROWD`, `blocks-lane POST` | It isn't safe. `with NAME:WHO` may follow, naming a thing without which it would have been |
+| `cuts-off GATE CROWD`, `no-exit CROWD`, `blocks-lane POST` | It isn't safe. `with NAME:WHO` may follow, naming a thing without which it would have been. Only the 16 obstacles that were placed or moved last are tried |
 | `missing NAME`, `exists NAME`, `not-a-crowd NAME`, `not-dragging` | It doesn't suit the plan as it is |
 | `too-many KIND` | There's room for 1,000 stalls, 1,000 fences and 32 of each other kind |
 | `bad-line usage`, `name`, `kind` or `number` | The command has a mistake |
