@@ -439,6 +439,109 @@ test "a drag goes on if someone else only moves its thing" {
   })
 }
 
+// ## Crowds that leave together
+
+// Two crowds share a gate of 10 m.
+const open_layout: List<Str> = [
+  "field 40 20",
+  "place gate east 39 5 1 10",
+  "place crowd a 2 0 10 10",
+  "place crowd b 2 10 10 10",
+]
+
+// A gap of 4 m lies between a crowd and a gate of 10 m.
+const gap_layout: List<Str> = [
+  "field 40 20",
+  "place gate east 39 5 1 10",
+  "place crowd a 2 0 10 10",
+  "place fence n 20 0 1 8",
+  "place fence s 20 12 1 8",
+]
+
+// Makes changes as bo, all of which have to be accepted. Returns the last one's block, as ann hears
+// it.
+fn last_block(lines: [Str]) -> Text {
+  var block = ""
+  for line in lines {
+    expect ask("bo", line).starts_with("ok ")
+    block = listen("ann")
+  }
+
+  block
+}
+
+fn lines_with(news: Str, part: Str) -> List<Text> {
+  news.lines().filter(line => line.contains(part)).map(line => copy line)
+}
+
+// Each target's thing and verdict, as in "a met".
+fn verdicts_in(news: Str) -> List<Text> {
+  lines_with(news, " target ").map(line => "{word(line, 1)} {word(line, 7)}")
+}
+
+test "two crowds aren't each promised the same gate" {
+  with_server(() => {
+    block = last_block(open_layout + ["target a flow 600", "target b flow 600"])
+    expect lines_with(block, " target ") == [
+      "flow a 660 width 10 target 600 missed-together",
+      "flow b 660 width 10 target 600 missed-together",
+    ]
+    expect lines_with(last_block(["target b flow none"]), " target ")
+      == ["flow a 660 width 10 target 600 met"]
+  })
+}
+
+test "a crowd's need is rounded up to whole metres, at the flow rate" {
+  with_server(() => {
+    _ = last_block(open_layout + ["target a flow 330", "target b flow 330"])
+    expect verdicts_in(send("ann", "show")) == ["a met", "b met"]
+    expect verdicts_in(last_block(["target b flow 331"]))
+      == ["a missed-together", "b missed-together"]
+    expect verdicts_in(last_block(["flow-rate 83"])) == ["a met", "b met"]
+  })
+}
+
+test "a crowd that misses its target alone still competes for room, also after a restart" {
+  with_server(() => {
+    target = each(700, Int.max_value())
+    block = last_block(open_layout + ["target b flow 66", "target a flow {target}"])
+    expect verdicts_in(block) == ["a missed", "b missed-together"]
+    power_loss()
+    start([])
+    sign_in("cy")
+    expect verdicts_in(send("cy", "show")) == ["a missed", "b missed-together"]
+  })
+}
+
+test "a crowd beyond the gap meets its target, until the gate is too narrow for all" {
+  with_server(() => {
+    _ = last_block(gap_layout + ["place crowd b 2 10 10 10", "place crowd c 28 0 6 4"])
+    _ = last_block(["target a flow 198", "target b flow 198", "target c flow 396"])
+    expect verdicts_in(send("ann", "show")) == ["a missed-together", "b missed-together", "c met"]
+    expect verdicts_in(last_block(["target c flow 397"])) == ["c missed-together"]
+    expect verdicts_in(send("ann", "show"))
+      == ["a missed-together", "b missed-together", "c missed-together"]
+  })
+}
+
+test "a preview warns that a narrower gate won't do for both crowds, and the drop is accepted" {
+  with_server(() => {
+    _ = last_block(open_layout + ["target a flow 330", "target b flow 330"])
+    preview = last_block(["drag move east 39 5 1 9"])
+    for block in [preview, last_block(["drop"])] {
+      expect lines_with(block, " target ") == [
+        "flow a 594 width 9 target 330 missed-together",
+        "flow b 594 width 9 target 330 missed-together",
+      ]
+      expect lines_with(block, "narrowed") == [
+        "narrowed a from 10 to 9 by bo",
+        "narrowed b from 10 to 9 by bo",
+        "narrowed east from 10 to 9 by bo",
+      ]
+    }
+  })
+}
+
 // ## Following the news
 
 const team: List<Str> = ["ann", "bo", "cy"]
