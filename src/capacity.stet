@@ -1,16 +1,20 @@
 // Checks that a way out is as wide as it's said to be. flow.stet finds files of people who can walk
 // it side by side, and this goes over them cell by cell, sharing no code with that search.
 //
-// A crowd area's way out leads to any gate, and a gate's comes from any crowd area.
+// A crowd area's way out leads to any gate, and a gate's comes from any crowd area. The way out
+// that has no name is everyone's, from any crowd area to any gate.
 import ./geometry { Spot, max_side }
 import ./layout { Layout }
 import ./safety { is_walkable }
 import ./things { Kind, Name }
 
 // The spot is in the named thing if that's of this kind, and otherwise in any thing of this kind.
-spec fn is_end(layout: Layout, name: Name, kind: Kind, spot: Spot) -> Bool {
-  named = layout.things.get(name) else return false
-  if named.kind == kind { return named.rect.covers(spot.0, spot.1) }
+spec fn is_end(layout: Layout, name: Name?, kind: Kind, spot: Spot) -> Bool {
+  if name is some(key) {
+    named = layout.things.get(key) else return false
+    if named.kind == kind { return named.rect.covers(spot.0, spot.1) }
+  }
+
   any _, thing in layout.things { thing.kind == kind and thing.rect.covers(spot.0, spot.1) }
 }
 
@@ -19,7 +23,7 @@ spec fn is_step(from: Spot, to: Spot) -> Bool {
     or (to.1 == from.1 and (to.0 == from.0 - 1 or to.0 == from.0 + 1))
 }
 
-spec fn is_walk_out(layout: Layout, name: Name, walk: [Spot]) -> Bool {
+spec fn is_walk_out(layout: Layout, name: Name?, walk: [Spot]) -> Bool {
   walk.size > 0
     and is_end(layout, name, :crowd, walk[0])
     and is_end(layout, name, :gate, walk[walk.size - 1])
@@ -27,7 +31,7 @@ spec fn is_walk_out(layout: Layout, name: Name, walk: [Spot]) -> Bool {
     and every i in 1..walk.size { is_step(walk[i - 1], walk[i]) }
 }
 
-spec fn are_side_by_side(layout: Layout, name: Name, files: [List<Spot>]) -> Bool {
+spec fn are_side_by_side(layout: Layout, name: Name?, files: [List<Spot>]) -> Bool {
   (every file in files { is_walk_out(layout, name, file) })
     and every i in 0..files.size, j in 0..i {
       every spot in files[i] { not files[j].has(spot) }
@@ -41,6 +45,24 @@ pub spec fn has_room_for(layout: Layout, name: Name, width: Int) -> Bool {
   any files: [List<Spot>] {
     files.size == width and are_side_by_side(layout, name, files)
   }
+}
+
+// All these crowd areas can get out at their target rates at the same time.
+pub spec fn can_leave_together(layout: Layout, crowds: [Name]) -> Bool {
+  opaque
+
+  any files: [List<Spot>] {
+    are_side_by_side(layout, none, files)
+      and every name in crowds { carry_the_target(layout, name, files) }
+  }
+}
+
+// The files that begin in this crowd area carry as many people a minute as its flow target.
+spec fn carry_the_target(layout: Layout, name: Name, files: [List<Spot>]) -> Bool {
+  crowd = layout.things.get(name) else return false
+  target = crowd.min_flow else return false
+  own = files.count(file => file.size > 0 and crowd.rect.covers(file[0].0, file[0].1))
+  own * layout.flow_rate >= target
 }
 
 // Everyone who walks out has to go through one of these spots.

@@ -178,7 +178,7 @@ fn Item.change_target(edit self, edit rng: random.Rng, name: Str) -> Text {
   "target {name} {measure} {if value == 0 { "none" } else { "{value}" }}"
 }
 
-fn model_of(layout: Layout) -> Model {
+pub fn model_of(layout: Layout) -> Model {
   items = layout.things.map((name, thing) => {
     var targets = Map<Text, Int>()
     if thing.min_flow is some(least) { targets["flow"] = least }

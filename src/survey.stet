@@ -20,7 +20,10 @@ pub type Survey {
   // from each crowd area's worst spot to the gate that's nearest to it
   pub readonly walks: Map<Name, Int>,
   pub readonly lanes: Map<Name, Lane>,
+  // the crowd areas whose flow targets are met
+  pub readonly flows_met: List<Name>,
 }
+  claim capacity.can_leave_together(@plan.layout, @flows_met)
   claim every name, passage in @passages {
     capacity.has_room_for(@plan.layout, name, passage.width)
   }
@@ -33,7 +36,9 @@ pub fn of(plan: SafeLayout) -> Survey {
   ground = Grid.for_walking(layout)
   crowds = layout.all_of(:crowd).map(((name, crowd)) => (name, ground.cells_in(crowd.rect)))
   gates = layout.all_of(:gate).map(((name, gate)) => (name, ground.cells_in(gate.rect)))
-  if crowds.is_empty() { return Survey { plan, passages: Map(), walks: Map(), lanes } }
+  if crowds.is_empty() {
+    return Survey { plan, passages: Map(), walks: Map(), lanes, flows_met: [] }
+  }
 
   all_crowds = crowds.flat_map(((_, cells)) => cells)
   all_gates = gates.flat_map(((_, cells)) => cells)
@@ -43,12 +48,12 @@ pub fn of(plan: SafeLayout) -> Survey {
     walks[name] = cells.map(cell => Int(distances[cell])).max() else panic("a rectangle has a cell")
   }
 
-  Survey {
-    plan,
-    passages: measure_all(layout, ground, crowds + gates, all_gates, all_crowds),
-    walks,
-    lanes,
-  }
+  passages = measure_all(layout, ground, crowds + gates, all_gates, all_crowds)
+  flows_met = walks.keys().filter(name => {
+    layout.things[name].min_flow is some(least) and passages[name].width * layout.flow_rate >= least
+  })
+
+  Survey { plan, passages, walks, lanes, flows_met }
 }
 
 // This is nearly all of the work. It runs on helper threads, so the server keeps answering.

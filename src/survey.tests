@@ -1,7 +1,7 @@
 // Compares each number that organizers are told with the plain model's, over many drawn changes.
 import graph
 import random
-import ./model { Item, Model, around, first_lines, flood, organizers, square }
+import ./model { Item, Model, around, first_lines, flood, model_of, organizers, square }
 import ./samples { change_of, plan_of }
 import ./wording
 
@@ -12,20 +12,52 @@ fn ends_of(plain: Model, item: Item) -> (List<Spot>, List<Spot>) {
   (crowds.flat_map(it => it.spots()), gates.flat_map(it => it.spots()))
 }
 
+// Where some files may begin, and how many of them there may be.
+data Origin { spots: List<Spot>, max_files: Int }
+
 // By the library's maximum flow. Each spot is two nodes, with room for one between them.
-fn plain_width(plain: Model, item: Item) -> Int {
+fn most_files(plain: Model, origins: [Origin], gates: [Spot]) -> Int {
   open = plain.passable(["gate", "crowd"])
   entries = Map.of(open.keys(), ((x, y)) => ((x, y), 2 + 2 * (y * plain.width + x)))
-  (crowds, gates) = ends_of(plain, item)
-  var edges = crowds.map(it => (0, entries[it])) + gates.map(it => (entries[it] + 1, 1))
+  first_origin = 2 + 2 * plain.width * plain.height
+  var edges = List.filled_by(origins.size, i => (0, first_origin + i))
+  for i, origin in origins {
+    edges.append(origin.spots.map(it => (first_origin + i, entries[it])))
+  }
+
+  edges.append(gates.map(it => (entries[it] + 1, 1)))
   for spot, entry in entries {
     edges.push((entry, entry + 1))
     edges.append(around(spot).filter(it => open.has(it)).map(it => (entry + 1, entries[it])))
   }
 
-  network = graph.Network.from_edges(2 + 2 * plain.width * plain.height, edges)
-    else panic("an edge has no node")
-  network.max_flow(0, 1, List.filled(edges.size, u32(1))).total
+  network =
+    graph.Network.from_edges(first_origin + origins.size, edges) else panic("an edge has no node")
+  var room = origins.map(it => u32(it.max_files))
+  room.grow_to(edges.size, 1)
+  network.max_flow(0, 1, room).total
+}
+
+fn plain_width(plain: Model, item: Item) -> Int {
+  (crowds, gates) = ends_of(plain, item)
+  most_files(plain, [Origin { spots: crowds, max_files: crowds.size }], gates)
+}
+
+// With everyone leaving at once, and the area `short` given less than its whole need.
+fn most_files_together(plain: Model, short: Text?) -> Int {
+  origins = plain.items.filter_map((name, item) => {
+    need = (try item.targets.get("flow") + plain.rate - 1) / plain.rate
+    some(Origin { spots: item.spots(), max_files: if short == name { need - 1 } else { need } })
+  })
+
+  most_files(plain, origins, plain.all("gate").flat_map(it => it.spots()))
+}
+
+fn flow_target_words(plain: Model, name: Text, people: Int) -> Text {
+  target = plain.items[name].targets.get("flow") else return ""
+  if people < target { return " target {target} missed" }
+  may_go_short = most_files_together(plain, name) == most_files_together(plain, none)
+  if may_go_short { " target {target} missed-together" } else { " target {target} met" }
 }
 
 fn plain_widths(plain: Model) -> Map<Text, Int> {
@@ -39,9 +71,9 @@ fn plain_walk(plain: Model, crowd: Item) -> Int {
   crowd.spots().map(spot => steps[spot]).max() else panic("a crowd area has a spot")
 }
 
-fn target_words(target: Int?, is_missed: fn(Int) -> Bool) -> Text {
-  value = target else return ""
-  if is_missed(value) { " target {value} missed" } else { " target {value} met" }
+fn walk_target_words(crowd: Item, walk: Int) -> Text {
+  target = crowd.targets.get("walk") else return ""
+  if walk > target { " target {target} missed" } else { " target {target} met" }
 }
 
 // All of the plan's lines but `narrowest`, and without the legs of its lanes.
@@ -57,13 +89,12 @@ fn plain_lines(plain: Model, widths: Map<Text, Int>) -> List<Text> {
     lines.push("thing {item.kind} {name} {rect} {item.organizer}")
     if widths.get(name) is some(width) {
       people = width * plain.rate
-      target = target_words(item.targets.get("flow"), least => people < least)
-      lines.push("flow {name} {people} width {width}{target}")
+      lines.push("flow {name} {people} width {width}{flow_target_words(plain, name, people)}")
     }
 
     if item.kind == "crowd" {
       walk = plain_walk(plain, item)
-      lines.push("walk {name} {walk}{target_words(item.targets.get("walk"), most => walk > most)}")
+      lines.push("walk {name} {walk}{walk_target_words(item, walk)}")
     }
 
     if item.kind == "aid" {
@@ -185,4 +216,51 @@ test "every flow, walk, lane, narrowest point and `narrowed` line is what the mo
   for word in ["flow", "walk", "lane", "narrowest", "narrowed", "met", "missed"] {
     expect (word, min(seen.get(word) else 0, 100)) == (word, 100)
   }
+}
+
+// Many crowd areas compete for a few gates, among fences.
+fn crowded_plan(seed: Int) -> SafeLayout {
+  var rng = random.new(u64(seed))
+  var lines: List<Text> = [
+    "field 14 10",
+    "flow-rate 3",
+    "place gate west 0 {rng.below(3)} 1 {1 + rng.below(7)}",
+    "place gate east 13 {rng.below(3)} 1 {1 + rng.below(7)}",
+    "place gate south {rng.below(14)} 9 {1 + rng.below(9)} 1",
+  ]
+  for i in 0..10 {
+    size = "{1 + rng.below(4)} {1 + rng.below(4)}"
+    lines.push("place crowd c{i} {rng.below(14)} {rng.below(10)} {size}")
+    if rng.below(5) > 0 { lines.push("target c{i} flow {1 + rng.below(11)}") }
+  }
+
+  for i in 0..rng.below(30) {
+    size = if i % 2 == 0 { "1 {1 + rng.below(6)}" } else { "{1 + rng.below(6)} 1" }
+    lines.push("place fence f{i} {rng.below(14)} {rng.below(10)} {size}")
+  }
+
+  // Some are refused.
+  var plan = SafeLayout()
+  for line in lines {
+    _ = plan.apply(change_of(line), "ann") catch _ { continue }
+  }
+
+  plan
+}
+
+test "a flow target is met just when every fullest arrangement gives its area all that it needs" {
+  set_time_limit(120s)
+  var mixed_plans = 0
+  for seed in 0..1000 {
+    plan = crowded_plan(seed)
+    plain = model_of(plan.layout)
+    text = wording.whole_plan(of(plan))
+    shown = text.lines().filter(it => it.starts_with("flow ")).map(it => copy it)
+    expected = plain_lines(plain, plain_widths(plain)).filter(it => it.starts_with("flow "))
+    expect (seed, shown) == (seed, expected)
+    if text.contains(" met\n") and text.contains(" missed-together\n") { mixed_plans += 1 }
+  }
+
+  // It's hardest to get right where some areas are crowded out and others aren't.
+  expect mixed_plans > 100
 }

@@ -52,7 +52,7 @@ fn thing_lines(survey: Survey, name: Name) -> Text {
   var text = "thing {thing.kind.name} {name} {rect_words(thing.rect)} {thing.placed.organizer}\n"
   if survey.passages.get(name) is some(passage) {
     people = survey.people_per_minute(passage)
-    flow_verdict = verdict(thing.min_flow, least => people >= least)
+    flow_verdict = verdict(thing.min_flow, _ => survey.flows_met.has(name))
     text.add("flow {name} {people} width {passage.width}{flow_verdict}\n")
     if survey.walks.get(name) is some(walk) {
       text.add("walk {name} {walk}{verdict(thing.max_walk, most => walk <= most)}\n")
