@@ -1,7 +1,6 @@
 # Notes
 
 ## Open questions about the spec
-- **Should crowd areas that share a way out be measured together?** Here each is measured as if it were the only one leaving. So two that each need 600 people a minute are both told `met` by one gate that passes 660. The alternative is to also compare their targets with what can get out when all leave at once.
 - **Is an exit narrowed when its flow stays the same?** Here it isn't. Halving a 10 m gate that lies beyond a 4 m gap gets no `narrowed` line. The alternative is to measure the gate's own opening too.
 
 ## Rules that must always hold
@@ -12,10 +11,12 @@
 5. The plan never shows more people getting out than the narrowest point lets through.
 6. Everyone sees the same changes in the same order, each under the name of the organizer who made it. A client that follows the news has the plan that `show` sends.
 7. An accepted change does what was asked, and leaves every other thing alone. A drop does what its preview said, unless the outline or the plan has changed since.
+8. All the areas whose flow targets show `met` can get out at those rates at the same time.
 
 ## Other rules
 - Every gate is an exit, and every crowd area must be able to walk to each one, even if others are open. A gate serves people and, if it's wide enough, vehicles. An opening in an inner fence is just a gap.
-- A missed target warns, and never stops a change.
+- A missed target warns, and never stops a change. That goes for `missed-together` too.
+- A crowd area with no flow target takes no room from the others, and people may walk through any crowd area.
 - No lane crosses a crowd area, and nothing stands in one.
 - A refusal looks for the thing after `with` among the 16 obstacles that were placed or moved last, and names the newest that matters. An older one goes unnamed.
 - People walk from cell to cell, never diagonally. So a slanting walk is overstated and a slanting gap counts as its longer side, both of which err on the safe side.

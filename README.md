@@ -92,11 +92,13 @@ News can come at any time between replies. The first three of these are blocks, 
 |-|-|
 | `field …`, `lane-width …`, `flow-rate …` | The settings |
 | `thing KIND NAME RECT WHO`, `removed NAME` | A thing, and who put it there. Its lines of the next four kinds follow, and replace all that it had |
-| `flow NAME PEOPLE width METRES` | People a minute, from a crowd area to all gates, or from all crowd areas to a gate. `target N met` or `target N missed` may follow |
-| `walk CROWD METRES` | The longest walk to a nearest gate. A target may follow here too |
+| `flow NAME PEOPLE width METRES` | People a minute, from a crowd area to all gates, or from all crowd areas to a gate. `target N` may follow, with `met`, `missed` or `missed-together` |
+| `walk CROWD METRES` | The longest walk to a nearest gate. `target N` may follow, with `met` or `missed` |
 | `narrowest NAME METRES at RECT NAME:WHO …` | One opening of the narrowest cross-section, and the things that form it |
 | `lane POST METRES X,Y,WIDTH,HEIGHT …` | A shortest lane to a gate, as a chain of rectangles |
 | `narrowed NAME from METRES to METRES by WHO` | This change narrowed that crowd's way out, or that exit. A change to a crowd area may lower an exit's flow, but doesn't narrow it |
+
+A flow's figures are for its area alone, but flow targets are judged with everyone leaving at once. People leave in files a metre wide, no two of which share a cell. An area needs its target divided by the flow rate, rounded up, and takes no more files than that. A target is `missed` if the area misses it even alone, though that area still competes for room. It's `met` if every arrangement that gets the most files out gives the area its whole need, and otherwise it's `missed-together`.
 
 ## What's proved, checked and tested
 **Proved:**
@@ -111,11 +113,12 @@ Those proofs begin where a change and an organizer's name are handed to the plan
 - One unbroken walk joins every crowd area and every gate. It's proved to follow that no enclosure, of any shape, has part of a crowd area on one side and part of a gate on the other.
 - Each first aid post has a clear lane of the required width from its side to a gate. It's proved to follow that a vehicle of that width can get from a gate to the post's side.
 - For each flow, in a plan or a preview, as many people as its width can walk out side by side. It's proved to follow that no cross-section of that way out, anywhere, lets fewer people through than the flow. This is about each flow alone, and writing it into its line is only tested.
+- All the crowd areas whose flow targets are judged to be met, in a plan or a preview, can get out at those rates at the same time. Writing the verdict into its line is only tested.
 
 A plan that's read from disk is checked again for overlaps, edges, exits and lanes, and the server won't start if it fails.
 
 **Only tested:**
-- Against a plain model, over thousands of drawn changes on small fields: that a change is refused as unsafe only when it has to be, that a flow isn't understated, and each walk, lane length, target, narrowest point and `narrowed` line.
+- Against a plain model, over thousands of drawn changes on small fields: that a change is refused as unsafe only when it has to be, that a flow isn't understated, that `met` and `missed-together` go to just the right areas, and each walk, lane length, target, narrowest point and `narrowed` line.
 - Through the whole server, over drawn changes and drags: that a client who follows the news has what `show` sends, that all hear the same changes in the same order and under the right names, even when they act at once, that waiting for a reply delays nobody's news, and that each drop does what its preview said.
 - By examples and simulated faults: the protocol, signing in, which thing a refusal blames, a client that falls behind, and that a confirmed change survives a crash or a power failure.
 
@@ -123,5 +126,5 @@ On four cores, a change to a 300 by 200 m field with 200 stalls is announced in 
 
 ## The code
 - layout.stet keeps things apart, and safety.stet has the rules for exits and lanes, whose routes come from routes.stet. effects.stet says what each change has to do, and harms.stet what must never happen. Only proofs use those two.
-- survey.stet measures a plan, with flow.stet and pinches.stet, and capacity.stet checks each flow.
+- survey.stet measures a plan, with flow.stet and pinches.stet, and capacity.stet checks each flow and the targets that are met.
 - changes.stet and previews.stet put news in room.stet's feed, and sessions.stet and talk.stet serve one connection. protocol.stet reads lines, and wording.stet writes them.

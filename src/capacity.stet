@@ -102,6 +102,27 @@ spec fn crossing(file: [Spot], spots: [Spot]) -> Spot {
 pub fn confirms(layout: Layout, name: Name, width: Int, files: [List<Spot>]) -> Bool {
   claim if result { has_room_for(layout, name, width) }
 
+  files.size == width and pass_side_by_side(layout, name, files)
+}
+
+// Whether `files` shows that all these crowd areas can meet their flow targets at the same time.
+pub fn confirms_together(layout: Layout, crowds: [Name], files: [List<Spot>]) -> Bool {
+  claim if result { can_leave_together(layout, crowds) }
+
+  pass_side_by_side(layout, none, files) and crowds.all(name => are_enough(layout, name, files))
+}
+
+fn are_enough(layout: Layout, name: Name, files: [List<Spot>]) -> Bool {
+  claim result == carry_the_target(layout, name, files)
+
+  crowd = layout.things.get(name) else return false
+  own = files.count(file => not file.is_empty() and crowd.rect.has(file[0]))
+  crowd.min_flow is some(target) and own * layout.flow_rate >= target
+}
+
+fn pass_side_by_side(layout: Layout, name: Name?, files: [List<Spot>]) -> Bool {
+  claim if result { are_side_by_side(layout, name, files) }
+
   var is_free = walkable_cells(layout)
   for done, file in files {
     invariant are_side_by_side(layout, name, files[..done])
@@ -117,7 +138,7 @@ pub fn confirms(layout: Layout, name: Name, width: Int, files: [List<Spot>]) -> 
     }
   }
 
-  files.size == width
+  true
 }
 
 // Has a row of `max_side` cells for each of the field's rows.
@@ -188,7 +209,7 @@ fn take_cells(edit is_free: List<Bool>, height: Int, file: [Spot]) -> Bool {
   true
 }
 
-fn joins_the_ends(layout: Layout, name: Name, file: [Spot]) -> Bool {
+fn joins_the_ends(layout: Layout, name: Name?, file: [Spot]) -> Bool {
   claim if result {
     file.size > 0
       and is_end(layout, name, :crowd, file[0])
@@ -205,10 +226,13 @@ fn joins_the_ends(layout: Layout, name: Name, file: [Spot]) -> Bool {
     and lies_in(layout, name, :gate, file[file.size - 1])
 }
 
-fn lies_in(layout: Layout, name: Name, kind: Kind, spot: Spot) -> Bool {
+fn lies_in(layout: Layout, name: Name?, kind: Kind, spot: Spot) -> Bool {
   claim result == is_end(layout, name, kind, spot)
 
-  named = layout.things.get(name) else return false
-  if named.kind == kind { return named.rect.has(spot) }
+  if name is some(key) {
+    named = layout.things.get(key) else return false
+    if named.kind == kind { return named.rect.has(spot) }
+  }
+
   layout.things.any((_, thing) => thing.kind == kind and thing.rect.has(spot))
 }

@@ -13,6 +13,8 @@ fn yard() -> Layout {
     "place fence f 3 0 1 1",
     "place gate east 6 0 1 2",
     "place gate south 6 3 1 1",
+    "target c flow 67",
+    "target d flow 66",
   ])
 }
 
@@ -41,4 +43,17 @@ test "the check rejects a file that stops short, or is another crowd's or anothe
   expect not confirms(yard(), "c", 1, [copy along(1)[..5]])
   expect not confirms(yard(), "c", 1, [along(3)])
   expect not confirms(yard(), "east", 1, [along(3)])
+}
+
+test "the check passes crowds together only if each has enough files of its own, all apart" {
+  upper: List<Spot> = [(1, 0), (2, 0), (2, 1), (3, 1), (4, 1), (4, 0), (5, 0), (6, 0)]
+  lower: List<Spot> = [(1, 1)] + along(2) + [(6, 1)]
+  expect confirms_together(yard(), ["c", "d"], [upper, lower, along(3)])
+  expect confirms_together(yard(), ["d"], [upper, along(3)])
+  expect not confirms_together(yard(), ["c", "d"], [upper, along(3)])
+  expect not confirms_together(yard(), ["c", "d"], [upper, lower])
+
+  to_the_same_gate: List<Spot> = [(1, 1)] + along(2) + [(6, 3)]
+  expect confirms_together(yard(), ["c"], [upper, to_the_same_gate])
+  expect not confirms_together(yard(), ["c", "d"], [upper, to_the_same_gate, along(3)])
 }

@@ -75,6 +75,14 @@ pub fn Grid.cells_in(self, rect: Rect) -> List<Cell> {
   cells
 }
 
+// The cells of the rectangle's first and last rows and columns.
+pub fn Grid.rim_of(self, rect: Rect) -> List<Cell> {
+  @cells_in(rect).filter(cell => {
+    (x, y) = @position(cell)
+    x == rect.x or x == rect.right() - 1 or y == rect.y or y == rect.bottom() - 1
+  })
+}
+
 // Returns, for each cell, how many steps it is from the nearest of `starts`.
 pub fn Grid.distances_from(self, starts: [Cell]) -> List<i32> {
   var distances = List.filled(@is_open.size, unreached), queue = copy starts, done = 0

@@ -20,7 +20,7 @@ pub type Survey {
   // from each crowd area's worst spot to the gate that's nearest to it
   pub readonly walks: Map<Name, Int>,
   pub readonly lanes: Map<Name, Lane>,
-  // the crowd areas whose flow targets are met
+  // the crowd areas whose flow targets are met, with everyone leaving at once
   pub readonly flows_met: List<Name>,
 }
   claim capacity.can_leave_together(@plan.layout, @flows_met)
@@ -49,14 +49,46 @@ pub fn of(plan: SafeLayout) -> Survey {
   }
 
   passages = measure_all(layout, ground, crowds + gates, all_gates, all_crowds)
-  flows_met = walks.keys().filter(name => {
-    layout.things[name].min_flow is some(least) and passages[name].width * layout.flow_rate >= least
-  })
-
-  Survey { plan, passages, walks, lanes, flows_met }
+  Survey { plan, passages, walks, lanes, flows_met: judge_together(layout, ground, all_gates) }
 }
 
-// This is nearly all of the work. It runs on helper threads, so the server keeps answering.
+// Returns the crowd areas that are sure of their flow targets when everyone leaves at once.
+fn judge_together(layout: Layout, ground: Grid, gates: [Cell]) -> List<Name> {
+  claim capacity.can_leave_together(layout, result)
+
+  var names = List<Name>(), areas = List<flow.Area>()
+  for (name, crowd) in layout.all_of(:crowd) {
+    target = crowd.min_flow else continue
+    names.push(name)
+
+    // Every file has to cross its area's rim, so it may as well begin there.
+    areas.push(flow.Area {
+      cells: ground.rim_of(crowd.rect),
+      need: target.ceil_div(layout.flow_rate),
+    })
+  }
+
+  if names.is_empty() { return [] }
+
+  // This is for the helper thread. `cores.compute` would have no answer once the task is canceled.
+  answers = cores.map([areas], all_areas => {
+    departure = flow.leave_together(ground, all_areas, gates)
+    var met = List<Name>()
+    for i, name in names {
+      if departure.is_assured[i] { met.push(name) }
+    }
+
+    if not capacity.confirms_together(layout, met, departure.files) {
+      panic("the search found more room than there is")
+    }
+
+    met
+  })
+
+  answers[0]
+}
+
+// This is most of the work. It runs on helper threads, so the server keeps answering.
 fn measure_all(
   layout: Layout,
   ground: Grid,

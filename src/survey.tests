@@ -231,10 +231,10 @@ fn crowded_plan(seed: Int) -> SafeLayout {
   for i in 0..10 {
     size = "{1 + rng.below(4)} {1 + rng.below(4)}"
     lines.push("place crowd c{i} {rng.below(14)} {rng.below(10)} {size}")
-    if rng.below(5) > 0 { lines.push("target c{i} flow {1 + rng.below(11)}") }
+    if rng.below(5) > 0 { lines.push("target c{i} flow {1 + rng.below(8)}") }
   }
 
-  for i in 0..rng.below(30) {
+  for i in 0..rng.below(60) {
     size = if i % 2 == 0 { "1 {1 + rng.below(6)}" } else { "{1 + rng.below(6)} 1" }
     lines.push("place fence f{i} {rng.below(14)} {rng.below(10)} {size}")
   }
@@ -251,7 +251,7 @@ fn crowded_plan(seed: Int) -> SafeLayout {
 test "a flow target is met just when every fullest arrangement gives its area all that it needs" {
   set_time_limit(120s)
   var mixed_plans = 0
-  for seed in 0..1000 {
+  for seed in 0..2000 {
     plan = crowded_plan(seed)
     plain = model_of(plan.layout)
     text = wording.whole_plan(of(plan))

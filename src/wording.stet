@@ -40,9 +40,15 @@ fn settings_lines(survey: Survey) -> Text {
     + "flow-rate {layout.flow_rate}\n"
 }
 
-fn verdict(target: Target?, is_met: fn(Target) -> Bool) -> Text {
-  value = target else return ""
-  " target {value} {if is_met(value) { "met" } else { "missed" }}"
+fn flow_verdict(target: Target?, people: Int, is_met: Bool) -> Text {
+  least = target else return ""
+  word = if is_met { "met" } else if people < least { "missed" } else { "missed-together" }
+  " target {least} {word}"
+}
+
+fn walk_verdict(target: Target?, walk: Int) -> Text {
+  most = target else return ""
+  " target {most} {if walk <= most { "met" } else { "missed" }}"
 }
 
 // A thing's own line, and then all that was measured of it.
@@ -52,10 +58,10 @@ fn thing_lines(survey: Survey, name: Name) -> Text {
   var text = "thing {thing.kind.name} {name} {rect_words(thing.rect)} {thing.placed.organizer}\n"
   if survey.passages.get(name) is some(passage) {
     people = survey.people_per_minute(passage)
-    flow_verdict = verdict(thing.min_flow, _ => survey.flows_met.has(name))
-    text.add("flow {name} {people} width {passage.width}{flow_verdict}\n")
+    verdict = flow_verdict(thing.min_flow, people, survey.flows_met.has(name))
+    text.add("flow {name} {people} width {passage.width}{verdict}\n")
     if survey.walks.get(name) is some(walk) {
-      text.add("walk {name} {walk}{verdict(thing.max_walk, most => walk <= most)}\n")
+      text.add("walk {name} {walk}{walk_verdict(thing.max_walk, walk)}\n")
     }
 
     for pinch in passage.pinches {

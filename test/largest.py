@@ -142,6 +142,14 @@ def check_largest_plan():
         client.do("place aid aid{} {} {} 4 4".format(i, *slots.pop()))
     for i, (x, y) in enumerate(clearings):
         client.do(f"place crowd crowd{i} {x} {y} 26 16")
+
+    # Eight crowd areas need four gates of 12 m each, so one more person a minute is too many.
+    leaving = [f"crowd{i}" for i in range(0, 32, 4)]
+    for name in leaving:
+        client.do(f"target {name} flow {48 * 66}")
+    assert all(client.plan[name][1].endswith(" met\n") for name in leaving)
+    timed("a target", lambda: client.do(f"target crowd0 flow {48 * 66 + 1}"))
+    assert all(client.plan[name][1].endswith(" missed-together\n") for name in leaving)
     assert client.ask("place stall extra 1 1 1 1") == "error too-many stall"
 
     def preview():
