@@ -537,8 +537,56 @@ test "a preview warns that a narrower gate won't do for both crowds, and the dro
         "narrowed a from 10 to 9 by bo",
         "narrowed b from 10 to 9 by bo",
         "narrowed east from 10 to 9 by bo",
+        "narrowed-gate east from 10 to 9 by bo",
       ]
     }
+  })
+}
+
+// ## Narrowed gates
+
+test "everyone hears who halved a gate, though a gap further in is narrower still" {
+  with_server(() => {
+    block = last_block(gap_layout + ["move east 39 5 1 5"])
+    expect block.contains("\nflow east 264 width 4\n")
+    expect lines_with(block, "narrowed") == ["narrowed-gate east from 10 to 5 by bo"]
+    expect lines_with(last_block(["move east 39 5 1 10"]), "narrowed") == []
+  })
+}
+
+test "a stall narrows a gate only if it touches it" {
+  with_server(() => {
+    block = last_block(gap_layout + ["place stall beer 37 7 2 3"])
+    expect lines_with(block, "narrowed") == ["narrowed-gate east from 10 to 7 by bo"]
+    for line in ["move beer 36 7", "remove beer", "place stall beer 36 7 2 3"] {
+      expect lines_with(last_block([line]), "narrowed") == []
+    }
+  })
+}
+
+test "a gate is narrowed even with no crowd area, but not by being placed or removed" {
+  with_server(() => {
+    expect lines_with(last_block(["field 40 20", "place gate east 39 5 1 10"]), "narrowed") == []
+
+    // Its first cell can still be reached from the north.
+    expect lines_with(last_block(["place stall beer 37 5 2 3"]), "narrowed")
+      == ["narrowed-gate east from 10 to 8 by bo"]
+    expect lines_with(last_block(["remove east"]), "narrowed") == []
+  })
+}
+
+test "each of those who narrow a gate at once is named, however slow the disk, even if they leave" {
+  with_server(() => {
+    _ = last_block(gap_layout)
+    sign_in("cy")
+    delay = each(1s, 10s, 100s)
+    set_disk_fault(:slow(delay))
+    _ = write_bytes("ann", "move east 39 5 1 8\n", 100ms)
+    _ = write_bytes("bo", "move east 39 5 1 6\n", 100ms)
+    if each(false, true) { close("ann") }
+    wait(delay * 4)
+    expect lines_with(listen("cy"), "narrowed")
+      == ["narrowed-gate east from 10 to 8 by ann", "narrowed-gate east from 8 to 6 by bo"]
   })
 }
 
