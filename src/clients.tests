@@ -83,7 +83,7 @@ fn View.follow_block(edit self, block: Block) {
       "thing" => @things[word(line, 2)] = [line]
       "flow" | "walk" | "narrowest" | "lane" => @things[name].push(line)
       "removed" => expect @things.swap_remove(name) is not none
-      else => expect first == "narrowed"
+      else => expect first is "narrowed" | "narrowed-gate"
     }
   }
 }

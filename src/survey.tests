@@ -178,6 +178,25 @@ fn may_have_narrowed(before: Model, after: Model, name: Text) -> Bool {
     or not after.passable(["gate", "crowd"]).has_all(before.passable(["gate", "crowd"]))
 }
 
+fn plain_opening(plain: Model, gate: Item) -> Int {
+  outside = plain.passable(["gate", "crowd"]).difference(Set.of(gate.spots()))
+  gate.spots().count(spot => around(spot).any(it => outside.has(it)))
+}
+
+fn plain_narrowed_gates(before: Model, after: Model, organizer: Str) -> List<Text> {
+  var lines = List<Text>()
+  for name in after.items.keys().sorted() {
+    if after.items[name].kind != "gate" or not before.items.has(name) { continue }
+    (was, now) =
+      (plain_opening(before, before.items[name]), plain_opening(after, after.items[name]))
+    if now < was {
+      lines.push("narrowed-gate {name} from {was} to {now} by {organizer}")
+    }
+  }
+
+  lines
+}
+
 test "every flow, walk, lane, narrowest point and `narrowed` line is what the model finds" {
   set_time_limit(120s)
   var seen = Map<Text, Int>()
@@ -205,7 +224,10 @@ test "every flow, walk, lane, narrowest point and `narrowed` line is what the mo
 
       news = wording.change_news(latest, next) else panic("it's one change")
       told = news.lines().filter(it => it.starts_with("narrowed")).map(it => copy it)
-      expect (seed, line, told.sorted()) == (seed, line, narrowed.sorted())
+      of_flows = told.filter(it => it.starts_with("narrowed "))
+      expect (seed, line, of_flows.sorted()) == (seed, line, narrowed.sorted())
+      of_gates = plain_narrowed_gates(plain, draft, organizer)
+      expect (seed, line, told) == (seed, line, of_flows + of_gates)
 
       for word in news.words() { seen.increment(word) }
       (plain, widths, latest) = (draft, new_widths, next)
@@ -213,7 +235,7 @@ test "every flow, walk, lane, narrowest point and `narrowed` line is what the mo
   }
 
   // The changes are varied enough to bring up each of these often.
-  for word in ["flow", "walk", "lane", "narrowest", "narrowed", "met", "missed"] {
+  for word in ["flow", "walk", "lane", "narrowest", "narrowed", "narrowed-gate", "met", "missed"] {
     expect (word, min(seen.get(word) else 0, 100)) == (word, 100)
   }
 }
