@@ -1,7 +1,7 @@
 # Notes
 
 ## Open questions about the spec
-- **Is an exit narrowed when its flow stays the same?** Here it isn't. Halving a 10 m gate that lies beyond a 4 m gap gets no `narrowed` line. The alternative is to measure the gate's own opening too.
+- **Should someone who missed a change be told later who narrowed a gate?** Here they aren't. `narrowed-gate` is only in the change's block, so a client that's sent the whole plan in its place doesn't get it: one that wasn't connected, that fell over 1 MiB behind, or whose server stopped between saving the change and announcing it. The alternative is to save each gate's last narrowing, and show it in the plan.
 
 ## Rules that must always hold
 1. Placed things never overlap, and all of them are on the field.
@@ -12,6 +12,7 @@
 6. Everyone sees the same changes in the same order, each under the name of the organizer who made it. A client that follows the news has the plan that `show` sends.
 7. An accepted change does what was asked, and leaves every other thing alone. A drop does what its preview said, unless the outline or the plan has changed since.
 8. All the areas whose flow targets show `met` can get out at those rates at the same time.
+9. Whenever a change makes a gate's opening smaller, everyone is told who made it.
 
 ## Other rules
 - Every gate is an exit, and every crowd area must be able to walk to each one, even if others are open. A gate serves people and, if it's wide enough, vehicles. An opening in an inner fence is just a gap.
@@ -21,6 +22,7 @@
 - A refusal looks for the thing after `with` among the 16 obstacles that were placed or moved last, and names the newest that matters. An older one goes unnamed.
 - People walk from cell to cell, never diagonally. So a slanting walk is overstated and a slanting gap counts as its longer side, both of which err on the safe side.
 - A flow is the narrowest cross-section's width times the flow rate. Of several that are equally narrow, the one nearest the gates is shown.
+- Another gate's cells count as ground that people can walk on, so two gates that touch each keep an opening there. `narrowed-gate` lines come in order of the gates' names.
 - A field with no crowd area has no flows, and needs no gate. So place a gate before the first crowd area or first aid post.
 - A vehicle is a square as wide as the lane, and needs no more room to turn. It has to reach a side of the post, and fit through one gate. Lanes may overlap, and one is rerouted whenever there's another way.
 - Every organizer may change anything, including the settings and others' things. If two move the same thing, the later move stands.

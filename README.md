@@ -97,8 +97,11 @@ News can come at any time between replies. The first three of these are blocks, 
 | `narrowest NAME METRES at RECT NAME:WHO …` | One opening of the narrowest cross-section, and the things that form it |
 | `lane POST METRES X,Y,WIDTH,HEIGHT …` | A shortest lane to a gate, as a chain of rectangles |
 | `narrowed NAME from METRES to METRES by WHO` | This change narrowed that crowd's way out, or that exit. A change to a crowd area may lower an exit's flow, but doesn't narrow it |
+| `narrowed-gate GATE from METRES to METRES by WHO` | This change made that gate's opening smaller, whether or not any flow changed. These follow any `narrowed` lines. A gate gets none for being placed or removed |
 
 A flow's figures are for its area alone, but flow targets are judged with everyone leaving at once. People leave in files a metre wide, no two of which share a cell. An area needs its target divided by the flow rate, rounded up, and takes no more files than that. A target is `missed` if the area misses it even alone, though that area still competes for room. It's `met` if every arrangement that gets the most files out gives the area its whole need, and otherwise it's `missed-together`.
+
+A gate's opening is the number of its cells that share a side with a cell that people can walk on, outside that gate. So an obstacle that doesn't touch the gate shows only in the flows.
 
 ## What's proved, checked and tested
 **Proved:**
@@ -106,8 +109,9 @@ A flow's figures are for its area alone, but flow targets are judged with everyo
 - An accepted change does what was asked, under its organizer's name, and leaves every other thing and setting alone. A move that records which thing was picked up never moves a newer one of that name. A refused change leaves the plan as it was.
 - The step that edits the plan, before exits and lanes are checked, takes a change exactly when it suits the plan, fits, and is within the quotas.
 - Each save that alters the plan is its next revision. The store also checks that as it writes.
+- Given a plan from before a change and one from after it, each gate whose opening is smaller gets a `narrowed-gate` line, made from its true openings. The line's wording, putting it in a block and sending it are only tested.
 
-Those proofs begin where a change and an organizer's name are handed to the plan, and end at the plan that's handed to the store. Reading the line, making an outline, turning it into a move, handing over the right change and name, choosing which error to name and writing the news are only tested.
+The proofs about changes begin where a change and an organizer's name are handed to the plan, and end at the plan that's handed to the store. Reading the line, making an outline, turning it into a move, handing over the right change and name, choosing which error to name and writing the news are only tested.
 
 **Checked on every change:** a search finds each of these, and a small check goes over what it found. It's proved that the check passes only what's true, and that no saved change or measured flow can skip it. That the searches succeed is only tested.
 - One unbroken walk joins every crowd area and every gate. It's proved to follow that no enclosure, of any shape, has part of a crowd area on one side and part of a gate on the other.
@@ -118,7 +122,7 @@ Those proofs begin where a change and an organizer's name are handed to the plan
 A plan that's read from disk is checked again for overlaps, edges, exits and lanes, and the server won't start if it fails.
 
 **Only tested:**
-- Against a plain model, over thousands of drawn changes on small fields: that a change is refused as unsafe only when it has to be, that a flow isn't understated, that `met` and `missed-together` go to just the right areas, and each walk, lane length, target, narrowest point and `narrowed` line.
+- Against a plain model, over thousands of drawn changes on small fields: that a change is refused as unsafe only when it has to be, that a flow isn't understated, that `met` and `missed-together` go to just the right areas, and each walk, lane length, target, narrowest point, `narrowed` line and `narrowed-gate` line.
 - Through the whole server, over drawn changes and drags: that a client who follows the news has what `show` sends, that all hear the same changes in the same order and under the right names, even when they act at once, that waiting for a reply delays nobody's news, and that each drop does what its preview said.
 - By examples and simulated faults: the protocol, signing in, which thing a refusal blames, a client that falls behind, and that a confirmed change survives a crash or a power failure.
 
@@ -126,5 +130,5 @@ On four cores, a change to a 300 by 200 m field with 200 stalls is announced in 
 
 ## The code
 - layout.stet keeps things apart, and safety.stet has the rules for exits and lanes, whose routes come from routes.stet. effects.stet says what each change has to do, and harms.stet what must never happen. Only proofs use those two.
-- survey.stet measures a plan, with flow.stet and pinches.stet, and capacity.stet checks each flow and the targets that are met.
+- survey.stet measures a plan, with flow.stet and pinches.stet, and capacity.stet checks each flow and the targets that are met. gates.stet measures a gate's opening.
 - changes.stet and previews.stet put news in room.stet's feed, and sessions.stet and talk.stet serve one connection. protocol.stet reads lines, and wording.stet writes them.

@@ -585,6 +585,10 @@ test "each of those who narrow a gate at once is named, however slow the disk, e
     _ = write_bytes("bo", "move east 39 5 1 6\n", 100ms)
     if each(false, true) { close("ann") }
     wait(delay * 4)
+
+    // On the slowest disk, the store doesn't finish the second save until the disk recovers.
+    set_disk_fault(:ok)
+    wait(delay * 2)
     expect lines_with(listen("cy"), "narrowed")
       == ["narrowed-gate east from 10 to 8 by ann", "narrowed-gate east from 8 to 6 by bo"]
   })
@@ -717,7 +721,7 @@ test "when all act at once, all hear the same story, and a power failure loses n
 test "whoever follows the news has what `show` sends, even if the disk fails for a while" {
   with_server(() => {
     var members = join_team()
-    set_disk_fault(each(:full, :error, :slow(3s)))
+    set_disk_fault(each(:full, :error, :error_after(1), :slow(3s)))
     for x in 4..7 { members[0].hear(send("ann", "place stall s{x} {x} 7 1 1")) }
     set_disk_fault(:ok)
     wait(1m)
@@ -726,6 +730,10 @@ test "whoever follows the news has what `show` sends, even if the disk fails for
 
     shown = newcomers_view()
     for member in members { expect member.view == shown }
+    for member in members {
+      expect member.changes.size == shown.revision - opening_lines.size
+    }
+
     expect members[0].replies[3] == "ok {shown.revision}"
     for x in 4..7 {
       reply = members[0].replies[x - 4]

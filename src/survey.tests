@@ -200,7 +200,7 @@ fn plain_narrowed_gates(before: Model, after: Model, organizer: Str) -> List<Tex
 test "every flow, walk, lane, narrowest point and `narrowed` line is what the model finds" {
   set_time_limit(120s)
   var seen = Map<Text, Int>()
-  for seed in 0..20 {
+  for seed in 0..32 {
     var rng = random.new(u64(seed)), plain = Model {}, widths = Map<Text, Int>()
     var latest = of(plan_of(first_lines))
     for _ in 0..400 {

@@ -1,7 +1,9 @@
 // The lines that the server sends.
 import ./conflicts { Explanation }
 import ./drags { Outline }
+import ./gates
 import ./geometry { Rect }
+import ./layout { Layout }
 import ./refusal { Refusal }
 import ./survey { Survey }
 import ./things { Name, Target }
@@ -85,8 +87,8 @@ pub fn whole_plan(survey: Survey) -> Text {
   text + "end\n"
 }
 
-// Tells a client that has `before` all that's different in `after`, and which ways out are
-// narrower.
+// Tells a client that has `before` all that's different in `after`, and which ways out and
+// gates are narrower.
 pub fn differences(before: Survey, after: Survey, organizer: Name) -> Text {
   var text = ""
   if settings_lines(after) != settings_lines(before) { text.add(settings_lines(after)) }
@@ -110,7 +112,32 @@ pub fn differences(before: Survey, after: Survey, organizer: Name) -> Text {
     }
   }
 
-  text
+  text + narrowed_gate_lines(before.layout(), after.layout(), organizer).join("")
+}
+
+fn narrowed_gate_lines(before: Layout, after: Layout, organizer: Name) -> List<Text> {
+  // No gate's opening gets smaller without a line that names who did it.
+  claim every name, gate in after.things {
+    if gate.kind is :gate and before.things.get(name) is some(earlier) {
+      (was, now) = (gates.opening(before, earlier.rect), gates.opening(after, gate.rect))
+      if now < was { result.has(narrowed_gate_line(name, was, now, organizer)) }
+    }
+  }
+
+  var lines = List<Text>()
+  for name, gate in after.things {
+    if gate.kind is not :gate { continue }
+    earlier = before.things.get(name) else continue
+    was = gates.measure_opening(before, earlier.rect)
+    now = gates.measure_opening(after, gate.rect)
+    if now < was { lines.push(narrowed_gate_line(name, was, now, organizer)) }
+  }
+
+  lines.sorted()
+}
+
+fn narrowed_gate_line(gate: Name, was: Int, now: Int, organizer: Name) -> Text {
+  "narrowed-gate {gate} from {was} to {now} by {organizer}\n"
 }
 
 // Returns none if more than one change lies between the two, since then nobody can be named.

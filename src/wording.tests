@@ -96,7 +96,24 @@ test "news has only what a change affected" {
 test "a narrowed exit is reported, even if no crowd is held up there" {
   spare = arena_with(["move main 5 10 1 3", "place gate west 0 0 1 3"])
   lines = news_of(spare, ["move west 0 0 1 2"]).lines().filter(line => line.starts_with("narrowed"))
-  expect lines == ["narrowed west from 3 to 2 by ann"]
+  expect lines == ["narrowed west from 3 to 2 by ann", "narrowed-gate west from 3 to 2 by ann"]
+}
+
+test "one change can narrow two gates, and each can still be entered from the other" {
+  pair: List<Str> = ["place gate b 0 0 4 1", "place gate a 4 0 4 1"]
+  expect news_of(pair, ["place fence f 1 1 6 1"]) == """
+    change 3 ann
+    thing fence f 1 1 6 1 ann
+    narrowed-gate a from 4 to 2 by ann
+    narrowed-gate b from 4 to 2 by ann
+    end
+
+    """
+}
+
+test "shrinking the field narrows a gate if it takes away the ground beside it" {
+  expect news_of(["place gate g 0 0 4 1"], ["field 9 1"])
+    .ends_with("narrowed-gate g from 4 to 1 by ann\nend\n")
 }
 
 test "taking a crowd area away narrows no exit" {
