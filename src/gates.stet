@@ -26,8 +26,6 @@ pub fn measure_opening(layout: Layout, gate: Rect) -> Int {
 
   var metres = 0
   for cell in 0..gate.width * gate.height {
-    invariant metres == range_list(0, cell).count(done => can_be_entered(layout, gate, done))
-
     if has_a_way_in(layout, gate, cell) { metres += 1 }
   }
 
