@@ -140,6 +140,7 @@ fn Files.measure(edit self, ground: Grid, sinks: [Cell]) {
         }
       }
 
+      // Most searches have no areas, and shouldn't pay for a lookup.
       if not @area_at.is_empty()
           and @area_at.get(fed) is some(area)
           and estimates[area] == unreached {

@@ -70,7 +70,8 @@ fn judge_together(layout: Layout, ground: Grid, gates: [Cell]) -> List<Name> {
 
   if names.is_empty() { return [] }
 
-  // This is for the helper thread. `cores.compute` would have no answer once the task is canceled.
+  // A map of one item runs on a helper thread, and unlike `cores.compute`, it still answers if the
+  // task is canceled.
   answers = cores.map([areas], all_areas => {
     departure = flow.leave_together(ground, all_areas, gates)
     var met = List<Name>()
