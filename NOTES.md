@@ -1,7 +1,7 @@
 # Notes
 
 ## Open questions about the spec
-- **Should someone who missed a change be told later who narrowed a gate?** Here they aren't. `narrowed-gate` is only in the change's block, so a client that's sent the whole plan in its place doesn't get it: one that wasn't connected, that fell over 1 MiB behind, or whose server stopped between saving the change and announcing it. The alternative is to save each gate's last narrowing, and show it in the plan.
+- **Is part of a crowd area ever "behind" a cross-section?** Here it isn't. A group is made of whole areas, and its width is measured as for one area, so an area's people may set out from any of its cells. A long, thin area that's fenced in except at one end is timed by that end, though those at the back would have to file through the area itself. The alternative is to spread each head count evenly over its area, which could give longer times than the ticket's formula does.
 
 ## Rules that must always hold
 1. Placed things never overlap, and all of them are on the field.
@@ -13,13 +13,20 @@
 7. An accepted change does what was asked, and leaves every other thing alone. A drop does what its preview said, unless the outline or the plan has changed since.
 8. All the areas whose flow targets show `met` can get out at those rates at the same time.
 9. Whenever a change makes a gate's opening smaller, everyone is told who made it.
+10. While a limit is set, everyone counted can get out within it, whichever one gate is lost. Two changes that each keep it are never both accepted if together they break it.
+11. A time that's shown is never shorter than any cross-section needs for the people behind it.
+12. No area holds more than 5 people a cell.
 
 ## Other rules
 - Every gate is an exit, and every crowd area must be able to walk to each one, even if others are open. A gate serves people and, if it's wide enough, vehicles. An opening in an inner fence is just a gap.
+- Someone who missed a change isn't told later who narrowed a gate. `narrowed-gate` is only in the change's block, so a client that's sent the whole plan in its place doesn't get it.
+- A lost gate's cells are bare ground, as after `remove`, so its `bottleneck` lines never name it. First aid lanes needn't survive that loss.
+- A crowd area with no head count is in no group, and takes no room from those that are.
+- Setting a head count, like setting a target, doesn't change whose name the area bears.
 - A missed target warns, and never stops a change. That goes for `missed-together` too.
 - A crowd area with no flow target takes no room from the others, and people may walk through any crowd area.
 - No lane crosses a crowd area, and nothing stands in one.
-- A refusal looks for the thing after `with` among the 16 obstacles that were placed or moved last, and names the newest that matters. An older one goes unnamed.
+- A refusal looks for the thing after `with` among the 16 obstacles that were placed or moved last, and names the newest that matters. An older one goes unnamed. Only exits and lanes count there, so a thing is named even if the change would still be `overcrowded` or `too-slow` without it.
 - People walk from cell to cell, never diagonally. So a slanting walk is overstated and a slanting gap counts as its longer side, both of which err on the safe side.
 - A flow is the narrowest cross-section's width times the flow rate. Of several that are equally narrow, the one nearest the gates is shown.
 - Another gate's cells count as ground that people can walk on, so two gates that touch each keep an opening there. `narrowed-gate` lines come in order of the gates' names.
