@@ -81,7 +81,7 @@ fn View.follow_block(edit self, block: Block) {
     match first {
       "field" | "lane-width" | "flow-rate" => @settings[first] = line
       "thing" => @things[word(line, 2)] = [line]
-      "flow" | "walk" | "narrowest" | "lane" => @things[name].push(line)
+      "people" | "flow" | "walk" | "narrowest" | "lane" => @things[name].push(line)
       "removed" => expect @things.swap_remove(name) is not none
       else => expect first is "narrowed" | "narrowed-gate"
     }

@@ -7,13 +7,13 @@ import ./things { Name }
 // Each costs a check of the whole field, and the move that surprises someone is a recent one.
 const max_suspects = 16
 
-// A thing without which the change would have been safe, and who put it there.
+// A thing without which the change would have left the exits and lanes open, and who put it there.
 pub data Conflict { name: Name, organizer: Name }
 
 pub data Explanation { refusal: Refusal, conflict: Conflict? }
 
 pub fn explain(current: Layout, change: Change, organizer: Name, refusal: Refusal) -> Explanation {
-  conflict = if refusal.is_about_safety() {
+  conflict = if refusal.is_about_a_route() {
     find(current, change, organizer, refusal)
   } else {
     none
@@ -42,7 +42,7 @@ fn find(current: Layout, change: Change, organizer: Name, refusal: Refusal) -> C
   for (name, thing) in suspects.first_items(max_suspects) {
     var trial = copy refused
     trial.apply(:remove(name), organizer) catch _ { panic("a suspect is in the layout") }
-    if safety.allows(trial) { return Conflict { name, organizer: thing.placed.organizer } }
+    if safety.has_routes(trial) { return Conflict { name, organizer: thing.placed.organizer } }
   }
 
   none

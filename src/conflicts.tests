@@ -60,3 +60,16 @@ test "a refusal is soon explained, however winding the ways out are" {
 
   expect explanation.conflict is none
 }
+
+test "a blocked lane is named before overcrowding, and its culprit needn't cure both" {
+  lines: List<Str> = [
+    "place gate east 99 10 1 6",
+    "place aid post 0 0 2 2",
+    "place fence wall 50 0 1 56",
+    "place crowd main 5 5 5 5",
+    "people main 100",
+  ]
+  expect plan_of(lines + ["move main 50 58 2 2"]) fails Refusal.blocks_lane("post")
+  expect culprit(lines, "move main 50 58 2 2") == "wall"
+  expect culprit(lines, "move main 5 5 2 2") == "nothing"
+}

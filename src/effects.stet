@@ -29,7 +29,8 @@ spec fn is_about(change: Change, name: Name) -> Bool {
       | :drop(subject, _, _)
       | :remove(subject)
       | :set_min_flow(subject, _)
-      | :set_max_walk(subject, _) => subject == name
+      | :set_max_walk(subject, _)
+      | :set_people(subject, _) => subject == name
     :resize_field(_) | :set_lane_width(_) | :set_flow_rate(_) => false
   }
 }
@@ -63,11 +64,14 @@ spec fn has_asked_thing(change: Change, organizer: Name, before: Layout, after: 
     :set_max_walk(name, max_walk) => before.things.get(name) is some(was)
       and was.kind is :crowd
       and after.things.get(name) == Thing { ..was, max_walk }
+    :set_people(name, people) => before.things.get(name) is some(was)
+      and was.kind is :crowd
+      and after.things.get(name) == Thing { ..was, people }
     :resize_field(_) | :set_lane_width(_) | :set_flow_rate(_) => true
   }
 }
 
-// It keeps its kind and its targets.
+// It keeps its kind, its targets and its head count.
 spec fn is_moved(was: Thing, now: Thing, x: Int, y: Int, width: Int, height: Int) -> Bool {
   now == Thing { ..was, rect: now.rect, placed: now.placed }
     and now.rect.x == x
@@ -99,7 +103,7 @@ pub spec fn is_possible(change: Change, layout: Layout) -> Bool {
       thing.added == added and has_room(layout, name, thing.kind, rect)
     }
     :remove(name) => layout.things.has(name)
-    :set_min_flow(name, _) | :set_max_walk(name, _) =>
+    :set_min_flow(name, _) | :set_max_walk(name, _) | :set_people(name, _) =>
       layout.things.get(name) is some(thing) and thing.kind is :crowd
     :resize_field(field) => every _, thing in layout.things { fits(field, thing.kind, thing.rect) }
     :set_lane_width(_) | :set_flow_rate(_) => true

@@ -4,7 +4,7 @@ import server/store
 import ./effects
 import ./geometry { Coordinate, Extent, Field, Rect }
 import ./refusal { Refusal }
-import ./things { Kind, Name, Stamp, Target, Thing }
+import ./things { HeadCount, Kind, Name, Stamp, Target, Thing }
 
 pub type LaneWidth = Int where 1 <= it <= 20
 
@@ -21,6 +21,7 @@ pub type Change =
   | remove(Name)
   | set_min_flow(Name, Target?)
   | set_max_walk(Name, Target?)
+  | set_people(Name, HeadCount?)
   | resize_field(Field)
   | set_lane_width(LaneWidth)
   | set_flow_rate(FlowRate)
@@ -103,6 +104,7 @@ pub fn Layout.apply(edit self, change: Change, organizer: Name) fails Refusal {
     :remove(name) => if @things.swap_remove(name) is none { fail Refusal.missing(name) }
     :set_min_flow(name, min_flow) => @put(name, Thing { ..@crowd(name), min_flow })
     :set_max_walk(name, max_walk) => @put(name, Thing { ..@crowd(name), max_walk })
+    :set_people(name, people) => @put(name, Thing { ..@crowd(name), people })
     :resize_field(field) => {
       for name, thing in @things { check_fits(field, name, thing) }
       @field = field

@@ -33,7 +33,7 @@ fn read_tokens() -> config.Tokens {
   tokens
 }
 
-// The store tests what it reads for overlaps and edges, but not for exits and lanes.
+// The store tests what it reads for overlaps and edges, but not for safety.
 fn read_plan() -> SafeLayout {
   claim if succeeds { safety.is_safe(result.layout) }
 

@@ -594,6 +594,46 @@ test "each of those who narrow a gate at once is named, however slow the disk, e
   })
 }
 
+// ## Head counts
+
+// Two crowds, with a gate of 10 m and one of 5 m.
+const two_layout: List<Str> = [
+  "field 40 20",
+  "place gate east 39 5 1 10",
+  "place gate north 25 0 5 1",
+  "place crowd a 2 0 10 10",
+  "place crowd b 2 10 10 10",
+]
+
+const full_layout: List<Str> = two_layout + ["people a 500", "people b 490"]
+
+test "a head count has to fit its area, and stays when the area moves" {
+  with_server(() => {
+    _ = last_block(full_layout)
+    for line in ["people a 501", "move a 2 0 10 9"] {
+      expect ask("bo", line) == "error overcrowded a"
+      expect listen("ann") == "refused bo overcrowded a\n"
+    }
+
+    expect ask("bo", "people east 5") == "error not-a-crowd east"
+    expect ask("bo", "people zz 5") == "error missing zz"
+    expect ask("bo", "people a 0") == "error bad-line number"
+    expect listen("ann") == ""
+
+    block = last_block(["move a 1 0"])
+    expect block.contains("\nthing crowd a 1 0 10 10 bo\npeople a 500\nflow a ")
+    expect last_block(["people a none"]).contains("\nthing crowd a 1 0 10 10 bo\nflow a ")
+  })
+}
+
+test "a preview warns that an area would be overcrowded, and the drop is refused" {
+  with_server(() => {
+    _ = last_block(full_layout)
+    expect last_block(["drag move a 2 0 10 9"]).ends_with("\nrefused bo overcrowded a\nend\n")
+    expect ask("bo", "drop") == "error overcrowded a"
+  })
+}
+
 // ## Following the news
 
 const team: List<Str> = ["ann", "bo", "cy"]

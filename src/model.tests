@@ -15,6 +15,7 @@ pub data Item {
   height: Int,
   organizer: Text,
   targets: Map<Text, Int> = Map(),  // "flow" and "walk"
+  people: Int? = none,
 }
 
 pub data Model {
@@ -92,7 +93,9 @@ pub fn Model.verdict(self) -> Text {
     if gates.is_empty() or gates.any(gate => not reached.has((gate.x, gate.y))) { return "cut off" }
   }
 
-  if @all("aid").any(post => @shortest_lane(post) is none) { "blocked" } else { "accepted" }
+  if @all("aid").any(post => @shortest_lane(post) is none) { return "blocked" }
+  if @all("crowd").any(it => (it.people else 0) > 5 * it.spots().size) { return "overcrowded" }
+  "accepted"
 }
 
 // A vehicle is known by its north-west corner.
@@ -138,6 +141,7 @@ pub fn Model.change(edit self, edit rng: random.Rng, organizer: Str) -> Text {
   }
 
   if kind == "crowd" and rng.below(3) == 0 { return @items[name].change_target(edit rng, name) }
+  if kind == "crowd" and rng.below(3) == 0 { return @items[name].change_people(edit rng, name) }
   match rng.below(8) {
     0 => {
       @items.swap_remove(name)
@@ -178,6 +182,12 @@ fn Item.change_target(edit self, edit rng: random.Rng, name: Str) -> Text {
   "target {name} {measure} {if value == 0 { "none" } else { "{value}" }}"
 }
 
+fn Item.change_people(edit self, edit rng: random.Rng, name: Str) -> Text {
+  count = rng.below(17)
+  @people = if count == 0 { none } else { count }
+  "people {name} {if count == 0 { "none" } else { "{count}" }}"
+}
+
 pub fn model_of(layout: Layout) -> Model {
   items = layout.things.map((name, thing) => {
     var targets = Map<Text, Int>()
@@ -185,7 +195,8 @@ pub fn model_of(layout: Layout) -> Model {
     if thing.max_walk is some(most) { targets["walk"] = most }
     Rect { x, y, width, height } = thing.rect
     organizer = thing.placed.organizer
-    ("{name}", Item { kind: thing.kind.name, x, y, width, height, organizer, targets })
+    people = thing.people.map(count => Int(count))
+    ("{name}", Item { kind: thing.kind.name, x, y, width, height, organizer, targets, people })
   })
 
   Model {
@@ -202,7 +213,7 @@ pub const organizers: List<Name> = ["ann", "bo", "cy"]
 test "the server accepts exactly the changes that the model does, and makes them as it does" {
   set_time_limit(120s)
   var verdicts = Map<Text, Int>(), accepted = Map<Text, Int>()
-  for seed in 0..20 {
+  for seed in 0..30 {
     var rng = random.new(u64(seed)), model = Model {}, plan = plan_of(first_lines)
     for _ in 0..400 {
       var draft = copy model
@@ -221,8 +232,8 @@ test "the server accepts exactly the changes that the model does, and makes them
   }
 
   // The changes are varied enough to meet each verdict often, and to have each command accepted.
-  expect verdicts.size == 4 and verdicts.all((_, count) => count > 100)
-  expect accepted.size == 7 and accepted.all((_, count) => count > 100)
+  expect verdicts.size == 5 and verdicts.all((_, count) => count > 100)
+  expect accepted.size == 8 and accepted.all((_, count) => count > 100)
 }
 
 fn try_change(edit plan: SafeLayout, line: Str, organizer: Name) -> Text {
@@ -231,6 +242,7 @@ fn try_change(edit plan: SafeLayout, line: Str, organizer: Name) -> Text {
       :outside(_) | :off_edge(_) | :overlaps(_) => "misplaced"
       :no_exit(_) | :cuts_off(_, _) => "cut off"
       :blocks_lane(_) => "blocked"
+      :overcrowded(_) => "overcrowded"
       else => "unexpected"
     }
   }

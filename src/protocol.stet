@@ -1,7 +1,7 @@
 // Reads a client's line as a request.
 import ./geometry { Coordinate, Extent, Field, Length, Rect }
 import ./layout { Change, FlowRate, LaneWidth, Placement }
-import ./things { Kind, Name, Target }
+import ./things { HeadCount, Kind, Name, Target }
 
 pub type Request = show | map | change(Change) | drag(Placement) | drop | cancel
 
@@ -34,11 +34,13 @@ fn parse_change(words: [Str]) -> Change fails BadLine {
     ["remove", name] => :remove(parse_name(name))
     ["target", name, "flow", value] => :set_min_flow(parse_name(name), parse_target(value))
     ["target", name, "walk", value] => :set_max_walk(parse_name(name), parse_target(value))
+    ["people", name, value] => :set_people(parse_name(name), parse_head_count(value))
     ["field", width, height] =>
       :resize_field(Field { width: length(width), height: length(height) })
     ["lane-width", width] => :set_lane_width(LaneWidth.of(number(width)) else fail BadLine.number)
     ["flow-rate", rate] => :set_flow_rate(FlowRate.of(number(rate)) else fail BadLine.number)
-    ["remove" | "target" | "field" | "lane-width" | "flow-rate", ..] => fail BadLine.usage
+    ["remove" | "target" | "people" | "field" | "lane-width" | "flow-rate", ..] =>
+      fail BadLine.usage
     else => fail BadLine.unknown
   }
 }
@@ -69,6 +71,11 @@ fn parse_name(word: Str) -> Name fails BadLine { Name.of(word) else fail BadLine
 fn parse_target(word: Str) -> Target? fails BadLine {
   if word == "none" { return none }
   some(Target.of(number(word)) else fail BadLine.number)
+}
+
+fn parse_head_count(word: Str) -> HeadCount? fails BadLine {
+  if word == "none" { return none }
+  some(HeadCount.of(number(word)) else fail BadLine.number)
 }
 
 fn number(word: Str) -> Int fails BadLine { word.to_int() else fail BadLine.number }

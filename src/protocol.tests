@@ -13,6 +13,10 @@ expect parse("place stall tacos 1 2 0 4") fails BadLine.number
 expect parse("place stall tacos 1 2 3 99999999999999999999") fails BadLine.number
 expect parse("target main flow 0") fails BadLine.number
 expect parse("target main speed 5") fails BadLine.usage
+expect parse("people main 1000000") == :change(:set_people("main", 1_000_000))
+expect parse("people main 1000001") fails BadLine.number
+expect parse("people Main 5") fails BadLine.name
+expect parse("people main") fails BadLine.usage
 expect parse("place stall tacos") fails BadLine.usage
 expect parse("") fails BadLine.usage
 expect parse([0xff]) fails BadLine.unknown

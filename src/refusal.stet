@@ -12,8 +12,12 @@ pub type Refusal =
   | no_exit(crowd: Name)
   | cuts_off(gate: Name, crowd: Name)
   | blocks_lane(post: Name)
+  | overcrowded(crowd: Name)
 
-// Whether the change fits on the field, but would leave people without a way out or without help.
-pub fn Refusal.is_about_safety(self) -> Bool {
+// Whether the change fits on the field, but would put people at risk.
+pub fn Refusal.is_about_safety(self) -> Bool { @is_about_a_route() or self is :overcrowded(_) }
+
+// Whether it would leave people without a way out or without help.
+pub fn Refusal.is_about_a_route(self) -> Bool {
   self is :no_exit(_) | :cuts_off(_, _) | :blocks_lane(_)
 }

@@ -129,16 +129,25 @@ spec fn has_open_lanes(layout: Layout) -> Bool {
   }
 }
 
-pub spec fn is_safe(layout: Layout) -> Bool { has_open_exits(layout) and has_open_lanes(layout) }
+spec fn is_uncrowded(layout: Layout) -> Bool {
+  every _, thing in layout.things {
+    if thing.people is some(people) { people <= 5 * thing.rect.width * thing.rect.height }
+  }
+}
+
+pub spec fn is_safe(layout: Layout) -> Bool {
+  has_open_exits(layout) and has_open_lanes(layout) and is_uncrowded(layout)
+}
 
 // ## The checks
 
-pub fn allows(layout: Layout) -> Bool {
-  check_layout(layout) catch _ { return false }
+// Whether its exits and lanes are open, whatever else may be wrong with it.
+pub fn has_routes(layout: Layout) -> Bool {
+  _ = (routes.find_tour(layout), routes.find_lanes(layout)) catch _ { return false }
   true
 }
 
-// Fails if the layout cuts off an exit or blocks a lane.
+// Fails if the layout cuts off an exit, blocks a lane or overcrowds an area, in that order.
 pub fn check_layout(layout: Layout) fails Refusal {
   claim if succeeds { is_safe(layout) }
 
@@ -148,8 +157,22 @@ pub fn check_layout(layout: Layout) fails Refusal {
 
   tour = routes.find_tour(layout)
   lanes = routes.find_lanes(layout)
+  check_crowding(layout)
   check_exits(layout, tour)
   check_lanes(layout, lanes)
+}
+
+const max_people_per_cell = 5
+
+fn check_crowding(layout: Layout) fails Refusal {
+  claim succeeds == is_uncrowded(layout)
+
+  for name, thing in layout.things {
+    people = thing.people else continue
+    if people > max_people_per_cell * thing.rect.width * thing.rect.height {
+      fail Refusal.overcrowded(name)
+    }
+  }
 }
 
 fn check_exits(layout: Layout, tour: [Rect]) {

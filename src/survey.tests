@@ -87,6 +87,7 @@ fn plain_lines(plain: Model, widths: Map<Text, Int>) -> List<Text> {
     item = plain.items[name]
     rect = "{item.x} {item.y} {item.width} {item.height}"
     lines.push("thing {item.kind} {name} {rect} {item.organizer}")
+    if item.people is some(count) { lines.push("people {name} {count}") }
     if widths.get(name) is some(width) {
       people = width * plain.rate
       lines.push("flow {name} {people} width {width}{flow_target_words(plain, name, people)}")

@@ -22,6 +22,8 @@ pub data Stamp { organizer: Name, revision: Int }
 
 pub type Target = Int where it >= 1
 
+pub type HeadCount = Int where 1 <= it <= 1_000_000
+
 pub data Thing {
   kind: Kind,
   rect: Rect,
@@ -31,4 +33,5 @@ pub data Thing {
   // The revision that added it, which tells it from an earlier thing of the same name. It's 0 for
   // a thing that was saved before this was recorded.
   added: Int = 0,
+  people: HeadCount? = none,  // for a crowd area
 }

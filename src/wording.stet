@@ -22,6 +22,7 @@ pub fn refusal_words(refusal: Refusal) -> Text {
     :no_exit(crowd) => "no-exit {crowd}"
     :cuts_off(gate, crowd) => "cuts-off {gate} {crowd}"
     :blocks_lane(post) => "blocks-lane {post}"
+    :overcrowded(crowd) => "overcrowded {crowd}"
   }
 }
 
@@ -58,6 +59,7 @@ fn thing_lines(survey: Survey, name: Name) -> Text {
   all_things = survey.layout().things
   thing = all_things[name]
   var text = "thing {thing.kind.name} {name} {rect_words(thing.rect)} {thing.placed.organizer}\n"
+  if thing.people is some(count) { text.add("people {name} {count}\n") }
   if survey.passages.get(name) is some(passage) {
     people = survey.people_per_minute(passage)
     verdict = flow_verdict(thing.min_flow, people, survey.flows_met.has(name))
