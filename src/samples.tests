@@ -44,3 +44,33 @@ pub fn cluttered(seed: u32) -> Layout {
 
   plan
 }
+
+// Many crowd areas compete for a few gates, among fences.
+pub fn crowded_plan(seed: Int) -> SafeLayout {
+  var rng = random.new(u64(seed))
+  var lines: List<Text> = [
+    "field 14 10",
+    "flow-rate 3",
+    "place gate west 0 {rng.below(3)} 1 {1 + rng.below(7)}",
+    "place gate east 13 {rng.below(3)} 1 {1 + rng.below(7)}",
+    "place gate south {rng.below(14)} 9 {1 + rng.below(9)} 1",
+  ]
+  for i in 0..10 {
+    size = "{1 + rng.below(4)} {1 + rng.below(4)}"
+    lines.push("place crowd c{i} {rng.below(14)} {rng.below(10)} {size}")
+    if rng.below(5) > 0 { lines.push("target c{i} flow {1 + rng.below(8)}") }
+  }
+
+  for i in 0..rng.below(60) {
+    size = if i % 2 == 0 { "1 {1 + rng.below(6)}" } else { "{1 + rng.below(6)} 1" }
+    lines.push("place fence f{i} {rng.below(14)} {rng.below(10)} {size}")
+  }
+
+  // Some are refused.
+  var plan = SafeLayout()
+  for line in lines {
+    _ = plan.apply(change_of(line), "ann") catch _ { continue }
+  }
+
+  plan
+}

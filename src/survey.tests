@@ -2,7 +2,7 @@
 import graph
 import random
 import ./model { Item, Model, around, first_lines, flood, model_of, organizers, square }
-import ./samples { change_of, plan_of }
+import ./samples { change_of, crowded_plan, plan_of }
 import ./wording
 
 // The crowd areas' spots and the gates' spots that this thing's way out runs between.
@@ -239,36 +239,6 @@ test "every flow, walk, lane, narrowest point and `narrowed` line is what the mo
   for word in ["flow", "walk", "lane", "narrowest", "narrowed", "narrowed-gate", "met", "missed"] {
     expect (word, min(seen.get(word) else 0, 100)) == (word, 100)
   }
-}
-
-// Many crowd areas compete for a few gates, among fences.
-fn crowded_plan(seed: Int) -> SafeLayout {
-  var rng = random.new(u64(seed))
-  var lines: List<Text> = [
-    "field 14 10",
-    "flow-rate 3",
-    "place gate west 0 {rng.below(3)} 1 {1 + rng.below(7)}",
-    "place gate east 13 {rng.below(3)} 1 {1 + rng.below(7)}",
-    "place gate south {rng.below(14)} 9 {1 + rng.below(9)} 1",
-  ]
-  for i in 0..10 {
-    size = "{1 + rng.below(4)} {1 + rng.below(4)}"
-    lines.push("place crowd c{i} {rng.below(14)} {rng.below(10)} {size}")
-    if rng.below(5) > 0 { lines.push("target c{i} flow {1 + rng.below(8)}") }
-  }
-
-  for i in 0..rng.below(60) {
-    size = if i % 2 == 0 { "1 {1 + rng.below(6)}" } else { "{1 + rng.below(6)} 1" }
-    lines.push("place fence f{i} {rng.below(14)} {rng.below(10)} {size}")
-  }
-
-  // Some are refused.
-  var plan = SafeLayout()
-  for line in lines {
-    _ = plan.apply(change_of(line), "ann") catch _ { continue }
-  }
-
-  plan
 }
 
 test "a flow target is met just when every fullest arrangement gives its area all that it needs" {

@@ -1,0 +1,59 @@
+import random
+import ./flow
+import ./samples { crowded_plan }
+
+// Each group's positions, but for the group of none.
+fn groups_of(count: Int) -> List<List<Int>> {
+  all = List.filled_by(count, i => i)
+  List.filled_by((1 << count) - 1, bits => all.filter(i => ((bits + 1) >> i) % 2 == 1))
+}
+
+fn expect_all_out(ground: Grid, areas: [Area], sinks: [Cell], per_cell: Int, streams: [Stream]) {
+  var loads = Map<Cell, Int>()
+  for stream in streams {
+    cells = stream.walk.map(((x, y)) => ground.cell(x, y))
+    expect areas[stream.area].cells.has(cells[0]) and sinks.has(cells[cells.size - 1])
+    for i in 1..cells.size { expect ground.neighbors(cells[i - 1]).has(cells[i]) }
+    for cell in cells { loads.get_or_insert(cell, 0) += stream.amount }
+  }
+
+  expect loads.all((cell, load) => ground.is_open[cell] and load <= per_cell)
+  for i, area in areas {
+    expect streams.filter(it => it.area == i).sum(it => it.amount) == area.load
+  }
+}
+
+test "all get out unless some group is too much for its width, and then the worst is named" {
+  set_time_limit(120s)
+  var (all_out, partly_jammed) = (0, 0)
+  for seed in 0..600 {
+    plan = crowded_plan(seed).layout
+    ground = Grid.for_walking(plan)
+    var rng = random.new(u64(seed))
+    per_cell = 1 + rng.below([3, 100, 100_000_000][seed % 3])
+    sinks = plan.all_of(:gate).flat_map(((_, gate)) => ground.cells_in(gate.rect))
+    areas = plan.all_of(:crowd).map(((_, crowd)) => {
+      Area { cells: ground.cells_in(crowd.rect), load: 1 + rng.below(3 * per_cell) }
+    })
+
+    jams = groups_of(areas.size).map(group => {
+      width = flow.narrowest(ground, sinks, group.flat_map(i => areas[i].cells)).cells.size
+      (width * per_cell - group.sum(i => areas[i].load), Jam { areas: group, width })
+    })
+
+    worst = jams.filter(it => it.0 < 0).min_by(it => (it.0, it.1.areas.size))
+    match route(ground, areas, sinks, per_cell) {
+      :all_out(streams) => {
+        expect (seed, worst) == (seed, none)
+        expect_all_out(ground, areas, sinks, per_cell, streams)
+        all_out += 1
+      }
+      :jammed(jam) => {
+        expect (seed, worst.map(it => it.1)) == (seed, some(jam))
+        if jam.areas.size < areas.size { partly_jammed += 1 }
+      }
+    }
+  }
+
+  expect all_out > 100 and partly_jammed > 30
+}
