@@ -3,6 +3,8 @@
 //
 // A crowd area's way out leads to any gate, and a gate's comes from any crowd area. The way out
 // that has no name is everyone's, from any crowd area to any gate.
+part evacuation
+
 import ./geometry { Spot, max_side }
 import ./layout { Layout }
 import ./safety { is_walkable }

@@ -1,4 +1,4 @@
-import ./samples { layout_of }
+import ./samples { change_of, layout_of }
 
 // The gates are `east` in the top two rows, and `south` in the last.
 // .c.#..G
@@ -56,4 +56,36 @@ test "the check passes crowds together only if each has enough files of its own,
   to_the_same_gate: List<Spot> = [(1, 1)] + along(2) + [(6, 3)]
   expect confirms_together(yard(), ["c"], [upper, to_the_same_gate])
   expect not confirms_together(yard(), ["c", "d"], [upper, to_the_same_gate, along(3)])
+}
+
+// At 60 a minute, a cell passes one person a second.
+fn counted_yard() -> Layout {
+  var plan = yard()
+  for line in ["flow-rate 60", "people c 5", "people d 1"] { plan.apply(change_of(line), "ann") }
+  plan
+}
+
+// Each person is two shares.
+fn clears_in(seconds: Int, lost: Name?, streams: [(Name, Int, List<Spot>)]) -> Bool {
+  confirms_time(counted_yard(), lost, seconds, Evacuation {
+    shares_per_person: 2,
+    streams: streams.map(((crowd, shares, walk)) => Stream { crowd, shares, walk }),
+  })
+}
+
+test "the check passes a time only if all are taken out, and no cell passes too many" {
+  detour: List<Spot> = [(1, 1)] + along(2) + [(6, 3)]
+  expect clears_in(5, none, [("c", 10, along(1)), ("d", 2, along(3))])
+  expect not clears_in(4, none, [("c", 10, along(1)), ("d", 2, along(3))])
+  expect not clears_in(5, none, [("c", 9, along(1)), ("d", 3, along(3))])
+  expect not clears_in(5, none, [("c", 10, along(1))])
+  expect clears_in(6, none, [("c", 10, detour), ("d", 2, along(3))])
+  expect not clears_in(5, none, [("c", 10, detour), ("d", 2, along(3))])
+}
+
+test "the check rejects a stream that ends at the lost gate, crosses a fence or is another area's" {
+  expect not clears_in(9, "south", [("c", 10, along(1)), ("d", 2, along(3))])
+  expect clears_in(9, "south", [("c", 10, along(1)), ("d", 2, along(3) + [(6, 2), (6, 1)])])
+  expect not clears_in(9, none, [("c", 10, along(0)), ("d", 2, along(3))])
+  expect not clears_in(9, none, [("c", 10, along(3)), ("d", 2, along(3))])
 }

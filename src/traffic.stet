@@ -18,9 +18,10 @@ pub data Jam { areas: List<Int>, width: Int }
 pub type Outcome = all_out(List<Stream>) | jammed(Jam)
 
 // Of the groups whose loads are furthest over what their cross-sections carry, a jam has the
-// smallest. All the cells have to be open, and no two areas may share one.
+// smallest. If cells carry nothing, that's all the areas, and its width may be overstated.
+// All the cells have to be open, and no two areas may share one.
 pub fn route(ground: Grid, areas: [Area], sinks: [Cell], per_cell: Int) -> Outcome {
-  require 1 <= per_cell < unlimited / 2
+  require 0 <= per_cell < unlimited / 2
 
   var network = Network(ground, areas, sinks, per_cell)
 
