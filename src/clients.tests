@@ -8,7 +8,8 @@ pub data View {
   revision: Int = -1,
   settings: Map<Text, Text> = Map(),
   things: Map<Text, List<Text>> = Map(),  // each one's lines
-  outlines: Map<Text, Text> = Map(),      // by the drag's id, as are the previews
+  times: List<Text> = [],
+  outlines: Map<Text, Text> = Map(),  // by the drag's id, as are the previews
   previews: Map<Text, Block> = Map(),
 }
 
@@ -82,6 +83,8 @@ fn View.follow_block(edit self, block: Block) {
       "field" | "lane-width" | "flow-rate" => @settings[first] = line
       "thing" => @things[word(line, 2)] = [line]
       "people" | "flow" | "walk" | "narrowest" | "lane" => @things[name].push(line)
+      "clear" => @times = if name == "none" { [] } else { [line] }
+      "bottleneck" => @times.push(line)
       "removed" => expect @things.swap_remove(name) is not none
       else => expect first is "narrowed" | "narrowed-gate"
     }
@@ -120,13 +123,14 @@ fn drawn_placement(edit rng: random.Rng, view: View) -> Text {
 }
 
 fn drawn_change(edit rng: random.Rng, view: View) -> Text {
-  match rng.below(12) {
+  match rng.below(14) {
     0 | 1 => "remove {pick(edit rng, names)}"
     2 => "target main flow {pick(edit rng, ["100", "200", "none"])}"
     3 => "target main walk {pick(edit rng, ["5", "12", "none"])}"
     4 => pick(edit rng, ["field 12 8", "field 12 9", "field 13 8"])
     5 => "lane-width {1 + rng.below(3)}"
     6 => "flow-rate {30 + rng.below(40)}"
+    7 | 8 => "people main {pick(edit rng, ["5", "20", "40", "none"])}"
     else => drawn_placement(edit rng, view)
   }
 }

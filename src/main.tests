@@ -622,6 +622,7 @@ test "a head count has to fit its area, and stays when the area moves" {
 
     block = last_block(["move a 1 0"])
     expect block.contains("\nthing crowd a 1 0 10 10 bo\npeople a 500\nflow a ")
+    expect lines_with(block, "clear") == []
     expect last_block(["people a none"]).contains("\nthing crowd a 1 0 10 10 bo\nflow a ")
   })
 }
@@ -631,6 +632,19 @@ test "a preview warns that an area would be overcrowded, and the drop is refused
     _ = last_block(full_layout)
     expect last_block(["drag move a 2 0 10 9"]).ends_with("\nrefused bo overcrowded a\nend\n")
     expect ask("bo", "drop") == "error overcrowded a"
+  })
+}
+
+test "the time to clear comes before `narrowed` lines, and goes with the last head count" {
+  with_server(() => {
+    _ = last_block(two_layout + ["people a 500"])
+    firsts = last_block(["move north 25 0 4 1"]).lines().map(line => word(line, 0))
+    expect firsts.find_last_where(it => it == "bottleneck").map(at => at + 1)
+      == firsts.find("narrowed")
+    expect firsts.has("clear")
+
+    expect last_block([each("people a none", "remove a")]).ends_with("\nclear none\nend\n")
+    expect lines_with(send("ann", "show"), "clear") == []
   })
 }
 

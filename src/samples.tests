@@ -74,3 +74,17 @@ pub fn crowded_plan(seed: Int) -> SafeLayout {
 
   plan
 }
+
+// The same, with head counts for most areas. They're small, so that groups often tie.
+pub fn counted_plan(seed: Int) -> SafeLayout {
+  var rng = random.new(u64(seed)), plan = crowded_plan(seed)
+  _ = plan.apply(change_of("flow-rate {[3, 66, 1000][seed % 3]}"), "ann")
+  for (name, crowd) in plan.layout.all_of(:crowd) {
+    most = min(5 * crowd.rect.width * crowd.rect.height, [4, 12, 80][rng.below(3)])
+    if rng.below(6) > 0 {
+      _ = plan.apply(change_of("people {name} {1 + rng.below(most)}"), "ann")
+    }
+  }
+
+  plan
+}

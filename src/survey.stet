@@ -1,6 +1,8 @@
-// Measures a layout: how wide the ways out are, how long the walks, and where the lanes run.
+// Measures a layout: how wide the ways out are, how long the walks, where the lanes run, and how
+// long the field takes to clear.
 import cores
 import ./capacity
+import ./clearing { Time }
 import ./flow
 import ./geometry { Spot }
 import ./grid { Cell, Grid }
@@ -13,6 +15,9 @@ import ./things { Name }
 // A way out, at its narrowest. Its width is that of its pinches together.
 pub data Passage { width: Int, pinches: List<Pinch> }
 
+// How long the slowest group takes, and the way out that holds it up.
+pub data Timing { time: Time, bottleneck: Passage }
+
 pub type Survey {
   pub readonly plan: SafeLayout,
   // from each crowd area to all gates, and from all of them to each gate
@@ -22,11 +27,14 @@ pub type Survey {
   pub readonly lanes: Map<Name, Lane>,
   // the crowd areas whose flow targets are met, with everyone leaving at once
   pub readonly flows_met: List<Name>,
+  pub readonly clear: Timing? = none,  // while any area has a head count
 }
   claim capacity.can_leave_together(@plan.layout, @flows_met)
   claim every name, passage in @passages {
     capacity.has_room_for(@plan.layout, name, passage.width)
   }
+
+  claim if @clear is some(timing) { capacity.can_clear(@plan.layout, none, timing.time.seconds) }
 
 pub fn of(plan: SafeLayout) -> Survey {
   claim identical(result.plan, plan)
@@ -49,7 +57,27 @@ pub fn of(plan: SafeLayout) -> Survey {
   }
 
   passages = measure_all(layout, ground, crowds + gates, all_gates, all_crowds)
-  Survey { plan, passages, walks, lanes, flows_met: judge_together(layout, ground, all_gates) }
+  flows_met = judge_together(layout, ground, all_gates)
+  if not clearing.has_head_counts(layout) {
+    return Survey { plan, passages, walks, lanes, flows_met }
+  }
+
+  Survey { plan, passages, walks, lanes, flows_met, clear: time_all(layout) }
+}
+
+fn time_all(layout: Layout) -> Timing {
+  claim capacity.can_clear(layout, none, result.time.seconds)
+
+  cores.map([layout], whole => timing_of(whole, clearing.time_to_clear(whole)))[0]
+}
+
+fn timing_of(layout: Layout, time: Time) -> Timing {
+  ground = Grid.for_walking(layout)
+  gates = layout.all_of(:gate).flat_map(((_, gate)) => ground.cells_in(gate.rect))
+  crowds = time.crowds.flat_map(name => ground.cells_in(layout.things[name].rect))
+  cut = flow.narrowest(ground, gates, crowds).cells
+  found = pinches.openings(layout, ground, cut, gates, crowds)
+  Timing { time, bottleneck: Passage { width: cut.size, pinches: found } }
 }
 
 // Returns the crowd areas that are sure of their flow targets when everyone leaves at once.

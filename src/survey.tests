@@ -2,7 +2,7 @@
 import graph
 import random
 import ./model { Item, Model, around, first_lines, flood, model_of, organizers, square }
-import ./samples { change_of, crowded_plan, plan_of }
+import ./samples { change_of, counted_plan, crowded_plan, plan_of }
 import ./wording
 
 // The crowd areas' spots and the gates' spots that this thing's way out runs between.
@@ -76,7 +76,51 @@ fn walk_target_words(crowd: Item, walk: Int) -> Text {
   if walk > target { " target {target} missed" } else { " target {target} met" }
 }
 
-// All of the plan's lines but `narrowest`, and without the legs of its lanes.
+// A group of areas with head counts, in order of name.
+data Group { names: List<Text>, people: Int, width: Int }
+
+// Measures every group. Returns none if no area has a head count.
+fn slowest_group(plain: Model) -> Group? {
+  var groups: List<List<Text>> = [[]], slowest: Group? = none
+  for name in plain.items.keys().sorted().filter(it => plain.items[it].people is not none) {
+    groups = groups + groups.map(group => group + [name])
+  }
+
+  for names in groups[1..].sorted_by(group => group.size) {
+    (spots, gates) = ends_of_group(plain, names)
+    width = most_files(plain, [Origin { spots, max_files: spots.size }], gates)
+    people = names.sum(name => plain.items[name].people else 0)
+    if not (slowest is some(other) and people * other.width < other.people * width) {
+      slowest = Group { names, people, width }
+    }
+  }
+
+  slowest
+}
+
+fn ends_of_group(plain: Model, names: [Text]) -> (List<Spot>, List<Spot>) {
+  (names.flat_map(it => plain.items[it].spots()), plain.all("gate").flat_map(it => it.spots()))
+}
+
+fn plain_seconds(plain: Model, group: Group) -> Int {
+  per_minute = group.width * plain.rate
+  (group.people * 60 + per_minute - 1) / per_minute
+}
+
+// The line for the slowest group, and then those of a real cross-section of its way out.
+fn timing_lines_of(plain: Model, start: Str, timing: Timing?) -> List<Text> {
+  group = slowest_group(plain) else return []
+  bottleneck = timing?.bottleneck else panic("a plan with head counts has a time")
+  line = "{start} {plain_seconds(plain, group)} width {group.width} for {group.names.join(" ")}"
+  expect bottleneck.width == group.width
+  [line] + real_pinch_lines(plain, "bottleneck", bottleneck, ends_of_group(plain, group.names))
+}
+
+fn clearing_lines_of(plain: Model, survey: Survey) -> List<Text> {
+  timing_lines_of(plain, "clear", survey.clear)
+}
+
+// The lines of the plan's settings and things but `narrowest`, and without the legs of its lanes.
 fn plain_lines(plain: Model, widths: Map<Text, Int>) -> List<Text> {
   var lines: List<Text> = [
     "field {plain.width} {plain.height}",
@@ -125,13 +169,18 @@ fn expect_real_lane(plain: Model, post: Item, length: Int, legs: [Str]) {
 
 // The line of each opening names the obstacles that touch it and what it lies in, and together the
 // openings are as wide as the way out, and leave no way around them.
-fn expect_real_pinches(plain: Model, name: Text, passage: Passage, shown: [Str]) {
+fn real_pinch_lines(
+  plain: Model,
+  start: Str,
+  passage: Passage,
+  ends: (List<Spot>, List<Spot>),
+) -> List<Text> {
   var lines = List<Text>(), open = plain.passable(["gate", "crowd"])
   for pinch in passage.pinches {
     (xs, ys) = (pinch.spots.map(it => it.0).sorted(), pinch.spots.map(it => it.1).sorted())
     box = "{xs[0]} {ys[0]} {xs[xs.size - 1] - xs[0] + 1} {ys[ys.size - 1] - ys[0] + 1}"
     near = pinch.spots.flat_map(((x, y)) => square((x - 1, y - 1), 3, 3))
-    var line = "narrowest {name} {pinch.spots.size} at {box}"
+    var line = "{start} {pinch.spots.size} at {box}"
     for other in plain.items.keys().sorted() {
       item = plain.items[other]
       is_ground = item.kind == "gate" or item.kind == "crowd"
@@ -144,11 +193,11 @@ fn expect_real_pinches(plain: Model, name: Text, passage: Passage, shown: [Str])
     for spot in pinch.spots { expect open.swap_remove(spot) }
   }
 
-  (crowds, gates) = ends_of(plain, plain.items[name])
+  (crowds, gates) = ends
   reached = flood(crowds, open)
   expect not gates.any(spot => reached.has(spot))
   expect passage.pinches.sum(pinch => pinch.spots.size) == passage.width
-  expect shown.filter(line => line.starts_with("narrowest {name} ")).join("\n") == lines.join("\n")
+  lines
 }
 
 fn expect_plan_of(plain: Model, widths: Map<Text, Int>, survey: Survey) {
@@ -167,8 +216,11 @@ fn expect_plan_of(plain: Model, widths: Map<Text, Int>, survey: Survey) {
     }
   }
 
-  expect lines == plain_lines(plain, widths)
-  for name, passage in survey.passages { expect_real_pinches(plain, name, passage, shown) }
+  expect lines == plain_lines(plain, widths) + clearing_lines_of(plain, survey)
+  for name, passage in survey.passages {
+    real = real_pinch_lines(plain, "narrowest {name}", passage, ends_of(plain, plain.items[name]))
+    expect shown.filter(line => line.starts_with("narrowest {name} ")).join("\n") == real.join("\n")
+  }
 }
 
 // Nobody narrows an exit without taking some of the gate, or some ground that people could walk on.
@@ -236,7 +288,9 @@ test "every flow, walk, lane, narrowest point and `narrowed` line is what the mo
   }
 
   // The changes are varied enough to bring up each of these often.
-  for word in ["flow", "walk", "lane", "narrowest", "narrowed", "narrowed-gate", "met", "missed"] {
+  for word in [
+    "flow", "walk", "lane", "narrowest", "narrowed", "narrowed-gate", "met", "missed", "clear",
+  ] {
     expect (word, min(seen.get(word) else 0, 100)) == (word, 100)
   }
 }
@@ -256,4 +310,22 @@ test "a flow target is met just when every fullest arrangement gives its area al
 
   // It's hardest to get right where some areas are crowded out and others aren't.
   expect mixed_plans > 100
+}
+
+test "the times to clear are those of the slowest of all the groups" {
+  set_time_limit(120s)
+  var parts = 0
+  for seed in 0..600 {
+    plan = counted_plan(seed)
+    (plain, survey) = (model_of(plan.layout), of(plan))
+    text = wording.whole_plan(survey)
+    shown = text.lines().filter(it => it.starts_with("clear") or it.starts_with("bottleneck "))
+    expect (seed, shown.join("\n")) == (seed, clearing_lines_of(plain, survey).join("\n"))
+
+    counted = plain.items.count((_, item) => item.people is not none)
+    if survey.clear is some(timing) and 1 < timing.time.crowds.size < counted { parts += 1 }
+  }
+
+  // It's hardest to get right where the slowest group is neither one area nor all of them.
+  expect parts > 30
 }

@@ -4,8 +4,9 @@ import ./drags { Outline }
 import ./gates
 import ./geometry { Rect }
 import ./layout { Layout }
+import ./pinches { Pinch }
 import ./refusal { Refusal }
-import ./survey { Survey }
+import ./survey { Survey, Timing }
 import ./things { Name, Target }
 
 fn rect_words(rect: Rect) -> Text { "{rect.x} {rect.y} {rect.width} {rect.height}" }
@@ -54,10 +55,14 @@ fn walk_verdict(target: Target?, walk: Int) -> Text {
   " target {most} {if walk <= most { "met" } else { "missed" }}"
 }
 
+fn pinch_words(layout: Layout, pinch: Pinch) -> Text {
+  sides = pinch.between.map(side => " {side}:{layout.things[side].placed.organizer}")
+  "{pinch.spots.size} at {rect_words(pinch.rect)}{sides.join("")}"
+}
+
 // A thing's own line, and then all that was measured of it.
 fn thing_lines(survey: Survey, name: Name) -> Text {
-  all_things = survey.layout().things
-  thing = all_things[name]
+  thing = survey.layout().things[name]
   var text = "thing {thing.kind.name} {name} {rect_words(thing.rect)} {thing.placed.organizer}\n"
   if thing.people is some(count) { text.add("people {name} {count}\n") }
   if survey.passages.get(name) is some(passage) {
@@ -69,9 +74,7 @@ fn thing_lines(survey: Survey, name: Name) -> Text {
     }
 
     for pinch in passage.pinches {
-      text.add("narrowest {name} {pinch.spots.size} at {rect_words(pinch.rect)}")
-      for side in pinch.between { text.add(" {side}:{all_things[side].placed.organizer}") }
-      text.add("\n")
+      text.add("narrowest {name} {pinch_words(survey.layout(), pinch)}\n")
     }
   }
 
@@ -83,10 +86,21 @@ fn thing_lines(survey: Survey, name: Name) -> Text {
   text
 }
 
+fn timing_lines(layout: Layout, start: Str, timing: Timing) -> Text {
+  (time, bottleneck) = (timing.time, timing.bottleneck)
+  "{start} {time.seconds} width {bottleneck.width} for {time.crowds.join(" ")}\n"
+    + bottleneck.pinches.map(pinch => "bottleneck {pinch_words(layout, pinch)}\n").join("")
+}
+
+// Returns none if no area has a head count.
+fn clearing_lines(survey: Survey) -> Text? {
+  timing_lines(survey.layout(), "clear", try survey.clear)
+}
+
 pub fn whole_plan(survey: Survey) -> Text {
   var text = "plan {survey.layout().revision}\n{settings_lines(survey)}"
   for name in survey.layout().things.keys().sorted() { text.add(thing_lines(survey, name)) }
-  text + "end\n"
+  text + (clearing_lines(survey) else "") + "end\n"
 }
 
 // Tells a client that has `before` all that's different in `after`, and which ways out and
@@ -104,6 +118,9 @@ pub fn differences(before: Survey, after: Survey, organizer: Name) -> Text {
       text.add(lines)
     }
   }
+
+  times = clearing_lines(after)
+  if times != clearing_lines(before) { text.add(times else "clear none\n") }
 
   // A gate's flow also depends on where the crowds are, but they stand in nobody's way.
   has_same_crowds = after.layout().all_of(:crowd) == before.layout().all_of(:crowd)
