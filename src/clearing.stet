@@ -12,6 +12,9 @@ import ./traffic
 // The slowest group, in order of name, with its time rounded up.
 pub data Time { seconds: Int, crowds: List<Name> }
 
+// The time to clear without this gate. There's none if it's the only one.
+pub data Loss { gate: Name, time: Time? }
+
 // This many people have to pass through this many metres. It's a fraction, so that it's exact.
 data Pace { people: Int, width: Int }
 
@@ -19,11 +22,33 @@ pub fn has_head_counts(layout: Layout) -> Bool {
   layout.things.any((_, thing) => thing.people is not none)
 }
 
-// Some area has to have a head count, and every one has to be able to reach a gate.
+// In all that follows, some area has to have a head count, and every area has to reach every gate.
+
 pub fn time_to_clear(layout: Layout) -> Time {
   claim capacity.can_clear(layout, none, result.seconds)
 
   time_over(layout, none, 0) else panic("nobody gets out in no time")
+}
+
+// The gate whose loss gives the most whole seconds, or the first by name of several. Returns none
+// if no loss gives more than `seconds`.
+pub fn worst_loss_over(layout: Layout, seconds: Int) -> Loss? {
+  claim if result is none { capacity.can_clear_whichever_gate_is_lost(layout, seconds) }
+  claim if result?.time is some(time) {
+    capacity.can_clear_whichever_gate_is_lost(layout, time.seconds)
+  }
+
+  gates = layout.all_of(:gate)
+  if gates is [(gate, _)] { return Loss { gate, time: none } }
+
+  // Most gates are no worse than an earlier one, which takes only one try to show.
+  var worst: Loss? = none, longest = seconds
+  for (gate, _) in gates {
+    time = time_over(layout, gate, longest) else continue
+    (longest, worst) = (time.seconds, Loss { gate, time })
+  }
+
+  worst
 }
 
 // Returns none if the field clears within `seconds`.

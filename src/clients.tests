@@ -84,7 +84,7 @@ fn View.follow_block(edit self, block: Block) {
       "thing" => @things[word(line, 2)] = [line]
       "people" | "flow" | "walk" | "narrowest" | "lane" => @things[name].push(line)
       "clear" => @times = if name == "none" { [] } else { [line] }
-      "bottleneck" => @times.push(line)
+      "clear-without" | "bottleneck" => @times.push(line)
       "removed" => expect @things.swap_remove(name) is not none
       else => expect first is "narrowed" | "narrowed-gate"
     }

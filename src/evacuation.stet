@@ -47,6 +47,12 @@ pub spec fn can_clear(layout: Layout, lost: Name?, seconds: Int) -> Bool {
   any plan: Evacuation { clears(layout, lost, seconds, plan) }
 }
 
+pub spec fn can_clear_whichever_gate_is_lost(layout: Layout, seconds: Int) -> Bool {
+  every name, thing in layout.things {
+    if thing.kind is :gate { can_clear(layout, name, seconds) }
+  }
+}
+
 // ## The check
 
 // Whether `plan` shows that the field clears in this time.

@@ -648,6 +648,64 @@ test "the time to clear comes before `narrowed` lines, and goes with the last he
   })
 }
 
+// The lines from `clear` to the last `bottleneck`.
+fn times_in(news: Str) -> List<Text> {
+  news.lines()
+    .filter(line => word(line, 0) is "clear" | "clear-without" | "bottleneck")
+    .map(line => copy line)
+}
+
+fn clears_in(news: Str) -> List<Text> { times_in(news).filter(line => line.starts_with("clear")) }
+
+const full_times: List<Str> = [
+  "clear 60 width 15 for a b",
+  "bottleneck 5 at 25 0 5 1 north:bo",
+  "bottleneck 10 at 39 5 1 10 east:bo",
+  "clear-without east 180 width 5 for a b",
+  "bottleneck 5 at 25 0 5 1 north:bo",
+]
+
+test "the field is timed with all its gates, and without the one that matters most" {
+  with_server(() => {
+    block = last_block(two_layout + ["people a 500"])
+    expect lines_with(block, "people") == ["people a 500"]
+    expect clears_in(block) == ["clear 31 width 15 for a", "clear-without east 91 width 5 for a"]
+    expect last_block(["people b 490"]).ends_with("\n{full_times.join("\n")}\nend\n")
+    expect times_in(last_block(["target a flow 66"])) == []
+    expect clears_in(last_block(["flow-rate 82"]))
+      == ["clear 49 width 15 for a b", "clear-without east 145 width 5 for a b"]
+  })
+}
+
+test "the slowest group may be behind a gap, and a tie goes to the one with more areas" {
+  with_server(() => {
+    _ = last_block(two_layout + ["place fence n 20 0 1 8", "place fence s 20 12 1 8"])
+    _ = last_block(["place crowd c 26 10 8 8", "people a 200", "people b 200", "people c 99"])
+    (clear, gap) = ("clear 91 width 4 for a b", "bottleneck 4 at 20 8 1 4 n:bo s:bo")
+    expect times_in(send("ann", "show"))
+      == [clear, gap, "clear-without east 91 width 4 for a b", gap]
+    expect clears_in(last_block(["people c 100"]))
+      == [clear, "clear-without east 91 width 5 for a b c"]
+    expect clears_in(last_block(["people c 101"]))
+      == [clear, "clear-without east 92 width 5 for a b c"]
+  })
+}
+
+test "all 32 areas can be one group" {
+  set_time_limit(120s)
+  with_server(() => {
+    names = List.filled_by(32, i => "c{i.zero_pad(2)}")
+    var block = last_block(["field 200 40", "place gate p 10 39 10 1", "place gate q 150 39 6 1"])
+    for i, name in names {
+      block = last_block(["place crowd {name} {4 + 6 * i} 5 5 10", "people {name} 250"])
+    }
+
+    all = names.join(" ")
+    expect clears_in(block)
+      == ["clear 455 width 16 for {all}", "clear-without p 1213 width 6 for {all}"]
+  })
+}
+
 // ## Following the news
 
 const team: List<Str> = ["ann", "bo", "cy"]

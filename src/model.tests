@@ -1,5 +1,6 @@
 // A slow, plain model of the rules, written from the spec. It shares no code with the server, and
 // shows that a change does what was asked, and is refused only when it has to be.
+import graph
 import random
 import ./geometry { Rect }
 import ./layout { Layout }
@@ -115,6 +116,83 @@ pub fn Model.shortest_lane(self, post: Item) -> Int? {
   corners = road.keys().filter(it => square(it, @lane, @lane).all(spot => road.has(spot)))
   reached = flood(corners.filter(it => @is_beside(it, post)), Set.of(corners))
   reached.keys().filter(corner => @is_in_a_gate(corner)).map(corner => reached[corner]).min()
+}
+
+// Where some files may begin, and how many of them there may be.
+pub data Origin { spots: List<Spot>, max_files: Int }
+
+// By the library's maximum flow. Each spot is two nodes, with room for one between them.
+pub fn most_files(plain: Model, origins: [Origin], gates: [Spot]) -> Int {
+  open = plain.passable(["gate", "crowd"])
+  entries = Map.of(open.keys(), ((x, y)) => ((x, y), 2 + 2 * (y * plain.width + x)))
+  first_origin = 2 + 2 * plain.width * plain.height
+  var edges = List.filled_by(origins.size, i => (0, first_origin + i))
+  for i, origin in origins {
+    edges.append(origin.spots.map(it => (first_origin + i, entries[it])))
+  }
+
+  edges.append(gates.map(it => (entries[it] + 1, 1)))
+  for spot, entry in entries {
+    edges.push((entry, entry + 1))
+    edges.append(around(spot).filter(it => open.has(it)).map(it => (entry + 1, entries[it])))
+  }
+
+  network =
+    graph.Network.from_edges(first_origin + origins.size, edges) else panic("an edge has no node")
+  var room = origins.map(it => u32(it.max_files))
+  room.grow_to(edges.size, 1)
+  network.max_flow(0, 1, room).total
+}
+
+// A group of areas with head counts, in order of name.
+pub data Group { names: List<Text>, people: Int, width: Int }
+
+// Measures every group. Returns none if no area has a head count.
+pub fn slowest_group(plain: Model) -> Group? {
+  var groups: List<List<Text>> = [[]], slowest: Group? = none
+  for name in plain.items.keys().sorted().filter(it => plain.items[it].people is not none) {
+    groups = groups + groups.map(group => group + [name])
+  }
+
+  for names in groups[1..].sorted_by(group => group.size) {
+    (spots, gates) = ends_of_group(plain, names)
+    width = most_files(plain, [Origin { spots, max_files: spots.size }], gates)
+    people = names.sum(name => plain.items[name].people else 0)
+    if not (slowest is some(other) and people * other.width < other.people * width) {
+      slowest = Group { names, people, width }
+    }
+  }
+
+  slowest
+}
+
+pub fn ends_of_group(plain: Model, names: [Text]) -> (List<Spot>, List<Spot>) {
+  (names.flat_map(it => plain.items[it].spots()), plain.all("gate").flat_map(it => it.spots()))
+}
+
+pub fn plain_seconds(plain: Model, group: Group) -> Int {
+  per_minute = group.width * plain.rate
+  (group.people * 60 + per_minute - 1) / per_minute
+}
+
+pub fn Model.without(self, name: Text) -> Model {
+  var rest = copy self
+  rest.items.swap_remove(name)
+  rest
+}
+
+// The gate whose loss gives the most seconds, and those, which are none for never. Returns none if
+// no area has a head count.
+pub fn Model.worst_loss(self) -> (Text, Int?)? {
+  var worst: (Text, Int?)? = none
+  for gate in @items.keys().sorted().filter(it => @items[it].kind == "gate") {
+    group = try slowest_group(@without(gate))
+    if group.width == 0 { return (gate, none) }
+    seconds = plain_seconds(self, group)
+    if not (worst is some((_, some(most))) and seconds <= most) { worst = (gate, seconds) }
+  }
+
+  worst
 }
 
 const kinds: List<Text> = [

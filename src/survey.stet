@@ -1,6 +1,7 @@
 // Measures a layout: how wide the ways out are, how long the walks, where the lanes run, and how
 // long the field takes to clear.
 import cores
+import tasks
 import ./capacity
 import ./clearing { Time }
 import ./flow
@@ -18,6 +19,16 @@ pub data Passage { width: Int, pinches: List<Pinch> }
 // How long the slowest group takes, and the way out that holds it up.
 pub data Timing { time: Time, bottleneck: Passage }
 
+// There's no timing without the worst gate if that's the only one.
+pub data Clearance { all_gates: Timing, worst_gate: Name, without_it: Timing? }
+
+spec fn is_enough_time(layout: Layout, clearance: Clearance) -> Bool {
+  capacity.can_clear(layout, none, clearance.all_gates.time.seconds)
+    and if clearance.without_it is some(timing) {
+      capacity.can_clear_whichever_gate_is_lost(layout, timing.time.seconds)
+    }
+}
+
 pub type Survey {
   pub readonly plan: SafeLayout,
   // from each crowd area to all gates, and from all of them to each gate
@@ -27,14 +38,14 @@ pub type Survey {
   pub readonly lanes: Map<Name, Lane>,
   // the crowd areas whose flow targets are met, with everyone leaving at once
   pub readonly flows_met: List<Name>,
-  pub readonly clear: Timing? = none,  // while any area has a head count
+  pub readonly clearance: Clearance? = none,  // while any area has a head count
 }
   claim capacity.can_leave_together(@plan.layout, @flows_met)
   claim every name, passage in @passages {
     capacity.has_room_for(@plan.layout, name, passage.width)
   }
 
-  claim if @clear is some(timing) { capacity.can_clear(@plan.layout, none, timing.time.seconds) }
+  claim if @clearance is some(times) { is_enough_time(@plan.layout, times) }
 
 pub fn of(plan: SafeLayout) -> Survey {
   claim identical(result.plan, plan)
@@ -58,17 +69,33 @@ pub fn of(plan: SafeLayout) -> Survey {
 
   passages = measure_all(layout, ground, crowds + gates, all_gates, all_crowds)
   flows_met = judge_together(layout, ground, all_gates)
-  if not clearing.has_head_counts(layout) {
-    return Survey { plan, passages, walks, lanes, flows_met }
-  }
-
-  Survey { plan, passages, walks, lanes, flows_met, clear: time_all(layout) }
+  clearance = if clearing.has_head_counts(layout) { time_all(layout) } else { none }
+  Survey { plan, passages, walks, lanes, flows_met, clearance }
 }
 
-fn time_all(layout: Layout) -> Timing {
-  claim capacity.can_clear(layout, none, result.time.seconds)
+fn time_all(layout: Layout) -> Clearance {
+  claim is_enough_time(layout, result)
 
-  cores.map([layout], whole => timing_of(whole, clearing.time_to_clear(whole)))[0]
+  (all_gates, (worst_gate, without_it)) = tasks.all(
+    () => cores.map([layout], whole => timing_of(whole, clearing.time_to_clear(whole)))[0],
+    () => cores.map([layout], whole => time_worst_loss(whole))[0],
+  )
+
+  Clearance { all_gates, worst_gate, without_it }
+}
+
+fn time_worst_loss(layout: Layout) -> (Name, Timing?) {
+  claim if result.1 is some(timing) {
+    capacity.can_clear_whichever_gate_is_lost(layout, timing.time.seconds)
+  }
+
+  loss = clearing.worst_loss_over(layout, 0) else panic("nobody gets out in no time")
+  var rest = copy layout
+  rest.apply(:remove(loss.gate), layout.things[loss.gate].placed.organizer) catch _ {
+    panic("the gate is in the layout")
+  }
+
+  (loss.gate, loss.time.map(time => timing_of(rest, time)))
 }
 
 fn timing_of(layout: Layout, time: Time) -> Timing {

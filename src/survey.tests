@@ -1,7 +1,9 @@
 // Compares each number that organizers are told with the plain model's, over many drawn changes.
-import graph
 import random
-import ./model { Item, Model, around, first_lines, flood, model_of, organizers, square }
+import ./model {
+  Item, Model, Origin, around, ends_of_group, first_lines, flood, model_of, most_files, organizers,
+  plain_seconds, slowest_group, square,
+}
 import ./samples { change_of, counted_plan, crowded_plan, plan_of }
 import ./wording
 
@@ -10,32 +12,6 @@ fn ends_of(plain: Model, item: Item) -> (List<Spot>, List<Spot>) {
   crowds = if item.kind == "crowd" { [item] } else { plain.all("crowd") }
   gates = if item.kind == "gate" { [item] } else { plain.all("gate") }
   (crowds.flat_map(it => it.spots()), gates.flat_map(it => it.spots()))
-}
-
-// Where some files may begin, and how many of them there may be.
-data Origin { spots: List<Spot>, max_files: Int }
-
-// By the library's maximum flow. Each spot is two nodes, with room for one between them.
-fn most_files(plain: Model, origins: [Origin], gates: [Spot]) -> Int {
-  open = plain.passable(["gate", "crowd"])
-  entries = Map.of(open.keys(), ((x, y)) => ((x, y), 2 + 2 * (y * plain.width + x)))
-  first_origin = 2 + 2 * plain.width * plain.height
-  var edges = List.filled_by(origins.size, i => (0, first_origin + i))
-  for i, origin in origins {
-    edges.append(origin.spots.map(it => (first_origin + i, entries[it])))
-  }
-
-  edges.append(gates.map(it => (entries[it] + 1, 1)))
-  for spot, entry in entries {
-    edges.push((entry, entry + 1))
-    edges.append(around(spot).filter(it => open.has(it)).map(it => (entry + 1, entries[it])))
-  }
-
-  network =
-    graph.Network.from_edges(first_origin + origins.size, edges) else panic("an edge has no node")
-  var room = origins.map(it => u32(it.max_files))
-  room.grow_to(edges.size, 1)
-  network.max_flow(0, 1, room).total
 }
 
 fn plain_width(plain: Model, item: Item) -> Int {
@@ -76,37 +52,6 @@ fn walk_target_words(crowd: Item, walk: Int) -> Text {
   if walk > target { " target {target} missed" } else { " target {target} met" }
 }
 
-// A group of areas with head counts, in order of name.
-data Group { names: List<Text>, people: Int, width: Int }
-
-// Measures every group. Returns none if no area has a head count.
-fn slowest_group(plain: Model) -> Group? {
-  var groups: List<List<Text>> = [[]], slowest: Group? = none
-  for name in plain.items.keys().sorted().filter(it => plain.items[it].people is not none) {
-    groups = groups + groups.map(group => group + [name])
-  }
-
-  for names in groups[1..].sorted_by(group => group.size) {
-    (spots, gates) = ends_of_group(plain, names)
-    width = most_files(plain, [Origin { spots, max_files: spots.size }], gates)
-    people = names.sum(name => plain.items[name].people else 0)
-    if not (slowest is some(other) and people * other.width < other.people * width) {
-      slowest = Group { names, people, width }
-    }
-  }
-
-  slowest
-}
-
-fn ends_of_group(plain: Model, names: [Text]) -> (List<Spot>, List<Spot>) {
-  (names.flat_map(it => plain.items[it].spots()), plain.all("gate").flat_map(it => it.spots()))
-}
-
-fn plain_seconds(plain: Model, group: Group) -> Int {
-  per_minute = group.width * plain.rate
-  (group.people * 60 + per_minute - 1) / per_minute
-}
-
 // The line for the slowest group, and then those of a real cross-section of its way out.
 fn timing_lines_of(plain: Model, start: Str, timing: Timing?) -> List<Text> {
   group = slowest_group(plain) else return []
@@ -117,7 +62,10 @@ fn timing_lines_of(plain: Model, start: Str, timing: Timing?) -> List<Text> {
 }
 
 fn clearing_lines_of(plain: Model, survey: Survey) -> List<Text> {
-  timing_lines_of(plain, "clear", survey.clear)
+  lines = timing_lines_of(plain, "clear", survey.clearance?.all_gates)
+  (gate, seconds) = plain.worst_loss() else return lines
+  if seconds is none { return lines + ["clear-without {gate} never"] }
+  lines + timing_lines_of(plain.without(gate), "clear-without {gate}", survey.clearance?.without_it)
 }
 
 // The lines of the plan's settings and things but `narrowest`, and without the legs of its lanes.
@@ -323,7 +271,9 @@ test "the times to clear are those of the slowest of all the groups" {
     expect (seed, shown.join("\n")) == (seed, clearing_lines_of(plain, survey).join("\n"))
 
     counted = plain.items.count((_, item) => item.people is not none)
-    if survey.clear is some(timing) and 1 < timing.time.crowds.size < counted { parts += 1 }
+    if survey.clearance?.all_gates is some(timing) and 1 < timing.time.crowds.size < counted {
+      parts += 1
+    }
   }
 
   // It's hardest to get right where the slowest group is neither one area nor all of them.

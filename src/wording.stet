@@ -94,7 +94,10 @@ fn timing_lines(layout: Layout, start: Str, timing: Timing) -> Text {
 
 // Returns none if no area has a head count.
 fn clearing_lines(survey: Survey) -> Text? {
-  timing_lines(survey.layout(), "clear", try survey.clear)
+  clearance = try survey.clearance
+  start = "clear-without {clearance.worst_gate}"
+  without = clearance.without_it.map(timing => timing_lines(survey.layout(), start, timing))
+  timing_lines(survey.layout(), "clear", clearance.all_gates) + (without else "{start} never\n")
 }
 
 pub fn whole_plan(survey: Survey) -> Text {

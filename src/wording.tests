@@ -124,3 +124,34 @@ test "taking a crowd area away narrows no exit" {
 
 expect not news_of(arena_with([]), ["flow-rate 1"]).contains("narrowed")
 expect news_of([], ["field 9 9", "field 8 8"]) == "no news"
+
+test "with only one gate, the field never clears without it" {
+  expect whole_plan(survey_of(arena_with(["people main 330"]))).ends_with("""
+    clear 30 width 10 for main
+    bottleneck 10 at 39 10 1 10 east:ann
+    clear-without east never
+    end
+
+    """)
+}
+
+test "gates whose losses round to the same seconds tie, and the first by name is shown" {
+  lines = arena_with(["place gate north 0 0 11 1", "people main 1"])
+  expect lines_of(lines, "clear-without") == ["clear-without east 1 width 11 for main"]
+  expect lines_of(lines + ["people main 500"], "clear-without")
+    == ["clear-without north 46 width 10 for main"]
+}
+
+test "people walk over a lost gate's ground, and it isn't named" {
+  // The fence leaves only the first gate's cells as a way to the second.
+  lines: List<Str> = [
+    "field 12 5",
+    "place gate a 0 0 8 1",
+    "place gate b 9 0 3 1",
+    "place fence f 5 1 1 4",
+    "place crowd c 0 2 3 3",
+    "people c 33",
+  ]
+  expect whole_plan(survey_of(lines))
+    .ends_with("clear-without a 30 width 1 for c\nbottleneck 1 at 5 0 1 1 f:ann\nend\n")
+}
