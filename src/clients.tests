@@ -81,6 +81,11 @@ fn View.follow_block(edit self, block: Block) {
     (first, name) = (word(line, 0), word(line, 1))
     match first {
       "field" | "lane-width" | "flow-rate" => @settings[first] = line
+      "clear-limit" => if name == "none" {
+        @settings.swap_remove(first)
+      } else {
+        @settings[first] = line
+      }
       "thing" => @things[word(line, 2)] = [line]
       "people" | "flow" | "walk" | "narrowest" | "lane" => @things[name].push(line)
       "clear" => @times = if name == "none" { [] } else { [line] }
@@ -123,7 +128,7 @@ fn drawn_placement(edit rng: random.Rng, view: View) -> Text {
 }
 
 fn drawn_change(edit rng: random.Rng, view: View) -> Text {
-  match rng.below(14) {
+  match rng.below(15) {
     0 | 1 => "remove {pick(edit rng, names)}"
     2 => "target main flow {pick(edit rng, ["100", "200", "none"])}"
     3 => "target main walk {pick(edit rng, ["5", "12", "none"])}"
@@ -131,6 +136,7 @@ fn drawn_change(edit rng: random.Rng, view: View) -> Text {
     5 => "lane-width {1 + rng.below(3)}"
     6 => "flow-rate {30 + rng.below(40)}"
     7 | 8 => "people main {pick(edit rng, ["5", "20", "40", "none"])}"
+    9 => "clear-limit {pick(edit rng, ["15", "60", "none"])}"
     else => drawn_placement(edit rng, view)
   }
 }

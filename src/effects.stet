@@ -20,6 +20,8 @@ spec fn has_asked_settings(change: Change, before: Layout, after: Layout) -> Boo
     and after.lane_width
       == (if change is :set_lane_width(width) { width } else { before.lane_width })
     and after.flow_rate == (if change is :set_flow_rate(rate) { rate } else { before.flow_rate })
+    and after.clear_limit
+      == (if change is :set_clear_limit(limit) { limit } else { before.clear_limit })
 }
 
 spec fn is_about(change: Change, name: Name) -> Bool {
@@ -31,7 +33,7 @@ spec fn is_about(change: Change, name: Name) -> Bool {
       | :set_min_flow(subject, _)
       | :set_max_walk(subject, _)
       | :set_people(subject, _) => subject == name
-    :resize_field(_) | :set_lane_width(_) | :set_flow_rate(_) => false
+    :resize_field(_) | :set_lane_width(_) | :set_flow_rate(_) | :set_clear_limit(_) => false
   }
 }
 
@@ -67,7 +69,7 @@ spec fn has_asked_thing(change: Change, organizer: Name, before: Layout, after: 
     :set_people(name, people) => before.things.get(name) is some(was)
       and was.kind is :crowd
       and after.things.get(name) == Thing { ..was, people }
-    :resize_field(_) | :set_lane_width(_) | :set_flow_rate(_) => true
+    :resize_field(_) | :set_lane_width(_) | :set_flow_rate(_) | :set_clear_limit(_) => true
   }
 }
 
@@ -106,7 +108,7 @@ pub spec fn is_possible(change: Change, layout: Layout) -> Bool {
     :set_min_flow(name, _) | :set_max_walk(name, _) | :set_people(name, _) =>
       layout.things.get(name) is some(thing) and thing.kind is :crowd
     :resize_field(field) => every _, thing in layout.things { fits(field, thing.kind, thing.rect) }
-    :set_lane_width(_) | :set_flow_rate(_) => true
+    :set_lane_width(_) | :set_flow_rate(_) | :set_clear_limit(_) => true
   }
 }
 

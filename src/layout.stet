@@ -11,6 +11,9 @@ pub type LaneWidth = Int where 1 <= it <= 20
 // How many people pass through one metre of width in a minute.
 pub type FlowRate = Int where 1 <= it <= 1000
 
+// The most seconds that the field may take to clear, whichever one gate is lost.
+pub type ClearLimit = Int where 1 <= it <= 86_400
+
 pub type Placement =
   | place(Name, Kind, Rect)
   | move(Name, x: Coordinate, y: Coordinate, new_extent: Extent?)
@@ -25,6 +28,7 @@ pub type Change =
   | resize_field(Field)
   | set_lane_width(LaneWidth)
   | set_flow_rate(FlowRate)
+  | set_clear_limit(ClearLimit?)
 
 pub type Layout {
   pub readonly revision: Int = 0,         // how many changes have been made
@@ -33,6 +37,7 @@ pub type Layout {
   pub readonly lane_width: LaneWidth = 4,
   pub readonly flow_rate: FlowRate = 66,
   pub readonly things: Map<Name, Thing> = Map(),
+  pub readonly clear_limit: ClearLimit? = none,
 }
   // No two things overlap.
   // allow(slow-guard): only the store reads a Layout, and each kind of thing has a quota.
@@ -111,6 +116,7 @@ pub fn Layout.apply(edit self, change: Change, organizer: Name) fails Refusal {
     }
     :set_lane_width(width) => @lane_width = width
     :set_flow_rate(rate) => @flow_rate = rate
+    :set_clear_limit(limit) => @clear_limit = limit
   }
 
   @revision = stamp.revision

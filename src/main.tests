@@ -6,6 +6,7 @@ import server/scenarios {
 }
 import ./clients { Block, Client, View, drawn_command, opening_lines, word }
 import ./lax
+import ./layout { Layout }
 import ./samples { layout_of }
 
 with scenarios
@@ -108,10 +109,14 @@ test "the server won't start with a saved plan that isn't safe, and says what's 
   (kind, problem) = each(("crowd", "cuts-off east far"), ("aid", "blocks-lane far"))
   walled =
     layout_of(["place gate east 99 0 1 6", "place {kind} far 0 0 5 5", "place fence f 50 0 1 60"])
+  expect_no_start(walled, problem)
+}
+
+fn expect_no_start(saved: Layout, problem: Str) {
   settings: List<Str> = ["--listen", "127.0.0.1:8090", organizers]
   scenarios.run(
     () => {
-      lax.save(walled)
+      lax.save(saved)
       main()
     },
     autostart: false,
@@ -617,7 +622,10 @@ test "a head count has to fit its area, and stays when the area moves" {
 
     expect ask("bo", "people east 5") == "error not-a-crowd east"
     expect ask("bo", "people zz 5") == "error missing zz"
-    expect ask("bo", "people a 0") == "error bad-line number"
+    for line in ["people a 0", "clear-limit 86401"] {
+      expect ask("bo", line) == "error bad-line number"
+    }
+
     expect listen("ann") == ""
 
     block = last_block(["move a 1 0"])
@@ -704,6 +712,89 @@ test "all 32 areas can be one group" {
     expect clears_in(block)
       == ["clear 455 width 16 for {all}", "clear-without p 1213 width 6 for {all}"]
   })
+}
+
+// ## The licence
+
+const settings_lines = "field 40 20\nlane-width 4\nflow-rate 66\n"
+
+// Bo is refused, and ann hears of it.
+fn expect_refused(line: Str, reason: Str) {
+  expect ask("bo", line) == "error {reason}"
+  expect listen("ann") == "refused bo {reason}\n"
+}
+
+test "a limit binds every change until it's lifted, also after a restart" {
+  with_server(() => {
+    _ = last_block(full_layout)
+    expect_refused("clear-limit 179", "too-slow east 180")
+    expect last_block(["clear-limit 180"]) == "change 8 bo\n{settings_lines}clear-limit 180\nend\n"
+
+    power_loss()
+    for name in ["ann", "bo"] { close(name) }
+    start([])
+    for name in ["ann", "bo"] { sign_in(name) }
+    plan = send("ann", "show")
+    expect plan.starts_with("plan 8\n{settings_lines}clear-limit 180\nthing ")
+    expect lines_with(plan, "people") == ["people a 500", "people b 490"]
+    expect plan.ends_with("\n{full_times.join("\n")}\nend\nok")
+
+    expect_refused("people b 491", "too-slow east 181")
+    expect_refused("flow-rate 65", "too-slow east 183")
+    expect_refused("remove north", "too-slow east never")
+    expect_refused("people a 501", "overcrowded a")
+    expect_refused("place fence f 20 0 1 20", "cuts-off east a")
+    expect last_block(["clear-limit none"])
+      == "change 9 bo\n{settings_lines}clear-limit none\nend\n"
+    expect clears_in(last_block(["remove north"]))
+      == ["clear 90 width 10 for a b", "clear-without east never"]
+  })
+}
+
+test "a preview that keeps the limit turns into a refusal when someone else uses up the room" {
+  with_server(() => {
+    _ = last_block(full_layout + ["clear-limit 225"])
+    times: List<Text> = ["clear 65 width 14 for a b", "clear-without east 225 width 4 for a b"]
+    expect ask("ann", "drag place stall x 26 1 1 1") == "ok 1"
+    expect clears_in(listen("bo")) == times
+
+    news = last_block(["place stall y 28 1 1 1"])
+    expect clears_in(news.cut_text("change 9 bo").1 else "") == times
+    expect news.ends_with("preview 1 9 x 26 1 1 1\nrefused ann too-slow east 300\nend\n")
+    _ = listen("bo")
+    expect ask("ann", "drop") == "error too-slow east 300"
+    expect listen("bo") == "refused ann too-slow east 300\noutline-gone 1\n"
+  })
+}
+
+test "of two changes that together break the limit, exactly one is accepted" {
+  with_server(() => {
+    lay_out(full_layout + ["clear-limit 225"])
+    (line, reason) =
+      each(("place stall y 28 1 1 1", "too-slow east 300"), ("people b 491", "too-slow east 226"))
+    (anns, bos) = simulate(only: [], () => {
+      tasks.all(() => ask("ann", "place stall x 26 1 1 1"), () => ask("bo", line))
+    })
+
+    expect [anns, bos].sorted() == ["error {reason}", "ok 9"]
+  })
+}
+
+test "a field with one gate is within a limit only while it has no head counts" {
+  with_server(() => {
+    expect clears_in(last_block(two_layout + ["remove north", "people a 330"]))
+      == ["clear 30 width 10 for a", "clear-without east never"]
+    expect_refused("clear-limit 600", "too-slow east never")
+    expect clears_in(last_block(["people a none"])) == ["clear none"]
+    _ = last_block(["clear-limit 600"])
+    expect_refused("people a 1", "too-slow east never")
+  })
+}
+
+test "the server won't start with a saved plan that's overcrowded or over its limit" {
+  (line, problem) =
+    each(("people a 501", "overcrowded a"), ("clear-limit 179", "too-slow east 180"))
+  expect_no_start(layout_of(full_layout + [line]), problem)
 }
 
 // ## Following the news

@@ -7,6 +7,7 @@ import ./layout { Layout }
 import ./safety { SafeLayout }
 import ./samples { change_of, plan_of }
 import ./things { Name }
+import ./wording
 
 pub data Item {
   kind: Text,
@@ -25,6 +26,7 @@ pub data Model {
   height: Int = 7,
   lane: Int = 2,
   rate: Int = 66,
+  limit: Int? = none,
 }
 
 // These bring a new plan to where a model starts.
@@ -96,6 +98,11 @@ pub fn Model.verdict(self) -> Text {
 
   if @all("aid").any(post => @shortest_lane(post) is none) { return "blocked" }
   if @all("crowd").any(it => (it.people else 0) > 5 * it.spots().size) { return "overcrowded" }
+  if @limit is some(limit) and @worst_loss() is some((gate, seconds)) {
+    most = seconds else return "too-slow {gate} never"
+    if most > limit { return "too-slow {gate} {most}" }
+  }
+
   "accepted"
 }
 
@@ -237,7 +244,7 @@ pub fn Model.change(edit self, edit rng: random.Rng, organizer: Str) -> Text {
 }
 
 fn Model.change_setting(edit self, edit rng: random.Rng) -> Text {
-  match rng.below(5) {
+  match rng.below(7) {
     0 | 1 => {
       @lane = 1 + rng.below(3)
       "lane-width {@lane}"
@@ -245,6 +252,11 @@ fn Model.change_setting(edit self, edit rng: random.Rng) -> Text {
     2 => {
       @rate = 1 + rng.below(4)
       "flow-rate {@rate}"
+    }
+    3 | 4 => {
+      seconds = 20 * rng.below(8)
+      @limit = if seconds == 0 { none } else { seconds }
+      "clear-limit {if seconds == 0 { "none" } else { "{seconds}" }}"
     }
     else => {
       if rng.below(2) == 0 { @width = 7 + rng.below(4) } else { @height = 5 + rng.below(4) }
@@ -283,6 +295,7 @@ pub fn model_of(layout: Layout) -> Model {
     height: layout.field.height,
     lane: layout.lane_width,
     rate: layout.flow_rate,
+    limit: layout.clear_limit.map(limit => Int(limit)),
   }
 }
 
@@ -291,7 +304,7 @@ pub const organizers: List<Name> = ["ann", "bo", "cy"]
 test "the server accepts exactly the changes that the model does, and makes them as it does" {
   set_time_limit(120s)
   var verdicts = Map<Text, Int>(), accepted = Map<Text, Int>()
-  for seed in 0..30 {
+  for seed in 0..60 {
     var rng = random.new(u64(seed)), model = Model {}, plan = plan_of(first_lines)
     for _ in 0..400 {
       var draft = copy model
@@ -299,7 +312,7 @@ test "the server accepts exactly the changes that the model does, and makes them
       line = draft.change(edit rng, organizer)
       verdict = try_change(edit plan, line, organizer)
       expect (seed, line, verdict) == (seed, line, draft.verdict())
-      verdicts.increment(verdict)
+      verdicts.increment(if verdict.ends_with("never") { "never" } else { verdict.cut(' ').0 })
       if verdict == "accepted" {
         model = draft
         accepted.increment(line.cut(' ').0)
@@ -310,8 +323,8 @@ test "the server accepts exactly the changes that the model does, and makes them
   }
 
   // The changes are varied enough to meet each verdict often, and to have each command accepted.
-  expect verdicts.size == 5 and verdicts.all((_, count) => count > 100)
-  expect accepted.size == 8 and accepted.all((_, count) => count > 100)
+  expect verdicts.size == 7 and verdicts.all((_, count) => count > 100)
+  expect accepted.size == 9 and accepted.all((_, count) => count > 100)
 }
 
 fn try_change(edit plan: SafeLayout, line: Str, organizer: Name) -> Text {
@@ -321,6 +334,7 @@ fn try_change(edit plan: SafeLayout, line: Str, organizer: Name) -> Text {
       :no_exit(_) | :cuts_off(_, _) => "cut off"
       :blocks_lane(_) => "blocked"
       :overcrowded(_) => "overcrowded"
+      :too_slow(_, _) => wording.refusal_words(refusal)
       else => "unexpected"
     }
   }

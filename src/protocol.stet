@@ -1,6 +1,6 @@
 // Reads a client's line as a request.
 import ./geometry { Coordinate, Extent, Field, Length, Rect }
-import ./layout { Change, FlowRate, LaneWidth, Placement }
+import ./layout { Change, ClearLimit, FlowRate, LaneWidth, Placement }
 import ./things { HeadCount, Kind, Name, Target }
 
 pub type Request = show | map | change(Change) | drag(Placement) | drop | cancel
@@ -39,7 +39,8 @@ fn parse_change(words: [Str]) -> Change fails BadLine {
       :resize_field(Field { width: length(width), height: length(height) })
     ["lane-width", width] => :set_lane_width(LaneWidth.of(number(width)) else fail BadLine.number)
     ["flow-rate", rate] => :set_flow_rate(FlowRate.of(number(rate)) else fail BadLine.number)
-    ["remove" | "target" | "people" | "field" | "lane-width" | "flow-rate", ..] =>
+    ["clear-limit", value] => :set_clear_limit(parse_limit(value))
+    ["remove" | "target" | "people" | "field" | "lane-width" | "flow-rate" | "clear-limit", ..] =>
       fail BadLine.usage
     else => fail BadLine.unknown
   }
@@ -76,6 +77,11 @@ fn parse_target(word: Str) -> Target? fails BadLine {
 fn parse_head_count(word: Str) -> HeadCount? fails BadLine {
   if word == "none" { return none }
   some(HeadCount.of(number(word)) else fail BadLine.number)
+}
+
+fn parse_limit(word: Str) -> ClearLimit? fails BadLine {
+  if word == "none" { return none }
+  some(ClearLimit.of(number(word)) else fail BadLine.number)
 }
 
 fn number(word: Str) -> Int fails BadLine { word.to_int() else fail BadLine.number }

@@ -17,6 +17,9 @@ expect parse("people main 1000000") == :change(:set_people("main", 1_000_000))
 expect parse("people main 1000001") fails BadLine.number
 expect parse("people Main 5") fails BadLine.name
 expect parse("people main") fails BadLine.usage
+expect parse("clear-limit 86400") == :change(:set_clear_limit(86_400))
+expect parse("clear-limit 0") fails BadLine.number
+expect parse("clear-limit") fails BadLine.usage
 expect parse("place stall tacos") fails BadLine.usage
 expect parse("") fails BadLine.usage
 expect parse([0xff]) fails BadLine.unknown

@@ -13,9 +13,12 @@ pub type Refusal =
   | cuts_off(gate: Name, crowd: Name)
   | blocks_lane(post: Name)
   | overcrowded(crowd: Name)
+  | too_slow(gate: Name, seconds: Int?)  // without that gate, where none is never
 
 // Whether the change fits on the field, but would put people at risk.
-pub fn Refusal.is_about_safety(self) -> Bool { @is_about_a_route() or self is :overcrowded(_) }
+pub fn Refusal.is_about_safety(self) -> Bool {
+  @is_about_a_route() or self is :overcrowded(_) | :too_slow(_, _)
+}
 
 // Whether it would leave people without a way out or without help.
 pub fn Refusal.is_about_a_route(self) -> Bool {

@@ -2,6 +2,8 @@
 part harms
 
 import server/store
+import ./capacity
+import ./clearing
 import ./effects
 import ./geometry { Coordinate, Rect, Spot, max_side }
 import ./layout { Change, Layout }
@@ -135,8 +137,17 @@ spec fn is_uncrowded(layout: Layout) -> Bool {
   }
 }
 
+spec fn keeps_the_limit(layout: Layout) -> Bool {
+  limit = layout.clear_limit else return true
+  (every _, thing in layout.things { thing.people is none })
+    or capacity.can_clear_whichever_gate_is_lost(layout, limit)
+}
+
 pub spec fn is_safe(layout: Layout) -> Bool {
-  has_open_exits(layout) and has_open_lanes(layout) and is_uncrowded(layout)
+  has_open_exits(layout)
+    and has_open_lanes(layout)
+    and is_uncrowded(layout)
+    and keeps_the_limit(layout)
 }
 
 // ## The checks
@@ -147,7 +158,8 @@ pub fn has_routes(layout: Layout) -> Bool {
   true
 }
 
-// Fails if the layout cuts off an exit, blocks a lane or overcrowds an area, in that order.
+// Fails if the layout cuts off an exit, blocks a lane, overcrowds an area or is too slow to clear,
+// in that order.
 pub fn check_layout(layout: Layout) fails Refusal {
   claim if succeeds { is_safe(layout) }
 
@@ -158,6 +170,7 @@ pub fn check_layout(layout: Layout) fails Refusal {
   tour = routes.find_tour(layout)
   lanes = routes.find_lanes(layout)
   check_crowding(layout)
+  check_limit(layout)
   check_exits(layout, tour)
   check_lanes(layout, lanes)
 }
@@ -172,6 +185,15 @@ fn check_crowding(layout: Layout) fails Refusal {
     if people > max_people_per_cell * thing.rect.width * thing.rect.height {
       fail Refusal.overcrowded(name)
     }
+  }
+}
+
+fn check_limit(layout: Layout) fails Refusal {
+  claim if succeeds { keeps_the_limit(layout) }
+
+  limit = layout.clear_limit else return
+  if clearing.has_head_counts(layout) and clearing.worst_loss_over(layout, limit) is some(loss) {
+    fail Refusal.too_slow(loss.gate, loss.time?.seconds)
   }
 }
 

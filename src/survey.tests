@@ -4,6 +4,7 @@ import ./model {
   Item, Model, Origin, around, ends_of_group, first_lines, flood, model_of, most_files, organizers,
   plain_seconds, slowest_group, square,
 }
+import ./refusal { Refusal }
 import ./samples { change_of, counted_plan, crowded_plan, plan_of }
 import ./wording
 
@@ -75,6 +76,7 @@ fn plain_lines(plain: Model, widths: Map<Text, Int>) -> List<Text> {
     "lane-width {plain.lane}",
     "flow-rate {plain.rate}",
   ]
+  if plain.limit is some(limit) { lines.push("clear-limit {limit}") }
   for name in plain.items.keys().sorted() {
     item = plain.items[name]
     rect = "{item.x} {item.y} {item.width} {item.height}"
@@ -260,7 +262,7 @@ test "a flow target is met just when every fullest arrangement gives its area al
   expect mixed_plans > 100
 }
 
-test "the times to clear are those of the slowest of all the groups" {
+test "the times to clear are those of the slowest of all the groups, and the limit binds just there" {
   set_time_limit(120s)
   var parts = 0
   for seed in 0..600 {
@@ -269,6 +271,16 @@ test "the times to clear are those of the slowest of all the groups" {
     text = wording.whole_plan(survey)
     shown = text.lines().filter(it => it.starts_with("clear") or it.starts_with("bottleneck "))
     expect (seed, shown.join("\n")) == (seed, clearing_lines_of(plain, survey).join("\n"))
+
+    if plain.worst_loss() is some((gate, some(seconds))) {
+      var limited = copy plan
+      _ = limited.apply(change_of("clear-limit {seconds}"), "ann")
+      if seconds > 1 {
+        expect limited.apply(change_of("clear-limit {seconds - 1}"), "ann") fails Refusal.too_slow(
+          gate, seconds,
+        )
+      }
+    }
 
     counted = plain.items.count((_, item) => item.people is not none)
     if survey.clearance?.all_gates is some(timing) and 1 < timing.time.crowds.size < counted {

@@ -24,6 +24,8 @@ pub fn refusal_words(refusal: Refusal) -> Text {
     :cuts_off(gate, crowd) => "cuts-off {gate} {crowd}"
     :blocks_lane(post) => "blocks-lane {post}"
     :overcrowded(crowd) => "overcrowded {crowd}"
+    :too_slow(gate, some(seconds)) => "too-slow {gate} {seconds}"
+    :too_slow(gate, none) => "too-slow {gate} never"
   }
 }
 
@@ -42,6 +44,7 @@ fn settings_lines(survey: Survey) -> Text {
   "field {layout.field.width} {layout.field.height}\n"
     + "lane-width {layout.lane_width}\n"
     + "flow-rate {layout.flow_rate}\n"
+    + if layout.clear_limit is some(limit) { "clear-limit {limit}\n" } else { "" }
 }
 
 fn flow_verdict(target: Target?, people: Int, is_met: Bool) -> Text {
@@ -111,6 +114,10 @@ pub fn whole_plan(survey: Survey) -> Text {
 pub fn differences(before: Survey, after: Survey, organizer: Name) -> Text {
   var text = ""
   if settings_lines(after) != settings_lines(before) { text.add(settings_lines(after)) }
+  if after.layout().clear_limit is none and before.layout().clear_limit is not none {
+    text.add("clear-limit none\n")
+  }
+
   for name, _ in before.layout().things {
     if not after.layout().things.has(name) { text.add("removed {name}\n") }
   }
