@@ -7,7 +7,7 @@ import ./capacity { Evacuation, Stream }
 import ./grid { Cell, Grid }
 import ./layout { Layout }
 import ./things { Name }
-import ./traffic
+import ./traffic { Area, Traffic }
 
 // The slowest group, in order of name, with its time rounded up.
 pub data Time { seconds: Int, crowds: List<Name> }
@@ -18,6 +18,8 @@ pub data Loss { gate: Name, time: Time? }
 // This many people have to pass through this many metres. It's a fraction, so that it's exact.
 data Pace { people: Int, width: Int }
 
+data Counted { name: Name, people: Int, rim: List<Cell> }
+
 pub fn has_head_counts(layout: Layout) -> Bool {
   layout.things.any((_, thing) => thing.people is not none)
 }
@@ -27,7 +29,8 @@ pub fn has_head_counts(layout: Layout) -> Bool {
 pub fn time_to_clear(layout: Layout) -> Time {
   claim capacity.can_clear(layout, none, result.seconds)
 
-  time_over(layout, none, 0) else panic("nobody gets out in no time")
+  var latest = Traffic {}
+  time_over(layout, none, 0, edit latest) else panic("nobody gets out in no time")
 }
 
 // The gate whose loss gives the most whole seconds, or the first by name of several. Returns none
@@ -41,10 +44,16 @@ pub fn worst_loss_over(layout: Layout, seconds: Int) -> Loss? {
   gates = layout.all_of(:gate)
   if gates is [(gate, _)] { return Loss { gate, time: none } }
 
-  // Most gates are no worse than an earlier one, which takes only one try to show.
-  var worst: Loss? = none, longest = seconds
-  for (gate, _) in gates {
-    time = time_over(layout, gate, longest) else continue
+  // The widest gate is often the worst, and showing that another is no worse takes only one try.
+  var worst: Loss? = none, longest = seconds, latest = Traffic {}
+  for (gate, _) in gates.sorted_by(((_, it)) => -it.rect.width * it.rect.height) {
+    wins_a_tie = worst is some(other) and gate < other.gate
+    var trial = copy latest
+    found = time_over(layout, gate, if wins_a_tie { longest - 1 } else { longest }, edit trial)
+
+    // Each reuse splits the streams further, so all at one pace begin from the same traffic.
+    if trial.per_cell != latest.per_cell { latest = trial }
+    time = found else continue
     (longest, worst) = (time.seconds, Loss { gate, time })
   }
 
@@ -52,10 +61,15 @@ pub fn worst_loss_over(layout: Layout, seconds: Int) -> Loss? {
 }
 
 // Returns none if the field clears within `seconds`.
-fn time_over(layout: Layout, lost: Name?, seconds: Int) -> Time? {
+fn time_over(layout: Layout, lost: Name?, seconds: Int, edit latest: Traffic) -> Time? {
   claim capacity.can_clear(layout, lost, result?.seconds else seconds)
+  claim if result is some(time) { time.seconds > seconds }
 
-  (slowest, evacuation) = search(layout, lost, seconds)
+  (slowest, evacuation) = search(layout, lost, seconds, edit latest)
+  if slowest is some(time) and time.seconds <= seconds {
+    panic("a jam takes longer than was tried")
+  }
+
   if not capacity.confirms_time(layout, lost, slowest?.seconds else seconds, evacuation) {
     panic("the search found more room than there is")
   }
@@ -63,32 +77,32 @@ fn time_over(layout: Layout, lost: Name?, seconds: Int) -> Time? {
   slowest
 }
 
-fn search(layout: Layout, lost: Name?, seconds: Int) -> (Time?, Evacuation) {
+fn search(layout: Layout, lost: Name?, seconds: Int, edit latest: Traffic) -> (Time?, Evacuation) {
   ground = Grid.for_walking(layout)
   gates = open_gates(layout, ground, lost)
 
   // Everyone has to cross their area's rim, so they may as well begin there.
-  counted = layout.all_of(:crowd)
-    .filter_map(((name, crowd)) => { some((name, try crowd.people, ground.rim_of(crowd.rect))) })
+  counted = layout.all_of(:crowd).filter_map(((name, crowd)) => {
+    some(Counted { name, people: try crowd.people, rim: ground.rim_of(crowd.rect) })
+  })
 
   var pace = Pace { people: seconds * layout.flow_rate, width: 60 }, slowest: Time? = none
   loop {
-    areas = counted.map(((_, people, cells)) => traffic.Area { cells, load: people * pace.width })
-    match take traffic.route(ground, areas, gates, pace.people) {
-      :jammed(jam) => {
-        pace = Pace { people: jam.areas.sum(area => Int(counted[area].1)), width: jam.width }
-        slowest = Time {
-          seconds: (pace.people * 60).ceil_div(pace.width * layout.flow_rate),
-          crowds: jam.areas.map(area => counted[area].0),
-        }
-      }
-      :all_out(found) => {
-        streams =
-          found.map(it => Stream { crowd: counted[it.area].0, shares: it.amount, walk: it.walk })
-        return (slowest, Evacuation { shares_per_person: pace.width, streams })
-      }
+    areas = counted.map(it => Area { cells: it.rim, load: it.people * pace.width })
+    jam = latest.reroute(ground, areas, gates, pace.people) else break
+    pace = Pace { people: jam.areas.sum(area => counted[area].people), width: jam.width }
+    slowest = Time {
+      seconds: (pace.people * 60).ceil_div(pace.width * layout.flow_rate),
+      crowds: jam.areas.map(area => counted[area].name),
     }
   }
+
+  streams = latest.streams.map(stream => {
+    walk = stream.walk.map(cell => ground.position(cell))
+    Stream { crowd: counted[stream.area].name, shares: stream.amount, walk }
+  })
+
+  (slowest, Evacuation { shares_per_person: pace.width, streams })
 }
 
 fn open_gates(layout: Layout, ground: Grid, lost: Name?) -> List<Cell> {

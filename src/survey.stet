@@ -67,15 +67,19 @@ pub fn of(plan: SafeLayout) -> Survey {
     walks[name] = cells.map(cell => Int(distances[cell])).max() else panic("a rectangle has a cell")
   }
 
-  passages = measure_all(layout, ground, crowds + gates, all_gates, all_crowds)
+  (clearance, passages) = tasks.all(
+    () => time_all(layout),
+    () => measure_all(layout, ground, crowds + gates, all_gates, all_crowds),
+  )
+
   flows_met = judge_together(layout, ground, all_gates)
-  clearance = if clearing.has_head_counts(layout) { time_all(layout) } else { none }
   Survey { plan, passages, walks, lanes, flows_met, clearance }
 }
 
-fn time_all(layout: Layout) -> Clearance {
-  claim is_enough_time(layout, result)
+fn time_all(layout: Layout) -> Clearance? {
+  claim if result is some(clearance) { is_enough_time(layout, clearance) }
 
+  if not clearing.has_head_counts(layout) { return none }
   (all_gates, (worst_gate, without_it)) = tasks.all(
     () => cores.map([layout], whole => timing_of(whole, clearing.time_to_clear(whole)))[0],
     () => cores.map([layout], whole => time_worst_loss(whole))[0],
