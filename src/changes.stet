@@ -6,7 +6,7 @@ import shared_state
 import tasks
 import server/rules
 import ./conflicts { Explanation }
-import ./layout { Change }
+import ./layout { Change, Layout }
 import ./refusal { Refusal }
 import ./room { Shared }
 import ./state { database }
@@ -36,12 +36,20 @@ pub fn make(change: Change, organizer: Name) -> Outcome {
 }
 
 fn save(change: Change, organizer: Name) -> Outcome {
+  // Checking a limit can take seconds, and nothing else runs during a change to the store.
+  current = database.state().plan
+  rehearsal = cores.compute(() => current.rehearse(change, organizer)) catch refusal {
+    return :refused(report_refusal(current.layout, change, organizer, refusal))
+  }
+
+  if rehearsal is none { return :not_saved }
   revision = database.change(
     rules.no_caller(),
-    (state, _) => state.plan.apply(change, organizer),
+    (state, _) => state.plan.apply(change, organizer, rehearsal),
   ) catch e {
     match e {
-      Refusal(refusal) => return :refused(report_refusal(change, organizer, refusal))
+      Refusal(refusal) =>
+        return :refused(report_refusal(database.state().plan.layout, change, organizer, refusal))
       error.Error(failure) => {
         Log.line("can't save a change: {failure}")
         return if failure.had_no_effect() { :not_saved } else { :maybe_saved }
@@ -53,8 +61,12 @@ fn save(change: Change, organizer: Name) -> Outcome {
 }
 
 // Everyone hears of a change that would have been unsafe, since it may take two teams to settle.
-fn report_refusal(change: Change, organizer: Name, refusal: Refusal) -> Explanation {
-  current = database.state().plan.layout
+fn report_refusal(
+  current: Layout,
+  change: Change,
+  organizer: Name,
+  refusal: Refusal,
+) -> Explanation {
   explanation = cores.compute(() => conflicts.explain(current, change, organizer, refusal))
     else Explanation { refusal, conflict: none }
   if refusal.is_about_safety() {

@@ -22,8 +22,25 @@ pub fn SafeLayout.new() -> SafeLayout {
   SafeLayout { layout: Layout() }
 }
 
-// Returns the new revision.
-pub fn SafeLayout.apply(edit self, change: Change, organizer: Name) -> Int fails Refusal {
+// A layout that has passed the checks, so that they needn't be made again.
+pub type Rehearsal { layout: Layout }
+  claim is_safe(@layout)
+
+// Judges a change without making it.
+pub fn SafeLayout.rehearse(self, change: Change, organizer: Name) -> Rehearsal fails Refusal {
+  var draft = copy @layout
+  draft.apply(change, organizer)
+  check_layout(draft)
+  Rehearsal { layout: draft }
+}
+
+// Returns the new revision. A rehearsal counts only if it led to the very same layout.
+pub fn SafeLayout.apply(
+  edit self,
+  change: Change,
+  organizer: Name,
+  rehearsal: Rehearsal? = none,
+) -> Int fails Refusal {
   claim if succeeds { is_safe(@layout) }
   claim if succeeds {
     effects.did_just(change, organizer, old @layout, @layout) and result == @layout.revision
@@ -33,8 +50,13 @@ pub fn SafeLayout.apply(edit self, change: Change, organizer: Name) -> Int fails
 
   var draft = copy @layout
   draft.apply(change, organizer)
-  check_layout(draft)
-  @layout = draft
+  if rehearsal is some(checked) and checked.layout == draft {
+    @layout = checked.layout
+  } else {
+    check_layout(draft)
+    @layout = draft
+  }
+
   @layout.revision
 }
 

@@ -1,4 +1,4 @@
-import ./samples { layout_of }
+import ./samples { change_of, layout_of, plan_of }
 
 // A crowd, with a wall between it and the east exit. The wall has a gap at each end.
 const two_gaps: List<Text> = [
@@ -91,4 +91,12 @@ test "the check rejects a lane that's narrow, blocked, kinked or short" {
   expect not passes_as_lane(plan, post, [rect(4, 0, 4, 18), across, up])
   expect not passes_as_lane(plan, post, [down, across, rect(26, 3, 4, 15)])
   expect not passes_as_lane(plan, post, [])
+}
+
+test "a rehearsal doesn't let a change in after the plan has moved on" {
+  var plan = plan_of(two_gaps.map(line => line[..]))
+  (north, south) = (change_of("place stall n 10 0 1 1"), change_of("place stall s 10 9 1 1"))
+  (anns, bos) = (plan.rehearse(north, "ann"), plan.rehearse(south, "bo"))
+  expect plan.apply(north, "ann", anns) == 6
+  expect plan.apply(south, "bo", bos) fails Refusal.cuts_off("east", "main")
 }
