@@ -5,10 +5,13 @@ import os
 import random
 import socket
 import subprocess
+import sys
 import threading
 import time
 
 PORT = int(os.environ["PORT"])
+# How many of the largest plan's areas get head counts. slow/counted.sh asks for all 32.
+COUNTED = int(sys.argv[1]) if len(sys.argv) > 1 else 2
 NAMES = [f"team{i}" for i in range(20)]
 
 
@@ -30,7 +33,7 @@ class Client:
         self.socket = socket.create_connection(("127.0.0.1", PORT), timeout=120)
         self.lines = self.socket.makefile("r")
         self.plan, self.revision, self.block, self.previews = {}, None, None, 0
-        self.plans_received = 0
+        self.plans_received, self.times = 0, []
         assert self.ask(f"hello {name}-0123456789abcdef") == f"ok {name}"
 
     def read(self):
@@ -40,7 +43,7 @@ class Client:
         if words[0] in ("plan", "change", "preview", "map"):
             self.block = words[0]
             if self.block == "plan":
-                self.plan, self.revision = {}, int(words[1])
+                self.plan, self.times, self.revision = {}, [], int(words[1])
                 self.plans_received += 1
             if self.block == "change":
                 self.revision += 1
@@ -51,10 +54,14 @@ class Client:
         elif self.block in ("plan", "change"):
             if words[0] == "thing":
                 self.plan[words[2]] = [line]
-            elif words[0] in ("flow", "walk", "narrowest", "lane"):
+            elif words[0] in ("people", "flow", "walk", "narrowest", "lane"):
                 self.plan[words[1]].append(line)
             elif words[0] == "removed":
                 del self.plan[words[1]]
+            elif words[0] == "clear":
+                self.times = [] if words[1] == "none" else [words]
+            elif words[0] in ("clear-without", "bottleneck"):
+                self.times.append(words)
         return line.strip()
 
     def ask(self, command):
@@ -71,6 +78,10 @@ class Client:
     def catch_up(self):
         self.do("cancel")
         return self.plan
+
+    def worst_loss(self):
+        """The gate and the seconds of the `clear-without` line."""
+        return next((words[1], int(words[2])) for words in self.times if words[0] == "clear-without")
 
 
 def timed(label, work):
@@ -122,6 +133,48 @@ def check_client_that_never_reads():
     busy.do(f"remove {'x' * 32}")
 
 
+def check_licence(client, crowd):
+    """The limit binds just at the time that's shown, and checking it holds nobody else up."""
+    gate, seconds = client.worst_loss()
+    other, replies, waits = Client(NAMES[1]), [], []
+    asking = threading.Thread(target=lambda: replies.append(client.ask(f"clear-limit {seconds - 1}")))
+    began = time.monotonic()
+    asking.start()
+    while asking.is_alive():
+        asked = time.monotonic()
+        other.do("cancel")
+        waits.append(time.monotonic() - asked)
+        time.sleep(0.01)
+    took = time.monotonic() - began
+    print(f"a refusal for the limit: {took:.2f} s", flush=True)
+    assert replies == [f"error too-slow {gate} {seconds}"], replies
+    assert max(waits, default=0) < max(took / 2, 0.5), "the server stood still"
+
+    timed("the tightest limit", lambda: client.do(f"clear-limit {seconds}"))
+    assert client.ask(f"people {crowd} 1000000") == f"error overcrowded {crowd}"
+
+
+def check_licensed_field():
+    """A 300 by 200 m field with 200 stalls, 8 counted areas and 8 gates."""
+    client, rng = Client(NAMES[0]), random.Random(1)
+    client.do("field 300 200")
+    while len(client.plan) < 200:
+        x, y = rng.randrange(2, 290), rng.choice([2, 82, 162]) + rng.randrange(32)
+        client.ask(f"place stall stall{len(client.plan)} {x} {y} 4 3")
+    for i in range(8):
+        along, width = 40 + 100 * (i // 4), 8 + i
+        rect = [f"{along} 0 {width} 1", f"{along} 199 {width} 1", f"0 {along} 1 {width}", f"299 {along} 1 {width}"]
+        client.do(f"place gate gate{i} {rect[i % 4]}")
+        client.do(f"place crowd crowd{i} {20 + 70 * (i % 4)} {45 + 80 * (i // 4)} 40 30")
+    for i in range(8):
+        timed("a head count", lambda: client.do(f"people crowd{i} {rng.randrange(2000, 6000)}"))
+    check_licence(client, "crowd0")
+    for name in sorted(client.plan, key=lambda name: not name.startswith("crowd")):
+        client.do(f"remove {name}")
+    assert client.times == []
+    client.do("clear-limit none")
+
+
 def check_largest_plan():
     """A 500 m field with every quota used up."""
     client, rng = Client(NAMES[0]), random.Random(1)
@@ -165,18 +218,24 @@ def check_largest_plan():
     timed("a drop", lambda: client.do("drop"))
     timed("a refusal", refusal)
     timed("show and map", lambda: (client.do("show"), client.do("map")))
-    return client.plan
+
+    for i in range(COUNTED):
+        timed("a head count", lambda: client.do(f"people crowd{i} {rng.randrange(1000, 2081)}"))
+    check_licence(client, "crowd0")
+    return client.plan, client.times
 
 
 server = start_server()
 try:
     timed("many organizers", check_many_organizers)
     timed("a client that never reads", check_client_that_never_reads)
+    check_licensed_field()
     plan = check_largest_plan()
     server.kill()
     server.wait()
     server = start_server()
-    assert Client(NAMES[1]).plan == plan, "the plan changed across a kill"
+    newcomer = Client(NAMES[1])
+    assert (newcomer.plan, newcomer.times) == plan, "the plan changed across a kill"
     server.terminate()
     assert server.wait(timeout=20) == 0, "the server didn't stop cleanly"
 finally:
