@@ -53,6 +53,145 @@ pub spec fn can_clear_whichever_gate_is_lost(layout: Layout, seconds: Int) -> Bo
   }
 }
 
+pub proof fn more_time_is_enough(layout: Layout, lost: Name?, seconds: Int, more: Int) {
+  require can_clear(layout, lost, seconds), seconds <= more
+  claim can_clear(layout, lost, more)
+
+  prove every plan: Evacuation {
+    if clears(layout, lost, seconds, plan) { clears(layout, lost, more, plan) }
+  }
+}
+
+// Whoever walks out from one of these crowd areas has to go through one of these spots.
+pub spec fn are_behind(layout: Layout, lost: Name?, crowds: [Name], spots: [Spot]) -> Bool {
+  every crowd in crowds {
+    every walk: [Spot] {
+      if leads_out(layout, lost, crowd, walk) {
+        any spot in walk { spots.has(spot) }
+      }
+    }
+  }
+}
+
+pub spec fn people_in(layout: Layout, crowds: [Name]) -> Int {
+  crowds.sum(crowd => head_count(layout, crowd))
+}
+
+spec fn head_count(layout: Layout, crowd: Name) -> Int {
+  thing = layout.things.get(crowd) else return 0
+  thing.people else 0
+}
+
+// Wherever a line is drawn, it has time to pass all the people who are behind it.
+pub proof fn no_cross_section_needs_longer(
+  layout: Layout,
+  lost: Name?,
+  seconds: Int,
+  crowds: [Name],
+  spots: [Spot],
+) {
+  require can_clear(layout, lost, seconds), are_behind(layout, lost, crowds, spots)
+  require crowds.all_distinct(crowd => crowd)
+  claim 60 * people_in(layout, crowds) <= seconds * layout.flow_rate * spots.size
+
+  prove every plan: Evacuation {
+    if clears(layout, lost, seconds, plan) {
+      60 * people_in(layout, crowds) <= seconds * layout.flow_rate * spots.size
+    }
+  } by {
+    if clears(layout, lost, seconds, plan) {
+      (streams, per_person) = (plan.streams, plan.shares_per_person)
+      room = seconds * layout.flow_rate * per_person
+
+      // All their shares set out, each goes through a spot, and no spot passes more than its room.
+      all_set_out(layout, streams, per_person, crowds)
+      all_go_through(streams, crowds, spots)
+      spots_pass_no_more(streams, spots, room)
+      prove 60 * people_in(layout, crowds) * per_person
+        <= seconds * layout.flow_rate * spots.size * per_person
+    }
+  }
+}
+
+proof fn all_set_out(layout: Layout, streams: [Stream], per_person: Int, crowds: [Name]) {
+  require every stream in streams { stream.shares >= 0 }
+  require every name, thing in layout.things {
+    if thing.people is some(people) { shares_from(streams, name) >= people * per_person }
+  }
+
+  claim people_in(layout, crowds) * per_person <= crowds.sum(crowd => shares_from(streams, crowd))
+
+  if crowds.size > 0 {
+    all_set_out(layout, streams, per_person, crowds[..crowds.size - 1])
+  }
+}
+
+proof fn all_go_through(streams: [Stream], crowds: [Name], spots: [Spot]) {
+  require crowds.all_distinct(crowd => crowd)
+  require every stream in streams {
+    stream.shares >= 0
+      and if crowds.has(stream.crowd) {
+        any spot in stream.walk { spots.has(spot) }
+      }
+  }
+
+  claim crowds.sum(crowd => shares_from(streams, crowd))
+    <= spots.sum(spot => shares_through(streams, spot))
+
+  sum_by_rows_or_columns(
+    crowds,
+    streams,
+    (crowd, stream) => if stream.crowd == crowd { stream.shares } else { 0 },
+    crowd => shares_from(streams, crowd),
+    stream => counted_for(stream, crowds),
+  )
+  sum_by_rows_or_columns(
+    spots,
+    streams,
+    (spot, stream) => if stream.walk.has(spot) { stream.shares } else { 0 },
+    spot => shares_through(streams, spot),
+    stream => counted_at(stream, spots),
+  )
+  prove every stream in streams { counted_for(stream, crowds) <= counted_at(stream, spots) } by {
+    counts_once(stream, crowds)
+    counts_where_it_crosses(stream, spots)
+  }
+
+  sum_le(streams, stream => counted_for(stream, crowds), stream => counted_at(stream, spots))
+}
+
+spec fn counted_for(stream: Stream, crowds: [Name]) -> Int {
+  crowds.sum(crowd => if stream.crowd == crowd { stream.shares } else { 0 })
+}
+
+spec fn counted_at(stream: Stream, spots: [Spot]) -> Int {
+  spots.sum(spot => if stream.walk.has(spot) { stream.shares } else { 0 })
+}
+
+proof fn counts_once(stream: Stream, crowds: [Name]) {
+  require crowds.all_distinct(crowd => crowd)
+  claim counted_for(stream, crowds) == if crowds.has(stream.crowd) { stream.shares } else { 0 }
+
+  if crowds.size > 0 { counts_once(stream, crowds[..crowds.size - 1]) }
+}
+
+proof fn counts_where_it_crosses(stream: Stream, spots: [Spot]) {
+  require stream.shares >= 0
+  claim counted_at(stream, spots) >= 0
+  claim if any spot in spots { stream.walk.has(spot) } {
+    counted_at(stream, spots) >= stream.shares
+  }
+
+  if spots.size > 0 { counts_where_it_crosses(stream, spots[..spots.size - 1]) }
+}
+
+proof fn spots_pass_no_more(streams: [Stream], spots: [Spot], room: Int) {
+  require every spot in spots { 60 * shares_through(streams, spot) <= room }
+  claim 60 * spots.sum(spot => shares_through(streams, spot)) <= room * spots.size
+
+  if spots.size > 0 { spots_pass_no_more(streams, spots[..spots.size - 1], room) }
+}
+
 // ## The check
 
 // Whether `plan` shows that the field clears in this time.
@@ -107,12 +246,47 @@ fn fit_the_cells(layout: Layout, streams: [Stream], most: Int) -> Bool {
   is_open = walkable_cells(layout)
   height = layout.field.height
   var room = List.filled(is_open.size, most)
-  for stream in streams {
-    for (x, y) in stream.walk {
-      if not (0 <= x < max_side and 0 <= y < height and is_open[y * max_side + x]) { return false }
-      if room[y * max_side + x] < stream.shares { return false }
-      room[y * max_side + x] -= stream.shares
+  for done, stream in streams {
+    invariant room.size == is_open.size
+    invariant every earlier in streams[..done] {
+      every spot in earlier.walk { is_walkable(layout, spot.0, spot.1) }
     }
+
+    invariant every x in 0..max_side, y in 0..height {
+      0 <= room[y * max_side + x] <= most - shares_through(streams[..done], (x, y))
+    }
+
+    is_on_ground = stream.walk.all(((x, y)) => {
+      0 <= x < max_side and 0 <= y < height and is_open[y * max_side + x]
+    })
+
+    if not is_on_ground or not take_room(edit room, height, stream) { return false }
+  }
+
+  prove every spot: Spot { shares_through(streams, spot) <= most } by {
+    if not is_walkable(layout, spot.0, spot.1) {
+      sum_bounds(streams, stream => if stream.walk.has(spot) { stream.shares } else { 0 }, 0, 0)
+    }
+  }
+
+  true
+}
+
+// Returns false if one of the stream's cells hasn't room for it.
+fn take_room(edit room: List<Int>, height: Int, stream: Stream) -> Bool {
+  proved require 0 <= height <= max_side, room.size == height * max_side, stream.shares >= 0
+  proved require every spot in stream.walk { 0 <= spot.0 < max_side and 0 <= spot.1 < height }
+  claim room.size == (old room).size
+  claim every i in 0..room.size { min((old room)[i], 0) <= room[i] <= (old room)[i] }
+  claim if result {
+    every spot in stream.walk {
+      room[spot.1 * max_side + spot.0] <= (old room)[spot.1 * max_side + spot.0] - stream.shares
+    }
+  }
+
+  for (x, y) in stream.walk {
+    if room[y * max_side + x] < stream.shares { return false }
+    room[y * max_side + x] -= stream.shares
   }
 
   true

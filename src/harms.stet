@@ -140,6 +140,27 @@ spec fn reaches(layout: Layout, post: Rect, inside: Area) -> Bool {
   }
 }
 
+// ## The licence
+
+// Whichever gate is lost, no line anywhere has more people behind it than it can pass within the
+// limit. A line of no spots passes nobody, so there's always another way out.
+pub proof fn nobody_is_held_past_the_limit(
+  layout: Layout,
+  limit: Int,
+  gate: Name,
+  crowds: [Name],
+  spots: [Spot],
+) {
+  require is_safe(layout), layout.clear_limit is some(set) and set == limit
+  require layout.things.has(gate) and layout.things[gate].kind is :gate
+  require crowds.all_distinct(crowd => crowd), capacity.are_behind(layout, gate, crowds, spots)
+  claim 60 * capacity.people_in(layout, crowds) <= limit * layout.flow_rate * spots.size
+
+  if any _, thing in layout.things { thing.people is not none } {
+    capacity.no_cross_section_needs_longer(layout, gate, limit, crowds, spots)
+  }
+}
+
 // ## Lemmas
 
 // A square of this side, with this north-west corner, lies within the leg.

@@ -203,3 +203,30 @@ pub proof fn no_flow_is_overstated(survey: Survey, name: Name, spots: [Spot]) {
     spots,
   )
 }
+
+// Wherever a line is drawn, the people behind it need no longer than the `clear` time. With any one
+// gate lost, they need no longer than the `clear-without` time.
+pub proof fn no_time_is_understated(
+  survey: Survey,
+  lost: Name?,
+  seconds: Int,
+  crowds: [Name],
+  spots: [Spot],
+) {
+  require survey.clearance is some(clearance)
+    and is_shown(survey.plan.layout, clearance, lost, seconds)
+  require crowds.all_distinct(crowd => crowd),
+    capacity.are_behind(survey.plan.layout, lost, crowds, spots)
+  claim 60 * capacity.people_in(survey.plan.layout, crowds)
+    <= seconds * survey.plan.layout.flow_rate * spots.size
+
+  capacity.no_cross_section_needs_longer(survey.plan.layout, lost, seconds, crowds, spots)
+}
+
+spec fn is_shown(layout: Layout, clearance: Clearance, lost: Name?, seconds: Int) -> Bool {
+  gate = lost else return seconds == clearance.all_gates.time.seconds
+  layout.things.get(gate) is some(thing)
+    and thing.kind is :gate
+    and clearance.without_it is some(timing)
+    and seconds == timing.time.seconds
+}
