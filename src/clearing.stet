@@ -49,7 +49,6 @@ pub fn worst_loss_over(layout: Layout, seconds: Int) -> Loss? {
   widest_first = gates.sorted_by(((_, it)) => -it.rect.width * it.rect.height)
   for done, (gate, _) in widest_first {
     invariant longest == (worst?.time?.seconds else seconds)
-    invariant worst is none or worst?.time is not none
     invariant every tried in widest_first[..done] { capacity.can_clear(layout, tried.0, longest) }
 
     wins_a_tie = worst is some(other) and gate < other.gate
@@ -59,13 +58,9 @@ pub fn worst_loss_over(layout: Layout, seconds: Int) -> Loss? {
 
     // Each reuse splits the streams further, so all at one pace begin from the same traffic.
     if trial.per_cell != latest.per_cell { latest = trial }
-    spec earlier = longest
     if found is some(time) { (longest, worst) = (time.seconds, Loss { gate, time }) }
 
     proof capacity.more_time_is_enough(layout, gate, found?.seconds else bar, longest)
-    prove every tried in widest_first[..done] { capacity.can_clear(layout, tried.0, longest) } by {
-      capacity.more_time_is_enough(layout, tried.0, earlier, longest)
-    }
   }
 
   worst

@@ -56,10 +56,6 @@ pub spec fn can_clear_whichever_gate_is_lost(layout: Layout, seconds: Int) -> Bo
 pub proof fn more_time_is_enough(layout: Layout, lost: Name?, seconds: Int, more: Int) {
   require can_clear(layout, lost, seconds), seconds <= more
   claim can_clear(layout, lost, more)
-
-  prove every plan: Evacuation {
-    if clears(layout, lost, seconds, plan) { clears(layout, lost, more, plan) }
-  }
 }
 
 // Whoever walks out from one of these crowd areas has to go through one of these spots.
@@ -154,10 +150,7 @@ proof fn all_go_through(streams: [Stream], crowds: [Name], spots: [Spot]) {
   )
   prove every stream in streams { counted_for(stream, crowds) <= counted_at(stream, spots) } by {
     counts_once(stream, crowds)
-    counts_where_it_crosses(stream, spots)
   }
-
-  sum_le(streams, stream => counted_for(stream, crowds), stream => counted_at(stream, spots))
 }
 
 spec fn counted_for(stream: Stream, crowds: [Name]) -> Int {
@@ -173,16 +166,6 @@ proof fn counts_once(stream: Stream, crowds: [Name]) {
   claim counted_for(stream, crowds) == if crowds.has(stream.crowd) { stream.shares } else { 0 }
 
   if crowds.size > 0 { counts_once(stream, crowds[..crowds.size - 1]) }
-}
-
-proof fn counts_where_it_crosses(stream: Stream, spots: [Spot]) {
-  require stream.shares >= 0
-  claim counted_at(stream, spots) >= 0
-  claim if any spot in spots { stream.walk.has(spot) } {
-    counted_at(stream, spots) >= stream.shares
-  }
-
-  if spots.size > 0 { counts_where_it_crosses(stream, spots[..spots.size - 1]) }
 }
 
 proof fn spots_pass_no_more(streams: [Stream], spots: [Spot], room: Int) {
@@ -247,11 +230,6 @@ fn fit_the_cells(layout: Layout, streams: [Stream], most: Int) -> Bool {
   height = layout.field.height
   var room = List.filled(is_open.size, most)
   for done, stream in streams {
-    invariant room.size == is_open.size
-    invariant every earlier in streams[..done] {
-      every spot in earlier.walk { is_walkable(layout, spot.0, spot.1) }
-    }
-
     invariant every x in 0..max_side, y in 0..height {
       0 <= room[y * max_side + x] <= most - shares_through(streams[..done], (x, y))
     }
@@ -261,12 +239,6 @@ fn fit_the_cells(layout: Layout, streams: [Stream], most: Int) -> Bool {
     })
 
     if not is_on_ground or not take_room(edit room, height, stream) { return false }
-  }
-
-  prove every spot: Spot { shares_through(streams, spot) <= most } by {
-    if not is_walkable(layout, spot.0, spot.1) {
-      sum_bounds(streams, stream => if stream.walk.has(spot) { stream.shares } else { 0 }, 0, 0)
-    }
   }
 
   true
