@@ -106,6 +106,8 @@ pub const opening_lines: List<Str> = [
   "place crowd main 1 3 3 3",
   "place aid post 0 0 1 1",
   "place fence wall 7 2 1 5",
+  "place gate north 9 0 1 1",
+  "people main 10",
 ]
 
 // There are so few that organizers often pick the same one.

@@ -872,7 +872,10 @@ test "whoever follows the news has what `show` sends, and each drop does what it
     }
   })
 
-  for kind in ["drop ok", "drop error", "removed", "narrowed", "refused", "lane", "field"] {
+  for kind in [
+    "drop ok", "drop error", "removed", "narrowed", "refused", "lane", "field", "people",
+    "clear-without", "clear-limit",
+  ] {
     expect (kind, min(seen.get(kind) else 0, 3)) == (kind, 3)
   }
 }
