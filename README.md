@@ -1,6 +1,6 @@
 # Festival Ground Plan
 
-A TCP server on which organizers lay out one festival field together. After each change it works out how far each crowd has to walk and how many people a minute can get out, compares that with the organizers' targets, and tells everyone where the narrowest points are and whose change narrowed them. Others see a drag as an outline, with a preview of its effect. A change that would cut off an exit or block a first aid post's vehicle lane is refused.
+A TCP server on which organizers lay out one festival field together. After each change it works out how far each crowd has to walk and how many people a minute can get out, compares that with the organizers' targets, and tells everyone where the narrowest points are and whose change narrowed them. Given head counts, it also says how long the field takes to clear, even with one gate lost. Others see a drag as an outline, with a preview of its effect. A change that would cut off an exit, block a first aid post's vehicle lane, overcrowd an area or break the licence's time limit is refused.
 
 ## Running it
 
@@ -60,9 +60,11 @@ A cell is one metre square. A RECT is `X Y WIDTH HEIGHT`, from the north-west co
 | `drag place …`, `drag move …` | Begins this connection's drag, or moves it on |
 | `drop`, `cancel` | Ends the drag, with or without making its change |
 | `target CROWD flow N`, `target CROWD walk N` | Sets the least people a minute, or the most metres. `none` clears it |
+| `people CROWD N` | Sets an area's head count, at most 1,000,000 and at most 5 a cell. It stays when the area moves, and `none` clears it |
 | `field WIDTH HEIGHT` | Sizes the field: 100 by 60 at first, and at most 500 by 500 |
 | `lane-width N` | Sets how wide lanes have to be: 4 m at first, and at most 20 |
 | `flow-rate N` | Sets how many people pass a metre of width in a minute: 66 at first, and at most 1,000 |
+| `clear-limit SECONDS` | Sets the longest that the field may take to clear with any one gate lost, at most 86,400. There's none at first, and `none` lifts it |
 | `show`, `map` | Sends the plan again, or draws it |
 
 Each request gets one reply, a line that begins with `ok` or `error`. `ok` is followed by the new revision for a change, which is on disk by then, and by the drag's id for a drag. A change's news comes before its reply.
@@ -70,7 +72,9 @@ Each request gets one reply, a line that begins with `ok` or `error`. `ok` is fo
 | Error | Meaning |
 |-|-|
 | `overlaps NAME`, `outside NAME`, `off-edge GATE` | It doesn't fit |
-| `cuts-off GATE CROWD`, `no-exit CROWD`, `blocks-lane POST` | It isn't safe. `with NAME:WHO` may follow, naming a thing without which it would have been. Only the 16 obstacles that were placed or moved last are tried |
+| `cuts-off GATE CROWD`, `no-exit CROWD`, `blocks-lane POST` | It isn't safe. `with NAME:WHO` may follow, naming a thing without which the exits and lanes would have stayed open. Only the 16 obstacles that were placed or moved last are tried |
+| `overcrowded CROWD` | The area would hold more than 5 people a cell. Every other error but `too-slow` comes first |
+| `too-slow GATE SECONDS`, `too-slow GATE never` | The `clear-without` line would have these figures, which break the limit. A plan with no head counts is within any limit |
 | `missing NAME`, `exists NAME`, `not-a-crowd NAME`, `not-dragging` | It doesn't suit the plan as it is |
 | `too-many KIND` | There's room for 1,000 stalls, 1,000 fences and 32 of each other kind |
 | `bad-line usage`, `name`, `kind` or `number` | The command has a mistake |
@@ -90,12 +94,16 @@ News can come at any time between replies. The first three of these are blocks, 
 
 | Line in a block | Meaning |
 |-|-|
-| `field …`, `lane-width …`, `flow-rate …` | The settings |
-| `thing KIND NAME RECT WHO`, `removed NAME` | A thing, and who put it there. Its lines of the next four kinds follow, and replace all that it had |
+| `field …`, `lane-width …`, `flow-rate …`, `clear-limit …` | The settings. The last is there only while a limit is set, or as `clear-limit none` in the change that lifts it |
+| `thing KIND NAME RECT WHO`, `removed NAME` | A thing, and who put it there. Its lines of the next five kinds follow, and replace all that it had |
+| `people CROWD N` | Its head count |
 | `flow NAME PEOPLE width METRES` | People a minute, from a crowd area to all gates, or from all crowd areas to a gate. `target N` may follow, with `met`, `missed` or `missed-together` |
 | `walk CROWD METRES` | The longest walk to a nearest gate. `target N` may follow, with `met` or `missed` |
 | `narrowest NAME METRES at RECT NAME:WHO …` | One opening of the narrowest cross-section, and the things that form it |
 | `lane POST METRES X,Y,WIDTH,HEIGHT …` | A shortest lane to a gate, as a chain of rectangles |
+| `clear SECONDS width METRES for CROWD …` | The time to clear, and the slowest group. It follows the things, while any area has a head count. When a line of these three kinds differs, a block has them all, and they replace the old ones. When the last count goes, it has `clear none` |
+| `clear-without GATE SECONDS width METRES for CROWD …` | The same with one gate removed: the one whose loss gives the most whole seconds, or the first by name on a tie. With only one gate it's `clear-without GATE never` |
+| `bottleneck METRES at RECT NAME:WHO …` | One opening of the cross-section of the group above it, as in `narrowest` |
 | `narrowed NAME from METRES to METRES by WHO` | This change narrowed that crowd's way out, or that exit. A change to a crowd area may lower an exit's flow, but doesn't narrow it |
 | `narrowed-gate GATE from METRES to METRES by WHO` | This change made that gate's opening smaller, whether or not any flow changed. These follow any `narrowed` lines. A gate gets none for being placed or removed |
 
@@ -103,32 +111,41 @@ A flow's figures are for its area alone, but flow targets are judged with everyo
 
 A gate's opening is the number of its cells that share a side with a cell that people can walk on, outside that gate. So an obstacle that doesn't touch the gate shows only in the flows.
 
+A group is one or more areas with head counts. Its width is the narrowest cross-section between the whole group and the gates, and its time is its people × 60 ÷ (width × flow rate) seconds. The field's time is the slowest group's, rounded up. Groups are compared before rounding, and a tie goes to the one with the most areas. **Flow targets and walking time play no part,** so it's only the time spent passing the bottleneck. Unlike a target, the limit binds every change, including the one that sets it.
+
 ## What's proved, checked and tested
 **Proved:**
 - No two placed things share a cell, all are on the field, and every gate lies along one of its sides.
+- No change is saved that leaves an area with more than 5 people a cell.
 - An accepted change does what was asked, under its organizer's name, and leaves every other thing and setting alone. A move that records which thing was picked up never moves a newer one of that name. A refused change leaves the plan as it was.
-- The step that edits the plan, before exits and lanes are checked, takes a change exactly when it suits the plan, fits, and is within the quotas.
+- The step that edits the plan, before its safety is checked, takes a change exactly when it suits the plan, fits, and is within the quotas.
 - Each save that alters the plan is its next revision. The store also checks that as it writes.
 - Given a plan from before a change and one from after it, each gate whose opening is smaller gets a `narrowed-gate` line, made from its true openings. The line's wording, putting it in a block and sending it are only tested.
 
 The proofs about changes begin where a change and an organizer's name are handed to the plan, and end at the plan that's handed to the store. Reading the line, making an outline, turning it into a move, handing over the right change and name, choosing which error to name and writing the news are only tested.
 
-**Checked on every change:** a search finds each of these, and a small check goes over what it found. It's proved that the check passes only what's true, and that no saved change or measured flow can skip it. That the searches succeed is only tested.
+**Checked on every change:** a search finds each of these, and a small check goes over what it found. It's proved that the check passes only what's true, and that no saved change, measured flow or time can skip it. That the searches succeed is only tested.
 - One unbroken walk joins every crowd area and every gate. It's proved to follow that no enclosure, of any shape, has part of a crowd area on one side and part of a gate on the other.
 - Each first aid post has a clear lane of the required width from its side to a gate. It's proved to follow that a vehicle of that width can get from a gate to the post's side.
 - For each flow, in a plan or a preview, as many people as its width can walk out side by side. It's proved to follow that no cross-section of that way out, anywhere, lets fewer people through than the flow. This is about each flow alone, and writing it into its line is only tested.
 - All the crowd areas whose flow targets are judged to be met, in a plan or a preview, can get out at those rates at the same time. Writing the verdict into its line is only tested.
+- While a limit is set, everyone counted can get out within it, whichever one gate is lost, with no cell passing more than the flow rate. It's proved to follow that no cross-section, anywhere, needs longer than the limit for the whole areas that are behind it.
+- The same goes for the `clear` time with all gates, and for the `clear-without` time with any one lost, in a plan or a preview. Writing the times into their lines is only tested.
 
-A plan that's read from disk is checked again for overlaps, edges, exits and lanes, and the server won't start if it fails.
+A plan that's read from disk is checked again for overlaps, edges, exits, lanes, overcrowding and the limit, and the server won't start if it fails.
 
 **Only tested:**
 - Against a plain model, over thousands of drawn changes on small fields: that a change is refused as unsafe only when it has to be, that a flow isn't understated, that `met` and `missed-together` go to just the right areas, and each walk, lane length, target, narrowest point, `narrowed` line and `narrowed-gate` line.
+- Against a model that measures every group: that a time isn't overstated, that it names the right group, width, gate and bottleneck, and that `never` and `too-slow` come only when they have to.
 - Through the whole server, over drawn changes and drags: that a client who follows the news has what `show` sends, that all hear the same changes in the same order and under the right names, even when they act at once, that waiting for a reply delays nobody's news, and that each drop does what its preview said.
 - By examples and simulated faults: the protocol, signing in, which thing a refusal blames, a client that falls behind, and that a confirmed change survives a crash or a power failure.
 
 On four cores, a change to a 300 by 200 m field with 200 stalls is announced in about 10 ms, and one to the largest plan in 0.4 s. The worst layout that was tried, with 2,000 one-metre gaps, took 5 s. Judging flow targets together added up to 0.2 s, on six plans of the largest field with 32 crowd areas.
 
+Head counts cost more. With 200 stalls, 8 counted areas and 8 gates on that 300 by 200 m field, a change is announced in 0.1 to 0.2 s, or up to 0.25 s under a limit with no time to spare. Wider gates take longer: at 30 to 60 m each, it's 0.3 s, or up to 0.5 s under such a limit. The largest plan, with all 32 areas counted and 32 gates of 12 m, takes 2 to 4 s, or 3 to 6 s under such a limit. Other changes wait their turn meanwhile, but outlines and other replies don't. `slow/counted.sh` times that plan.
+
 ## The code
-- layout.stet keeps things apart, and safety.stet has the rules for exits and lanes, whose routes come from routes.stet. effects.stet says what each change has to do, and harms.stet what must never happen. Only proofs use those two.
+- layout.stet keeps things apart, and safety.stet has the rules for exits, lanes, overcrowding and the limit. Its routes come from routes.stet. effects.stet says what each change has to do, and harms.stet what must never happen. Only proofs use those two.
 - survey.stet measures a plan, with flow.stet and pinches.stet, and capacity.stet checks each flow and the targets that are met. gates.stet measures a gate's opening.
+- clearing.stet finds the times to clear, with traffic.stet, and evacuation.stet checks each one.
 - changes.stet and previews.stet put news in room.stet's feed, and sessions.stet and talk.stet serve one connection. protocol.stet reads lines, and wording.stet writes them.
