@@ -142,7 +142,7 @@ A plan that's read from disk is checked again for overlaps, edges, exits, lanes,
 
 On four cores, a change to a 300 by 200 m field with 200 stalls is announced in about 10 ms, and one to the largest plan in 0.4 s. The worst layout that was tried, with 2,000 one-metre gaps, took 5 s. Judging flow targets together added up to 0.2 s, on six plans of the largest field with 32 crowd areas.
 
-Head counts cost more. With 200 stalls, 8 counted areas and 8 gates on that 300 by 200 m field, a change is announced in 0.1 to 0.2 s, or up to 0.25 s under a limit with no time to spare. Wider gates take longer: at 30 to 60 m each, it's 0.3 s, or up to 0.5 s under such a limit. The largest plan, with all 32 areas counted and 32 gates of 12 m, takes 2 to 4 s, or 3 to 6 s under such a limit. Other changes wait their turn meanwhile, but outlines and other replies don't. `slow/counted.sh` times that plan.
+Head counts cost more. With 200 stalls, 8 counted areas and 8 gates on that 300 by 200 m field, a change is announced in 0.1 to 0.2 s, or up to 0.25 s under a limit with no time to spare. Wider gates take longer: at 30 to 60 m each, it's 0.3 s, or up to 0.5 s under such a limit. The largest plan, with all 32 areas counted and 32 gates of 12 m, takes 2 to 4 s, or 3 to 6 s under such a limit. With gates of 58 m, it took 5 s and 6.5 s. Other changes wait their turn meanwhile, but outlines and other replies don't. `slow/counted.sh` times that plan.
 
 ## The code
 - layout.stet keeps things apart, and safety.stet has the rules for exits, lanes, overcrowding and the limit. Its routes come from routes.stet. effects.stet says what each change has to do, and harms.stet what must never happen. Only proofs use those two.
