@@ -1,7 +1,7 @@
 # Notes
 
 ## Open questions about the spec
-- **Is part of a crowd area ever "behind" a cross-section?** Here it isn't. A group is made of whole areas, and its width is measured as for one area, so an area's people may set out from any of its cells. A long, thin area that's fenced in except at one end is timed by that end, though those at the back would have to file through the area itself. The alternative is to spread each head count evenly over its area, which could give longer times than the ticket's formula does.
+None.
 
 ## Rules that must always hold
 1. Placed things never overlap, and all of them are on the field.
@@ -10,17 +10,20 @@
 4. A change that was confirmed is never lost. One that was refused, or is still being dragged, changes nothing.
 5. The plan never shows more people getting out than the narrowest point lets through.
 6. Everyone sees the same changes in the same order, each under the name of the organizer who made it. A client that follows the news has the plan that `show` sends.
-7. An accepted change does what was asked, and leaves every other thing alone. A drop does what its preview said, unless the outline or the plan has changed since.
+7. An accepted change does what was asked, and leaves every other thing alone, apart from the gates that a resize carries. A drop does what its preview said, unless the outline or the plan has changed since.
 8. All the areas whose flow targets show `met` can get out at those rates at the same time.
 9. Whenever a change makes a gate's opening smaller, everyone is told who made it.
 10. While a limit is set, everyone counted can get out within it, whichever one gate is lost. Two changes that each keep it are never both accepted if together they break it.
-11. A time that's shown is never shorter than any cross-section needs for the people behind it.
+11. A time that's shown is never shorter than any cross-section needs for the whole areas behind it.
 12. No area holds more than 5 people a cell.
+13. A resize is one change. All the gates on the east and south edges are carried along, or none is.
+14. A resize moves nothing but those gates, and changes no thing's size.
 
 ## Other rules
 - Every gate is an exit, and every crowd area must be able to walk to each one, even if others are open. A gate serves people and, if it's wide enough, vehicles. An opening in an inner fence is just a gap.
 - Someone who missed a change isn't told later who narrowed a gate. `narrowed-gate` is only in the change's block, so a client that's sent the whole plan in its place doesn't get it.
 - A lost gate's cells are bare ground, as after `remove`, so its `bottleneck` lines never name it. First aid lanes needn't survive that loss.
+- A group is made of whole areas, and its people may set out from any of their cells. So part of an area is never behind a cross-section by itself.
 - A crowd area with no head count is in no group, and takes no room from those that are.
 - Setting a head count, like setting a target, doesn't change whose name the area bears.
 - A missed target warns, and never stops a change. That goes for `missed-together` too.
@@ -38,6 +41,8 @@
 - A drag that moves faster than the field can be measured gets previews for only some of its positions, but always for the one where it rests.
 - A `drag move` with no size takes the size of the thing on the field, even if the drag had resized its outline.
 - The map draws things over narrowest points, so one that's in a gate or a crowd area has no `!`.
-- Resizing the field moves nothing, so it's refused if a gate would no longer be on an edge.
+- A resize is judged with all its gates in their new places, so one may land where another was. If one would land on something, the resize gets `overlaps` with that thing's name, as a `move` would. `outside` comes first.
+- Only where a gate is now decides whether it's carried. So a one-cell gate in the north-east corner goes with the east edge, as does every gate of a field that's one cell wide.
+- A drag of a gate goes on when a resize carries the gate, and its outline stays where it was.
 - A client that falls more than 1 MiB of news behind is sent the whole plan in place of what it missed. A block counts for at most 256 KiB of that. A client that reads nothing for a minute while news is waiting is disconnected.
 - A request may be 1,024 bytes long. One that takes over 30 s to arrive ends its connection.
