@@ -113,6 +113,8 @@ A gate's opening is the number of its cells that share a side with a cell that p
 
 A group is one or more areas with head counts. Its width is the narrowest cross-section between the whole group and the gates, and its time is its people × 60 ÷ (width × flow rate) seconds. The field's time is the slowest group's, rounded up. Groups are compared before rounding, and a tie goes to the one with the most areas. **Flow targets and walking time play no part,** so it's only the time spent passing the bottleneck. Unlike a target, the limit binds every change, including the one that sets it.
 
+**A long area that's partly fenced in can show too short a time,** since a group is made of whole areas, and its people may set out from any of their cells. Splitting the area gives a truer one. A 40 by 4 m pit with 640 people, between a stage and a 30 m barrier, shows 37 seconds as one area, and 55 when it's split at the barrier's ends. The limit is judged by the same times.
+
 ## What's proved, checked and tested
 **Proved:**
 - No two placed things share a cell, all are on the field, and every gate lies along one of its sides.

@@ -699,6 +699,24 @@ test "the slowest group may be behind a gap, and a tie goes to the one with more
   })
 }
 
+test "a long area that's partly fenced in is timed as a whole, and shows longer once it's split" {
+  with_server(() => {
+    _ = last_block([
+      "field 60 30",
+      "place gate south 10 29 40 1",
+      "place stage stage 10 0 40 6",
+      "place fence barrier 15 10 30 1",
+    ])
+    whole = last_block(["place crowd pit 10 6 40 4", "people pit 640"])
+    expect clears_in(whole)[0] == "clear 37 width 16 for pit"
+
+    _ = last_block(["people pit 480", "move pit 15 6 30 4"])
+    _ = last_block(["place crowd left 10 6 5 4", "place crowd right 45 6 5 4"])
+    _ = last_block(["people left 80", "people right 80"])
+    expect clears_in(send("ann", "show"))[0] == "clear 55 width 8 for pit"
+  })
+}
+
 test "all 32 areas can be one group" {
   set_time_limit(120s)
   with_server(() => {
