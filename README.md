@@ -61,11 +61,13 @@ A cell is one metre square. A RECT is `X Y WIDTH HEIGHT`, from the north-west co
 | `drop`, `cancel` | Ends the drag, with or without making its change |
 | `target CROWD flow N`, `target CROWD walk N` | Sets the least people a minute, or the most metres. `none` clears it |
 | `people CROWD N` | Sets an area's head count, at most 1,000,000 and at most 5 a cell. It stays when the area moves, and `none` clears it |
-| `field WIDTH HEIGHT` | Sizes the field: 100 by 60 at first, and at most 500 by 500 |
+| `field WIDTH HEIGHT` | Sizes the field: 100 by 60 at first, and at most 500 by 500. Gates on the east and south edges go with them |
 | `lane-width N` | Sets how wide lanes have to be: 4 m at first, and at most 20 |
 | `flow-rate N` | Sets how many people pass a metre of width in a minute: 66 at first, and at most 1,000 |
 | `clear-limit SECONDS` | Sets the longest that the field may take to clear with any one gate lost, at most 86,400. There's none at first, and `none` lifts it |
 | `show`, `map` | Sends the plan again, or draws it |
+
+`field` carries a gate whose cells are all in the last column to the new last column, and one whose cells are all in the last row to the new last row. A one-cell gate in the south-east corner does both, and a gate that only touches the edge with one end stays where it is. A gate keeps its size and its place along the edge, and if it has moved, it bears the name of whoever resized the field. If one would stick out past the end of its edge or land on something, the resize is refused and no gate moves.
 
 Each request gets one reply, a line that begins with `ok` or `error`. `ok` is followed by the new revision for a change, which is on disk by then, and by the drag's id for a drag. A change's news comes before its reply.
 

@@ -11,7 +11,7 @@ pub spec fn did_just(change: Change, organizer: Name, before: Layout, after: Lay
     and has_asked_settings(change, before, after)
     and has_asked_thing(change, organizer, before, after)
     and every name: Name {
-      is_about(change, name) or after.things.get(name) == before.things.get(name)
+      is_about(change, before, name) or after.things.get(name) == before.things.get(name)
     }
 }
 
@@ -24,7 +24,7 @@ spec fn has_asked_settings(change: Change, before: Layout, after: Layout) -> Boo
       == (if change is :set_clear_limit(limit) { limit } else { before.clear_limit })
 }
 
-spec fn is_about(change: Change, name: Name) -> Bool {
+spec fn is_about(change: Change, before: Layout, name: Name) -> Bool {
   match change {
     :put(:place(subject, _, _))
       | :put(:move(subject, _, _, _))
@@ -33,7 +33,9 @@ spec fn is_about(change: Change, name: Name) -> Bool {
       | :set_min_flow(subject, _)
       | :set_max_walk(subject, _)
       | :set_people(subject, _) => subject == name
-    :resize_field(_) | :set_lane_width(_) | :set_flow_rate(_) | :set_clear_limit(_) => false
+    :resize_field(field) =>
+      before.things.get(name) is some(was) and is_carried(was, before.field, field)
+    :set_lane_width(_) | :set_flow_rate(_) | :set_clear_limit(_) => false
   }
 }
 
@@ -69,8 +71,34 @@ spec fn has_asked_thing(change: Change, organizer: Name, before: Layout, after: 
     :set_people(name, people) => before.things.get(name) is some(was)
       and was.kind is :crowd
       and after.things.get(name) == Thing { ..was, people }
-    :resize_field(_) | :set_lane_width(_) | :set_flow_rate(_) | :set_clear_limit(_) => true
+    :resize_field(field) => every name, was in before.things {
+      if is_carried(was, before.field, field) {
+        after.things.get(name) is some(now)
+          and now
+            == Thing { ..was, rect: destination(was, before.field, field), placed: now.placed }
+          and is_signed(now, organizer, after)
+      }
+    }
+    :set_lane_width(_) | :set_flow_rate(_) | :set_clear_limit(_) => true
   }
+}
+
+// Where a thing is once the field has been resized. A gate whose cells are all in the last column
+// goes to the new last column, and likewise for the last row.
+spec fn destination(thing: Thing, from: Field, to: Field) -> Rect {
+  rect = thing.rect
+  if thing.kind is not :gate { return rect }
+  is_in_last_column = every x in rect.x..rect.x + rect.width { x == from.width - 1 }
+  is_in_last_row = every y in rect.y..rect.y + rect.height { y == from.height - 1 }
+  Rect {
+    ..rect,
+    x: if is_in_last_column { to.width - 1 } else { rect.x },
+    y: if is_in_last_row { to.height - 1 } else { rect.y },
+  }
+}
+
+spec fn is_carried(thing: Thing, from: Field, to: Field) -> Bool {
+  destination(thing, from, to) != thing.rect
 }
 
 // It keeps its kind, its targets and its head count.
@@ -107,7 +135,12 @@ pub spec fn is_possible(change: Change, layout: Layout) -> Bool {
     :remove(name) => layout.things.has(name)
     :set_min_flow(name, _) | :set_max_walk(name, _) | :set_people(name, _) =>
       layout.things.get(name) is some(thing) and thing.kind is :crowd
-    :resize_field(field) => every _, thing in layout.things { fits(field, thing.kind, thing.rect) }
+    :resize_field(field) => every name, thing in layout.things {
+      rect = destination(thing, layout.field, field)
+      fits(field, thing.kind, rect) and every other_name, other in layout.things {
+        other_name == name or not share_a_cell(destination(other, layout.field, field), rect)
+      }
+    }
     :set_lane_width(_) | :set_flow_rate(_) | :set_clear_limit(_) => true
   }
 }
@@ -125,6 +158,10 @@ spec fn fits(field: Field, kind: Kind, rect: Rect) -> Bool {
 // A thing is never in its own way.
 spec fn has_room(layout: Layout, name: Name, kind: Kind, rect: Rect) -> Bool {
   fits(layout.field, kind, rect) and every other_name, other in layout.things {
-    other_name == name or not any x: Int, y: Int { other.rect.covers(x, y) and rect.covers(x, y) }
+    other_name == name or not share_a_cell(other.rect, rect)
   }
+}
+
+spec fn share_a_cell(a: Rect, b: Rect) -> Bool {
+  any x: Int, y: Int { a.covers(x, y) and b.covers(x, y) }
 }

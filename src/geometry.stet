@@ -65,3 +65,10 @@ pub fn Field.has_on_edge(self, rect: Rect) -> Bool {
   (rect.height == 1 and (rect.y == 0 or rect.bottom() == @height))
     or (rect.width == 1 and (rect.x == 0 or rect.right() == @width))
 }
+
+// Where a rectangle ends up if it goes with the east or south edge that it lies along.
+pub fn Rect.carried(self, from: Field, to: Field) -> Rect {
+  x = if @width == 1 and @right() == from.width { to.width - 1 } else { @x }
+  y = if @height == 1 and @bottom() == from.height { to.height - 1 } else { @y }
+  Rect { ..self, x, y }
+}

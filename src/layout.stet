@@ -110,10 +110,7 @@ pub fn Layout.apply(edit self, change: Change, organizer: Name) fails Refusal {
     :set_min_flow(name, min_flow) => @put(name, Thing { ..@crowd(name), min_flow })
     :set_max_walk(name, max_walk) => @put(name, Thing { ..@crowd(name), max_walk })
     :set_people(name, people) => @put(name, Thing { ..@crowd(name), people })
-    :resize_field(field) => {
-      for name, thing in @things { check_fits(field, name, thing) }
-      @field = field
-    }
+    :resize_field(field) => @resize(field, stamp)
     :set_lane_width(width) => @lane_width = width
     :set_flow_rate(rate) => @flow_rate = rate
     :set_clear_limit(limit) => @clear_limit = limit
@@ -140,11 +137,33 @@ fn Layout.put(edit self, name: Name, thing: Thing) fails Refusal {
   }
 
   check_fits(@field, name, thing)
-  for other_name, other in @things {
-    if other_name != name and other.rect.overlaps(thing.rect) { fail Refusal.overlaps(other_name) }
+  check_apart(@things, name, thing.rect)
+  @things[name] = thing
+}
+
+// All the gates are carried before any is checked for overlaps, since one may land where another
+// was.
+fn Layout.resize(edit self, field: Field, stamp: Stamp) fails Refusal {
+  var resized = copy @things
+  for name, thing in @things {
+    if thing.kind is not :gate { continue }
+    rect = thing.rect.carried(@field, field)
+    if rect != thing.rect { resized[name] = Thing { ..thing, rect, placed: stamp } }
   }
 
-  @things[name] = thing
+  for name, thing in resized { check_fits(field, name, thing) }
+  for name, thing in resized {
+    if thing.rect != @things[name].rect { check_apart(resized, name, thing.rect) }
+  }
+
+  @field = field
+  @things = resized
+}
+
+fn check_apart(things: Map<Name, Thing>, name: Name, rect: Rect) fails Refusal {
+  for other_name, other in things {
+    if other_name != name and other.rect.overlaps(rect) { fail Refusal.overlaps(other_name) }
+  }
 }
 
 fn check_fits(field: Field, name: Name, thing: Thing) fails Refusal {

@@ -54,7 +54,75 @@ test "the field can't be resized from under a thing" {
   expect layout_of(["place stall s 8 8 2 2", "field 10 10"]).field
     == Field { width: 10, height: 10 }
   expect layout_of(["place stall s 8 8 2 2", "field 9 10"]) fails Refusal.outside("s")
-  expect layout_of(["place gate g 99 5 1 6", "field 200 60"]) fails Refusal.off_edge("g")
+  expect layout_of(["place gate g 99 5 1 6", "field 200 10"]) fails Refusal.outside("g")
+  expect layout_of(["place gate g 90 59 6 1", "field 95 70"]) fails Refusal.outside("g")
+  expect layout_of(["place gate g 94 0 6 1", "field 99 60"]) fails Refusal.outside("g")
+}
+
+// Where a gate of a 10 by 10 m field is after bo's resize, and whose name it bears.
+fn gate_after(rect: Str, size: Str) -> Text {
+  var plan = layout_of(["field 10 10", "place gate g {rect}"])
+  plan.apply(samples.change_of("field {size}"), "bo")
+  gate = plan.things["g"]
+  "{gate.rect.x} {gate.rect.y} {gate.rect.width} {gate.rect.height} {gate.placed.organizer}"
+}
+
+test "a gate goes with the east or south edge that it lies along, and with no other" {
+  expect gate_after("9 2 1 4", "14 12") == "13 2 1 4 bo"
+  expect gate_after("9 2 1 4", "7 6") == "6 2 1 4 bo"
+  expect gate_after("9 2 1 4", "10 12") == "9 2 1 4 ann"
+  expect gate_after("2 9 4 1", "14 12") == "2 11 4 1 bo"
+  expect gate_after("2 9 4 1", "14 10") == "2 9 4 1 ann"
+
+  // These reach a corner.
+  expect gate_after("9 6 1 4", "14 12") == "13 6 1 4 bo"
+  expect gate_after("6 9 4 1", "14 12") == "6 11 4 1 bo"
+  expect gate_after("6 0 4 1", "14 12") == "6 0 4 1 ann"
+  expect gate_after("0 6 1 4", "14 12") == "0 6 1 4 ann"
+}
+
+test "a one-cell gate in a corner goes with each of those edges that it's on" {
+  expect gate_after("9 9 1 1", "500 500") == "499 499 1 1 bo"
+  expect gate_after("9 9 1 1", "1 1") == "0 0 1 1 bo"
+  expect gate_after("9 0 1 1", "14 12") == "13 0 1 1 bo"
+  expect gate_after("0 9 1 1", "14 12") == "0 11 1 1 bo"
+  expect gate_after("0 0 1 1", "14 12") == "0 0 1 1 ann"
+}
+
+test "in a field that's one cell wide, the first column is also the last" {
+  expect layout_of(["field 1 9", "place gate g 0 2 1 4", "field 5 9"]).things["g"].rect.x == 4
+}
+
+test "only gates are carried" {
+  kind = each("stall", "fence", "stage", "aid", "crowd")
+  expect layout_of(["place {kind} k 99 59 1 1", "field 200 200"]).things["k"].rect
+    == Rect { x: 99, y: 59, width: 1, height: 1 }
+}
+
+test "a gate may be carried to where another was, whichever was placed first" {
+  (east, south) = ("place gate east 99 55 1 5", "place gate south 95 59 4 1")
+  (first, second) = each((east, south), (south, east))
+  resized = layout_of([first, second, "field 99 70"])
+  expect resized.things["east"].rect == Rect { x: 98, y: 55, width: 1, height: 5 }
+  expect resized.things["south"].rect == Rect { x: 95, y: 69, width: 4, height: 1 }
+}
+
+test "no gate is carried if one would land on something, and the refusal names what's in the way" {
+  (line, size, refusal) = each(
+    ("place stall s 89 7 1 1", "90 50", Refusal.overlaps("s")),
+    ("place stall s 22 49 1 1", "90 50", Refusal.overlaps("s")),
+    ("place gate north 86 0 4 1", "90 50", Refusal.overlaps("north")),
+    ("place gate corner 99 59 1 1", "26 50", Refusal.overlaps("corner")),
+    ("place stall s 89 7 2 1", "90 50", Refusal.outside("s")),
+  )
+  before = layout_of(["place gate east 99 0 1 9", "place gate south 20 59 6 1", line])
+  var plan = copy before
+  plan.apply(samples.change_of("field {size}"), "bo") catch found {
+    expect found == refusal and plan == before
+    return
+  }
+
+  panic("the resize was accepted")
 }
 
 expect layout_of(["place stall s 0 0 1 1", "target s flow 5"]) fails Refusal.not_a_crowd("s")

@@ -208,7 +208,7 @@ const kinds: List<Text> = [
 
 // Makes a random change to the model, and returns the command for it.
 pub fn Model.change(edit self, edit rng: random.Rng, organizer: Str) -> Text {
-  if rng.below(6) == 0 { return @change_setting(edit rng) }
+  if rng.below(6) == 0 { return @change_setting(edit rng, organizer) }
 
   slot = rng.below(kinds.size)
   (name, kind) = ("n{slot}", kinds[slot])
@@ -243,7 +243,7 @@ pub fn Model.change(edit self, edit rng: random.Rng, organizer: Str) -> Text {
   }
 }
 
-fn Model.change_setting(edit self, edit rng: random.Rng) -> Text {
+fn Model.change_setting(edit self, edit rng: random.Rng, organizer: Str) -> Text {
   match rng.below(7) {
     0 | 1 => {
       @lane = 1 + rng.below(3)
@@ -259,10 +259,27 @@ fn Model.change_setting(edit self, edit rng: random.Rng) -> Text {
       "clear-limit {if seconds == 0 { "none" } else { "{seconds}" }}"
     }
     else => {
-      if rng.below(2) == 0 { @width = 7 + rng.below(4) } else { @height = 5 + rng.below(4) }
-      "field {@width} {@height}"
+      sides = rng.below(3)  // the width, the height or both
+      width = if sides == 1 { @width } else { 7 + rng.below(4) }
+      height = if sides == 0 { @height } else { 5 + rng.below(4) }
+      @resize(width, height, organizer)
+      "field {width} {height}"
     }
   }
+}
+
+fn Model.resize(edit self, width: Int, height: Int, organizer: Str) {
+  for name in @items.keys() {
+    if @items[name].kind != "gate" { continue }
+    var gate = copy @items[name]
+    spots = gate.spots()
+    if spots.all(it => it.0 == @width - 1) { gate.x = width - 1 }
+    if spots.all(it => it.1 == @height - 1) { gate.y = height - 1 }
+    if gate.spots() != spots { @items[name] = Item { ..gate, organizer } }
+  }
+
+  @width = width
+  @height = height
 }
 
 fn Item.change_target(edit self, edit rng: random.Rng, name: Str) -> Text {
