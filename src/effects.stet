@@ -2,7 +2,7 @@
 // written from README.md, and shares no code with what makes the changes.
 import ./geometry { Field, Rect }
 import ./layout { Change, Layout }
-import ./things { Kind, Name, Thing }
+import ./things { Kind, Name, Stamp, Thing }
 
 // The change was made in full, under its organizer's name, and nothing else is different.
 pub spec fn did_just(change: Change, organizer: Name, before: Layout, after: Layout) -> Bool {
@@ -11,7 +11,7 @@ pub spec fn did_just(change: Change, organizer: Name, before: Layout, after: Lay
     and has_asked_settings(change, before, after)
     and has_asked_thing(change, organizer, before, after)
     and every name: Name {
-      is_about(change, before, name) or after.things.get(name) == before.things.get(name)
+      is_about(change, name) or after.things.get(name) == before.things.get(name)
     }
 }
 
@@ -24,7 +24,7 @@ spec fn has_asked_settings(change: Change, before: Layout, after: Layout) -> Boo
       == (if change is :set_clear_limit(limit) { limit } else { before.clear_limit })
 }
 
-spec fn is_about(change: Change, before: Layout, name: Name) -> Bool {
+spec fn is_about(change: Change, name: Name) -> Bool {
   match change {
     :put(:place(subject, _, _))
       | :put(:move(subject, _, _, _))
@@ -33,8 +33,7 @@ spec fn is_about(change: Change, before: Layout, name: Name) -> Bool {
       | :set_min_flow(subject, _)
       | :set_max_walk(subject, _)
       | :set_people(subject, _) => subject == name
-    :resize_field(field) =>
-      before.things.get(name) is some(was) and is_carried(was, before.field, field)
+    :resize_field(_) => true  // `are_carried` says what becomes of each thing.
     :set_lane_width(_) | :set_flow_rate(_) | :set_clear_limit(_) => false
   }
 }
@@ -71,21 +70,17 @@ spec fn has_asked_thing(change: Change, organizer: Name, before: Layout, after: 
     :set_people(name, people) => before.things.get(name) is some(was)
       and was.kind is :crowd
       and after.things.get(name) == Thing { ..was, people }
-    :resize_field(field) => every name, was in before.things {
-      if is_carried(was, before.field, field) {
-        after.things.get(name) is some(now)
-          and now
-            == Thing { ..was, rect: destination(was, before.field, field), placed: now.placed }
-          and is_signed(now, organizer, after)
-      }
-    }
+    :resize_field(field) => are_carried(before.things, after.things, before.field, field, Stamp {
+      organizer,
+      revision: after.revision,
+    })
     :set_lane_width(_) | :set_flow_rate(_) | :set_clear_limit(_) => true
   }
 }
 
 // Where a thing is once the field has been resized. A gate whose cells are all in the last column
 // goes to the new last column, and likewise for the last row.
-spec fn destination(thing: Thing, from: Field, to: Field) -> Rect {
+pub spec fn destination(thing: Thing, from: Field, to: Field) -> Rect {
   rect = thing.rect
   if thing.kind is not :gate { return rect }
   is_in_last_column = every x in rect.x..rect.x + rect.width { x == from.width - 1 }
@@ -97,8 +92,26 @@ spec fn destination(thing: Thing, from: Field, to: Field) -> Rect {
   }
 }
 
-spec fn is_carried(thing: Thing, from: Field, to: Field) -> Bool {
-  destination(thing, from, to) != thing.rect
+// It bears the resize's stamp only if its place is different.
+pub spec fn after_resize(thing: Thing, from: Field, to: Field, stamp: Stamp) -> Thing {
+  rect = destination(thing, from, to)
+  if rect == thing.rect { thing } else { Thing { ..thing, rect, placed: stamp } }
+}
+
+pub spec fn are_carried(
+  before: Map<Name, Thing>,
+  after: Map<Name, Thing>,
+  from: Field,
+  to: Field,
+  stamp: Stamp,
+) -> Bool {
+  every name: Name {
+    if before.get(name) is some(was) {
+      after.get(name) == after_resize(was, from, to, stamp)
+    } else {
+      not after.has(name)
+    }
+  }
 }
 
 // It keeps its kind, its targets and its head count.
@@ -135,13 +148,17 @@ pub spec fn is_possible(change: Change, layout: Layout) -> Bool {
     :remove(name) => layout.things.has(name)
     :set_min_flow(name, _) | :set_max_walk(name, _) | :set_people(name, _) =>
       layout.things.get(name) is some(thing) and thing.kind is :crowd
-    :resize_field(field) => every name, thing in layout.things {
-      rect = destination(thing, layout.field, field)
-      fits(field, thing.kind, rect) and every other_name, other in layout.things {
-        other_name == name or not share_a_cell(destination(other, layout.field, field), rect)
-      }
-    }
+    :resize_field(field) => can_resize(layout, field)
     :set_lane_width(_) | :set_flow_rate(_) | :set_clear_limit(_) => true
+  }
+}
+
+pub spec fn can_resize(layout: Layout, field: Field) -> Bool {
+  every name, thing in layout.things {
+    rect = destination(thing, layout.field, field)
+    fits(field, thing.kind, rect) and every other_name, other in layout.things {
+      other_name == name or not share_a_cell(destination(other, layout.field, field), rect)
+    }
   }
 }
 

@@ -144,23 +144,67 @@ fn Layout.put(edit self, name: Name, thing: Thing) fails Refusal {
 // All the gates are carried before any is checked for overlaps, since one may land where another
 // was.
 fn Layout.resize(edit self, field: Field, stamp: Stamp) fails Refusal {
-  var resized = copy @things
-  for name, thing in @things {
-    if thing.kind is not :gate { continue }
-    rect = thing.rect.carried(@field, field)
-    if rect != thing.rect { resized[name] = Thing { ..thing, rect, placed: stamp } }
+  claim succeeds == effects.can_resize(old self, field)
+  claim if succeeds {
+    identical(self, Layout { ..old self, field, things: @things })
+      and effects.are_carried((old self).things, @things, (old self).field, field, stamp)
   }
 
+  resized = with_gates_carried(@things, @field, field, stamp)
+  prove every name, thing in @things {
+    resized.has(name)
+      and resized[name].kind == thing.kind
+      and resized[name].rect == effects.destination(thing, @field, field)
+  }
+
+  prove every name, _ in resized { @things.has(name) }
   for name, thing in resized { check_fits(field, name, thing) }
   for name, thing in resized {
+    invariant every done, moved in resized {
+      _rest.has(done) or moved.rect == @things[done].rect or is_apart(resized, done, moved.rect)
+    }
+
     if thing.rect != @things[name].rect { check_apart(resized, name, thing.rect) }
   }
 
+  prove every name, thing in resized { is_apart(resized, name, thing.rect) }
   @field = field
   @things = resized
 }
 
+fn with_gates_carried(
+  things: Map<Name, Thing>,
+  from: Field,
+  to: Field,
+  stamp: Stamp,
+) -> Map<Name, Thing> {
+  claim effects.are_carried(things, result, from, to, stamp)
+
+  var carried = copy things
+  for name, thing in things {
+    invariant every key: Name {
+      if things.get(key) is some(was) and not _rest.has(key) {
+        carried.get(key) == effects.after_resize(was, from, to, stamp)
+      } else {
+        carried.get(key) == things.get(key)
+      }
+    }
+
+    if thing.kind is not :gate { continue }
+    rect = thing.rect.carried(from, to)
+    if rect != thing.rect { carried[name] = Thing { ..thing, rect, placed: stamp } }
+  }
+
+  carried
+}
+
+spec fn is_apart(things: Map<Name, Thing>, name: Name, rect: Rect) -> Bool {
+  every other_name, other in things { other_name == name or not other.rect.overlaps(rect) }
+}
+
 fn check_apart(things: Map<Name, Thing>, name: Name, rect: Rect) fails Refusal {
+  claim succeeds == is_apart(things, name, rect)
+
   for other_name, other in things {
     if other_name != name and other.rect.overlaps(rect) { fail Refusal.overlaps(other_name) }
   }
