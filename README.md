@@ -121,7 +121,8 @@ A group is one or more areas with head counts. Its width is the narrowest cross-
 **Proved:**
 - No two placed things share a cell, all are on the field, and every gate lies along one of its sides.
 - No change is saved that leaves an area with more than 5 people a cell.
-- An accepted change does what was asked, under its organizer's name, and leaves every other thing and setting alone. A move that records which thing was picked up never moves a newer one of that name. A refused change leaves the plan as it was.
+- An accepted change does what was asked, under its organizer's name, and leaves every other thing and setting alone, apart from the gates that a resize carries. A move that records which thing was picked up never moves a newer one of that name. A refused change leaves the plan as it was.
+- An accepted resize carries every gate that lies along the east or south edge, in one revision. It moves nothing else, changes no thing's size, and puts its organizer's name on just the gates that moved. Everything fits a field that's at least as wide and as high as before.
 - The step that edits the plan, before its safety is checked, takes a change exactly when it suits the plan, fits, and is within the quotas.
 - Each save that alters the plan is its next revision. The store also checks that as it writes.
 - Given a plan from before a change and one from after it, each gate whose opening is smaller gets a `narrowed-gate` line, made from its true openings. The line's wording, putting it in a block and sending it are only tested.

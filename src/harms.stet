@@ -161,6 +161,36 @@ pub proof fn nobody_is_held_past_the_limit(
   }
 }
 
+// ## Resizing the field
+
+// No resize adds, loses or reshapes a thing, or moves one that isn't a gate reaching the east or
+// south edge. Nobody is named for a thing that stayed where it was.
+pub proof fn a_resize_disturbs_nothing_else(
+  before: Layout,
+  after: Layout,
+  field: Field,
+  organizer: Name,
+  name: Name,
+) {
+  require effects.did_just(:resize_field(field), organizer, before, after)
+  claim after.things.has(name) == before.things.has(name)
+  claim if before.things.get(name) is some(was) and after.things.get(name) is some(now) {
+    now == Thing { ..was, rect: now.rect, placed: now.placed }
+      and now.rect.width == was.rect.width
+      and now.rect.height == was.rect.height
+      and (now.rect.x == was.rect.x or (was.kind is :gate and was.rect.x == before.field.width - 1))
+      and (now.rect.y == was.rect.y
+        or (was.kind is :gate and was.rect.y == before.field.height - 1))
+      and (now.rect != was.rect or now == was)
+  }
+}
+
+// Renting more land never leaves a gate off the edge, or puts one on top of anything.
+pub proof fn everything_fits_a_larger_field(layout: Layout, field: Field) {
+  require field.width >= layout.field.width and field.height >= layout.field.height
+  claim effects.is_possible(:resize_field(field), layout)
+}
+
 // ## Lemmas
 
 // A square of this side, with this north-west corner, lies within the leg.

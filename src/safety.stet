@@ -5,7 +5,7 @@ import server/store
 import ./capacity
 import ./clearing
 import ./effects
-import ./geometry { Coordinate, Rect, Spot, max_side }
+import ./geometry { Coordinate, Field, Rect, Spot, max_side }
 import ./layout { Change, Layout }
 import ./refusal { Refusal }
 import ./routes { Lane }
