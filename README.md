@@ -143,11 +143,11 @@ A plan that's read from disk is checked again for overlaps, edges, exits, lanes,
 - Against a plain model, over thousands of drawn changes on small fields: that a change is refused as unsafe only when it has to be, that a flow isn't understated, that `met` and `missed-together` go to just the right areas, and each walk, lane length, target, narrowest point, `narrowed` line and `narrowed-gate` line.
 - Against a model that measures every group: that a time isn't overstated, that it names the right group, width, gate and bottleneck, and that `never` and `too-slow` come only when they have to.
 - Through the whole server, over drawn changes and drags: that a client who follows the news has what `show` sends, that all hear the same changes in the same order and under the right names, even when they act at once, that waiting for a reply delays nobody's news, and that each drop does what its preview said.
-- By examples and simulated faults: the protocol, signing in, which thing a refusal blames, a client that falls behind, and that a confirmed change survives a crash or a power failure.
+- By examples and simulated faults: the protocol, signing in, which thing a refusal blames, a client that falls behind, that a confirmed change survives a crash or a power failure, and that a resize is saved with all its gates or not at all.
 
 On four cores, a change to a 300 by 200 m field with 200 stalls is announced in about 10 ms, and one to the largest plan in 0.4 s. The worst layout that was tried, with 2,000 one-metre gaps, took 5 s. Judging flow targets together added up to 0.2 s, on six plans of the largest field with 32 crowd areas.
 
-Head counts cost more. With 200 stalls, 8 counted areas and 8 gates on that 300 by 200 m field, a change is announced in 0.1 to 0.2 s, or up to 0.25 s under a limit with no time to spare. Wider gates take longer: at 30 to 60 m each, it's 0.3 s, or up to 0.5 s under such a limit. The largest plan, with all 32 areas counted and 32 gates of 12 m, takes 2 to 4 s, or 3 to 6 s under such a limit. With gates of 58 m, it took 5 s and 6.5 s. Other changes wait their turn meanwhile, but outlines and other replies don't. `slow/counted.sh` times that plan.
+Head counts cost more. With 200 stalls, 8 counted areas and 8 gates on that 300 by 200 m field, a change is announced in 0.1 to 0.2 s, or up to 0.25 s under a limit with no time to spare. Wider gates take longer: at 30 to 60 m each, it's 0.3 s, or up to 0.5 s under such a limit. The largest plan, with all 32 areas counted and 32 gates of 12 m, takes 2 to 4 s, or 3 to 6 s under such a limit. With gates of 58 m, it took 5 s and 6.5 s. Resizing the largest plan took 0.6 s with no head counts, and 6 to 7.5 s with all of them under such a limit. Other changes wait their turn meanwhile, but outlines and other replies don't. `slow/counted.sh` times that plan.
 
 ## The code
 - layout.stet keeps things apart, and safety.stet has the rules for exits, lanes, overcrowding and the limit. Its routes come from routes.stet. effects.stet says what each change has to do, and harms.stet what must never happen. Only proofs use those two.

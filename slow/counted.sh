@@ -1,5 +1,5 @@
 #!/bin/sh
-# Runs test/largest.py with a head count for every area of the largest plan. It takes about two
+# Runs test/largest.py with a head count for every area of the largest plan. It takes about three
 # minutes, so the gate leaves it out. Run `stet build` first.
 set -e
 top=$(cd "$(dirname "$0")/.." && pwd)

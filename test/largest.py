@@ -154,6 +154,21 @@ def check_licence(client, crowd):
     assert client.ask(f"people {crowd} 1000000") == f"error overcrowded {crowd}"
 
 
+def check_resizing(client):
+    """The largest field's 16 gates on the east and south edges go in and out with them."""
+
+    def places():
+        return {name: lines[0].split()[3:7] for name, lines in client.plan.items()}
+
+    before = places()
+    inside = {name: ["495" if word == "499" else word for word in rect] for name, rect in before.items()}
+    assert sum(inside[name] != before[name] for name in before) == 16
+    timed("a smaller field", lambda: client.do("field 496 496"))
+    assert places() == inside
+    timed("a larger field", lambda: client.do("field 500 500"))
+    assert places() == before
+
+
 def check_licensed_field():
     """A 300 by 200 m field with 200 stalls, 8 counted areas and 8 gates."""
     client, rng = Client(NAMES[0]), random.Random(1)
@@ -218,10 +233,12 @@ def check_largest_plan():
     timed("a drop", lambda: client.do("drop"))
     timed("a refusal", refusal)
     timed("show and map", lambda: (client.do("show"), client.do("map")))
+    check_resizing(client)
 
     for i in range(COUNTED):
         timed("a head count", lambda: client.do(f"people crowd{i} {rng.randrange(1000, 2081)}"))
     check_licence(client, "crowd0")
+    check_resizing(client)
     return client.plan, client.times
 
 
