@@ -121,26 +121,29 @@ A group is one or more areas with head counts. Its width is the narrowest cross-
 **Proved:**
 - No two placed things share a cell, all are on the field, and every gate lies along one of its sides.
 - No change is saved that leaves an area with more than 5 people a cell.
-- An accepted change does what was asked, under its organizer's name, and leaves every other thing and setting alone, apart from the gates that a resize carries. A move that records which thing was picked up never moves a newer one of that name. A refused change leaves the plan as it was.
+- An accepted change does what was asked, under its organizer's name, and leaves every other thing and setting alone, apart from the gates that a resize carries. A refused change leaves the plan as it was.
+- A drop never moves a newer thing that has taken the name of the one that was picked up.
 - An accepted resize carries every gate that lies along the east or south edge, in one revision. It moves nothing else, changes no thing's size, and puts its organizer's name on just the gates that moved. Everything fits a field that's at least as wide and as high as before.
-- The step that edits the plan, before its safety is checked, takes a change exactly when it suits the plan, fits, and is within the quotas.
+- A change is checked first for fit, and then for safety. It passes the first check exactly when its names suit the plan, everything fits, and there aren't too many of a kind.
 - Each save that alters the plan is its next revision. The store also checks that as it writes.
-- Given a plan from before a change and one from after it, each gate whose opening is smaller gets a `narrowed-gate` line, made from its true openings. The line's wording, putting it in a block and sending it are only tested.
+- Comparing the plans from before and after a change finds every gate whose opening is smaller, with its true openings for the `narrowed-gate` line.
 
-The proofs about changes begin where a change and an organizer's name are handed to the plan, and end at the plan that's handed to the store. Reading the line, making an outline, turning it into a move, handing over the right change and name, choosing which error to name and writing the news are only tested.
+These proofs cover the plan itself. What leads to it and from it is only tested: reading a request, knowing who sent it, remembering what a drag picked up, choosing which error to name, and writing and sending every line, including its figures.
 
-**Checked on every change:** a search finds each of these, and a small check goes over what it found. It's proved that the check passes only what's true, and that no saved change, measured flow or time can skip it. That the searches succeed is only tested.
-- One unbroken walk joins every crowd area and every gate. It's proved to follow that no enclosure, of any shape, has part of a crowd area on one side and part of a gate on the other.
-- Each first aid post has a clear lane of the required width from its side to a gate. It's proved to follow that a vehicle of that width can get from a gate to the post's side.
-- For each flow, in a plan or a preview, as many people as its width can walk out side by side. It's proved to follow that no cross-section of that way out, anywhere, lets fewer people through than the flow. This is about each flow alone, and writing it into its line is only tested.
-- All the crowd areas whose flow targets are judged to be met, in a plan or a preview, can get out at those rates at the same time. Writing the verdict into its line is only tested.
-- While a limit is set, everyone counted can get out within it, whichever one gate is lost, with no cell passing more than the flow rate. It's proved to follow that no cross-section, anywhere, needs longer than the limit for the whole areas that are behind it.
-- The same goes for the `clear` time with all gates, and for the `clear-without` time with any one lost, in a plan or a preview. Writing the times into their lines is only tested.
+**Checked on every change:** a search finds each of these, and a small check goes over what it found. It's proved that the check passes only what's true, and that no saved change, measured flow or time can skip it, in a plan or a preview. A failed check is a panic, and that the searches always pass is only tested.
+- Every crowd area can walk to every gate. It's proved to follow that no enclosure, of any shape, has part of a crowd area on one side and part of a gate on the other.
+- Each first aid post has a clear lane of the required width from its side to a gate. It's proved to follow that a vehicle of that width can get from a gate to the post's side. That the `lane` line and the map show such a lane is only tested.
+- For each flow by itself, as many people as its width can walk out side by side. It's proved to follow that no cross-section of that way out lets fewer people through than the flow.
+- All the crowd areas whose flow targets are `met` can get out at those rates at the same time.
+- While a limit is set, the ways out have room to pass everyone counted within it, at the flow rate, whichever one gate is lost. It's proved to follow that no cross-section needs longer than the limit for the whole areas that are behind it.
+- The same goes for the `clear` time with all gates, and for the `clear-without` time with any one lost.
+
+**A real crowd can be slower than these flows, targets and times.** They assume that people may set out from any cell of their area, so a narrow place that holds up only part of an area can be missed. Walking takes no time, and people can still cross a lost gate's cells to reach another. An area with no head count plays no part in the times or the limit, and one with no flow target takes no room from those that have one.
 
 A plan that's read from disk is checked again for overlaps, edges, exits, lanes, overcrowding and the limit, and the server won't start if it fails.
 
 **Only tested:**
-- Against a plain model, over thousands of drawn changes on small fields: that a change is refused as unsafe only when it has to be, that a flow isn't understated, that `met` and `missed-together` go to just the right areas, and each walk, lane length, target, narrowest point, `narrowed` line and `narrowed-gate` line.
+- Against a plain model, over thousands of drawn changes on small fields: that a change is refused as unsafe only when it has to be, that a flow isn't understated, that `met` and `missed-together` go to just the right areas, and each walk, lane, target, narrowest point, `narrowed` line and `narrowed-gate` line.
 - Against a model that measures every group: that a time isn't overstated, that it names the right group, width, gate and bottleneck, and that `never` and `too-slow` come only when they have to.
 - Through the whole server, over drawn changes and drags: that a client who follows the news has what `show` sends, that all hear the same changes in the same order and under the right names, even when they act at once, that waiting for a reply delays nobody's news, and that each drop does what its preview said.
 - By examples and simulated faults: the protocol, signing in, which thing a refusal blames, a client that falls behind, that a confirmed change survives a crash or a power failure, and that a resize is saved with all its gates or not at all.
