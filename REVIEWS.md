@@ -23,3 +23,24 @@ Each of these was seen. None is counted as a bug, but each could hurt a user. Th
 8. **A winding way out is slower than any time in README.md.** On a 500 by 500 m field, with 32 counted areas in the west, 32 gates of 12 m in the east and six staggered 445 m fences between them, a change took 14 s, setting a limit with no slack 25 s, and starting the server 19 s. With three fences, a change took 13 s. Other changes wait meanwhile.
 9. **A drop undoes another organizer's resize.** ann drags a 2 by 2 stall, bo makes it 6 by 6, and ann's drop makes it 2 by 2 again. Her preview does show that.
 10. **Giving land back and renting it again can move a north gate.** On a 40 by 20 field, a gate at `29 0 1 1` is at `39 0 1 1` after `field 30 20` and `field 40 20`, since it was in the corner in between.
+
+## 2027-01-08, at 20f9f60
+**No bug was found.** This review looked where the one above didn't, again on the built server:
+- About 94,000 random changes by three organizers, 30,000 of them accepted, against a new model of the lines that weren't compared before: where `narrowest` and `bottleneck` lines lie and whom they name, `narrowed` lines, the thing after `with`, each lane's rectangles, the map, and that the news adds up to `show`.
+- Six organizers dragging, dropping and resizing at once. All heard the same news, and each resting drag got its preview. Twenty who reset their connections just after a drop were each announced by name.
+- A client that stops reading during a drag, one that only watches, half a line left for 30 s, a flood of `show` and `map`, a script of 2,500 lines sent at once, and the server's own output sent back to it.
+- Data saved by two older builds, after a stop and after a kill. It was read unchanged, and those builds then refused the newer data.
+- The data folder reached through a link, and removed, replaced or emptied while in use. Writes that fail for a while and then work. See 6 below.
+- Odd `TOKENS`, and about 40 plans of 400 to 500 m in length with up to 32 counted areas. None panicked. See 2 and 8 below.
+
+### For the owner to decide
+Each of these was seen, and none is counted as a bug. The worst come first, and the ten above still stand.
+
+1. **Halving a gap that two crowds share gets no `narrowed` line.** Send `field 40 30`, `place gate e 39 2 1 8`, `place gate e2 39 20 1 8`, `place fence n 20 0 1 7`, `place fence s 20 23 1 7`, `place crowd a 2 2 3 3`, `place crowd b 2 22 3 3`, `people a 45` and `people b 45`. Then `place stall bar 20 7 2 8` takes everyone's way out from 16 m to 8, and `clear` from 6 to 11. No one area or gate had more than 8 m, so nothing is said to be narrowed, though the block's `narrowest` and `bottleneck` lines do name the stall. Two areas of 700 people went from `clear 64` to `clear 128` in the same way. Should everyone's way out get a `narrowed` line too?
+2. **A large plan can take over half a minute a change, even with no winding way.** On a 500 by 500 m field with nearly 300 scattered stalls, 32 counted areas in the west and 32 gates of 4 to 27 m on the east and south, a change took 21 s, and setting a limit with no slack 37 s. After that, even setting a walk target took 34 s. With three long fences, such a limit took 51 s. README.md's slowest figure is 7.5 s. Previews also wait for one another: on a winding plan, a drag that merely overlapped something waited 47 s behind someone else's.
+3. **The limit can be got round, and the plan doesn't say by whom.** Under `clear-limit 30`, bo's narrowing of a gate got `too-slow s 137`. After `flow-rate 1000`, it was accepted. Lowering a head count is just as free. Those who are connected see whose changes they were, but `show` puts no name on a setting, and still has the area as ann's after bo has cut its count from 300 to 30.
+4. **A lane may need turns that no ambulance could make, and may fill the only exit.** The vehicle is a square, so a 4 m alley between stages with two right-angle bends passes. And with one 4 m gate, a post's lane takes all of it, while a crowd's target for all 264 people a minute shows `met`.
+5. **Picking a thing up and putting it back takes the blame for it.** ann places fence `w`, and bo drags it and drops it where it was. From then on, `narrowest` lines have `w:bo`, and ann's stall in the gap gets `cuts-off e a with w:bo`.
+6. **One change is confirmed after the data folder has been swapped.** With the running server's folder renamed and a copy put in its place, the next change got `ok 6`, and later ones `not-saved`. A restart came up at revision 5. Emptying the files in place also let one `ok` through, and the server then refused to start. A removed folder starts an empty plan with only a warning in the log, unless `DATA_THERE=1` is set, which README.md doesn't mention.
+7. **`drag move` doesn't move a new thing's outline.** After `drag place stall beer 10 0 2 2`, `drag move beer 20 0` gets `error missing beer`, and `drop` puts the stall at 10 0. Such a drag has to be moved by another `drag place`, but README.md's "Begins this connection's drag, or moves it on" can be read the other way.
+8. **The server starts with tokens that are useless or weak.** With `TOKENS='ann:correct horse battery staple'`, ann's `hello` always gets `error say-hello`. A token of one letter is accepted too.
