@@ -13,7 +13,7 @@ None.
 7. An accepted change does what was asked, and leaves every other thing alone, apart from the gates that a resize carries. A drop does what its preview said, unless the outline or the plan has changed since.
 8. All the areas whose flow targets show `met` can get out at those rates at the same time.
 9. Whenever a change makes a gate's opening smaller, everyone is told who made it.
-10. While a limit is set, everyone counted can get out within it, whichever one gate is lost. Two changes that each keep it are never both accepted if together they break it.
+10. No change is accepted that leaves a limit set, unless everyone counted can then get out within it, whichever one gate is lost. Two changes that each keep it are never both accepted if together they break it. A saved plan that's over its limit still opens.
 11. A time that's shown is never shorter than any cross-section needs for the whole areas behind it.
 12. No area holds more than 5 people a cell.
 13. A resize is one change. All the gates on the east and south edges are carried along, or none is.
@@ -23,6 +23,7 @@ None.
 - Every gate is an exit, and every crowd area must be able to walk to each one, even if others are open. A gate serves people and, if it's wide enough, vehicles. An opening in an inner fence is just a gap.
 - Someone who missed a change isn't told later who narrowed a gate. `narrowed-gate` is only in the change's block, so a client that's sent the whole plan in its place doesn't get it.
 - A lost gate's cells are bare ground, as after `remove`, so its `bottleneck` lines never name it. First aid lanes needn't survive that loss.
+- While a saved plan is over its limit, even a change that brings it nearer, or that alters nothing, gets `too-slow`.
 - A group is made of whole areas, and its people may set out from any of their cells. So part of an area is never behind a cross-section by itself.
 - A crowd area with no head count is in no group, and takes no room from those that are.
 - Setting a head count, like setting a target, doesn't change whose name the area bears.

@@ -140,7 +140,7 @@ These proofs cover the plan itself. What leads to it and from it is only tested:
 
 **A real crowd can be slower than these flows, targets and times.** They assume that people may set out from any cell of their area, so a narrow place that holds up only part of an area can be missed. Walking takes no time, and people can still cross a lost gate's cells to reach another. An area with no head count plays no part in the times or the limit, and one with no flow target takes no room from those that have one.
 
-A plan that's read from disk is checked again for overlaps, edges, exits, lanes, overcrowding and the limit, and the server won't start if it fails.
+A plan that's read from disk is checked again for overlaps, edges, exits, lanes and overcrowding, and the server won't start if it fails. One that's over its limit opens unchanged, with its true times, and the log says that it's over. Every change then gets `too-slow`, unless it leaves the plan within its limit or lifts the limit.
 
 **Only tested:**
 - Against a plain model, over thousands of drawn changes on small fields: that a change is refused as unsafe only when it has to be, that a flow isn't understated, that `met` and `missed-together` go to just the right areas, and each walk, lane, target, narrowest point, `narrowed` line and `narrowed-gate` line.

@@ -27,7 +27,7 @@ pub proof fn no_crowd_is_shut_in(
   gate_x: Coordinate,
   gate_y: Coordinate,
 ) {
-  require is_safe(layout)
+  require is_safe_but_for_the_limit(layout)
   require is_placed(layout, crowd) and crowd.kind is :crowd and crowd.rect.covers(x, y)
   require is_placed(layout, gate) and gate.kind is :gate and gate.rect.covers(gate_x, gate_y)
   require is_sealed(inside, (a, b) => is_walkable(layout, a, b))
@@ -50,7 +50,7 @@ spec fn is_placed(layout: Layout, thing: Thing) -> Bool {
 
 // Nor does it come to a solid line across the field between a crowd and an exit.
 pub proof fn no_wall_before_an_exit(layout: Layout, crowd: Name, gate: Name, column: Int) {
-  require is_safe(layout)
+  require is_safe_but_for_the_limit(layout)
   require layout.things.has(crowd) and layout.things[crowd].kind is :crowd
   require layout.things.has(gate) and layout.things[gate].kind is :gate
   require (layout.things[crowd].rect.right() <= column < layout.things[gate].rect.x)
@@ -110,7 +110,7 @@ spec fn is_in_gate(gate: Rect, side: Int, x: Int, y: Int) -> Bool {
 // No first aid post is out of a vehicle's reach. Take any area that holds every place where one can
 // stand in a gate, and that it can't drive out of. It also holds a place beside the post.
 pub proof fn no_post_is_out_of_reach(layout: Layout, post: Thing, inside: Area) {
-  require is_safe(layout), is_placed(layout, post), post.kind is :aid
+  require is_safe_but_for_the_limit(layout), is_placed(layout, post), post.kind is :aid
   require is_sealed(inside, (x, y) => vehicle_fits(layout, x, y))
   require holds_the_gates(layout, inside)
   claim reaches(layout, post.rect, inside)

@@ -14,7 +14,7 @@ import ./previews
 import ./room
 import ./safety { SafeLayout }
 import ./state { database }
-import ./survey
+import ./survey { Survey }
 import ./talk
 import ./things { Name }
 import ./wording
@@ -35,14 +35,23 @@ fn read_tokens() -> config.Tokens {
 
 // The store tests what it reads for overlaps and edges, but not for safety.
 fn read_plan() -> SafeLayout {
-  claim if succeeds { safety.is_safe(result.layout) }
+  claim if succeeds { safety.is_safe_but_for_the_limit(result.layout) }
 
   plan = database.state().plan
-  safety.check_layout(plan.layout) catch refusal {
+  safety.check_all_but_the_limit(plan.layout) catch refusal {
     fail config.exit_error(1, "the saved plan isn't safe: {wording.refusal_words(refusal)}")
   }
 
   plan
+}
+
+// Such a plan still opens, since only a running server can mend it.
+fn warn_if_over_the_limit(saved: Survey) {
+  limit = saved.layout().clear_limit else return
+  clearance = saved.clearance else return
+  if clearance.refusal_under(limit) is some(refusal) {
+    Log.line("the saved plan is over its limit of {limit} s: {wording.refusal_words(refusal)}")
+  }
 }
 
 fn serve(address: net.Address, tokens: config.Tokens) {
@@ -65,6 +74,7 @@ fn main() {
   data: Path = options.data?.path() else "data"
   with saved_state.Store = database.open_in(data, saved_state.Options {}) {
     first_survey = survey.of(read_plan())
+    warn_if_over_the_limit(first_survey)
     with room.Shared = room.new(first_survey), changes.Turn = semaphore.Semaphore.new(1) {
       database.upkeep().run(() => serve(options.listen, tokens))
     }

@@ -113,6 +113,13 @@ test "the server won't start with a saved plan that isn't safe, and says what's 
 }
 
 fn expect_no_start(saved: Layout, problem: Str) {
+  with_saved(saved, since => {
+    expect since.exit_codes() == [1] and since.was_logged(problem)
+  })
+}
+
+// Starts the server on a plan that another build saved.
+fn with_saved(saved: Layout, scenario: fn(scenarios.Checkpoint)) {
   settings: List<Str> = ["--listen", "127.0.0.1:8090", organizers]
   scenarios.run(
     () => {
@@ -124,7 +131,7 @@ fn expect_no_start(saved: Layout, problem: Str) {
     () => {
       since = scenarios.checkpoint()
       start([])
-      expect since.exit_codes() == [1] and since.was_logged(problem)
+      scenario(since)
     },
   )
 }
@@ -809,10 +816,40 @@ test "a field with one gate is within a limit only while it has no head counts" 
   })
 }
 
-test "the server won't start with a saved plan that's overcrowded or over its limit" {
-  (line, problem) =
-    each(("people a 501", "overcrowded a"), ("clear-limit 179", "too-slow east 180"))
-  expect_no_start(layout_of(full_layout + [line]), problem)
+test "the server won't start with a saved plan that's overcrowded, whatever its limit" {
+  limit = each("clear-limit none", "clear-limit 179")
+  expect_no_start(layout_of(full_layout + ["people a 501", limit]), "overcrowded a")
+}
+
+test "a saved plan that's over its limit opens, and takes only a change that ends that" {
+  (line, reason) =
+    each(("flow-rate 65", "too-slow east 183"), ("remove north", "too-slow east never"))
+  with_saved(layout_of(full_layout + ["clear-limit 180", line]), since => {
+    expect since.was_logged("over its limit of 180 s") and since.was_logged(reason)
+    for name in ["ann", "bo"] { sign_in(name) }
+    shown = send("ann", "show")
+    expect shown.starts_with("plan 9\n") and shown.contains("\nclear-limit 180\n")
+    for other in [
+      "place stall x 15 0 1 1",
+      "move a 2 0",
+      "target a walk 50",
+      "target a flow 50",
+      "lane-width 5",
+      "clear-limit 182",
+    ] {
+      expect_refused(other, reason)
+    }
+
+    expect send("ann", "show") == shown
+    expect ask("bo", each("clear-limit none", "place gate west 0 0 1 20")) == "ok 10"
+  })
+}
+
+test "nothing is logged of a saved plan that's just within its limit" {
+  with_saved(layout_of(full_layout + ["clear-limit 180"]), since => {
+    sign_in("ann")
+    expect not since.was_logged("over its limit")
+  })
 }
 
 // ## Resizing the field

@@ -44,7 +44,7 @@ fn Room.visit_tables(edit self, edit visitor: Visitor) {
 }
 
 pub fn new(take first_survey: Survey) -> SharedState<Room> {
-  proved require safety.is_safe(first_survey.plan.layout)
+  proved require safety.is_safe_but_for_the_limit(first_survey.plan.layout)
 
   shared_state.new(Room { survey: Frozen.of(first_survey) }, Room.visit_tables)
 }

@@ -165,11 +165,12 @@ spec fn keeps_the_limit(layout: Layout) -> Bool {
     or capacity.can_clear_whichever_gate_is_lost(layout, limit)
 }
 
+pub spec fn is_safe_but_for_the_limit(layout: Layout) -> Bool {
+  has_open_exits(layout) and has_open_lanes(layout) and is_uncrowded(layout)
+}
+
 pub spec fn is_safe(layout: Layout) -> Bool {
-  has_open_exits(layout)
-    and has_open_lanes(layout)
-    and is_uncrowded(layout)
-    and keeps_the_limit(layout)
+  is_safe_but_for_the_limit(layout) and keeps_the_limit(layout)
 }
 
 // ## The checks
@@ -195,6 +196,15 @@ pub fn check_layout(layout: Layout) fails Refusal {
   check_limit(layout)
   check_exits(layout, tour)
   check_lanes(layout, lanes)
+}
+
+// For a plan that's read from disk, which an earlier build may have timed differently.
+pub fn check_all_but_the_limit(layout: Layout) fails Refusal {
+  claim if succeeds { is_safe_but_for_the_limit(layout) }
+
+  check_exits(layout, routes.find_tour(layout))
+  check_lanes(layout, routes.find_lanes(layout))
+  check_crowding(layout)
 }
 
 const max_people_per_cell = 5

@@ -9,6 +9,7 @@ import ./geometry { Spot }
 import ./grid { Cell, Grid }
 import ./layout { Layout }
 import ./pinches { Pinch }
+import ./refusal { Refusal }
 import ./routes { Lane }
 import ./safety { SafeLayout }
 import ./things { Name }
@@ -21,6 +22,13 @@ pub data Timing { time: Time, bottleneck: Passage }
 
 // There's no timing without the worst gate if that's the only one.
 pub data Clearance { all_gates: Timing, worst_gate: Name, without_it: Timing? }
+
+// Returns none if these times are within the limit.
+pub fn Clearance.refusal_under(self, limit: Int) -> Refusal? {
+  timing = @without_it else return Refusal.too_slow(@worst_gate, none)
+  if timing.time.seconds <= limit { return none }
+  Refusal.too_slow(@worst_gate, timing.time.seconds)
+}
 
 spec fn is_enough_time(layout: Layout, clearance: Clearance) -> Bool {
   capacity.can_clear(layout, none, clearance.all_gates.time.seconds)
