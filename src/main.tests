@@ -1047,6 +1047,59 @@ test "whatever fails, a resize is saved with all its gates or not at all" {
   })
 }
 
+// ## The lost gate
+
+const one_gate: List<Str> = ["field 40 20", "place gate e 39 5 1 10", "place crowd a 2 2 10 6"]
+
+// The fence leaves 3 m to the south gate, one of which is a cell of the east gate.
+const fenced: List<Str> = one_gate + ["place gate s 30 19 5 1", "place fence w 0 10 37 1"]
+
+test "a gate that can be reached only through another is no way out when that one is lost" {
+  with_server(() => {
+    set_up(one_gate + ["place gate e2 39 15 1 5", "people a 60", "clear-limit 60"])
+    expect_refused("place fence f 38 15 1 5", "too-slow e never")
+    set_up(["clear-limit none"])
+    news = send("bo", "place fence f 38 15 1 5")
+    expect_lines(news, ["clear 6 width 10 for a"])
+    expect news.contains("\nclear-without e never\nnarrowed ") and news.ends_with("\nok 8")
+  })
+}
+
+test "a lost gate narrows the way past it, as a fence would" {
+  with_server(() => {
+    set_up(fenced)
+    block = last_block(["people a 300"])
+    expect_lines(block, ["clear 55 width 5 for a"])
+    expect block.ends_with(
+      "\nclear-without e 137 width 2 for a\nbottleneck 2 at 37 10 2 1 e:ann w:ann\nend\n"
+    )
+    expect_refused("clear-limit 136", "too-slow e 137")
+    expect ask("bo", "clear-limit 137") == "ok 7"
+  })
+}
+
+test "a plan that kept its limit only by crossing the lost gate opens, and can be mended" {
+  with_saved(layout_of(fenced + ["people a 300", "clear-limit 100"]), since => {
+    expect since.was_logged("over its limit")
+    for name in ["ann", "bo"] { sign_in(name) }
+    expect_lines(send("ann", "show"), [
+      "plan 7",
+      "clear-limit 100",
+      "clear-without e 137 width 2 for a",
+    ])
+    for line in ["place stall x 0 18 1 1", "target a walk 50"] {
+      expect_refused(line, "too-slow e 137")
+    }
+
+    (line, told) = each(
+      ("move w 0 10 36 1", "clear-without e 91 width 3 for a"),
+      ("clear-limit none", "clear-limit none"),
+      ("clear-limit 137", "clear-limit 137"),
+    )
+    expect_lines(send("bo", line), [told, "ok 8"])
+  })
+}
+
 // ## Following the news
 
 const team: List<Str> = ["ann", "bo", "cy"]
