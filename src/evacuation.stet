@@ -58,15 +58,22 @@ pub proof fn more_time_is_enough(layout: Layout, lost: Name?, seconds: Int, more
   claim can_clear(layout, lost, more)
 }
 
-// Whoever walks out from one of these crowd areas has to go through one of these spots.
+// Whoever walks out from one of these crowd areas has to go through one of these spots, or else
+// set foot in the gate that's lost.
 pub spec fn are_behind(layout: Layout, lost: Name?, crowds: [Name], spots: [Spot]) -> Bool {
   every crowd in crowds {
     every walk: [Spot] {
-      if leads_out(layout, lost, crowd, walk) {
-        any spot in walk { spots.has(spot) }
+      if is_walk_out(layout, crowd, walk) {
+        any spot in walk { spots.has(spot) or is_shut(layout, lost, spot) }
       }
     }
   }
+}
+
+spec fn is_shut(layout: Layout, lost: Name?, spot: Spot) -> Bool {
+  name = lost else return false
+  gate = layout.things.get(name) else return false
+  gate.rect.covers(spot.0, spot.1)
 }
 
 pub spec fn people_in(layout: Layout, crowds: [Name]) -> Int {

@@ -143,7 +143,7 @@ spec fn reaches(layout: Layout, post: Rect, inside: Area) -> Bool {
 // ## The licence
 
 // Whichever gate is lost, no line anywhere has more people behind it than it can pass within the
-// limit. A line of no spots passes nobody, so there's always another way out.
+// limit. A line of no spots passes nobody, so there's always a way out that keeps off that gate.
 pub proof fn nobody_is_held_past_the_limit(
   layout: Layout,
   limit: Int,

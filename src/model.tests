@@ -182,9 +182,10 @@ pub fn plain_seconds(plain: Model, group: Group) -> Int {
   (group.people * 60 + per_minute - 1) / per_minute
 }
 
-pub fn Model.without(self, name: Text) -> Model {
+// A lost gate counts as a fence would.
+pub fn Model.without(self, gate: Text) -> Model {
   var rest = copy self
-  rest.items.swap_remove(name)
+  rest.items[gate].kind = "fence"
   rest
 }
 

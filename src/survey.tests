@@ -264,7 +264,7 @@ test "a flow target is met just when every fullest arrangement gives its area al
 
 test "the times to clear are those of the slowest of all the groups, and the limit binds just there" {
   set_time_limit(120s)
-  var parts = 0
+  var parts = 0, stranded = 0, squeezed = 0
   for seed in 0..600 {
     plan = counted_plan(seed)
     (plain, survey) = (model_of(plan.layout), of(plan))
@@ -286,7 +286,17 @@ test "the times to clear are those of the slowest of all the groups, and the lim
     if survey.clearance?.all_gates is some(timing) and 1 < timing.time.crowds.size < counted {
       parts += 1
     }
+
+    clearance = survey.clearance else continue
+    if clearance.without_it is some(timing) {
+      if timing.bottleneck.pinches.any(it => it.between.has(clearance.worst_gate)) { squeezed += 1 }
+    } else if plain.all("gate").size > 1 {
+      stranded += 1
+    }
   }
+
+  // The lost gate often stands in the way to another, or blocks it altogether.
+  expect squeezed > 10 and stranded > 10
 
   // It's hardest to get right where the slowest group is neither one area nor all of them.
   expect parts > 30
