@@ -104,7 +104,7 @@ News can come at any time between replies. The first three of these are blocks, 
 | `narrowest NAME METRES at RECT NAME:WHO …` | One opening of the narrowest cross-section, and the things that form it |
 | `lane POST METRES X,Y,WIDTH,HEIGHT …` | A shortest lane to a gate, as a chain of rectangles |
 | `clear SECONDS width METRES for CROWD …` | The time to clear, and the slowest group. It follows the things, while any area has a head count. When a line of these three kinds differs, a block has them all, and they replace the old ones. When the last count goes, it has `clear none` |
-| `clear-without GATE SECONDS width METRES for CROWD …` | The same with one gate removed: the one whose loss gives the most whole seconds, or the first by name on a tie. With only one gate it's `clear-without GATE never` |
+| `clear-without GATE SECONDS width METRES for CROWD …` | The same with one gate lost: the one whose loss gives the most whole seconds, or the first by name on a tie. If a loss leaves a counted area with no way to another gate, it's `clear-without GATE never`, which is worse than any time and has no `bottleneck` lines |
 | `bottleneck METRES at RECT NAME:WHO …` | One opening of the cross-section of the group above it, as in `narrowest` |
 | `narrowed NAME from METRES to METRES by WHO` | This change narrowed that crowd's way out, or that exit. A change to a crowd area may lower an exit's flow, but doesn't narrow it |
 | `narrowed-gate GATE from METRES to METRES by WHO` | This change made that gate's opening smaller, whether or not any flow changed. These follow any `narrowed` lines. A gate gets none for being placed or removed |
@@ -114,6 +114,8 @@ A flow's figures are for its area alone, but flow targets are judged with everyo
 A gate's opening is the number of its cells that share a side with a cell that people can walk on, outside that gate. So an obstacle that doesn't touch the gate shows only in the flows.
 
 A group is one or more areas with head counts. Its width is the narrowest cross-section between the whole group and the gates, and its time is its people × 60 ÷ (width × flow rate) seconds. The field's time is the slowest group's, rounded up. Groups are compared before rounding, and a tie goes to the one with the most areas. **Flow targets and walking time play no part,** so it's only the time spent passing the bottleneck. Unlike a target, the limit binds every change, including the one that sets it.
+
+A lost gate counts as a fence would, so nobody walks on its cells, and `bottleneck` lines may name it. **Gates are lost one at a time, and two gates side by side count as two,** even if one mishap would shut both. So lay out each opening as one gate.
 
 **A long area that's partly fenced in can show too short a time,** since a group is made of whole areas, and its people may set out from any of their cells. Splitting the area gives a truer one. A 40 by 4 m pit with 640 people, between a stage and a 30 m barrier, shows 37 seconds as one area, and 55 when it's split at the barrier's ends. The limit is judged by the same times.
 
@@ -135,10 +137,10 @@ These proofs cover the plan itself. What leads to it and from it is only tested:
 - Each first aid post has a clear lane of the required width from its side to a gate. It's proved to follow that a vehicle of that width can get from a gate to the post's side. That the `lane` line and the map show such a lane is only tested.
 - For each flow by itself, as many people as its width can walk out side by side. It's proved to follow that no cross-section of that way out lets fewer people through than the flow.
 - All the crowd areas whose flow targets are `met` can get out at those rates at the same time.
-- While a limit is set, the ways out have room to pass everyone counted within it, at the flow rate, whichever one gate is lost. It's proved to follow that no cross-section needs longer than the limit for the whole areas that are behind it.
+- While a limit is set, the ways out have room to pass everyone counted within it, at the flow rate, whichever one gate is lost, with nobody setting foot in that gate. It's proved to follow that no cross-section needs longer than the limit for the whole areas that are behind it.
 - The same goes for the `clear` time with all gates, and for the `clear-without` time with any one lost.
 
-**A real crowd can be slower than these flows, targets and times.** They assume that people may set out from any cell of their area, so a narrow place that holds up only part of an area can be missed. Walking takes no time, and people can still cross a lost gate's cells to reach another. An area with no head count plays no part in the times or the limit, and one with no flow target takes no room from those that have one.
+**A real crowd can be slower than these flows, targets and times.** They assume that people may set out from any cell of their area, so a narrow place that holds up only part of an area can be missed. Walking takes no time. An area with no head count plays no part in the times or the limit, and one with no flow target takes no room from those that have one.
 
 A plan that's read from disk is checked again for overlaps, edges, exits, lanes and overcrowding, and the server won't start if it fails. One that's over its limit opens unchanged, with its true times, and the log says that it's over. Every change then gets `too-slow`, unless it leaves the plan within its limit or lifts the limit.
 

@@ -83,9 +83,11 @@ test "the check passes a time only if all are taken out, and no cell passes too 
   expect not clears_in(5, none, [("c", 10, detour), ("d", 2, along(3))])
 }
 
-test "the check rejects a stream that ends at the lost gate, crosses a fence or is another area's" {
+test "the check rejects a stream that enters the lost gate, crosses a fence or is another area's" {
+  (over, around) = (along(3) + [(6, 2), (6, 1)], along(3)[..5] + [(5, 2), (6, 2), (6, 1)])
   expect not clears_in(9, "south", [("c", 10, along(1)), ("d", 2, along(3))])
-  expect clears_in(9, "south", [("c", 10, along(1)), ("d", 2, along(3) + [(6, 2), (6, 1)])])
+  expect not clears_in(9, "south", [("c", 10, along(1)), ("d", 2, over)])
+  expect clears_in(9, "south", [("c", 10, along(1)), ("d", 2, around)])
   expect not clears_in(9, none, [("c", 10, along(0)), ("d", 2, along(3))])
   expect not clears_in(9, none, [("c", 10, along(3)), ("d", 2, along(3))])
 }

@@ -4,7 +4,7 @@
 // that jams, the group in the jam needs a slower pace, which is tried next: Dinkelbach's method.
 // Every jam holds all of the slowest groups, so the last one is the slowest with the most areas.
 import ./capacity { Evacuation, Stream }
-import ./grid { Cell, Grid }
+import ./grid { Cell, Grid, unreached }
 import ./layout { Layout }
 import ./things { Name }
 import ./traffic { Area, Traffic }
@@ -12,7 +12,7 @@ import ./traffic { Area, Traffic }
 // The slowest group, in order of name, with its time rounded up.
 pub data Time { seconds: Int, crowds: List<Name> }
 
-// The time to clear without this gate. There's none if it's the only one.
+// The time to clear without this gate. There's none if some counted area then has no way out.
 pub data Loss { gate: Name, time: Time? }
 
 // This many people have to pass through this many metres. It's a fraction, so that it's exact.
@@ -33,8 +33,8 @@ pub fn time_to_clear(layout: Layout) -> Time {
   time_over(layout, none, 0, edit latest) else panic("nobody gets out in no time")
 }
 
-// The gate whose loss gives the most whole seconds, or the first by name of several. Returns none
-// if no loss gives more than `seconds`.
+// The gate whose loss gives no time or else the most whole seconds, or the first by name of
+// several. Returns none if no loss gives more than `seconds`.
 pub fn worst_loss_over(layout: Layout, seconds: Int) -> Loss? {
   claim if result is none { capacity.can_clear_whichever_gate_is_lost(layout, seconds) }
   claim if result?.time is some(time) {
@@ -42,7 +42,9 @@ pub fn worst_loss_over(layout: Layout, seconds: Int) -> Loss? {
   }
 
   gates = layout.all_of(:gate)
-  if gates is [(gate, _)] { return Loss { gate, time: none } }
+  for (gate, _) in gates {
+    if strands_someone(layout.with_gate_shut(gate)) { return Loss { gate, time: none } }
+  }
 
   // The widest gate is often the worst, and showing that another is no worse takes only one try.
   var worst: Loss? = none, longest = seconds, latest = Traffic {}
@@ -66,12 +68,25 @@ pub fn worst_loss_over(layout: Layout, seconds: Int) -> Loss? {
   worst
 }
 
+// Whether some area with a head count has no way to a gate.
+fn strands_someone(layout: Layout) -> Bool {
+  ground = Grid.for_walking(layout)
+  distances = ground.distances_from(gate_cells(layout, ground))
+  layout.things.any((_, thing) => {
+    thing.people is not none and distances[ground.cell(thing.rect.x, thing.rect.y)] == unreached
+  })
+}
+
 // Returns none if the field clears within `seconds`.
 fn time_over(layout: Layout, lost: Name?, seconds: Int, edit latest: Traffic) -> Time? {
   claim capacity.can_clear(layout, lost, result?.seconds else seconds)
   claim if result is some(time) { time.seconds > seconds }
 
-  (slowest, evacuation) = search(layout, lost, seconds, edit latest)
+  (slowest, evacuation) = match lost {
+    some(gate) => search(layout.with_gate_shut(gate), seconds, edit latest)
+    none => search(layout, seconds, edit latest)
+  }
+
   if slowest is some(time) and time.seconds <= seconds {
     panic("a jam takes longer than was tried")
   }
@@ -83,9 +98,9 @@ fn time_over(layout: Layout, lost: Name?, seconds: Int, edit latest: Traffic) ->
   slowest
 }
 
-fn search(layout: Layout, lost: Name?, seconds: Int, edit latest: Traffic) -> (Time?, Evacuation) {
+fn search(layout: Layout, seconds: Int, edit latest: Traffic) -> (Time?, Evacuation) {
   ground = Grid.for_walking(layout)
-  gates = open_gates(layout, ground, lost)
+  gates = gate_cells(layout, ground)
 
   // Everyone has to cross their area's rim, so they may as well begin there.
   counted = layout.all_of(:crowd).filter_map(((name, crowd)) => {
@@ -111,7 +126,6 @@ fn search(layout: Layout, lost: Name?, seconds: Int, edit latest: Traffic) -> (T
   (slowest, Evacuation { shares_per_person: pace.width, streams })
 }
 
-fn open_gates(layout: Layout, ground: Grid, lost: Name?) -> List<Cell> {
-  gates = layout.all_of(:gate).filter(((name, _)) => lost != name)
-  gates.flat_map(((_, gate)) => ground.cells_in(gate.rect))
+fn gate_cells(layout: Layout, ground: Grid) -> List<Cell> {
+  layout.all_of(:gate).flat_map(((_, gate)) => ground.cells_in(gate.rect))
 }

@@ -8,12 +8,15 @@ pub data Stream { crowd: Name, shares: Int, walk: List<Spot> }
 // People are counted in shares, since the fastest way out seldom divides them evenly.
 pub data Evacuation { shares_per_person: Int, streams: List<Stream> }
 
-// A lost gate is only ground, so a walk may cross it but not end there.
+// Nobody walks on a lost gate's cells.
+spec fn is_shut(layout: Layout, lost: Name?, spot: Spot) -> Bool {
+  name = lost else return false
+  gate = layout.things.get(name) else return false
+  gate.rect.covers(spot.0, spot.1)
+}
+
 spec fn leads_out(layout: Layout, lost: Name?, crowd: Name, walk: [Spot]) -> Bool {
-  if not is_walk_out(layout, crowd, walk) { return false }
-  name = lost else return true
-  gate = layout.things.get(name) else return true
-  not gate.rect.covers(walk[walk.size - 1].0, walk[walk.size - 1].1)
+  is_walk_out(layout, crowd, walk) and every spot in walk { not is_shut(layout, lost, spot) }
 }
 
 spec fn shares_from(streams: [Stream], crowd: Name) -> Int {
@@ -68,12 +71,6 @@ pub spec fn are_behind(layout: Layout, lost: Name?, crowds: [Name], spots: [Spot
       }
     }
   }
-}
-
-spec fn is_shut(layout: Layout, lost: Name?, spot: Spot) -> Bool {
-  name = lost else return false
-  gate = layout.things.get(name) else return false
-  gate.rect.covers(spot.0, spot.1)
 }
 
 pub spec fn people_in(layout: Layout, crowds: [Name]) -> Int {
@@ -203,7 +200,7 @@ fn joins_an_open_gate(layout: Layout, lost: Name?, stream: Stream) -> Bool {
   if not joins_the_ends(layout, stream.crowd, stream.walk) { return false }
   name = lost else return true
   gate = layout.things.get(name) else return true
-  not gate.rect.has(stream.walk[stream.walk.size - 1])
+  not stream.walk.any(spot => gate.rect.has(spot))
 }
 
 fn takes_everyone(layout: Layout, plan: Evacuation) -> Bool {

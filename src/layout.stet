@@ -92,6 +92,13 @@ pub fn Layout.all_of(self, kind: Kind) -> List<(Name, Thing)> {
   @things.filter((_, thing) => thing.kind == kind).into_list().sorted_by(((name, _)) => name[..])
 }
 
+// The layout as it would be if this gate were lost, when it counts as a fence.
+pub fn Layout.with_gate_shut(self, gate: Name) -> Layout {
+  var shut = copy self
+  shut.things[gate].kind = :fence
+  shut
+}
+
 pub fn Layout.apply(edit self, change: Change, organizer: Name) fails Refusal {
   claim succeeds == effects.is_possible(change, old self)
   claim if succeeds { effects.did_just(change, organizer, old self, self) }

@@ -20,7 +20,7 @@ pub data Passage { width: Int, pinches: List<Pinch> }
 // How long the slowest group takes, and the way out that holds it up.
 pub data Timing { time: Time, bottleneck: Passage }
 
-// There's no timing without the worst gate if that's the only one.
+// There's no timing without the worst gate if some counted area then has no way out.
 pub data Clearance { all_gates: Timing, worst_gate: Name, without_it: Timing? }
 
 // Returns none if these times are within the limit.
@@ -102,12 +102,7 @@ fn time_worst_loss(layout: Layout) -> (Name, Timing?) {
   }
 
   loss = clearing.worst_loss_over(layout, 0) else panic("nobody gets out in no time")
-  var rest = copy layout
-  rest.apply(:remove(loss.gate), layout.things[loss.gate].placed.organizer) catch _ {
-    panic("the gate is in the layout")
-  }
-
-  (loss.gate, loss.time.map(time => timing_of(rest, time)))
+  (loss.gate, loss.time.map(time => timing_of(layout.with_gate_shut(loss.gate), time)))
 }
 
 fn timing_of(layout: Layout, time: Time) -> Timing {

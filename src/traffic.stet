@@ -18,7 +18,8 @@ pub data Jam { areas: List<Int>, width: Int }
 pub data Traffic { per_cell: Int = 0, streams: List<Stream> = [] }
 
 // Sends as much of the loads as fits, and returns none if that's all of them. It's much faster for
-// beginning with the last traffic, which has to be for the same ground and the same areas' cells.
+// beginning with the last traffic, which has to be for the same areas' cells. Of the cells that
+// were open then, only sinks may have been closed since.
 //
 // Of the groups whose loads are furthest over what their cross-sections carry, a jam has the
 // smallest. If cells carry nothing, that's all the areas, and its width may be overstated.

@@ -142,7 +142,7 @@ test "gates whose losses round to the same seconds tie, and the first by name is
     == ["clear-without north 46 width 10 for main"]
 }
 
-test "people walk over a lost gate's ground, and it isn't named" {
+test "nobody walks over a lost gate, so `never` comes whenever that strands someone who's counted" {
   // The fence leaves only the first gate's cells as a way to the second.
   lines: List<Str> = [
     "field 12 5",
@@ -150,8 +150,37 @@ test "people walk over a lost gate's ground, and it isn't named" {
     "place gate b 9 0 3 1",
     "place fence f 5 1 1 4",
     "place crowd c 0 2 3 3",
-    "people c 33",
+    "place crowd d 9 2 3 3",
+    "people d 33",
   ]
-  expect whole_plan(survey_of(lines))
-    .ends_with("clear-without a 30 width 1 for c\nbottleneck 1 at 5 0 1 1 f:ann\nend\n")
+  expect lines_of(lines, "clear-without") == ["clear-without b 15 width 2 for d"]
+  expect whole_plan(survey_of(lines + ["people c 1"])).ends_with("\nclear-without a never\nend\n")
+}
+
+test "`never` is worse than any time, and the first gate by name wins a tie" {
+  // Each of `y` and `z` is the only way out of a pen, and `a` is the first by name and the widest.
+  lines: List<Str> = [
+    "field 30 9",
+    "place gate a 0 8 30 1",
+    "place gate z 0 0 6 1",
+    "place gate y 27 0 3 1",
+    "place fence west 0 3 3 1",
+    "place fence west-side 3 1 1 3",
+    "place fence east 28 3 2 1",
+    "place fence east-side 28 1 1 2",
+    "place crowd big 8 2 16 5",
+    "place crowd in-z 0 1 1 1",
+    "place crowd in-y 29 1 1 1",
+    "people big 400",
+  ]
+  expect lines_of(lines, "clear-without")[0].starts_with("clear-without a ")
+  expect lines_of(lines + ["people in-z 1"], "clear-without") == ["clear-without z never"]
+  expect lines_of(lines + ["people in-z 1", "people in-y 1"], "clear-without")
+    == ["clear-without y never"]
+}
+
+test "two gates side by side count as two" {
+  halves = arena_with(["move east 39 10 1 5", "place gate next 39 15 1 5", "people main 330"])
+  expect whole_plan(survey_of(halves))
+    .ends_with("east 60 width 5 for main\nbottleneck 5 at 39 15 1 5 east:ann next:ann\nend\n")
 }
