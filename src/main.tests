@@ -1100,6 +1100,52 @@ test "a plan that kept its limit only by crossing the lost gate opens, and can b
   })
 }
 
+// ## Everyone's way out
+
+// Two crowds and two gates of 8 m, with a gap of 16 m between them.
+const shared_gap: List<Str> = [
+  "field 40 30",
+  "place gate e 39 2 1 8",
+  "place gate e2 39 20 1 8",
+  "place fence n 20 0 1 7",
+  "place fence s 20 23 1 7",
+  "place crowd a 2 2 3 3",
+  "place crowd b 2 22 3 3",
+]
+
+test "everyone hears who halved a gap that two crowds share, though neither alone needs more" {
+  with_server(() => {
+    set_up(shared_gap)
+    preview = last_block(["drag place stall bar 20 7 2 8"])
+    expect ask("bo", "place stall bar 20 7 2 8") == "ok 8"
+    for news in [preview, listen("ann")] {
+      expect lines_with(news, "narrowed") == ["narrowed-all from 16 to 8 by bo"]
+    }
+
+    expect lines_with(last_block(["cancel", "move bar 20 7 2 10"]), "narrowed") == [
+      "narrowed a from 8 to 6 by bo",
+      "narrowed b from 8 to 6 by bo",
+      "narrowed e from 8 to 6 by bo",
+      "narrowed e2 from 8 to 6 by bo",
+      "narrowed-all from 8 to 6 by bo",
+    ]
+    expect lines_with(send("ann", "show"), "narrowed") == []
+    expect lines_with(last_block(["remove bar"]), "narrowed") == []
+  })
+}
+
+test "everyone's way out isn't narrowed by a change to a crowd area, or when there's only one" {
+  with_server(() => {
+    set_up(shared_gap)
+    expect lines_with(last_block(["move b 2 22 1 1"]), "narrowed")
+      == ["narrowed b from 8 to 1 by bo"]
+    expect lines_with(last_block(["remove b"]), "narrowed") == []
+    block = last_block(["place stall bar 20 7 2 10"])
+    expect_lines(block, ["narrowed a from 8 to 6 by bo"])
+    expect lines_with(block, "narrowed-all") == []
+  })
+}
+
 // ## Following the news
 
 const team: List<Str> = ["ann", "bo", "cy"]
