@@ -91,7 +91,7 @@ fn View.follow_block(edit self, block: Block) {
       "clear" => @times = if name == "none" { [] } else { [line] }
       "clear-without" | "bottleneck" => @times.push(line)
       "removed" => expect @things.swap_remove(name) is not none
-      else => expect first is "narrowed" | "narrowed-gate"
+      else => expect first is "narrowed" | "narrowed-all" | "narrowed-gate"
     }
   }
 }

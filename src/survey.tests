@@ -200,6 +200,23 @@ fn plain_narrowed_gates(before: Model, after: Model, organizer: Str) -> List<Tex
   lines
 }
 
+// Between all the crowd areas together and all the gates.
+fn plain_width_for_all(plain: Model) -> Int {
+  (crowds, gates) = ends_of_group(plain, crowd_places(plain).keys())
+  most_files(plain, [Origin { spots: crowds, max_files: crowds.size }], gates)
+}
+
+fn crowd_places(plain: Model) -> Map<Text, List<Spot>> {
+  crowds = plain.items.filter((_, item) => item.kind == "crowd")
+  Map.of_pairs(crowds.map((name, item) => (name, item.spots())))
+}
+
+fn plain_narrowed_all(before: Model, after: Model, organizer: Str) -> List<Text> {
+  if after.all("crowd").size < 2 or crowd_places(after) != crowd_places(before) { return [] }
+  (was, now) = (plain_width_for_all(before), plain_width_for_all(after))
+  if now < was { ["narrowed-all from {was} to {now} by {organizer}"] } else { [] }
+}
+
 test "every flow, walk, lane, narrowest point and `narrowed` line is what the model finds" {
   set_time_limit(120s)
   var seen = Map<Text, Int>()
@@ -230,7 +247,8 @@ test "every flow, walk, lane, narrowest point and `narrowed` line is what the mo
       of_flows = told.filter(it => it.starts_with("narrowed "))
       expect (seed, line, of_flows.sorted()) == (seed, line, narrowed.sorted())
       of_gates = plain_narrowed_gates(plain, draft, organizer)
-      expect (seed, line, told) == (seed, line, of_flows + of_gates)
+      of_all = plain_narrowed_all(plain, draft, organizer)
+      expect (seed, line, told) == (seed, line, of_flows + of_all + of_gates)
 
       for word in news.words() { seen.increment(word) }
       (plain, widths, latest) = (draft, new_widths, next)
@@ -243,6 +261,48 @@ test "every flow, walk, lane, narrowest point and `narrowed` line is what the mo
   ] {
     expect (word, min(seen.get(word) else 0, 100)) == (word, 100)
   }
+}
+
+// A change to one of `crowded_plan`'s plans.
+fn drawn_line(edit rng: random.Rng, plan: Layout) -> Text {
+  names = plan.things.keys()
+  (name, corner) = (names[rng.below(names.size)], "{rng.below(14)} {rng.below(10)}")
+  size = "{1 + rng.below(3)} {1 + rng.below(3)}"
+  match rng.below(6) {
+    0 => "remove {name}"
+    1 => "move {name} {corner} {size}"
+    2 => "field {13 + rng.below(3)} {9 + rng.below(3)}"
+    3 => "place crowd new{plan.revision} {corner} {size}"
+    else => "place stall new{plan.revision} {corner} {size}"
+  }
+}
+
+test "whoever narrows everyone's way out is named, however many areas share it" {
+  set_time_limit(120s)
+  var named = Map<Text, Int>(), told_nothing_else = 0
+  for seed in 0..200 {
+    var rng = random.new(u64(seed)), latest = of(crowded_plan(seed))
+    for _ in 0..12 {
+      var plan = copy latest.plan
+      line = drawn_line(edit rng, plan.layout)
+      _ = plan.apply(change_of(line), "bo") catch _ { continue }
+
+      next = of(plan)
+      news = wording.change_news(latest, next) else panic("it's one change")
+      told = news.lines().filter(it => it.starts_with("narrowed-all ")).map(it => copy it)
+      expected = plain_narrowed_all(model_of(latest.layout()), model_of(plan.layout), "bo")
+      expect (seed, line, told) == (seed, line, expected)
+      if not told.is_empty() {
+        named.increment(line.cut(' ').0)
+        if not news.contains("\nnarrowed ") { told_nothing_else += 1 }
+      }
+
+      latest = next
+    }
+  }
+
+  // Each of the commands narrows it, and sometimes no other line says so.
+  expect named.size == 4 and told_nothing_else > 3
 }
 
 test "a flow target is met just when every fullest arrangement gives its area all that it needs" {
