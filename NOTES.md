@@ -19,10 +19,11 @@ None.
 13. A resize is one change. All the gates on the east and south edges are carried along, or none is.
 14. A resize moves nothing but those gates, and changes no thing's size.
 15. No time, and no change accepted under a limit, relies on anyone crossing the lost gate.
+16. With two or more crowd areas, whoever narrows everyone's way out, other than by changing an area, is named to all.
 
 ## Other rules
 - Every gate is an exit, and every crowd area must be able to walk to each one, even if others are open. A gate serves people and, if it's wide enough, vehicles. An opening in an inner fence is just a gap.
-- Someone who missed a change isn't told later who narrowed a gate. `narrowed-gate` is only in the change's block, so a client that's sent the whole plan in its place doesn't get it.
+- Someone who missed a change isn't told later who narrowed a gate or everyone's way out. Those lines are only in the change's block, so a client that's sent the whole plan in its place doesn't get them.
 - First aid lanes needn't survive the loss of a gate, and nor need the way out of an area with no head count.
 - While a saved plan is over its limit, even a change that brings it nearer, or that alters nothing, gets `too-slow`.
 - A group is made of whole areas, and its people may set out from any of their cells. So part of an area is never behind a cross-section by itself.

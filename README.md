@@ -107,7 +107,8 @@ News can come at any time between replies. The first three of these are blocks, 
 | `clear-without GATE SECONDS width METRES for CROWD …` | The same with one gate lost: the one whose loss gives the most whole seconds, or the first by name on a tie. If a loss leaves a counted area with no way to another gate, it's `clear-without GATE never`, which is worse than any time and has no `bottleneck` lines |
 | `bottleneck METRES at RECT NAME:WHO …` | One opening of the cross-section of the group above it, as in `narrowest` |
 | `narrowed NAME from METRES to METRES by WHO` | This change narrowed that crowd's way out, or that exit. A change to a crowd area may lower an exit's flow, but doesn't narrow it |
-| `narrowed-gate GATE from METRES to METRES by WHO` | This change made that gate's opening smaller, whether or not any flow changed. These follow any `narrowed` lines. A gate gets none for being placed or removed |
+| `narrowed-all from METRES to METRES by WHO` | With two or more crowd areas, this change narrowed everyone's way out: the narrowest cross-section between all of them together, counted or not, and all the gates. It follows any `narrowed` lines. Placing, moving, resizing or removing a crowd area gets none |
+| `narrowed-gate GATE from METRES to METRES by WHO` | This change made that gate's opening smaller, whether or not any flow changed. These follow any `narrowed` and `narrowed-all` lines. A gate gets none for being placed or removed |
 
 A flow's figures are for its area alone, but flow targets are judged with everyone leaving at once. People leave in files a metre wide, no two of which share a cell. An area needs its target divided by the flow rate, rounded up, and takes no more files than that. A target is `missed` if the area misses it even alone, though that area still competes for room. It's `met` if every arrangement that gets the most files out gives the area its whole need, and otherwise it's `missed-together`.
 
@@ -145,7 +146,7 @@ These proofs cover the plan itself. What leads to it and from it is only tested:
 A plan that's read from disk is checked again for overlaps, edges, exits, lanes and overcrowding, and the server won't start if it fails. One that's over its limit opens unchanged, with its true times, and the log says that it's over. Every change then gets `too-slow`, unless it leaves the plan within its limit or lifts the limit.
 
 **Only tested:**
-- Against a plain model, over thousands of drawn changes on small fields: that a change is refused as unsafe only when it has to be, that a flow isn't understated, that `met` and `missed-together` go to just the right areas, and each walk, lane, target, narrowest point, `narrowed` line and `narrowed-gate` line.
+- Against a plain model, over thousands of drawn changes on small fields: that a change is refused as unsafe only when it has to be, that a flow isn't understated, that `met` and `missed-together` go to just the right areas, and each walk, lane, target, narrowest point, and `narrowed`, `narrowed-all` or `narrowed-gate` line.
 - Against a model that measures every group: that a time isn't overstated, that it names the right group, width, gate and bottleneck, and that `never` and `too-slow` come only when they have to.
 - Through the whole server, over drawn changes and drags: that a client who follows the news has what `show` sends, that all hear the same changes in the same order and under the right names, even when they act at once, that waiting for a reply delays nobody's news, and that each drop does what its preview said.
 - By examples and simulated faults: the protocol, signing in, which thing a refusal blames, a client that falls behind, that a confirmed change survives a crash or a power failure, and that a resize is saved with all its gates or not at all.

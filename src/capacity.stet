@@ -41,7 +41,7 @@ spec fn are_side_by_side(layout: Layout, name: Name?, files: [List<Spot>]) -> Bo
 }
 
 // This many people can walk out at once, and no two of them need the same cell.
-pub spec fn has_room_for(layout: Layout, name: Name, width: Int) -> Bool {
+pub spec fn has_room_for(layout: Layout, name: Name?, width: Int) -> Bool {
   opaque
 
   any files: [List<Spot>] {
@@ -100,8 +100,8 @@ spec fn crossing(file: [Spot], spots: [Spot]) -> Spot {
 
 // ## The check
 
-// Whether `files` shows that this thing's way out is `width` wide, or wider.
-pub fn confirms(layout: Layout, name: Name, width: Int, files: [List<Spot>]) -> Bool {
+// Whether `files` shows that this way out is `width` wide, or wider.
+pub fn confirms(layout: Layout, name: Name?, width: Int, files: [List<Spot>]) -> Bool {
   claim if result { has_room_for(layout, name, width) }
 
   files.size == width and pass_side_by_side(layout, name, files)

@@ -549,6 +549,7 @@ test "a preview warns that a narrower gate won't do for both crowds, and the dro
         "narrowed a from 10 to 9 by bo",
         "narrowed b from 10 to 9 by bo",
         "narrowed east from 10 to 9 by bo",
+        "narrowed-all from 10 to 9 by bo",
         "narrowed-gate east from 10 to 9 by bo",
       ]
     }
@@ -1122,7 +1123,8 @@ test "everyone hears who halved a gap that two crowds share, though neither alon
       expect lines_with(news, "narrowed") == ["narrowed-all from 16 to 8 by bo"]
     }
 
-    expect lines_with(last_block(["cancel", "move bar 20 7 2 10"]), "narrowed") == [
+    expect ask("bo", "cancel") == "ok"
+    expect lines_with(last_block(["move bar 20 7 2 10"]), "narrowed") == [
       "narrowed a from 8 to 6 by bo",
       "narrowed b from 8 to 6 by bo",
       "narrowed e from 8 to 6 by bo",

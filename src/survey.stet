@@ -41,6 +41,8 @@ pub type Survey {
   pub readonly plan: SafeLayout,
   // from each crowd area to all gates, and from all of them to each gate
   pub readonly passages: Map<Name, Passage>,
+  // from all crowd areas together to all gates, while there are two or more of those areas
+  pub readonly width_for_all: Int? = none,
   // from each crowd area's worst spot to the gate that's nearest to it
   pub readonly walks: Map<Name, Int>,
   pub readonly lanes: Map<Name, Lane>,
@@ -53,6 +55,7 @@ pub type Survey {
     capacity.has_room_for(@plan.layout, name, passage.width)
   }
 
+  claim if @width_for_all is some(width) { capacity.has_room_for(@plan.layout, none, width) }
   claim if @clearance is some(times) { is_enough_time(@plan.layout, times) }
 
 pub fn of(plan: SafeLayout) -> Survey {
@@ -75,13 +78,14 @@ pub fn of(plan: SafeLayout) -> Survey {
     walks[name] = cells.map(cell => Int(distances[cell])).max() else panic("a rectangle has a cell")
   }
 
-  (clearance, passages) = tasks.all(
+  (clearance, width_for_all, passages) = tasks.all(
     () => time_all(layout),
+    () => measure_together(layout, ground, all_gates, all_crowds),
     () => measure_all(layout, ground, crowds + gates, all_gates, all_crowds),
   )
 
   flows_met = judge_together(layout, ground, all_gates)
-  Survey { plan, passages, walks, lanes, flows_met, clearance }
+  Survey { plan, passages, width_for_all, walks, lanes, flows_met, clearance }
 }
 
 fn time_all(layout: Layout) -> Clearance? {
@@ -149,6 +153,23 @@ fn judge_together(layout: Layout, ground: Grid, gates: [Cell]) -> List<Name> {
   })
 
   answers[0]
+}
+
+// The width of everyone's way out. Returns none if there's only one crowd area.
+fn measure_together(layout: Layout, ground: Grid, gates: [Cell], crowds: [Cell]) -> Int? {
+  claim if result is some(width) { capacity.has_room_for(layout, none, width) }
+
+  if layout.all_of(:crowd).size < 2 { return none }
+  widths = cores.map([layout], whole => {
+    section = flow.narrowest(ground, gates, crowds)
+    if not capacity.confirms(whole, none, section.cells.size, section.files) {
+      panic("the search found more room than there is")
+    }
+
+    section.cells.size
+  })
+
+  widths[0]
 }
 
 // This is most of the work. It runs on helper threads, so the server keeps answering.

@@ -132,13 +132,20 @@ pub fn differences(before: Survey, after: Survey, organizer: Name) -> Text {
   times = clearing_lines(after)
   if times != clearing_lines(before) { text.add(times else "clear none\n") }
 
-  // A gate's flow also depends on where the crowds are, but they stand in nobody's way.
+  // A gate's flow and everyone's way out also depend on where the crowds are, but they stand in
+  // nobody's way.
   has_same_crowds = after.layout().all_of(:crowd) == before.layout().all_of(:crowd)
   for name, passage in after.passages {
     if after.layout().things[name].kind is :gate and not has_same_crowds { continue }
     if before.passages.get(name) is some(earlier) and passage.width < earlier.width {
       text.add("narrowed {name} from {earlier.width} to {passage.width} by {organizer}\n")
     }
+  }
+
+  if has_same_crowds
+      and (before.width_for_all, after.width_for_all) is (some(was), some(now))
+      and now < was {
+    text.add("narrowed-all from {was} to {now} by {organizer}\n")
   }
 
   text + narrowed_gate_lines(before.layout(), after.layout(), organizer).join("")
