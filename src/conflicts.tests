@@ -25,6 +25,20 @@ test "the culprit is the newest thing that matters, however far away it is" {
   expect culprit(lines, "place stall clash 50 5 1 1") == "nothing"
 }
 
+test "a thing that's put back where it was doesn't become one of the 16 that were moved last" {
+  start: List<Str> = [
+    "place gate east 99 10 1 6",
+    "place crowd main 5 5 5 5",
+    "place stall older 0 59 1 1",
+    "place fence wall 50 1 1 59",
+  ]
+  stalls = List.filled_by(16, i => "place stall s{i} {2 * i} 30 1 1")
+  (fifteen, closing) = (start + stalls[..15].map(it => it[..]), "place stall north 50 0 1 1")
+  expect culprit(fifteen + ["move older 0 59"], closing) == "wall"
+  expect culprit(fifteen + ["move older 1 59"], closing) == "nothing"
+  expect culprit(fifteen + [stalls[15], "move wall 50 1"], closing) == "nothing"
+}
+
 test "a post isn't blamed for its own lane, but a crowd that's in the lane is" {
   lines: List<Str> = [
     "place gate east 99 10 1 6",

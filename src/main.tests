@@ -1148,6 +1148,21 @@ test "everyone's way out isn't narrowed by a change to a crowd area, or when the
   })
 }
 
+// ## Putting a thing back
+
+test "putting a thing back where it was takes no blame for it, but resizing it does" {
+  with_server(() => {
+    set_up(one_gate + ["place fence w 20 2 1 18"])
+    _ = last_block(["drag move w 21 2", "drag move w 20 2"])
+    expect ask("bo", "drop") == "ok 5"
+    expect listen("ann") == "change 5 bo\nend\noutline-gone 1\n"
+    expect send("bo", each("move w 20 2", "move w 20 2 1 18")) == "change 6 bo\nend\nok 6"
+    expect_lines(send("ann", "show"), ["narrowest a 2 at 20 0 1 2 w:ann"])
+    expect_refused("place stall x 20 0 1 2", "cuts-off e a with w:ann")
+    expect_lines(last_block(["move w 20 2 1 17"]), ["thing fence w 20 2 1 17 bo"])
+  })
+}
+
 // ## Following the news
 
 const team: List<Str> = ["ann", "bo", "cy"]
