@@ -161,6 +161,27 @@ pub proof fn nobody_is_held_past_the_limit(
   }
 }
 
+// ## Blame
+
+// Whatever the change, a thing takes its organizer's name and revision just when it gets a
+// different place or size.
+pub proof fn a_thing_bears_the_name_of_its_last_mover(
+  before: Layout,
+  after: Layout,
+  change: Change,
+  organizer: Name,
+  name: Name,
+) {
+  require effects.did_just(change, organizer, before, after)
+  claim if after.things.get(name) is some(now) {
+    if before.things.get(name) is some(was) and was.rect == now.rect {
+      now.placed == was.placed
+    } else {
+      now.placed.organizer == organizer and now.placed.revision == after.revision
+    }
+  }
+}
+
 // ## Resizing the field
 
 // No resize adds, loses or reshapes a thing, or moves one that isn't a gate reaching the east or

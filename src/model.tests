@@ -234,14 +234,19 @@ pub fn Model.change(edit self, edit rng: random.Rng, organizer: Str) -> Text {
       "remove {name}"
     }
     1 | 2 => {
-      @items[name] = Item { ..@items[name], x, y, organizer }
+      @put(name, Item { ..@items[name], x, y }, organizer)
       "move {name} {x} {y}"
     }
     else => {
-      @items[name] = Item { ..@items[name], x, y, width, height, organizer }
+      @put(name, Item { ..@items[name], x, y, width, height }, organizer)
       "move {name} {x} {y} {width} {height}"
     }
   }
+}
+
+// An item bears the name of whoever last put it on different spots.
+fn Model.put(edit self, name: Text, item: Item, organizer: Str) {
+  if item.spots() != @items[name].spots() { @items[name] = Item { ..item, organizer } }
 }
 
 fn Model.change_setting(edit self, edit rng: random.Rng, organizer: Str) -> Text {
@@ -276,7 +281,7 @@ fn Model.resize(edit self, width: Int, height: Int, organizer: Str) {
     spots = gate.spots()
     if spots.all(it => it.0 == @width - 1) { gate.x = width - 1 }
     if spots.all(it => it.1 == @height - 1) { gate.y = height - 1 }
-    if gate.spots() != spots { @items[name] = Item { ..gate, organizer } }
+    @put(name, gate, organizer)
   }
 
   @width = width
