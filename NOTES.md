@@ -20,6 +20,7 @@ None.
 14. A resize moves nothing but those gates, and changes no thing's size.
 15. No time, and no change accepted under a limit, relies on anyone crossing the lost gate.
 16. With two or more crowd areas, whoever narrows everyone's way out, other than by changing an area, is named to all.
+17. A thing bears the name of whoever last gave it a different place or size.
 
 ## Other rules
 - Every gate is an exit, and every crowd area must be able to walk to each one, even if others are open. A gate serves people and, if it's wide enough, vehicles. An opening in an inner fence is just a gap.
@@ -32,7 +33,7 @@ None.
 - A missed target warns, and never stops a change. That goes for `missed-together` too.
 - A crowd area with no flow target takes no room from the others, and people may walk through any crowd area.
 - No lane crosses a crowd area, and nothing stands in one.
-- A refusal looks for the thing after `with` among the 16 obstacles that were placed or moved last, and names the newest that matters. An older one goes unnamed. Only exits and lanes count there, so a thing is named even if the change would still be `overcrowded` or `too-slow` without it.
+- A refusal looks for the thing after `with` among the 16 obstacles that were placed or moved last, and names the newest that matters. An older one goes unnamed, and putting a thing back where it was doesn't make it newer. Only exits and lanes count there, so a thing is named even if the change would still be `overcrowded` or `too-slow` without it.
 - People walk from cell to cell, never diagonally. So a slanting walk is overstated and a slanting gap counts as its longer side, both of which err on the safe side.
 - A flow is the narrowest cross-section's width times the flow rate. Of several that are equally narrow, the one nearest the gates is shown.
 - Another gate's cells count as ground that people can walk on, so two gates that touch each keep an opening there. `narrowed-gate` lines come in order of the gates' names.

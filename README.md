@@ -56,7 +56,7 @@ A cell is one metre square. A RECT is `X Y WIDTH HEIGHT`, from the north-west co
 |-|-|
 | `hello TOKEN` | Signs in, and gets the plan. It has to come first |
 | `place KIND NAME RECT` | Adds a `stall`, `fence`, `stage`, `aid` (a first aid post), `crowd` (a crowd area) or `gate`. A gate is one cell deep, along the field's edge |
-| `move NAME X Y [WIDTH HEIGHT]`, `remove NAME` | Moves, resizes or removes a thing |
+| `move NAME X Y [WIDTH HEIGHT]`, `remove NAME` | Moves, resizes or removes a thing. A move or drop that leaves its place and size as they are gets the next revision, with an empty block, and the thing keeps the name that it bore |
 | `drag place …`, `drag move …` | Begins this connection's drag, or moves it on |
 | `drop`, `cancel` | Ends the drag, with or without making its change |
 | `target CROWD flow N`, `target CROWD walk N` | Sets the least people a minute, or the most metres. `none` clears it |
@@ -97,7 +97,7 @@ News can come at any time between replies. The first three of these are blocks, 
 | Line in a block | Meaning |
 |-|-|
 | `field …`, `lane-width …`, `flow-rate …`, `clear-limit …` | The settings. The last is there only while a limit is set, or as `clear-limit none` in the change that lifts it |
-| `thing KIND NAME RECT WHO`, `removed NAME` | A thing, and who put it there. Its lines of the next five kinds follow, and replace all that it had |
+| `thing KIND NAME RECT WHO`, `removed NAME` | A thing, and who last gave it a different place or size. Its lines of the next five kinds follow, and replace all that it had |
 | `people CROWD N` | Its head count |
 | `flow NAME PEOPLE width METRES` | People a minute, from a crowd area to all gates, or from all crowd areas to a gate. `target N` may follow, with `met`, `missed` or `missed-together` |
 | `walk CROWD METRES` | The longest walk to a nearest gate. `target N` may follow, with `met` or `missed` |
@@ -125,6 +125,7 @@ A lost gate counts as a fence would, so nobody walks on its cells, and `bottlene
 - No two placed things share a cell, all are on the field, and every gate lies along one of its sides.
 - No change is saved that leaves an area with more than 5 people a cell.
 - An accepted change does what was asked, under its organizer's name, and leaves every other thing and setting alone, apart from the gates that a resize carries. A refused change leaves the plan as it was.
+- A thing bears the name of whoever placed it, or last gave it a different place or size.
 - A drop never moves a newer thing that has taken the name of the one that was picked up.
 - An accepted resize carries every gate that lies along the east or south edge, in one revision. It moves nothing else, changes no thing's size, and puts its organizer's name on just the gates that moved. Everything fits a field that's at least as wide and as high as before.
 - A change is checked first for fit, and then for safety. It passes the first check exactly when its names suit the plan, everything fits, and there aren't too many of a kind.

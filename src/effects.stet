@@ -54,12 +54,12 @@ spec fn has_asked_thing(change: Change, organizer: Name, before: Layout, after: 
         extent?.width else was.rect.width,
         extent?.height else was.rect.height,
       )
-      and is_signed(now, organizer, after)
+      and is_signed_if_moved(was, now, organizer, after)
     :drop(name, added, rect) => before.things.get(name) is some(was)
       and was.added == added
       and after.things.get(name) is some(now)
       and is_moved(was, now, rect.x, rect.y, rect.width, rect.height)
-      and is_signed(now, organizer, after)
+      and is_signed_if_moved(was, now, organizer, after)
     :remove(name) => before.things.has(name) and not after.things.has(name)
     :set_min_flow(name, min_flow) => before.things.get(name) is some(was)
       and was.kind is :crowd
@@ -125,6 +125,10 @@ spec fn is_moved(was: Thing, now: Thing, x: Int, y: Int, width: Int, height: Int
 
 spec fn is_signed(thing: Thing, organizer: Name, after: Layout) -> Bool {
   thing.placed.organizer == organizer and thing.placed.revision == after.revision
+}
+
+spec fn is_signed_if_moved(was: Thing, now: Thing, organizer: Name, after: Layout) -> Bool {
+  if now.rect == was.rect { now.placed == was.placed } else { is_signed(now, organizer, after) }
 }
 
 // The change suits the layout as it is, and everything would fit. It may still be unsafe.

@@ -109,10 +109,9 @@ pub fn Layout.apply(edit self, change: Change, organizer: Name) fails Refusal {
       @place(name, Thing { kind, rect, placed: stamp, added: stamp.revision })
     :put(:move(name, x, y, new_extent)) => {
       thing = @thing(name)
-      @put(name, Thing { ..thing, rect: thing.rect.moved(x, y, new_extent), placed: stamp })
+      @put(name, thing.put_at(thing.rect.moved(x, y, new_extent), stamp))
     }
-    :drop(name, added, rect) =>
-      @put(name, Thing { ..@same_thing(name, added), rect, placed: stamp })
+    :drop(name, added, rect) => @put(name, @same_thing(name, added).put_at(rect, stamp))
     :remove(name) => if @things.swap_remove(name) is none { fail Refusal.missing(name) }
     :set_min_flow(name, min_flow) => @put(name, Thing { ..@crowd(name), min_flow })
     :set_max_walk(name, max_walk) => @put(name, Thing { ..@crowd(name), max_walk })
@@ -198,8 +197,7 @@ fn with_gates_carried(
     }
 
     if thing.kind is not :gate { continue }
-    rect = thing.rect.carried(from, to)
-    if rect != thing.rect { carried[name] = Thing { ..thing, rect, placed: stamp } }
+    carried[name] = thing.put_at(thing.rect.carried(from, to), stamp)
   }
 
   carried

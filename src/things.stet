@@ -35,3 +35,8 @@ pub data Thing {
   added: Int = 0,
   people: HeadCount? = none,  // for a crowd area
 }
+
+// A thing that's put back just as it was keeps its stamp.
+pub fn Thing.put_at(self, rect: Rect, stamp: Stamp) -> Thing {
+  Thing { ..self, rect, placed: if rect == @rect { @placed } else { stamp } }
+}
