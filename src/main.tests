@@ -451,6 +451,29 @@ test "a drag goes on if someone else only moves its thing" {
   })
 }
 
+test "a new thing's outline can be moved on, and keeps its size unless one is given" {
+  with_server(() => {
+    lay_out(["field 40 20"])
+    _ = last_block(["drag place stall beer 10 0 2 2"])
+    expect_lines(send("bo", "drag move beer 20 0"), ["outline 1 bo stall beer 20 0 2 2", "ok 1"])
+    _ = last_block(["drag move beer 20 0 3 3", "drag move beer 25 0"])
+    expect_lines(send("bo", "drop"), ["thing stall beer 25 0 3 3 bo", "ok 2"])
+  })
+}
+
+test "a new thing's drag never picks up someone else's that has taken its name" {
+  with_server(() => {
+    lay_out(["field 40 20", "drag place stall tea 10 0 2 2"])
+    _ = last_block(["place fence tea 0 10 5 1"])
+    _ = listen("bo")
+    expect ask("ann", "drag move tea 20 0") == "ok 1"
+    expect listen("bo")
+      == "outline 1 ann stall tea 20 0 2 2\npreview 1 2 tea 20 0 2 2\nrefused ann exists tea\nend\n"
+    expect ask("ann", "drop") == "error exists tea"
+    expect lines_with(send("ann", "show"), "thing ") == ["thing fence tea 0 10 5 1 bo"]
+  })
+}
+
 // ## Crowds that leave together
 
 // Two crowds share a gate of 10 m.
