@@ -17,6 +17,20 @@ pub fn outline_of(
   organizer: Name,
   current: Layout,
 ) -> Outline fails Refusal {
+  // Moving an outline on never swaps what's held for another thing, whatever has become of the
+  // plan. A new thing isn't on the field, so it can't go missing or be resized by anyone else.
+  claim if previous is some(held) and placement is :move(name, x, y, extent) and name == held.name {
+    (if succeeds { result.name == name and result.added == held.added })
+      and if held.added is none {
+        succeeds
+          and result.kind == held.kind
+          and result.rect.x == x
+          and result.rect.y == y
+          and result.rect.width == (extent?.width else held.rect.width)
+          and result.rect.height == (extent?.height else held.rect.height)
+      }
+  }
+
   match placement {
     :place(name, kind, rect) => Outline { organizer, name, kind, rect, added: none }
     :move(name, x, y, new_extent) => {
