@@ -43,7 +43,7 @@ None.
 - An outline reserves no ground and locks nothing. A drop puts the thing where its outline is, at that size, and ends the drag even if it's refused.
 - A drag belongs to the thing that it picked up. Once that's removed, the drag's preview, its further moves and its drop all get `missing`, even if a newer thing has the same name.
 - A drag that moves faster than the field can be measured gets previews for only some of its positions, but always for the one where it rests.
-- A `drag move` with no size takes the size of the thing on the field, even if the drag had resized its outline.
+- A `drag move` of a thing that's on the field takes that thing's size unless one is given, even if the drag had resized its outline.
 - The map draws things over narrowest points, so one that's in a gate or a crowd area has no `!`.
 - A resize is judged with all its gates in their new places, so one may land where another was. If one would land on something, the resize gets `overlaps` with that thing's name, as a `move` would. `outside` comes first.
 - Only where a gate is now decides whether it's carried. So a one-cell gate in the north-east corner goes with the east edge, as does every gate of a field that's one cell wide.

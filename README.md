@@ -57,7 +57,7 @@ A cell is one metre square. A RECT is `X Y WIDTH HEIGHT`, from the north-west co
 | `hello TOKEN` | Signs in, and gets the plan. It has to come first |
 | `place KIND NAME RECT` | Adds a `stall`, `fence`, `stage`, `aid` (a first aid post), `crowd` (a crowd area) or `gate`. A gate is one cell deep, along the field's edge |
 | `move NAME X Y [WIDTH HEIGHT]`, `remove NAME` | Moves, resizes or removes a thing. A move or drop that leaves its place and size as they are gets the next revision, with an empty block, and the thing keeps the name that it bore |
-| `drag place …`, `drag move …` | Begins this connection's drag, or moves it on |
+| `drag place …`, `drag move …` | Begins this connection's drag, or moves it on. While it's of a new thing, `drag move` with that name moves the outline, which keeps its kind, and its size unless one is given. If the name has been taken, its preview and its drop get `exists` |
 | `drop`, `cancel` | Ends the drag, with or without making its change |
 | `target CROWD flow N`, `target CROWD walk N` | Sets the least people a minute, or the most metres. `none` clears it |
 | `people CROWD N` | Sets an area's head count, at most 1,000,000 and at most 5 a cell. It stays when the area moves, and `none` clears it |
@@ -126,7 +126,7 @@ A lost gate counts as a fence would, so nobody walks on its cells, and `bottlene
 - No change is saved that leaves an area with more than 5 people a cell.
 - An accepted change does what was asked, under its organizer's name, and leaves every other thing and setting alone, apart from the gates that a resize carries. A refused change leaves the plan as it was.
 - A thing bears the name of whoever placed it, or last gave it a different place or size.
-- A drop never moves a newer thing that has taken the name of the one that was picked up.
+- A drop never moves a newer thing that has taken the name of the one that was picked up. Moving an outline on under the same name never swaps it for another thing, and a new thing's outline can always be moved on.
 - An accepted resize carries every gate that lies along the east or south edge, in one revision. It moves nothing else, changes no thing's size, and puts its organizer's name on just the gates that moved. Everything fits a field that's at least as wide and as high as before.
 - A change is checked first for fit, and then for safety. It passes the first check exactly when its names suit the plan, everything fits, and there aren't too many of a kind.
 - Each save that alters the plan is its next revision. The store also checks that as it writes.

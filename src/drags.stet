@@ -34,7 +34,8 @@ pub fn outline_of(
   match placement {
     :place(name, kind, rect) => Outline { organizer, name, kind, rect, added: none }
     :move(name, x, y, new_extent) => {
-      thing = if previous is some(held) and held.name == name and held.added is some(added) {
+      thing = if previous is some(held) and held.name == name {
+        added = held.added else return Outline { ..held, rect: held.rect.moved(x, y, new_extent) }
         current.same_thing(name, added)
       } else {
         current.thing(name)
