@@ -87,7 +87,9 @@ class Client:
 def timed(label, work):
     began = time.monotonic()
     work()
-    print(f"{label}: {time.monotonic() - began:.2f} s", flush=True)
+    took = time.monotonic() - began
+    print(f"{label}: {took:.2f} s", flush=True)
+    return took
 
 
 def check_many_organizers():
@@ -242,18 +244,23 @@ def check_largest_plan():
     return client.plan, client.times
 
 
-server = start_server()
-try:
-    timed("many organizers", check_many_organizers)
-    timed("a client that never reads", check_client_that_never_reads)
-    check_licensed_field()
-    plan = check_largest_plan()
-    server.kill()
-    server.wait()
+def main():
     server = start_server()
-    newcomer = Client(NAMES[1])
-    assert (newcomer.plan, newcomer.times) == plan, "the plan changed across a kill"
-    server.terminate()
-    assert server.wait(timeout=20) == 0, "the server didn't stop cleanly"
-finally:
-    server.kill()
+    try:
+        timed("many organizers", check_many_organizers)
+        timed("a client that never reads", check_client_that_never_reads)
+        check_licensed_field()
+        plan = check_largest_plan()
+        server.kill()
+        server.wait()
+        server = start_server()
+        newcomer = Client(NAMES[1])
+        assert (newcomer.plan, newcomer.times) == plan, "the plan changed across a kill"
+        server.terminate()
+        assert server.wait(timeout=20) == 0, "the server didn't stop cleanly"
+    finally:
+        server.kill()
+
+
+if __name__ == "__main__":
+    main()
