@@ -3,15 +3,17 @@
 # gate leaves this out. Run `stet build` first, on four cores.
 import os
 import pathlib
+import random
 import sys
 import tempfile
+import time
 
 TOP = pathlib.Path(__file__).resolve().parent.parent
 os.environ["PROGRAM"] = str(TOP / "tmp/main")
 os.environ.setdefault("PORT", "7391")
 sys.dont_write_bytecode = True
 sys.path.insert(0, str(TOP / "test"))
-from largest import NAMES, Client, start_server, timed
+from largest import NAMES, Client, start_server, time_settings, timed
 
 
 def place_fences(client, count):
@@ -26,7 +28,7 @@ def place_crowds(client, counts):
         client.do(f"people c{i} {people}")
 
 
-def check_winding_plan(client):
+def lay_out_winding_plan(client):
     """Everyone has to wind past six long fences."""
     for i in range(32):
         client.do(f"place gate g{i} 499 {15 * i} 1 12")
@@ -38,15 +40,61 @@ def check_winding_plan(client):
         assert timed(command, lambda: client.do(command)) < 2, f"{command} held everyone up"
 
 
-for check in [check_winding_plan]:
-    print(f"## {check.__doc__}", flush=True)
+def lay_out_uneven_plan(client):
+    """The winding plan, with uneven head counts."""
+    rng = random.Random(1)
+    for i in range(32):
+        client.do(f"place gate g{i} 499 {15 * i} 1 12")
+    place_fences(client, 6)
+    place_crowds(client, [rng.randrange(500, 5001) for _ in range(32)])
+
+
+def lay_out_scattered_plan(client, fences=0):
+    """Nearly 300 scattered stalls, and gates of 4 to 27 m on the east and south."""
+    rng = random.Random(1)
+    for i in range(32):
+        along, width = 21 + 30 * (i // 2), rng.randrange(4, 28)
+        client.do(f"place gate g{i} " + [f"499 {along} 1 {width}", f"{along} 499 {width} 1"][i % 2])
+    place_fences(client, fences)
+    while len(client.plan) < 32 + fences + 290:
+        rect = f"{rng.randrange(100, 485)} {rng.randrange(2, 485)} {rng.randrange(2, 13)} {rng.randrange(2, 13)}"
+        client.ask(f"place stall s{len(client.plan)} {rect}")
+    place_crowds(client, [rng.randrange(500, 5001) for _ in range(32)])
+
+
+def lay_out_fenced_plan(client):
+    """The scattered plan, with three long fences."""
+    lay_out_scattered_plan(client, 3)
+
+
+def check_changes(client):
+    """Settings are answered within 2 s, even while someone's preview is being worked out."""
+    timed("a stall", lambda: client.do("place stall extra 2 2 1 1"))
+    assert max(time_settings(client, "c0")) < 2, "a setting held everyone up"
+    timed("a stall, under the tightest limit", lambda: client.do("remove extra"))
+    other = Client(NAMES[1])
+    other.do("drag place stall extra 2 2 1 1")
+    assert max(time_settings(client, "c1")) < 2, "a setting waited for a preview"
+    other.do("cancel")
+
+
+for lay_out in [lay_out_winding_plan, lay_out_uneven_plan, lay_out_scattered_plan, lay_out_fenced_plan]:
+    print(f"## {lay_out.__doc__}", flush=True)
     with tempfile.TemporaryDirectory() as folder:
         os.chdir(folder)
         server = start_server()
         try:
             client = Client(NAMES[0])
             client.do("field 500 500")
-            check(client)
+            lay_out(client)
+            check_changes(client)
+            server.kill()
+            server.wait()
+            began = time.monotonic()
+            server = start_server()
+            print(f"starting: {time.monotonic() - began:.2f} s", flush=True)
+            afresh = Client(NAMES[1])
+            assert (afresh.plan, afresh.times) == (client.plan, client.times), "the lines were stale"
         finally:
             server.kill()
             server.wait()

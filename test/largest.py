@@ -4,6 +4,7 @@
 import os
 import random
 import socket
+import statistics
 import subprocess
 import sys
 import threading
@@ -171,6 +172,19 @@ def check_resizing(client):
     assert places() == before
 
 
+def time_settings(client, crowd):
+    """How long each kind of target, lane width and limit takes, with no limit and the tightest."""
+    _, seconds = client.worst_loss()
+    targets = [f"target {crowd} {words}" for words in ["walk none", "flow none", "walk 100", "flow 500"]]
+    waits = []
+    for command in ["clear-limit none", *targets, "lane-width 2", f"clear-limit {seconds}", *targets, "lane-width 3"]:
+        began = time.monotonic()
+        client.do(command)
+        waits.append(time.monotonic() - began)
+    print(f"the slowest setting: {max(waits):.2f} s", flush=True)
+    return waits
+
+
 def check_licensed_field():
     """A 300 by 200 m field with 200 stalls, 8 counted areas and 8 gates."""
     client, rng = Client(NAMES[0]), random.Random(1)
@@ -241,6 +255,10 @@ def check_largest_plan():
         timed("a head count", lambda: client.do(f"people crowd{i} {rng.randrange(1000, 2081)}"))
     check_licence(client, "crowd0")
     check_resizing(client)
+
+    # The restart that follows shows that they leave the same lines as measuring afresh does.
+    measuring = timed("a move", lambda: client.do("move stall0 20 2"))
+    assert statistics.median(time_settings(client, "crowd0")) < measuring / 3, "settings hold everyone up"
     return client.plan, client.times
 
 
