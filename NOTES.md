@@ -30,6 +30,7 @@ None.
 - A group is made of whole areas, and its people may set out from any of their cells. So part of an area is never behind a cross-section by itself.
 - A crowd area with no head count is in no group, and takes no room from those that are.
 - Setting a head count, like setting a target, doesn't change whose name the area bears.
+- A `target`, `lane-width` or `clear-limit` alters no width and no time to clear, so it doesn't wait for those to be measured again. It gets the same lines as if they were.
 - A missed target warns, and never stops a change. That goes for `missed-together` too.
 - A crowd area with no flow target takes no room from the others, and people may walk through any crowd area.
 - No lane crosses a crowd area, and nothing stands in one.

@@ -134,7 +134,7 @@ A lost gate counts as a fence would, so nobody walks on its cells, and `bottlene
 
 These proofs cover the plan itself. What leads to it and from it is only tested: reading a request, knowing who sent it, remembering what a drag picked up, choosing which error to name, and writing and sending every line, including its figures.
 
-**Checked on every change:** a search finds each of these, and a small check goes over what it found. It's proved that the check passes only what's true, and that no saved change, measured flow or time can skip it, in a plan or a preview. A failed check is a panic, and that the searches always pass is only tested.
+**Checked on every change:** a search finds each of these, and a small check goes over what it found. It's proved that the check passes only what's true, and that no saved change, measured flow or time can skip it, in a plan or a preview. A change that leaves the field, the flow rate, the head counts and every thing's place and size as they are keeps the widths and times that were checked before, and it's proved that those still hold. A failed check is a panic, and that the searches always pass is only tested.
 - Every crowd area can walk to every gate. It's proved to follow that no enclosure, of any shape, has part of a crowd area on one side and part of a gate on the other.
 - Each first aid post has a clear lane of the required width from its side to a gate. It's proved to follow that a vehicle of that width can get from a gate to the post's side. That the `lane` line and the map show such a lane is only tested.
 - For each flow by itself, as many people as its width can walk out side by side. It's proved to follow that no cross-section of that way out lets fewer people through than the flow.
@@ -148,6 +148,7 @@ A plan that's read from disk is checked again for overlaps, edges, exits, lanes 
 
 **Only tested:**
 - Against a plain model, over thousands of drawn changes on small fields: that a change is refused as unsafe only when it has to be, that a flow isn't understated, that `met` and `missed-together` go to just the right areas, and each walk, lane, target, narrowest point, and `narrowed`, `narrowed-all` or `narrowed-gate` line.
+- Over the same changes, that widths and times that are kept give the same lines as measuring afresh.
 - Against a model that measures every group: that a time isn't overstated, that it names the right group, width, gate and bottleneck, and that `never` and `too-slow` come only when they have to.
 - Through the whole server, over drawn changes and drags: that a client who follows the news has what `show` sends, that all hear the same changes in the same order and under the right names, even when they act at once, that waiting for a reply delays nobody's news, and that each drop does what its preview said.
 - By examples and simulated faults: the protocol, signing in, which thing a refusal blames, a client that falls behind, that a confirmed change survives a crash or a power failure, and that a resize is saved with all its gates or not at all.
@@ -159,5 +160,5 @@ Head counts cost more. With 200 stalls, 8 counted areas and 8 gates on that 300 
 ## The code
 - layout.stet keeps things apart, and safety.stet has the rules for exits, lanes, overcrowding and the limit. Its routes come from routes.stet. effects.stet says what each change has to do, and harms.stet what must never happen. Only proofs use those two.
 - survey.stet measures a plan, with flow.stet and pinches.stet, and capacity.stet checks each flow and the targets that are met. gates.stet measures a gate's opening.
-- clearing.stet finds the times to clear, with traffic.stet, and evacuation.stet checks each one.
+- clearing.stet finds the times to clear, with traffic.stet, and evacuation.stet checks each one. sameness.stet says when the widths and times that were found still hold after a change.
 - changes.stet and previews.stet put news in room.stet's feed, and sessions.stet and talk.stet serve one connection. protocol.stet reads lines, and wording.stet writes them.

@@ -3,7 +3,7 @@
 //
 // A crowd area's way out leads to any gate, and a gate's comes from any crowd area. The way out
 // that has no name is everyone's, from any crowd area to any gate.
-part evacuation
+part evacuation, sameness
 
 import ./geometry { Spot, max_side }
 import ./layout { Layout }

@@ -10,7 +10,6 @@ import ./layout { Change, Layout }
 import ./refusal { Refusal }
 import ./room { Shared }
 import ./state { database }
-import ./survey
 import ./things { Name }
 import ./wording
 
@@ -38,7 +37,8 @@ pub fn make(change: Change, organizer: Name) -> Outcome {
 fn save(change: Change, organizer: Name) -> Outcome {
   // Checking a limit can take seconds, and nothing else runs during a change to the store.
   current = database.state().plan
-  rehearsal = cores.compute(() => current.rehearse(change, organizer)) catch refusal {
+  latest = shared_state.read(Shared, hall => hall.survey)
+  rehearsal = cores.compute(() => current.rehearse(change, organizer, latest)) catch refusal {
     return :refused(report_refusal(current.layout, change, organizer, refusal))
   }
 
@@ -95,7 +95,7 @@ pub fn announce_all() {
     saved = database.state()
     if saved.plan.layout.revision == revision { continue }
 
-    after = Frozen.of(survey.of(saved.plan))
+    after = Frozen.of(before.next(saved.plan))
     news = wording.change_news(before, after)
     shared_state.change(Shared, (hall, tx) => hall.show_survey(edit tx, after, news))
   }

@@ -9,6 +9,7 @@ import ./geometry { Coordinate, Field, Rect, Spot, max_side }
 import ./layout { Change, Layout }
 import ./refusal { Refusal }
 import ./routes { Lane }
+import ./survey { Clearance, Survey }
 import ./things { Name, Thing }
 
 pub type SafeLayout { pub readonly layout: Layout }
@@ -26,11 +27,12 @@ pub fn SafeLayout.new() -> SafeLayout {
 pub type Rehearsal { layout: Layout }
   claim is_safe(@layout)
 
-// Judges a change without making it.
-pub fn SafeLayout.rehearse(self, change: Change, organizer: Name) -> Rehearsal fails Refusal {
+// Judges a change without making it. It uses the times in `latest` if they still hold.
+pub fn SafeLayout.rehearse(self, change: Change, organizer: Name, latest: Survey) -> Rehearsal
+    fails Refusal {
   var draft = copy @layout
   draft.apply(change, organizer)
-  check_layout(draft)
+  check_layout(draft, latest.clearance_of(draft))
   Rehearsal { layout: draft }
 }
 
@@ -182,8 +184,9 @@ pub fn has_routes(layout: Layout) -> Bool {
 }
 
 // Fails if the layout cuts off an exit, blocks a lane, overcrowds an area or is too slow to clear,
-// in that order.
-pub fn check_layout(layout: Layout) fails Refusal {
+// in that order. `known` is its times to clear, if they've been found already.
+pub fn check_layout(layout: Layout, known: Clearance? = none) fails Refusal {
+  proved require if known is some(clearance) { survey.is_enough_time(layout, clearance) }
   claim if succeeds { is_safe(layout) }
 
   // Checking a winding route costs far more than finding it, and explaining one refusal tries many
@@ -193,7 +196,7 @@ pub fn check_layout(layout: Layout) fails Refusal {
   tour = routes.find_tour(layout)
   lanes = routes.find_lanes(layout)
   check_crowding(layout)
-  check_limit(layout)
+  check_limit(layout, known)
   check_exits(layout, tour)
   check_lanes(layout, lanes)
 }
@@ -220,11 +223,15 @@ fn check_crowding(layout: Layout) fails Refusal {
   }
 }
 
-fn check_limit(layout: Layout) fails Refusal {
+fn check_limit(layout: Layout, known: Clearance?) fails Refusal {
+  proved require if known is some(clearance) { survey.is_enough_time(layout, clearance) }
   claim if succeeds { keeps_the_limit(layout) }
 
   limit = layout.clear_limit else return
-  if clearing.has_head_counts(layout) and clearing.worst_loss_over(layout, limit) is some(loss) {
+  if known is some(clearance) {
+    if clearance.refusal_under(limit) is some(refusal) { fail refusal }
+  } else if clearing.has_head_counts(layout)
+      and clearing.worst_loss_over(layout, limit) is some(loss) {
     fail Refusal.too_slow(loss.gate, loss.time?.seconds)
   }
 }

@@ -96,7 +96,16 @@ test "the check rejects a lane that's narrow, blocked, kinked or short" {
 test "a rehearsal doesn't let a change in after the plan has moved on" {
   var plan = plan_of(two_gaps.map(line => line[..]))
   (north, south) = (change_of("place stall n 10 0 1 1"), change_of("place stall s 10 9 1 1"))
-  (anns, bos) = (plan.rehearse(north, "ann"), plan.rehearse(south, "bo"))
+  latest = survey.of(plan)
+  (anns, bos) = (plan.rehearse(north, "ann", latest), plan.rehearse(south, "bo", latest))
   expect plan.apply(north, "ann", anns) == 6
   expect plan.apply(south, "bo", bos) fails Refusal.cuts_off("east", "main")
+}
+
+test "a rehearsal doesn't go by the times of a survey that's out of date" {
+  var plan = plan_of(two_gaps.map(line => line[..]) + ["people main 66"])
+  stale = survey.of(plan)
+  _ = plan.rehearse(change_of("clear-limit 30"), "ann", stale)
+  _ = plan.apply(change_of(each("flow-rate 33", "place stall n 10 0 1 1")), "bo")
+  expect plan.rehearse(change_of("clear-limit 30"), "ann", stale) fails Refusal.too_slow("west", 60)
 }

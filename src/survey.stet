@@ -30,7 +30,7 @@ pub fn Clearance.refusal_under(self, limit: Int) -> Refusal? {
   Refusal.too_slow(@worst_gate, timing.time.seconds)
 }
 
-spec fn is_enough_time(layout: Layout, clearance: Clearance) -> Bool {
+pub spec fn is_enough_time(layout: Layout, clearance: Clearance) -> Bool {
   capacity.can_clear(layout, none, clearance.all_gates.time.seconds)
     and if clearance.without_it is some(timing) {
       capacity.can_clear_whichever_gate_is_lost(layout, timing.time.seconds)
@@ -62,7 +62,7 @@ pub fn of(plan: SafeLayout) -> Survey {
   claim identical(result.plan, plan)
 
   layout = plan.layout
-  lanes = routes.find_lanes(layout) catch _ { panic("a safe layout has its lanes") }
+  lanes = lanes_of(layout)
   ground = Grid.for_walking(layout)
   crowds = layout.all_of(:crowd).map(((name, crowd)) => (name, ground.cells_in(crowd.rect)))
   gates = layout.all_of(:gate).map(((name, gate)) => (name, ground.cells_in(gate.rect)))
@@ -84,8 +84,59 @@ pub fn of(plan: SafeLayout) -> Survey {
     () => measure_all(layout, ground, crowds + gates, all_gates, all_crowds),
   )
 
-  flows_met = judge_together(layout, ground, all_gates)
+  flows_met = judge_together(layout)
   Survey { plan, passages, width_for_all, walks, lanes, flows_met, clearance }
+}
+
+// Gives just what `of` does. But a target, a lane width or a limit alters no width, walk or time,
+// and those can take many seconds to measure.
+pub fn Survey.next(self, plan: SafeLayout) -> Survey {
+  claim identical(result.plan, plan)
+
+  layout = plan.layout
+  if not capacity.is_like(@layout(), layout) { return of(plan) }
+
+  prove every name, passage in @passages { capacity.has_room_for(layout, name, passage.width) } by {
+    capacity.widths_carry_over(@plan.layout, layout, name, passage.width)
+  }
+
+  prove if @width_for_all is some(width) { capacity.has_room_for(layout, none, width) } by {
+    if @width_for_all is some(width) {
+      capacity.widths_carry_over(@plan.layout, layout, none, width)
+    }
+  }
+
+  Survey {
+    ..self,
+    plan,
+    lanes: lanes_of(layout),
+    flows_met: judge_together(layout),
+    clearance: @clearance_of(layout),
+  }
+}
+
+// This survey's times, if they hold for that layout too.
+pub fn Survey.clearance_of(self, layout: Layout) -> Clearance? {
+  claim if result is some(clearance) { is_enough_time(layout, clearance) }
+
+  if not capacity.is_like(@layout(), layout) { return none }
+  clearance = try @clearance
+  proof capacity.times_carry_over(@plan.layout, layout, none, clearance.all_gates.time.seconds)
+  if clearance.without_it is some(timing) {
+    prove every gate, thing in layout.things {
+      if thing.kind is :gate { capacity.can_clear(layout, gate, timing.time.seconds) }
+    } by {
+      if thing.kind is :gate {
+        capacity.times_carry_over(@plan.layout, layout, gate, timing.time.seconds)
+      }
+    }
+  }
+
+  clearance
+}
+
+fn lanes_of(layout: Layout) -> Map<Name, Lane> {
+  routes.find_lanes(layout) catch _ { panic("a safe layout has its lanes") }
 }
 
 fn time_all(layout: Layout) -> Clearance? {
@@ -119,9 +170,11 @@ fn timing_of(layout: Layout, time: Time) -> Timing {
 }
 
 // Returns the crowd areas that are sure of their flow targets when everyone leaves at once.
-fn judge_together(layout: Layout, ground: Grid, gates: [Cell]) -> List<Name> {
+fn judge_together(layout: Layout) -> List<Name> {
   claim capacity.can_leave_together(layout, result)
 
+  ground = Grid.for_walking(layout)
+  gates = layout.all_of(:gate).flat_map(((_, gate)) => ground.cells_in(gate.rect))
   var names = List<Name>(), areas = List<flow.Area>()
   for (name, crowd) in layout.all_of(:crowd) {
     target = crowd.min_flow else continue

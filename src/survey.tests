@@ -229,7 +229,8 @@ test "every flow, walk, lane, narrowest point and `narrowed` line is what the mo
       line = draft.change(edit rng, organizer)
       _ = plan.apply(change_of(line), organizer) catch _ { continue }
 
-      next = of(plan)
+      next = latest.next(plan)
+      expect (seed, line, wording.whole_plan(next)) == (seed, line, wording.whole_plan(of(plan)))
       new_widths = plain_widths(draft)
       expect_plan_of(draft, new_widths, next)
 
@@ -335,10 +336,16 @@ test "the times to clear are those of the slowest of all the groups, and the lim
     if plain.worst_loss() is some((gate, some(seconds))) {
       var limited = copy plan
       _ = limited.apply(change_of("clear-limit {seconds}"), "ann")
+      _ = plan.rehearse(change_of("clear-limit {seconds}"), "ann", survey)
       if seconds > 1 {
         expect limited.apply(change_of("clear-limit {seconds - 1}"), "ann") fails Refusal.too_slow(
           gate, seconds,
         )
+        expect plan.rehearse(
+          change_of("clear-limit {seconds - 1}"),
+          "ann",
+          survey,
+        ) fails Refusal.too_slow(gate, seconds)
       }
     }
 
