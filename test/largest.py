@@ -139,8 +139,12 @@ def check_client_that_never_reads():
 def check_licence(client, crowd):
     """The limit binds just at the time that's shown, and checking it holds nobody else up."""
     gate, seconds = client.worst_loss()
+    assert client.ask(f"clear-limit {seconds - 1}") == f"error too-slow {gate} {seconds}"
+    timed("the tightest limit", lambda: client.do(f"clear-limit {seconds}"))
+
+    # Unlike a limit, a new flow rate has to be measured. Half the rate takes twice as long.
     other, replies, waits = Client(NAMES[1]), [], []
-    asking = threading.Thread(target=lambda: replies.append(client.ask(f"clear-limit {seconds - 1}")))
+    asking = threading.Thread(target=lambda: replies.append(client.ask("flow-rate 33")))
     began = time.monotonic()
     asking.start()
     while asking.is_alive():
@@ -150,10 +154,10 @@ def check_licence(client, crowd):
         time.sleep(0.01)
     took = time.monotonic() - began
     print(f"a refusal for the limit: {took:.2f} s", flush=True)
-    assert replies == [f"error too-slow {gate} {seconds}"], replies
+    [(error, reason, _, doubled)] = [reply.split() for reply in replies]
+    assert (error, reason, (int(doubled) + 1) // 2) == ("error", "too-slow", seconds), replies
     assert max(waits, default=0) < max(took / 2, 0.5), "the server stood still"
 
-    timed("the tightest limit", lambda: client.do(f"clear-limit {seconds}"))
     assert client.ask(f"people {crowd} 1000000") == f"error overcrowded {crowd}"
 
 
