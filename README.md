@@ -157,6 +157,19 @@ On four cores, a change to a 300 by 200 m field with 200 stalls is announced in 
 
 Head counts cost more. With 200 stalls, 8 counted areas and 8 gates on that 300 by 200 m field, a change is announced in 0.1 to 0.2 s, or up to 0.25 s under a limit with no time to spare. Wider gates take longer: at 30 to 60 m each, it's 0.3 s, or up to 0.5 s under such a limit. The largest plan, with all 32 areas counted and 32 gates of 12 m, takes 2 to 4 s, or 3 to 6 s under such a limit. With gates of 58 m, it took 5 s and 6.5 s. Resizing the largest plan took 0.6 s with no head counts, and 6 to 7.5 s with all of them under such a limit. Other changes wait their turn meanwhile, but outlines and other replies don't. `slow/counted.sh` times that plan.
 
+**Winding or cluttered plans are much slower.** Each of these is a 500 by 500 m field with 32 counted areas in the west and 32 gates. `slow/slowest.py` times them, in about 13 minutes.
+
+| Plan | Placing a stall | A change under a limit with no time to spare | Starting the server |
+|-|-|-|-|
+| Six staggered 445 m fences, and 3,000 people in each area | 3 s | 6 s | 4 s |
+| The same, with uneven head counts | 15 s | 30 s | 13 s |
+| 290 scattered stalls, gates of 4 to 27 m and uneven head counts | 11 s | 16 s | 11 s |
+| The same, with three of those fences | 2 s | 2.5 s | 2.5 s |
+
+These aren't upper bounds, and they vary a lot with the layout and the machine. On the plans in REVIEWS.md, which are like these, a change took 13 to 21 s, and checking a tight limit as well made that 25 to 51 s. A preview takes as long as its change, and previews wait for one another.
+
+A `target`, `lane-width` or `clear-limit` measures no width or time again. Once its turn has come, it was answered within 0.1 s on those four plans, or 0.3 s during someone's preview, and in 0.2 s on the largest plan.
+
 ## The code
 - layout.stet keeps things apart, and safety.stet has the rules for exits, lanes, overcrowding and the limit. Its routes come from routes.stet. effects.stet says what each change has to do, and harms.stet what must never happen. Only proofs use those two.
 - survey.stet measures a plan, with flow.stet and pinches.stet, and capacity.stet checks each flow and the targets that are met. gates.stet measures a gate's opening.

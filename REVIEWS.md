@@ -1,4 +1,5 @@
 # Reviews
+Settled since: crossing a lost gate (3 in the first review), and 1, 5 and 7 in the second. Targets and limits no longer wait for slow plans to be measured, and README.md has those plans' times (8 in the first, and 2 in the second). The other gaps stay as built.
 
 ## 2027-01-08, at 830da3e
 **No bug was found.** All of this was tried on the built server:
