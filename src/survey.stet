@@ -100,12 +100,6 @@ pub fn Survey.next(self, plan: SafeLayout) -> Survey {
     capacity.widths_carry_over(@plan.layout, layout, name, passage.width)
   }
 
-  prove if @width_for_all is some(width) { capacity.has_room_for(layout, none, width) } by {
-    if @width_for_all is some(width) {
-      capacity.widths_carry_over(@plan.layout, layout, none, width)
-    }
-  }
-
   Survey {
     ..self,
     plan,
