@@ -139,7 +139,7 @@ These proofs cover the plan itself. What leads to it and from it is only tested:
 - Each first aid post has a clear lane of the required width from its side to a gate. It's proved to follow that a vehicle of that width can get from a gate to the post's side. That the `lane` line and the map show such a lane is only tested.
 - For each flow by itself, as many people as its width can walk out side by side. It's proved to follow that no cross-section of that way out lets fewer people through than the flow.
 - All the crowd areas whose flow targets are `met` can get out at those rates at the same time.
-- While a limit is set, the ways out have room to pass everyone counted within it, at the flow rate, whichever one gate is lost, with nobody setting foot in that gate. It's proved to follow that no cross-section needs longer than the limit for the whole areas that are behind it.
+- After any change that leaves a limit set, the ways out have room to pass everyone counted within it, at the flow rate, whichever one gate is lost, with nobody setting foot in that gate. It's proved to follow that no cross-section needs longer than the limit for the whole areas that are behind it.
 - The same goes for the `clear` time with all gates, and for the `clear-without` time with any one lost.
 
 **A real crowd can be slower than these flows, targets and times.** They assume that people may set out from any cell of their area, so a narrow place that holds up only part of an area can be missed. Walking takes no time. An area with no head count plays no part in the times or the limit, and one with no flow target takes no room from those that have one.
@@ -151,7 +151,7 @@ A plan that's read from disk is checked again for overlaps, edges, exits, lanes 
 - Over the same changes, that widths and times that are kept give the same lines as measuring afresh.
 - Against a model that measures every group: that a time isn't overstated, that it names the right group, width, gate and bottleneck, and that `never` and `too-slow` come only when they have to.
 - Through the whole server, over drawn changes and drags: that a client who follows the news has what `show` sends, that all hear the same changes in the same order and under the right names, even when they act at once, that waiting for a reply delays nobody's news, and that each drop does what its preview said.
-- By examples and simulated faults: the protocol, signing in, which thing a refusal blames, a client that falls behind, that a confirmed change survives a crash or a power failure, and that a resize is saved with all its gates or not at all.
+- By examples and simulated faults: the protocol, signing in, which thing a refusal blames, a client that falls behind, that a saved plan opens over its limit, that a confirmed change survives a crash or a power failure, and that a resize is saved with all its gates or not at all.
 
 On four cores, a change to a 300 by 200 m field with 200 stalls is announced in about 10 ms, and one to the largest plan in 0.4 s. The worst layout that was tried, with 2,000 one-metre gaps, took 5 s. Judging flow targets together added up to 0.2 s, on six plans of the largest field with 32 crowd areas.
 
