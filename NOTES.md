@@ -7,33 +7,21 @@ None.
 1. Placed things never overlap, and all of them are on the field.
 2. Every crowd area can walk to every exit. Two moves that are harmless separately are never both accepted if together they cut one off.
 3. Every first aid post keeps a connected lane of the required width to a gate.
-4. A change that was confirmed is never lost. One that was refused, or is still being dragged, changes nothing.
-5. The plan never shows more people getting out than the narrowest point lets through.
-6. Everyone sees the same changes in the same order, each under the name of the organizer who made it. A client that follows the news has the plan that `show` sends.
-7. An accepted change does what was asked, and leaves every other thing alone, apart from the gates that a resize carries. A drop does what its preview said, unless the outline or the plan has changed since.
-8. All the areas whose flow targets show `met` can get out at those rates at the same time.
-9. Whenever a change makes a gate's opening smaller, everyone is told who made it.
-10. No change is accepted that leaves a limit set, unless everyone counted can then get out within it, whichever one gate is lost. Two changes that each keep it are never both accepted if together they break it. A saved plan that's over its limit still opens.
-11. A time that's shown is never shorter than any cross-section needs for the whole areas behind it.
-12. No area holds more than 5 people a cell.
-13. A resize is one change. All the gates on the east and south edges are carried along, or none is.
-14. A resize moves nothing but those gates, and changes no thing's size.
-15. No time, and no change accepted under a limit, relies on anyone crossing the lost gate.
-16. With two or more crowd areas, whoever narrows everyone's way out, other than by changing an area, is named to all.
-17. A thing bears the name of whoever last gave it a different place or size.
+4. No area holds more than 5 people a cell.
+5. The plan never shows more people getting out than the narrowest point lets through, and all the areas whose flow targets show `met` can get out at those rates at the same time.
+6. A time that's shown is never shorter than any cross-section needs for the whole areas behind it. No change is accepted that leaves a limit set, unless everyone counted can then get out within it, whichever one gate is lost, so two changes that together break it are never both accepted. Neither a time nor the limit relies on anyone crossing the lost gate. A saved plan that's over its limit still opens.
+7. An accepted change does all that was asked, and leaves every other thing alone, except that a resize carries all the gates on the east and south edges along, in the same change and at the same size. A drop does what its preview said, unless the outline or the plan has changed since.
+8. A change that was confirmed is never lost. One that was refused, or is still being dragged, changes nothing.
+9. Everyone sees the same changes in the same order, each under the name of the organizer who made it. A client that follows the news has the plan that `show` sends.
+10. Everyone is told who made a gate's opening smaller. With two or more crowd areas, they're also told who narrowed everyone's way out, other than by changing an area.
+11. A thing bears the name of whoever last gave it a different place or size.
 
 ## Other rules
 - Every gate is an exit, and every crowd area must be able to walk to each one, even if others are open. A gate serves people and, if it's wide enough, vehicles. An opening in an inner fence is just a gap.
 - Someone who missed a change isn't told later who narrowed a gate or everyone's way out. Those lines are only in the change's block, so a client that's sent the whole plan in its place doesn't get them.
 - First aid lanes needn't survive the loss of a gate, and nor need the way out of an area with no head count.
-- While a saved plan is over its limit, even a change that brings it nearer, or that alters nothing, gets `too-slow`.
-- A group is made of whole areas, and its people may set out from any of their cells. So part of an area is never behind a cross-section by itself.
-- A crowd area with no head count is in no group, and takes no room from those that are.
-- Setting a head count, like setting a target, doesn't change whose name the area bears.
-- A `target`, `lane-width` or `clear-limit` alters no width and no time to clear, so it doesn't wait for those to be measured again. It gets the same lines as if they were.
 - A missed target warns, and never stops a change. That goes for `missed-together` too.
-- A crowd area with no flow target takes no room from the others, and people may walk through any crowd area.
-- No lane crosses a crowd area, and nothing stands in one.
+- People may walk through any crowd area, but no lane crosses one, and nothing stands in one.
 - A refusal looks for the thing after `with` among the 16 obstacles that were placed or moved last, and names the newest that matters. An older one goes unnamed, and putting a thing back where it was doesn't make it newer. Only exits and lanes count there, so a thing is named even if the change would still be `overcrowded` or `too-slow` without it.
 - People walk from cell to cell, never diagonally. So a slanting walk is overstated and a slanting gap counts as its longer side, both of which err on the safe side.
 - A flow is the narrowest cross-section's width times the flow rate. Of several that are equally narrow, the one nearest the gates is shown.
