@@ -1,4 +1,5 @@
 // These tests run the real main on a simulated network, disk and clock.
+import io
 import random
 import tasks
 import server/scenarios {
@@ -74,6 +75,21 @@ test "a mistake in a command keeps the connection, and a line that's no command 
   })
 }
 
+test "a line may be 1,024 bytes long, and a longer one ends its connection and its drag" {
+  with_server(() => {
+    expect ask("bo", "drag place stall k 1 1 1 1") == "ok 1"
+    _ = (listen("ann"), listen("bo"))
+    line = "place stall x 9 9 1 1"
+    if each(true, false) {
+      expect ask("bo", line.pad_end(1024)) == "ok 1"
+    } else {
+      reply = write_bytes("bo", "{line.pad_end(1025)}\n", 1s)
+      expect reply.bytes() == "bye too-long\n" and reply.is_closed()
+      expect listen("ann") == "outline-gone 1\n"
+    }
+  })
+}
+
 test "a stranger can neither see the plan nor change it" {
   with_server(() => {
     (line, answer) = each(
@@ -110,6 +126,23 @@ test "the server won't start with a saved plan that isn't safe, and says what's 
   walled =
     layout_of(["place gate east 99 0 1 6", "place {kind} far 0 0 5 5", "place fence f 50 0 1 60"])
   expect_no_start(walled, problem)
+}
+
+test "with DATA_THERE=1, the server won't start an empty plan in place of a folder that's gone" {
+  with_server(() => {
+    lay_out(["place stall k 5 5 2 2"])
+    start(["DATA_THERE=1"])
+    expect send("second", "hello bo-0123456789abcdef").starts_with("plan 1\n")
+
+    send_sigterm()
+    io.remove_tree("data")
+    since = scenarios.checkpoint()
+    start(["DATA_THERE=1"])
+    expect since.exit_codes() == [2] and since.was_logged("DATA_THERE")
+
+    start(["DATA_THERE="])
+    expect send("third", "hello bo-0123456789abcdef").starts_with("plan 0\n")
+  })
 }
 
 fn expect_no_start(saved: Layout, problem: Str) {
@@ -290,6 +323,14 @@ test "the map is of the latest plan" {
   })
 }
 
+test "the map draws a gate over the narrowest point that's in it" {
+  with_server(() => {
+    set_up(["field 6 3", "place gate e 5 0 1 2", "place crowd a 0 0 2 3"])
+    expect_lines(send("bo", "show"), ["narrowest a 2 at 5 0 1 2 e:ann"])
+    expect send("bo", "map") == "map 3\n|cc...G|\n|cc...G|\n|cc....|\nend\nok"
+  })
+}
+
 // ## Drags
 
 fn outlines_in(news: Str) -> List<Text> {
@@ -448,6 +489,23 @@ test "a drag goes on if someone else only moves its thing" {
     lay_out(["move k 20 20 5 5"])
     expect ask("bo", "drop") == "ok 3"
     expect send("ann", "show").contains("thing stall k 10 10 2 2 bo\n")
+  })
+}
+
+test "`drag move` takes its thing's own size, may pick up another, and goes on after a mistake" {
+  with_server(() => {
+    set_up(["place stall k 5 5 2 2", "place fence f 20 5 4 1"])
+    for (line, outline) in [
+      ("drag move k 10 10 3 3", "outline 1 bo stall k 10 10 3 3"),
+      ("drag move k 11 10", "outline 1 bo stall k 11 10 2 2"),
+      ("drag move f 30 30", "outline 1 bo fence f 30 30 4 1"),
+    ] {
+      expect_lines(send("bo", line), [outline, "ok 1"])
+    }
+
+    expect ask("bo", "drag move zz 1 1") == "error missing zz"
+    expect_lines(send("bo", "drop"), ["thing fence f 30 30 4 1 bo", "ok 3"])
+    expect_lines(send("bo", "show"), ["thing stall k 5 5 2 2 ann"])
   })
 }
 
@@ -840,6 +898,49 @@ test "a field with one gate is within a limit only while it has no head counts" 
   })
 }
 
+test "the limit passes a long area as a whole, though its dead end alone would break it" {
+  with_server(() => {
+    set_up([
+      "field 60 30",
+      "place gate e 59 0 1 30",
+      "place gate s 0 29 50 1",
+      "place crowd pit 0 0 50 2",
+      "place fence bar 0 2 40 1",
+      "people pit 500",
+      "clear-limit 60",
+    ])
+    expect_lines(send("bo", "show"), [
+      "clear 42 width 11 for pit",
+      "clear-without e 42 width 11 for pit",
+    ])
+    expect ask("bo", "people pit 400") == "ok 8"
+    expect ask("bo", "move pit 0 0 40 2") == "error too-slow e 182"
+  })
+}
+
+test "a lane needn't survive a lost gate, and its width alters no flow or time" {
+  with_server(() => {
+    set_up([
+      "field 40 20",
+      "place gate e 39 5 1 4",
+      "place gate s 20 19 3 1",
+      "place aid p 0 0 2 2",
+      "place crowd a 2 10 5 5",
+      "people a 50",
+    ])
+    shown = send("bo", "show")
+    expect_lines(shown, ["clear-without e 16 width 3 for a"])
+    expect shown.contains("\nlane p 38 ")
+    expect ask("bo", "clear-limit 16") == "ok 7"
+    expect ask("bo", "remove e") == "error blocks-lane p"
+    expect ask("bo", "remove s") == "error too-slow e never"
+
+    news = send("bo", "lane-width 3")
+    expect news.contains("\nlane p 34 ") and news.ends_with("\nok 8")
+    expect lines_with(news, "flow ") == [] and times_in(news) == []
+  })
+}
+
 test "the server won't start with a saved plan that's overcrowded, whatever its limit" {
   limit = each("clear-limit none", "clear-limit 179")
   expect_no_start(layout_of(full_layout + ["people a 501", limit]), "overcrowded a")
@@ -973,6 +1074,15 @@ test "a gate in the corner goes both ways, and one that only touches an edge sta
       "thing gate side 0 6 1 4 ann",
       "thing gate top 6 0 4 1 ann",
     ]
+  })
+}
+
+test "a north gate that a smaller field leaves in the corner then goes with the east edge" {
+  with_server(() => {
+    set_up(["field 40 20", "place gate n 29 0 1 1"])
+    expect send("bo", "field 30 20")
+      == "change 3 bo\nfield 30 20\nlane-width 4\nflow-rate 66\nend\nok 3"
+    expect_lines(send("bo", "field 40 20"), ["thing gate n 39 0 1 1 bo", "ok 4"])
   })
 }
 
