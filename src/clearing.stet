@@ -12,8 +12,24 @@ import ./traffic { Area, Traffic }
 // The slowest group, in order of name, with its time rounded up.
 pub data Time { seconds: Int, crowds: List<Name> }
 
-// The time to clear without this gate. There's none if some counted area then has no way out.
-pub data Loss { gate: Name, time: Time? }
+// What losing a gate does.
+pub type Loss =
+  | strands(gate: Name)  // Some counted area is left with no way out.
+  | delays(gate: Name, time: Time)
+
+// Either no gate's loss breaks a limit, or this is the one that breaks it worst.
+pub type Verdict = in_time | too_slow(Loss)
+
+pub fn Loss.judge(self, limit: Int) -> Verdict {
+  if self is :delays(_, time) and time.seconds <= limit { :in_time } else { :too_slow(self) }
+}
+
+// No gate's loss needs longer than this one.
+pub spec fn is_the_worst(layout: Layout, loss: Loss) -> Bool {
+  if loss is :delays(_, time) {
+    capacity.can_clear_whichever_gate_is_lost(layout, time.seconds)
+  }
+}
 
 // This many people have to pass through this many metres. It's a fraction, so that it's exact.
 data Pace { people: Int, width: Int }
@@ -33,39 +49,50 @@ pub fn time_to_clear(layout: Layout) -> Time {
   time_over(layout, none, 0, edit latest) else panic("nobody gets out in no time")
 }
 
-// The gate whose loss gives no time or else the most whole seconds, or the first by name of
-// several. Returns none if no loss gives more than `seconds`.
-pub fn worst_loss_over(layout: Layout, seconds: Int) -> Loss? {
-  claim if result is none { capacity.can_clear_whichever_gate_is_lost(layout, seconds) }
-  claim if result?.time is some(time) {
-    capacity.can_clear_whichever_gate_is_lost(layout, time.seconds)
+// The loss that strands someone or else gives the most whole seconds. Of several, it's that of the
+// first gate by name.
+pub fn worst_loss(layout: Layout) -> Loss {
+  claim is_the_worst(layout, result)
+
+  :too_slow(loss) = judge_losses(layout, 0) else panic("nobody gets out in no time")
+  loss
+}
+
+// Gives the same as `worst_loss(layout).judge(limit)`, but it's faster, since it needn't time a
+// loss that keeps the limit.
+pub fn judge_losses(layout: Layout, limit: Int) -> Verdict {
+  claim match result {
+    :in_time => capacity.can_clear_whichever_gate_is_lost(layout, limit)
+    :too_slow(loss) => is_the_worst(layout, loss)
   }
 
   gates = layout.all_of(:gate)
   for (gate, _) in gates {
-    if strands_someone(layout.with_gate_shut(gate)) { return Loss { gate, time: none } }
+    if strands_someone(layout.with_gate_shut(gate)) { return :too_slow(:strands(gate)) }
   }
 
   // The widest gate is often the worst, and showing that another is no worse takes only one try.
-  var worst: Loss? = none, longest = seconds, latest = Traffic {}
+  var verdict = Verdict.in_time, longest = limit, latest = Traffic {}
   widest_first = gates.sorted_by(((_, it)) => -it.rect.width * it.rect.height)
   for done, (gate, _) in widest_first {
-    invariant longest == (worst?.time?.seconds else seconds)
+    invariant longest == if verdict is :too_slow(:delays(_, time)) { time.seconds } else { limit }
     invariant every tried in widest_first[..done] { capacity.can_clear(layout, tried.0, longest) }
 
-    wins_a_tie = worst is some(other) and gate < other.gate
+    wins_a_tie = verdict is :too_slow(:delays(other, _)) and gate < other
     bar = if wins_a_tie { longest - 1 } else { longest }
     var trial = copy latest
     found = time_over(layout, gate, bar, edit trial)
 
     // Each reuse splits the streams further, so all at one pace begin from the same traffic.
     if trial.per_cell != latest.per_cell { latest = trial }
-    if found is some(time) { (longest, worst) = (time.seconds, Loss { gate, time }) }
+    if found is some(time) {
+      (longest, verdict) = (time.seconds, :too_slow(:delays(gate, time)))
+    }
 
     proof capacity.more_time_is_enough(layout, gate, found?.seconds else bar, longest)
   }
 
-  worst
+  verdict
 }
 
 // Whether some area with a head count has no way to a gate.

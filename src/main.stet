@@ -47,9 +47,9 @@ fn read_plan() -> SafeLayout {
 
 // Such a plan still opens, since only a running server can mend it.
 fn warn_if_over_the_limit(saved: Survey) {
-  limit = saved.layout().clear_limit else return
-  clearance = saved.clearance else return
-  if clearance.refusal_under(limit) is some(refusal) {
+  layout = saved.layout()
+  limit = layout.clear_limit else return
+  safety.check_limit(layout, saved.knowledge_of(layout)) catch refusal {
     Log.line("the saved plan is over its limit of {limit} s: {wording.refusal_words(refusal)}")
   }
 }

@@ -357,7 +357,7 @@ fn try_change(edit plan: SafeLayout, line: Str, organizer: Name) -> Text {
       :no_exit(_) | :cuts_off(_, _) => "cut off"
       :blocks_lane(_) => "blocked"
       :overcrowded(_) => "overcrowded"
-      :too_slow(_, _) => wording.refusal_words(refusal)
+      :too_slow(_) => wording.refusal_words(refusal)
       else => "unexpected"
     }
   }

@@ -1,4 +1,5 @@
 // Why a change can't be made. Each Name is the thing that's at fault or in the way.
+import ./clearing { Loss }
 import ./things { Kind, Name }
 
 pub type Refusal =
@@ -13,11 +14,11 @@ pub type Refusal =
   | cuts_off(gate: Name, crowd: Name)
   | blocks_lane(post: Name)
   | overcrowded(crowd: Name)
-  | too_slow(gate: Name, seconds: Int?)  // without that gate, where none is never
+  | too_slow(Loss)
 
 // Whether the change fits on the field, but would put people at risk.
 pub fn Refusal.is_about_safety(self) -> Bool {
-  @is_about_a_route() or self is :overcrowded(_) | :too_slow(_, _)
+  @is_about_a_route() or self is :overcrowded(_) | :too_slow(_)
 }
 
 // Whether it would leave people without a way out or without help.

@@ -3,13 +3,13 @@ part harms
 
 import server/store
 import ./capacity
-import ./clearing
+import ./clearing { Loss }
 import ./effects
 import ./geometry { Coordinate, Field, Rect, Spot, max_side }
 import ./layout { Change, Layout }
 import ./refusal { Refusal }
 import ./routes { Lane }
-import ./survey { Clearance, Survey }
+import ./survey { Survey }
 import ./things { Name, Thing }
 
 pub type SafeLayout { pub readonly layout: Layout }
@@ -32,7 +32,7 @@ pub fn SafeLayout.rehearse(self, change: Change, organizer: Name, latest: Survey
     fails Refusal {
   var draft = copy @layout
   draft.apply(change, organizer)
-  check_layout(draft, latest.clearance_of(draft))
+  check_layout(draft, latest.knowledge_of(draft))
   Rehearsal { layout: draft }
 }
 
@@ -183,10 +183,13 @@ pub fn has_routes(layout: Layout) -> Bool {
   true
 }
 
+// What has been measured of a layout before it's checked.
+pub type Known = nothing | worst_loss(Loss)
+
 // Fails if the layout cuts off an exit, blocks a lane, overcrowds an area or is too slow to clear,
-// in that order. `known` is its times to clear, if they've been found already.
-pub fn check_layout(layout: Layout, known: Clearance? = none) fails Refusal {
-  proved require if known is some(clearance) { survey.is_enough_time(layout, clearance) }
+// in that order.
+pub fn check_layout(layout: Layout, known: Known = :nothing) fails Refusal {
+  proved require if known is :worst_loss(loss) { clearing.is_the_worst(layout, loss) }
   claim if succeeds { is_safe(layout) }
 
   // Checking a winding route costs far more than finding it, and explaining one refusal tries many
@@ -223,17 +226,19 @@ fn check_crowding(layout: Layout) fails Refusal {
   }
 }
 
-fn check_limit(layout: Layout, known: Clearance?) fails Refusal {
-  proved require if known is some(clearance) { survey.is_enough_time(layout, clearance) }
+// Every crowd area has to reach every gate.
+pub fn check_limit(layout: Layout, known: Known) fails Refusal {
+  proved require if known is :worst_loss(loss) { clearing.is_the_worst(layout, loss) }
   claim if succeeds { keeps_the_limit(layout) }
 
   limit = layout.clear_limit else return
-  if known is some(clearance) {
-    if clearance.refusal_under(limit) is some(refusal) { fail refusal }
-  } else if clearing.has_head_counts(layout)
-      and clearing.worst_loss_over(layout, limit) is some(loss) {
-    fail Refusal.too_slow(loss.gate, loss.time?.seconds)
+  if not clearing.has_head_counts(layout) { return }
+  verdict = match known {
+    :nothing => clearing.judge_losses(layout, limit)
+    :worst_loss(loss) => loss.judge(limit)
   }
+
+  if verdict is :too_slow(loss) { fail Refusal.too_slow(loss) }
 }
 
 fn check_exits(layout: Layout, tour: [Rect]) {

@@ -107,5 +107,6 @@ test "a rehearsal doesn't go by the times of a survey that's out of date" {
   stale = survey.of(plan)
   _ = plan.rehearse(change_of("clear-limit 30"), "ann", stale)
   _ = plan.apply(change_of(each("flow-rate 33", "place stall n 10 0 1 1")), "bo")
-  expect plan.rehearse(change_of("clear-limit 30"), "ann", stale) fails Refusal.too_slow("west", 60)
+  loss = Loss.delays("west", clearing.Time { seconds: 60, crowds: ["main"] })
+  expect plan.rehearse(change_of("clear-limit 30"), "ann", stale) fails Refusal.too_slow(loss)
 }

@@ -3,38 +3,31 @@
 import cores
 import tasks
 import ./capacity
-import ./clearing { Time }
+import ./clearing { Loss, Time }
 import ./flow
 import ./geometry { Spot }
 import ./grid { Cell, Grid }
 import ./layout { Layout }
 import ./pinches { Pinch }
-import ./refusal { Refusal }
 import ./routes { Lane }
-import ./safety { SafeLayout }
+import ./safety { Known, SafeLayout }
 import ./things { Name }
 
 // A way out, at its narrowest. Its width is that of its pinches together.
 pub data Passage { width: Int, pinches: List<Pinch> }
 
-// How long the slowest group takes, and the way out that holds it up.
-pub data Timing { time: Time, bottleneck: Passage }
-
-// There's no timing without the worst gate if some counted area then has no way out.
-pub data Clearance { all_gates: Timing, worst_gate: Name, without_it: Timing? }
-
-// Returns none if these times are within the limit.
-pub fn Clearance.refusal_under(self, limit: Int) -> Refusal? {
-  timing = @without_it else return Refusal.too_slow(@worst_gate, none)
-  if timing.time.seconds <= limit { return none }
-  Refusal.too_slow(@worst_gate, timing.time.seconds)
+// How long the field takes to clear, with all its gates and after the worst loss. Each bottleneck
+// is the way out of that time's slowest group, which is 0 m wide for those who are stranded.
+pub data Clearance {
+  time: Time,
+  bottleneck: Passage,
+  worst_loss: Loss,
+  bottleneck_after_loss: Passage,
 }
 
 pub spec fn is_enough_time(layout: Layout, clearance: Clearance) -> Bool {
-  capacity.can_clear(layout, none, clearance.all_gates.time.seconds)
-    and if clearance.without_it is some(timing) {
-      capacity.can_clear_whichever_gate_is_lost(layout, timing.time.seconds)
-    }
+  capacity.can_clear(layout, none, clearance.time.seconds)
+    and clearing.is_the_worst(layout, clearance.worst_loss)
 }
 
 pub type Survey {
@@ -100,33 +93,35 @@ pub fn Survey.next(self, plan: SafeLayout) -> Survey {
     capacity.widths_carry_over(@plan.layout, layout, name, passage.width)
   }
 
-  Survey {
-    ..self,
-    plan,
-    lanes: lanes_of(layout),
-    flows_met: judge_together(layout),
-    clearance: @clearance_of(layout),
+  if @clearance is some(clearance) {
+    proof clearance_carries_over(@plan.layout, layout, clearance)
   }
+
+  Survey { ..self, plan, lanes: lanes_of(layout), flows_met: judge_together(layout) }
 }
 
-// This survey's times, if they hold for that layout too.
-pub fn Survey.clearance_of(self, layout: Layout) -> Clearance? {
-  claim if result is some(clearance) { is_enough_time(layout, clearance) }
+// What this survey can say of that layout's worst loss.
+pub fn Survey.knowledge_of(self, layout: Layout) -> Known {
+  claim if result is :worst_loss(loss) { clearing.is_the_worst(layout, loss) }
 
-  if not capacity.is_like(@layout(), layout) { return none }
-  clearance = try @clearance
-  proof capacity.times_carry_over(@plan.layout, layout, none, clearance.all_gates.time.seconds)
-  if clearance.without_it is some(timing) {
-    prove every gate, thing in layout.things {
-      if thing.kind is :gate { capacity.can_clear(layout, gate, timing.time.seconds) }
+  clearance = @clearance else return :nothing
+  if not capacity.is_like(@layout(), layout) { return :nothing }
+  proof clearance_carries_over(@plan.layout, layout, clearance)
+  :worst_loss(clearance.worst_loss)
+}
+
+proof fn clearance_carries_over(a: Layout, b: Layout, clearance: Clearance) {
+  require capacity.are_alike(a, b), is_enough_time(a, clearance)
+  claim is_enough_time(b, clearance)
+
+  capacity.times_carry_over(a, b, none, clearance.time.seconds)
+  if clearance.worst_loss is :delays(_, time) {
+    prove every gate, thing in b.things {
+      if thing.kind is :gate { capacity.can_clear(b, gate, time.seconds) }
     } by {
-      if thing.kind is :gate {
-        capacity.times_carry_over(@plan.layout, layout, gate, timing.time.seconds)
-      }
+      if thing.kind is :gate { capacity.times_carry_over(a, b, gate, time.seconds) }
     }
   }
-
-  clearance
 }
 
 fn lanes_of(layout: Layout) -> Map<Name, Lane> {
@@ -137,30 +132,33 @@ fn time_all(layout: Layout) -> Clearance? {
   claim if result is some(clearance) { is_enough_time(layout, clearance) }
 
   if not clearing.has_head_counts(layout) { return none }
-  (all_gates, (worst_gate, without_it)) = tasks.all(
-    () => cores.map([layout], whole => timing_of(whole, clearing.time_to_clear(whole)))[0],
-    () => cores.map([layout], whole => time_worst_loss(whole))[0],
+  ((time, bottleneck), (worst_loss, bottleneck_after_loss)) = tasks.all(
+    () => cores.map([layout], whole => {
+      found = clearing.time_to_clear(whole)
+      (found, bottleneck_of(whole, found))
+    })[0],
+    () => cores.map([layout], whole => {
+      loss = clearing.worst_loss(whole)
+      (loss, bottleneck_after(whole, loss))
+    })[0],
   )
 
-  Clearance { all_gates, worst_gate, without_it }
+  Clearance { time, bottleneck, worst_loss, bottleneck_after_loss }
 }
 
-fn time_worst_loss(layout: Layout) -> (Name, Timing?) {
-  claim if result.1 is some(timing) {
-    capacity.can_clear_whichever_gate_is_lost(layout, timing.time.seconds)
+fn bottleneck_after(layout: Layout, loss: Loss) -> Passage {
+  match loss {
+    :strands(_) => Passage { width: 0, pinches: [] }
+    :delays(gate, time) => bottleneck_of(layout.with_gate_shut(gate), time)
   }
-
-  loss = clearing.worst_loss_over(layout, 0) else panic("nobody gets out in no time")
-  (loss.gate, loss.time.map(time => timing_of(layout.with_gate_shut(loss.gate), time)))
 }
 
-fn timing_of(layout: Layout, time: Time) -> Timing {
+fn bottleneck_of(layout: Layout, time: Time) -> Passage {
   ground = Grid.for_walking(layout)
   gates = layout.all_of(:gate).flat_map(((_, gate)) => ground.cells_in(gate.rect))
   crowds = time.crowds.flat_map(name => ground.cells_in(layout.things[name].rect))
   cut = flow.narrowest(ground, gates, crowds).cells
-  found = pinches.openings(layout, ground, cut, gates, crowds)
-  Timing { time, bottleneck: Passage { width: cut.size, pinches: found } }
+  Passage { width: cut.size, pinches: pinches.openings(layout, ground, cut, gates, crowds) }
 }
 
 // Returns the crowd areas that are sure of their flow targets when everyone leaves at once.
@@ -295,9 +293,9 @@ pub proof fn no_time_is_understated(
 }
 
 spec fn is_shown(layout: Layout, clearance: Clearance, lost: Name?, seconds: Int) -> Bool {
-  gate = lost else return seconds == clearance.all_gates.time.seconds
+  gate = lost else return seconds == clearance.time.seconds
   layout.things.get(gate) is some(thing)
     and thing.kind is :gate
-    and clearance.without_it is some(timing)
-    and seconds == timing.time.seconds
+    and clearance.worst_loss is :delays(_, time)
+    and seconds == time.seconds
 }

@@ -54,19 +54,20 @@ fn walk_target_words(crowd: Item, walk: Int) -> Text {
 }
 
 // The line for the slowest group, and then those of a real cross-section of its way out.
-fn timing_lines_of(plain: Model, start: Str, timing: Timing?) -> List<Text> {
-  group = slowest_group(plain) else return []
-  bottleneck = timing?.bottleneck else panic("a plan with head counts has a time")
+fn timing_lines_of(plain: Model, start: Str, bottleneck: Passage) -> List<Text> {
+  group = slowest_group(plain) else panic("a plan with head counts has a slowest group")
   line = "{start} {plain_seconds(plain, group)} width {group.width} for {group.names.join(" ")}"
   expect bottleneck.width == group.width
   [line] + real_pinch_lines(plain, "bottleneck", bottleneck, ends_of_group(plain, group.names))
 }
 
 fn clearing_lines_of(plain: Model, survey: Survey) -> List<Text> {
-  lines = timing_lines_of(plain, "clear", survey.clearance?.all_gates)
-  (gate, seconds) = plain.worst_loss() else return lines
+  (gate, seconds) = plain.worst_loss() else return []
+  clearance = survey.clearance else panic("a plan with head counts has a time")
+  lines = timing_lines_of(plain, "clear", clearance.bottleneck)
   if seconds is none { return lines + ["clear-without {gate} never"] }
-  lines + timing_lines_of(plain.without(gate), "clear-without {gate}", survey.clearance?.without_it)
+  lines
+    + timing_lines_of(plain.without(gate), "clear-without {gate}", clearance.bottleneck_after_loss)
 }
 
 // The lines of the plan's settings and things but `narrowest`, and without the legs of its lanes.
@@ -338,25 +339,19 @@ test "the times to clear are those of the slowest of all the groups, and the lim
       _ = limited.apply(change_of("clear-limit {seconds}"), "ann")
       _ = plan.rehearse(change_of("clear-limit {seconds}"), "ann", survey)
       if seconds > 1 {
-        expect limited.apply(change_of("clear-limit {seconds - 1}"), "ann") fails Refusal.too_slow(
-          gate, seconds,
-        )
-        expect plan.rehearse(
-          change_of("clear-limit {seconds - 1}"),
-          "ann",
-          survey,
-        ) fails Refusal.too_slow(gate, seconds)
+        group = slowest_group(plain.without(gate)) else panic("someone is counted")
+        loss = Loss.delays(gate, Time { seconds, crowds: group.names.map(name => Name(name)) })
+        tighter = change_of("clear-limit {seconds - 1}")
+        expect limited.apply(tighter, "ann") fails Refusal.too_slow(loss)
+        expect plan.rehearse(tighter, "ann", survey) fails Refusal.too_slow(loss)
       }
     }
 
-    counted = plain.items.count((_, item) => item.people is not none)
-    if survey.clearance?.all_gates is some(timing) and 1 < timing.time.crowds.size < counted {
-      parts += 1
-    }
-
     clearance = survey.clearance else continue
-    if clearance.without_it is some(timing) {
-      if timing.bottleneck.pinches.any(it => it.between.has(clearance.worst_gate)) { squeezed += 1 }
+    counted = plain.items.count((_, item) => item.people is not none)
+    if 1 < clearance.time.crowds.size < counted { parts += 1 }
+    if clearance.worst_loss is :delays(lost, _) {
+      if clearance.bottleneck_after_loss.pinches.any(it => it.between.has(lost)) { squeezed += 1 }
     } else if plain.all("gate").size > 1 {
       stranded += 1
     }

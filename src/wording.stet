@@ -1,4 +1,5 @@
 // The lines that the server sends.
+import ./clearing { Time }
 import ./conflicts { Explanation }
 import ./drags { Outline }
 import ./gates
@@ -6,7 +7,7 @@ import ./geometry { Rect }
 import ./layout { Layout }
 import ./pinches { Pinch }
 import ./refusal { Refusal }
-import ./survey { Survey, Timing }
+import ./survey { Passage, Survey }
 import ./things { Name, Target }
 
 fn rect_words(rect: Rect) -> Text { "{rect.x} {rect.y} {rect.width} {rect.height}" }
@@ -24,8 +25,8 @@ pub fn refusal_words(refusal: Refusal) -> Text {
     :cuts_off(gate, crowd) => "cuts-off {gate} {crowd}"
     :blocks_lane(post) => "blocks-lane {post}"
     :overcrowded(crowd) => "overcrowded {crowd}"
-    :too_slow(gate, some(seconds)) => "too-slow {gate} {seconds}"
-    :too_slow(gate, none) => "too-slow {gate} never"
+    :too_slow(:delays(gate, time)) => "too-slow {gate} {time.seconds}"
+    :too_slow(:strands(gate)) => "too-slow {gate} never"
   }
 }
 
@@ -89,8 +90,7 @@ fn thing_lines(survey: Survey, name: Name) -> Text {
   text
 }
 
-fn timing_lines(layout: Layout, start: Str, timing: Timing) -> Text {
-  (time, bottleneck) = (timing.time, timing.bottleneck)
+fn timing_lines(layout: Layout, start: Str, time: Time, bottleneck: Passage) -> Text {
   "{start} {time.seconds} width {bottleneck.width} for {time.crowds.join(" ")}\n"
     + bottleneck.pinches.map(pinch => "bottleneck {pinch_words(layout, pinch)}\n").join("")
 }
@@ -98,9 +98,14 @@ fn timing_lines(layout: Layout, start: Str, timing: Timing) -> Text {
 // Returns none if no area has a head count.
 fn clearing_lines(survey: Survey) -> Text? {
   clearance = try survey.clearance
-  start = "clear-without {clearance.worst_gate}"
-  without = clearance.without_it.map(timing => timing_lines(survey.layout(), start, timing))
-  timing_lines(survey.layout(), "clear", clearance.all_gates) + (without else "{start} never\n")
+  layout = survey.layout()
+  after_loss = match clearance.worst_loss {
+    :strands(gate) => "clear-without {gate} never\n"
+    :delays(gate, time) =>
+      timing_lines(layout, "clear-without {gate}", time, clearance.bottleneck_after_loss)
+  }
+
+  timing_lines(layout, "clear", clearance.time, clearance.bottleneck) + after_loss
 }
 
 pub fn whole_plan(survey: Survey) -> Text {
