@@ -6,8 +6,14 @@ import ./layout { Layout }
 import ./refusal { Refusal }
 import ./things { Name }
 
+pub data Routes { tour: List<Rect>, lanes: Map<Name, Lane> }
+
+pub fn find_all(layout: Layout) -> Routes fails Refusal {
+  Routes { tour: find_tour(layout), lanes: find_lanes(layout) }
+}
+
 // Returns one walk that passes through every crowd area and every gate. With no crowd, it's empty.
-pub fn find_tour(layout: Layout) -> List<Rect> fails Refusal {
+fn find_tour(layout: Layout) -> List<Rect> fails Refusal {
   crowds = layout.all_of(:crowd)
   gates = layout.all_of(:gate)
   (first_crowd, home) = crowds.first() else return []

@@ -8,7 +8,7 @@ import ./effects
 import ./geometry { Coordinate, Field, Rect, Spot, max_side }
 import ./layout { Change, Layout }
 import ./refusal { Refusal }
-import ./routes { Lane }
+import ./routes { Lane, Routes }
 import ./survey { Survey }
 import ./things { Name, Thing }
 
@@ -179,7 +179,7 @@ pub spec fn is_safe(layout: Layout) -> Bool {
 
 // Whether its exits and lanes are open, whatever else may be wrong with it.
 pub fn has_routes(layout: Layout) -> Bool {
-  _ = (routes.find_tour(layout), routes.find_lanes(layout)) catch _ { return false }
+  _ = routes.find_all(layout) catch _ { return false }
   true
 }
 
@@ -196,21 +196,23 @@ pub fn check_layout(layout: Layout, known: Known = :nothing) fails Refusal {
   // layouts that fail.
   claim if fails { passes_as_tour never called and passes_as_lane never called }
 
-  tour = routes.find_tour(layout)
-  lanes = routes.find_lanes(layout)
-  check_crowding(layout)
+  found = check_routes_and_crowding(layout)
   check_limit(layout, known)
-  check_exits(layout, tour)
-  check_lanes(layout, lanes)
+  confirm_routes(layout, found)
 }
 
 // For a plan that's read from disk, which an earlier build may have timed differently.
 pub fn check_all_but_the_limit(layout: Layout) fails Refusal {
   claim if succeeds { is_safe_but_for_the_limit(layout) }
 
-  check_exits(layout, routes.find_tour(layout))
-  check_lanes(layout, routes.find_lanes(layout))
+  confirm_routes(layout, check_routes_and_crowding(layout))
+}
+
+// Returns the routes that the search found, which have yet to be confirmed.
+fn check_routes_and_crowding(layout: Layout) -> Routes fails Refusal {
+  found = routes.find_all(layout)
   check_crowding(layout)
+  found
 }
 
 const max_people_per_cell = 5
@@ -241,7 +243,13 @@ pub fn check_limit(layout: Layout, known: Known) fails Refusal {
   if verdict is :too_slow(loss) { fail Refusal.too_slow(loss) }
 }
 
-fn check_exits(layout: Layout, tour: [Rect]) {
+// Goes over the routes leg by leg, and panics if the search was wrong.
+fn confirm_routes(layout: Layout, found: Routes) {
+  confirm_tour(layout, found.tour)
+  confirm_lanes(layout, found.lanes)
+}
+
+fn confirm_tour(layout: Layout, tour: [Rect]) {
   claim has_open_exits(layout)
 
   if not layout.things.any((_, thing) => thing.kind is :crowd) { return }
@@ -271,7 +279,7 @@ fn is_clear_for_people(layout: Layout, leg: Rect) -> Bool {
     and not layout.things.any((_, thing) => thing.rect.overlaps(leg) and thing.kind.stops_people)
 }
 
-fn check_lanes(layout: Layout, lanes: Map<Name, Lane>) {
+fn confirm_lanes(layout: Layout, lanes: Map<Name, Lane>) {
   claim has_open_lanes(layout)
 
   for name, thing in layout.things {
