@@ -98,7 +98,7 @@ pub fn judge_losses(layout: Layout, limit: Int) -> Verdict {
 // Whether some area with a head count has no way to a gate.
 fn strands_someone(layout: Layout) -> Bool {
   ground = Grid.for_walking(layout)
-  distances = ground.distances_from(gate_cells(layout, ground))
+  distances = ground.distances_from(ground.cells_of(layout, :gate))
   layout.things.any((_, thing) => {
     thing.people is not none and distances[ground.cell(thing.rect.x, thing.rect.y)] == unreached
   })
@@ -127,7 +127,7 @@ fn time_over(layout: Layout, lost: Name?, seconds: Int, edit latest: Traffic) ->
 
 fn search(layout: Layout, seconds: Int, edit latest: Traffic) -> (Time?, Evacuation) {
   ground = Grid.for_walking(layout)
-  gates = gate_cells(layout, ground)
+  gates = ground.cells_of(layout, :gate)
 
   // Everyone has to cross their area's rim, so they may as well begin there.
   counted = layout.all_of(:crowd).filter_map(((name, crowd)) => {
@@ -151,8 +151,4 @@ fn search(layout: Layout, seconds: Int, edit latest: Traffic) -> (Time?, Evacuat
   })
 
   (slowest, Evacuation { shares_per_person: pace.width, streams })
-}
-
-fn gate_cells(layout: Layout, ground: Grid) -> List<Cell> {
-  layout.all_of(:gate).flat_map(((_, gate)) => ground.cells_in(gate.rect))
 }

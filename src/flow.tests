@@ -1,17 +1,11 @@
 import graph
 import ./capacity
-import ./layout { Layout }
 import ./samples { cluttered, layout_of }
-import ./things { Kind }
-
-fn cells_of(plan: Layout, ground: Grid, kind: Kind) -> List<Cell> {
-  plan.all_of(kind).flat_map(((_, thing)) => ground.cells_in(thing.rect))
-}
 
 fn width_of(lines: [Str]) -> Int {
   plan = layout_of(lines)
   ground = Grid.for_walking(plan)
-  narrowest(ground, cells_of(plan, ground, :gate), cells_of(plan, ground, :crowd)).cells.size
+  narrowest(ground, ground.cells_of(plan, :gate), ground.cells_of(plan, :crowd)).cells.size
 }
 
 test "the width is that of the gate, of the gaps together, or of the crowd's own rim" {
@@ -48,7 +42,7 @@ test "the cross-section is as wide as the library's maximum flow, and nobody get
 ) {
   plan = cluttered(seed)
   ground = Grid.for_walking(plan)
-  (gates, crowds) = (cells_of(plan, ground, :gate), cells_of(plan, ground, :crowd))
+  (gates, crowds) = (ground.cells_of(plan, :gate), ground.cells_of(plan, :crowd))
   cut = narrowest(ground, gates, crowds).cells
   expect cut.size == plain_width(ground, ground.is_open, gates, crowds)
 
@@ -63,9 +57,9 @@ test "the files always pass the check, for each gate and each crowd area" (seed:
   ground = Grid.for_walking(plan)
   for (name, thing) in plan.all_of(:gate) + plan.all_of(:crowd) {
     section = if thing.kind is :gate {
-      narrowest(ground, ground.cells_in(thing.rect), cells_of(plan, ground, :crowd))
+      narrowest(ground, ground.cells_in(thing.rect), ground.cells_of(plan, :crowd))
     } else {
-      narrowest(ground, cells_of(plan, ground, :gate), ground.cells_in(thing.rect))
+      narrowest(ground, ground.cells_of(plan, :gate), ground.cells_in(thing.rect))
     }
 
     expect capacity.confirms(plan, name, section.cells.size, section.files)

@@ -1,6 +1,7 @@
 // The field as a table of open and closed cells, for searches.
 import ./geometry { Field, Rect }
 import ./layout { Layout }
+import ./things { Kind }
 
 // A cell's index. A ring of closed cells surrounds the field, so every open cell has four
 // neighbors.
@@ -73,6 +74,11 @@ pub fn Grid.cells_in(self, rect: Rect) -> List<Cell> {
   }
 
   cells
+}
+
+// The cells of all the things of one kind, in order of their names.
+pub fn Grid.cells_of(self, layout: Layout, kind: Kind) -> List<Cell> {
+  layout.all_of(kind).flat_map(((_, thing)) => @cells_in(thing.rect))
 }
 
 // The cells of the rectangle's first and last rows and columns.

@@ -6,8 +6,7 @@ test "every way out goes through the places that are shown" {
   for seed in 0..1000 {
     plan = cluttered(u32(seed))
     ground = Grid.for_walking(plan)
-    gates = plan.all_of(:gate).flat_map(((_, gate)) => ground.cells_in(gate.rect))
-    crowds = plan.all_of(:crowd).flat_map(((_, crowd)) => ground.cells_in(crowd.rect))
+    (gates, crowds) = (ground.cells_of(plan, :gate), ground.cells_of(plan, :crowd))
     cut = flow.narrowest(ground, gates, crowds).cells
     shown = Set.of(openings(plan, ground, cut, gates, crowds).flat_map(pinch => pinch.spots))
     expect (seed, shown.size) == (seed, cut.size)

@@ -7,6 +7,7 @@ import ./clearing { Loss, Time }
 import ./flow
 import ./geometry { Spot }
 import ./grid { Cell, Grid }
+import ./helper_thread
 import ./layout { Layout }
 import ./pinches { Pinch }
 import ./routes { Lane }
@@ -64,7 +65,7 @@ pub fn of(plan: SafeLayout) -> Survey {
   }
 
   all_crowds = crowds.flat_map(((_, cells)) => cells)
-  all_gates = gates.flat_map(((_, cells)) => cells)
+  all_gates = ground.cells_of(layout, :gate)
   distances = ground.distances_from(all_gates)
   var walks = Map<Name, Int>()
   for (name, cells) in crowds {
@@ -133,14 +134,14 @@ fn time_all(layout: Layout) -> Clearance? {
 
   if not clearing.has_head_counts(layout) { return none }
   ((time, bottleneck), (worst_loss, bottleneck_after_loss)) = tasks.all(
-    () => cores.map([layout], whole => {
-      found = clearing.time_to_clear(whole)
-      (found, bottleneck_of(whole, found))
-    })[0],
-    () => cores.map([layout], whole => {
-      loss = clearing.worst_loss(whole)
-      (loss, bottleneck_after(whole, loss))
-    })[0],
+    () => helper_thread.run(() => {
+      found = clearing.time_to_clear(layout)
+      (found, bottleneck_of(layout, found))
+    }),
+    () => helper_thread.run(() => {
+      loss = clearing.worst_loss(layout)
+      (loss, bottleneck_after(layout, loss))
+    }),
   )
 
   Clearance { time, bottleneck, worst_loss, bottleneck_after_loss }
@@ -155,7 +156,7 @@ fn bottleneck_after(layout: Layout, loss: Loss) -> Passage {
 
 fn bottleneck_of(layout: Layout, time: Time) -> Passage {
   ground = Grid.for_walking(layout)
-  gates = layout.all_of(:gate).flat_map(((_, gate)) => ground.cells_in(gate.rect))
+  gates = ground.cells_of(layout, :gate)
   crowds = time.crowds.flat_map(name => ground.cells_in(layout.things[name].rect))
   cut = flow.narrowest(ground, gates, crowds).cells
   Passage { width: cut.size, pinches: pinches.openings(layout, ground, cut, gates, crowds) }
@@ -166,7 +167,7 @@ fn judge_together(layout: Layout) -> List<Name> {
   claim capacity.can_leave_together(layout, result)
 
   ground = Grid.for_walking(layout)
-  gates = layout.all_of(:gate).flat_map(((_, gate)) => ground.cells_in(gate.rect))
+  gates = ground.cells_of(layout, :gate)
   var names = List<Name>(), areas = List<flow.Area>()
   for (name, crowd) in layout.all_of(:crowd) {
     target = crowd.min_flow else continue
@@ -181,10 +182,8 @@ fn judge_together(layout: Layout) -> List<Name> {
 
   if names.is_empty() { return [] }
 
-  // A map of one item runs on a helper thread, and unlike `cores.compute`, it still answers if the
-  // task is canceled.
-  answers = cores.map([areas], all_areas => {
-    departure = flow.leave_together(ground, all_areas, gates)
+  helper_thread.run(() => {
+    departure = flow.leave_together(ground, areas, gates)
     var met = List<Name>()
     for i, name in names {
       if departure.is_assured[i] { met.push(name) }
@@ -196,8 +195,6 @@ fn judge_together(layout: Layout) -> List<Name> {
 
     met
   })
-
-  answers[0]
 }
 
 // The width of everyone's way out. Returns none if there's only one crowd area.
@@ -205,16 +202,14 @@ fn measure_together(layout: Layout, ground: Grid, gates: [Cell], crowds: [Cell])
   claim if result is some(width) { capacity.has_room_for(layout, none, width) }
 
   if layout.all_of(:crowd).size < 2 { return none }
-  widths = cores.map([layout], whole => {
+  helper_thread.run(() => {
     section = flow.narrowest(ground, gates, crowds)
-    if not capacity.confirms(whole, none, section.cells.size, section.files) {
+    if not capacity.confirms(layout, none, section.cells.size, section.files) {
       panic("the search found more room than there is")
     }
 
     section.cells.size
   })
-
-  widths[0]
 }
 
 // This is most of the work. It runs on helper threads, so the server keeps answering.
