@@ -1,21 +1,17 @@
 // Measures a layout: how wide the ways out are, how long the walks, where the lanes run, and how
 // long the field takes to clear.
-import cores
 import tasks
 import ./capacity
 import ./clearing { Loss, Time }
 import ./flow
 import ./geometry { Spot }
-import ./grid { Cell, Grid }
+import ./grid { Grid }
 import ./helper_thread
 import ./layout { Layout }
-import ./pinches { Pinch }
 import ./routes { Lane }
 import ./safety { Known, SafeLayout }
 import ./things { Name }
-
-// A way out, at its narrowest. Its width is that of its pinches together.
-pub data Passage { width: Int, pinches: List<Pinch> }
+import ./widths { Passage }
 
 // How long the field takes to clear, with all its gates and after the worst loss. Each bottleneck
 // is the way out of that time's slowest group, which is 0 m wide for those who are stranded.
@@ -57,25 +53,16 @@ pub fn of(plan: SafeLayout) -> Survey {
 
   layout = plan.layout
   lanes = lanes_of(layout)
-  ground = Grid.for_walking(layout)
-  crowds = layout.all_of(:crowd).map(((name, crowd)) => (name, ground.cells_in(crowd.rect)))
-  gates = layout.all_of(:gate).map(((name, gate)) => (name, ground.cells_in(gate.rect)))
-  if crowds.is_empty() {
+  if layout.all_of(:crowd).is_empty() {
     return Survey { plan, passages: Map(), walks: Map(), lanes, flows_met: [] }
   }
 
-  all_crowds = crowds.flat_map(((_, cells)) => cells)
-  all_gates = ground.cells_of(layout, :gate)
-  distances = ground.distances_from(all_gates)
-  var walks = Map<Name, Int>()
-  for (name, cells) in crowds {
-    walks[name] = cells.map(cell => Int(distances[cell])).max() else panic("a rectangle has a cell")
-  }
-
+  ground = Grid.for_walking(layout)
+  walks = walks_of(layout, ground)
   (clearance, width_for_all, passages) = tasks.all(
     () => time_all(layout),
-    () => measure_together(layout, ground, all_gates, all_crowds),
-    () => measure_all(layout, ground, crowds + gates, all_gates, all_crowds),
+    () => widths.for_all(layout, ground),
+    () => widths.of_each(layout, ground),
   )
 
   flows_met = judge_together(layout)
@@ -125,6 +112,14 @@ proof fn clearance_carries_over(a: Layout, b: Layout, clearance: Clearance) {
   }
 }
 
+fn walks_of(layout: Layout, ground: Grid) -> Map<Name, Int> {
+  distances = ground.distances_from(ground.cells_of(layout, :gate))
+  Map.of(layout.all_of(:crowd), ((name, crowd)) => {
+    walks = ground.cells_in(crowd.rect).map(cell => Int(distances[cell]))
+    (name, walks.max() else panic("a rectangle has a cell"))
+  })
+}
+
 fn lanes_of(layout: Layout) -> Map<Name, Lane> {
   routes.find_lanes(layout) catch _ { panic("a safe layout has its lanes") }
 }
@@ -158,8 +153,7 @@ fn bottleneck_of(layout: Layout, time: Time) -> Passage {
   ground = Grid.for_walking(layout)
   gates = ground.cells_of(layout, :gate)
   crowds = time.crowds.flat_map(name => ground.cells_in(layout.things[name].rect))
-  cut = flow.narrowest(ground, gates, crowds).cells
-  Passage { width: cut.size, pinches: pinches.openings(layout, ground, cut, gates, crowds) }
+  Passage.at(layout, ground, flow.narrowest(ground, gates, crowds).cells, gates, crowds)
 }
 
 // Returns the crowd areas that are sure of their flow targets when everyone leaves at once.
@@ -195,58 +189,6 @@ fn judge_together(layout: Layout) -> List<Name> {
 
     met
   })
-}
-
-// The width of everyone's way out. Returns none if there's only one crowd area.
-fn measure_together(layout: Layout, ground: Grid, gates: [Cell], crowds: [Cell]) -> Int? {
-  claim if result is some(width) { capacity.has_room_for(layout, none, width) }
-
-  if layout.all_of(:crowd).size < 2 { return none }
-  helper_thread.run(() => {
-    section = flow.narrowest(ground, gates, crowds)
-    if not capacity.confirms(layout, none, section.cells.size, section.files) {
-      panic("the search found more room than there is")
-    }
-
-    section.cells.size
-  })
-}
-
-// This is most of the work. It runs on helper threads, so the server keeps answering.
-fn measure_all(
-  layout: Layout,
-  ground: Grid,
-  ends: [(Name, List<Cell>)],
-  gates: [Cell],
-  crowds: [Cell],
-) -> Map<Name, Passage> {
-  claim every name, passage in result { capacity.has_room_for(layout, name, passage.width) }
-
-  measured = cores.map(ends, ((name, cells)) => {
-    passage = if layout.things[name].kind is :gate {
-      measure(layout, ground, name, cells, crowds)
-    } else {
-      measure(layout, ground, name, gates, cells)
-    }
-
-    (name, passage)
-  })
-
-  prove every pair in measured { capacity.has_room_for(layout, pair.0, pair.1.width) }
-  Map.of_pairs(measured)
-}
-
-fn measure(layout: Layout, ground: Grid, name: Name, gates: [Cell], crowds: [Cell]) -> Passage {
-  claim capacity.has_room_for(layout, name, result.width)
-
-  section = flow.narrowest(ground, gates, crowds)
-  found = pinches.openings(layout, ground, section.cells, gates, crowds)
-  width = found.sum(pinch => pinch.spots.size)
-  if not capacity.confirms(layout, name, width, section.files) {
-    panic("the search found more room than there is")
-  }
-
-  Passage { width, pinches: found }
 }
 
 pub fn Survey.layout(self) -> read Layout { @plan.layout }

@@ -7,8 +7,9 @@ import ./geometry { Rect }
 import ./layout { Layout }
 import ./pinches { Pinch }
 import ./refusal { Refusal }
-import ./survey { Passage, Survey }
+import ./survey { Survey }
 import ./things { Name, Target }
+import ./widths { Passage }
 
 fn rect_words(rect: Rect) -> Text { "{rect.x} {rect.y} {rect.width} {rect.height}" }
 
