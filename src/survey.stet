@@ -1,31 +1,16 @@
-// Measures a layout: how wide the ways out are, how long the walks, where the lanes run, and how
-// long the field takes to clear.
+// All the figures that organizers are shown of a plan, and when the last ones can be kept.
 import tasks
 import ./capacity
-import ./clearing { Loss, Time }
-import ./flow
+import ./clearing
 import ./geometry { Spot }
 import ./grid { Grid }
-import ./helper_thread
 import ./layout { Layout }
 import ./routes { Lane }
 import ./safety { Known, SafeLayout }
+import ./targets
 import ./things { Name }
+import ./timings { Clearance }
 import ./widths { Passage }
-
-// How long the field takes to clear, with all its gates and after the worst loss. Each bottleneck
-// is the way out of that time's slowest group, which is 0 m wide for those who are stranded.
-pub data Clearance {
-  time: Time,
-  bottleneck: Passage,
-  worst_loss: Loss,
-  bottleneck_after_loss: Passage,
-}
-
-pub spec fn is_enough_time(layout: Layout, clearance: Clearance) -> Bool {
-  capacity.can_clear(layout, none, clearance.time.seconds)
-    and clearing.is_the_worst(layout, clearance.worst_loss)
-}
 
 pub type Survey {
   pub readonly plan: SafeLayout,
@@ -46,7 +31,7 @@ pub type Survey {
   }
 
   claim if @width_for_all is some(width) { capacity.has_room_for(@plan.layout, none, width) }
-  claim if @clearance is some(times) { is_enough_time(@plan.layout, times) }
+  claim if @clearance is some(times) { timings.is_enough_time(@plan.layout, times) }
 
 pub fn of(plan: SafeLayout) -> Survey {
   claim identical(result.plan, plan)
@@ -60,12 +45,12 @@ pub fn of(plan: SafeLayout) -> Survey {
   ground = Grid.for_walking(layout)
   walks = walks_of(layout, ground)
   (clearance, width_for_all, passages) = tasks.all(
-    () => time_all(layout),
+    () => timings.measure(layout),
     () => widths.for_all(layout, ground),
     () => widths.of_each(layout, ground),
   )
 
-  flows_met = judge_together(layout)
+  flows_met = targets.flows_met(layout)
   Survey { plan, passages, width_for_all, walks, lanes, flows_met, clearance }
 }
 
@@ -82,10 +67,10 @@ pub fn Survey.next(self, plan: SafeLayout) -> Survey {
   }
 
   if @clearance is some(clearance) {
-    proof clearance_carries_over(@plan.layout, layout, clearance)
+    proof timings.clearance_carries_over(@plan.layout, layout, clearance)
   }
 
-  Survey { ..self, plan, lanes: lanes_of(layout), flows_met: judge_together(layout) }
+  Survey { ..self, plan, lanes: lanes_of(layout), flows_met: targets.flows_met(layout) }
 }
 
 // What this survey can say of that layout's worst loss.
@@ -94,22 +79,8 @@ pub fn Survey.knowledge_of(self, layout: Layout) -> Known {
 
   clearance = @clearance else return :nothing
   if not capacity.is_like(@layout(), layout) { return :nothing }
-  proof clearance_carries_over(@plan.layout, layout, clearance)
+  proof timings.clearance_carries_over(@plan.layout, layout, clearance)
   :worst_loss(clearance.worst_loss)
-}
-
-proof fn clearance_carries_over(a: Layout, b: Layout, clearance: Clearance) {
-  require capacity.are_alike(a, b), is_enough_time(a, clearance)
-  claim is_enough_time(b, clearance)
-
-  capacity.times_carry_over(a, b, none, clearance.time.seconds)
-  if clearance.worst_loss is :delays(_, time) {
-    prove every gate, thing in b.things {
-      if thing.kind is :gate { capacity.can_clear(b, gate, time.seconds) }
-    } by {
-      if thing.kind is :gate { capacity.times_carry_over(a, b, gate, time.seconds) }
-    }
-  }
 }
 
 fn walks_of(layout: Layout, ground: Grid) -> Map<Name, Int> {
@@ -122,73 +93,6 @@ fn walks_of(layout: Layout, ground: Grid) -> Map<Name, Int> {
 
 fn lanes_of(layout: Layout) -> Map<Name, Lane> {
   routes.find_lanes(layout) catch _ { panic("a safe layout has its lanes") }
-}
-
-fn time_all(layout: Layout) -> Clearance? {
-  claim if result is some(clearance) { is_enough_time(layout, clearance) }
-
-  if not clearing.has_head_counts(layout) { return none }
-  ((time, bottleneck), (worst_loss, bottleneck_after_loss)) = tasks.all(
-    () => helper_thread.run(() => {
-      found = clearing.time_to_clear(layout)
-      (found, bottleneck_of(layout, found))
-    }),
-    () => helper_thread.run(() => {
-      loss = clearing.worst_loss(layout)
-      (loss, bottleneck_after(layout, loss))
-    }),
-  )
-
-  Clearance { time, bottleneck, worst_loss, bottleneck_after_loss }
-}
-
-fn bottleneck_after(layout: Layout, loss: Loss) -> Passage {
-  match loss {
-    :strands(_) => Passage { width: 0, pinches: [] }
-    :delays(gate, time) => bottleneck_of(layout.with_gate_shut(gate), time)
-  }
-}
-
-fn bottleneck_of(layout: Layout, time: Time) -> Passage {
-  ground = Grid.for_walking(layout)
-  gates = ground.cells_of(layout, :gate)
-  crowds = time.crowds.flat_map(name => ground.cells_in(layout.things[name].rect))
-  Passage.at(layout, ground, flow.narrowest(ground, gates, crowds).cells, gates, crowds)
-}
-
-// Returns the crowd areas that are sure of their flow targets when everyone leaves at once.
-fn judge_together(layout: Layout) -> List<Name> {
-  claim capacity.can_leave_together(layout, result)
-
-  ground = Grid.for_walking(layout)
-  gates = ground.cells_of(layout, :gate)
-  var names = List<Name>(), areas = List<flow.Area>()
-  for (name, crowd) in layout.all_of(:crowd) {
-    target = crowd.min_flow else continue
-    names.push(name)
-
-    // Every file has to cross its area's rim, so it may as well begin there.
-    areas.push(flow.Area {
-      cells: ground.rim_of(crowd.rect),
-      need: target.ceil_div(layout.flow_rate),
-    })
-  }
-
-  if names.is_empty() { return [] }
-
-  helper_thread.run(() => {
-    departure = flow.leave_together(ground, areas, gates)
-    var met = List<Name>()
-    for i, name in names {
-      if departure.is_assured[i] { met.push(name) }
-    }
-
-    if not capacity.confirms_together(layout, met, departure.files) {
-      panic("the search found more room than there is")
-    }
-
-    met
-  })
 }
 
 pub fn Survey.layout(self) -> read Layout { @plan.layout }
