@@ -1,6 +1,10 @@
-// What must never happen in a safe layout, however many moves it took and whoever made them. The
-// rules in safety.stet speak of routes, and these speak of being shut in.
+// What must never happen, however many changes it took and whoever made them. Each harm is worded
+// from the side of those who'd suffer it, and is proved from the rules that the code keeps.
 part of safety
+
+import ./timings
+
+// ## Exits
 
 // Any part of the field, whatever its shape.
 type Area = Set<Spot>
@@ -138,6 +142,48 @@ spec fn reaches(layout: Layout, post: Rect, inside: Area) -> Bool {
   any x in 0..max_side, y in 0..max_side {
     inside.has((x, y)) and vehicle_fits(layout, x, y) and is_beside(post, layout.lane_width, x, y)
   }
+}
+
+// ## The figures that are shown
+
+// Wherever a line is drawn across a way out, the flow is no more than that line lets through.
+pub proof fn no_flow_is_overstated(survey: Survey, name: Name, spots: [Spot]) {
+  require survey.passages.has(name), capacity.is_cross_section(survey.plan.layout, name, spots)
+  claim survey.people_per_minute(survey.passages[name]) <= spots.size * survey.plan.layout.flow_rate
+
+  capacity.no_cross_section_is_narrower(
+    survey.plan.layout,
+    name,
+    survey.passages[name].width,
+    spots,
+  )
+}
+
+// Wherever a line is drawn, the people behind it need no longer than the `clear` time. With any one
+// gate lost, they need no longer than the `clear-without` time.
+pub proof fn no_time_is_understated(
+  survey: Survey,
+  lost: Name?,
+  seconds: Int,
+  crowds: [Name],
+  spots: [Spot],
+) {
+  require survey.clearance is some(clearance)
+    and is_shown(survey.plan.layout, clearance, lost, seconds)
+  require crowds.all_distinct(crowd => crowd),
+    capacity.are_behind(survey.plan.layout, lost, crowds, spots)
+  claim 60 * capacity.people_in(survey.plan.layout, crowds)
+    <= seconds * survey.plan.layout.flow_rate * spots.size
+
+  capacity.no_cross_section_needs_longer(survey.plan.layout, lost, seconds, crowds, spots)
+}
+
+spec fn is_shown(layout: Layout, clearance: timings.Clearance, lost: Name?, seconds: Int) -> Bool {
+  gate = lost else return seconds == clearance.time.seconds
+  layout.things.get(gate) is some(thing)
+    and thing.kind is :gate
+    and clearance.worst_loss is :delays(_, time)
+    and seconds == time.seconds
 }
 
 // ## The licence

@@ -1,6 +1,7 @@
 // Compares each number that organizers are told with the plain model's, over many drawn changes.
 import random
 import ./clearing { Loss, Time }
+import ./geometry { Spot }
 import ./model {
   Item, Model, Origin, around, ends_of_group, first_lines, flood, model_of, most_files, organizers,
   plain_seconds, slowest_group, square,
