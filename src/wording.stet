@@ -5,6 +5,7 @@ import ./drags { Outline }
 import ./gates
 import ./geometry { Rect }
 import ./layout { Layout }
+import ./narrowings { Narrowing }
 import ./pinches { Pinch }
 import ./refusal { Refusal }
 import ./survey { Survey }
@@ -137,49 +138,32 @@ pub fn differences(before: Survey, after: Survey, organizer: Name) -> Text {
 
   times = clearing_lines(after)
   if times != clearing_lines(before) { text.add(times else "clear none\n") }
-
-  // A gate's flow and everyone's way out also depend on where the crowds are, but they stand in
-  // nobody's way.
-  has_same_crowds = after.layout().all_of(:crowd) == before.layout().all_of(:crowd)
-  for name, passage in after.passages {
-    if after.layout().things[name].kind is :gate and not has_same_crowds { continue }
-    if before.passages.get(name) is some(earlier) and passage.width < earlier.width {
-      text.add("narrowed {name} from {earlier.width} to {passage.width} by {organizer}\n")
-    }
-  }
-
-  if has_same_crowds
-      and (before.width_for_all, after.width_for_all) is (some(was), some(now))
-      and now < was {
-    text.add("narrowed-all from {was} to {now} by {organizer}\n")
-  }
-
-  text + narrowed_gate_lines(before.layout(), after.layout(), organizer).join("")
+  text + narrowed_lines(before, after, organizer).join("")
 }
 
-fn narrowed_gate_lines(before: Layout, after: Layout, organizer: Name) -> List<Text> {
+fn narrowed_lines(before: Survey, after: Survey, organizer: Name) -> List<Text> {
   // No gate's opening gets smaller without a line that names who did it.
-  claim every name, gate in after.things {
-    if gate.kind is :gate and before.things.get(name) is some(earlier) {
-      (was, now) = (gates.opening(before, earlier.rect), gates.opening(after, gate.rect))
-      if now < was { result.has(narrowed_gate_line(name, was, now, organizer)) }
+  claim every name, gate in after.plan.layout.things {
+    if gate.kind is :gate and before.plan.layout.things.get(name) is some(earlier) {
+      was = gates.opening(before.plan.layout, earlier.rect)
+      now = gates.opening(after.plan.layout, gate.rect)
+      if now < was {
+        result.has(narrowed_line(Narrowing { place: :opening(name), was, now }, organizer))
+      }
     }
   }
 
-  var lines = List<Text>()
-  for name, gate in after.things {
-    if gate.kind is not :gate { continue }
-    earlier = before.things.get(name) else continue
-    was = gates.measure_opening(before, earlier.rect)
-    now = gates.measure_opening(after, gate.rect)
-    if now < was { lines.push(narrowed_gate_line(name, was, now, organizer)) }
-  }
-
-  lines.sorted()
+  narrowings.between(before, after).map(narrowing => narrowed_line(narrowing, organizer))
 }
 
-fn narrowed_gate_line(gate: Name, was: Int, now: Int, organizer: Name) -> Text {
-  "narrowed-gate {gate} from {was} to {now} by {organizer}\n"
+fn narrowed_line(narrowing: Narrowing, organizer: Name) -> Text {
+  start = match narrowing.place {
+    :way_out(name) => "narrowed {name}"
+    :everyones_way_out => "narrowed-all"
+    :opening(gate) => "narrowed-gate {gate}"
+  }
+
+  "{start} from {narrowing.was} to {narrowing.now} by {organizer}\n"
 }
 
 // Returns none if more than one change lies between the two, since then nobody can be named.
