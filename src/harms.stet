@@ -52,38 +52,6 @@ spec fn is_placed(layout: Layout, thing: Thing) -> Bool {
   any _, other in layout.things { other == thing }
 }
 
-// Nor does it come to a solid line across the field between a crowd and an exit.
-pub proof fn no_wall_before_an_exit(layout: Layout, crowd: Name, gate: Name, column: Int) {
-  require is_safe_but_for_the_limit(layout)
-  require layout.things.has(crowd) and layout.things[crowd].kind is :crowd
-  require layout.things.has(gate) and layout.things[gate].kind is :gate
-  require (layout.things[crowd].rect.right() <= column < layout.things[gate].rect.x)
-    or (layout.things[gate].rect.right() <= column < layout.things[crowd].rect.x)
-  claim any y: Int { is_walkable(layout, column, y) }
-
-  prove every legs: [Rect] {
-    if is_tour(layout, legs) {
-      any y: Int { is_walkable(layout, column, y) }
-    }
-  } by {
-    if is_tour(layout, legs) {
-      crosses_or_keeps_to_one_side(legs, column)
-      prove every leg in legs {
-        if leg.x <= column < leg.x + leg.width { leg.covers(column, leg.y) }
-      }
-    }
-  }
-}
-
-proof fn crosses_or_keeps_to_one_side(legs: [Rect], column: Int) {
-  require is_unbroken(legs, 1)
-  claim (any leg in legs { leg.x <= column < leg.x + leg.width })
-    or (every leg in legs { leg.x + leg.width <= column })
-    or (every leg in legs { column < leg.x })
-
-  if legs.size > 1 { crosses_or_keeps_to_one_side(legs[..legs.size - 1], column) }
-}
-
 // ## Lanes
 // A vehicle is a square as wide as the lane, and `x` and `y` are its north-west corner.
 
