@@ -7,7 +7,7 @@ import ./capacity { Evacuation, Stream }
 import ./grid { Cell, Grid, unreached }
 import ./layout { Layout }
 import ./things { Name }
-import ./traffic { Area, Traffic }
+import ./traffic { AreaLoad, Traffic }
 
 // The slowest group, in order of name, with its time rounded up.
 pub data Time { seconds: Int, crowds: List<Name> }
@@ -136,7 +136,7 @@ fn search(layout: Layout, seconds: Int, edit latest: Traffic) -> (Time?, Evacuat
 
   var pace = Pace { people: seconds * layout.flow_rate, width: 60 }, slowest: Time? = none
   loop {
-    areas = counted.map(it => Area { cells: it.rim, load: it.people * pace.width })
+    areas = counted.map(it => AreaLoad { cells: it.rim, load: it.people * pace.width })
     jam = latest.reroute(ground, areas, gates, pace.people) else break
     pace = Pace { people: jam.areas.sum(area => counted[area].people), width: jam.width }
     slowest = Time {

@@ -187,7 +187,11 @@ pub fn confirms_time(layout: Layout, lost: Name?, seconds: Int, plan: Evacuation
 
   seconds >= 0
     and plan.shares_per_person > 0
-    and plan.streams.all(stream => stream.shares >= 0 and joins_an_open_gate(layout, lost, stream))
+    and plan.streams.all(stream => {
+      stream.shares >= 0
+        and joins_the_ends(layout, stream.crowd, stream.walk)
+        and keeps_off_the_lost_gate(layout, lost, stream.walk)
+    })
     and takes_everyone(layout, plan)
     and fit_the_cells(
       layout,
@@ -196,11 +200,10 @@ pub fn confirms_time(layout: Layout, lost: Name?, seconds: Int, plan: Evacuation
     )
 }
 
-fn joins_an_open_gate(layout: Layout, lost: Name?, stream: Stream) -> Bool {
-  if not joins_the_ends(layout, stream.crowd, stream.walk) { return false }
+fn keeps_off_the_lost_gate(layout: Layout, lost: Name?, walk: [Spot]) -> Bool {
   name = lost else return true
   gate = layout.things.get(name) else return true
-  not stream.walk.any(spot => gate.rect.has(spot))
+  not walk.any(spot => gate.rect.has(spot))
 }
 
 fn takes_everyone(layout: Layout, plan: Evacuation) -> Bool {

@@ -22,7 +22,7 @@ const nowhere: i32 = 0
 // cell.
 type Files {
   feeder: List<i32>,
-  areas: List<Area>,
+  areas: List<AreaNeed>,
   area_at: Map<Cell, i32>,  // the number of the area that can begin a file there
   count: Int = 0,
   estimates: List<i32> = [],  // how far each loose end was from a sink, when that was last measured
@@ -34,7 +34,7 @@ type Files {
 // How the latest search to reach a loose end got there.
 data Visit { search: i32 = 0, from: i32 = nowhere, entered: i32 = nowhere }
 
-fn Files.new(ground: Grid, areas: [Area]) -> Files {
+fn Files.new(ground: Grid, areas: [AreaNeed]) -> Files {
   size = ground.is_open.size
   var area_at = Map<Cell, i32>()
   for i, area in areas {
@@ -69,15 +69,15 @@ pub fn narrowest(ground: Grid, sources: [Cell], sinks: [Cell]) -> CrossSection {
   CrossSection { cells: cut, files: files.trace_all(ground, sinks) }
 }
 
-// It needs this many files, each of which may begin at any of its cells.
-pub data Area { cells: List<Cell>, need: Int }
+// An area needs this many files, each of which may begin at any of its cells.
+pub data AreaNeed { cells: List<Cell>, need: Int }
 
 // As many files as can get out at once, each from an area to a sink. An area is assured if it gets
 // its whole need in every arrangement that has that many.
 pub data Departure { files: List<List<Spot>>, is_assured: List<Bool> }
 
 // All the cells have to be open, and no two areas may share one.
-pub fn leave_together(ground: Grid, areas: [Area], sinks: [Cell]) -> Departure {
+pub fn leave_together(ground: Grid, areas: [AreaNeed], sinks: [Cell]) -> Departure {
   size = ground.is_open.size
   var files = Files(ground, areas), is_short = List<Bool>(), wanted = List<Cell>()
   files.measure(ground, sinks)
@@ -106,7 +106,7 @@ inline fn ways_on(ground: Grid, cell: Cell) -> [Cell; 5] {
 fn is_area(ground: Grid, end: Int) -> Bool { end >= ground.is_open.size }
 
 // Calls `enter` with each cell that this loose end can enter, whether it's a cell or an area.
-inline fn each_way_on(ground: Grid, areas: [Area], end: Int, enter: fn(Cell)) {
+inline fn each_way_on(ground: Grid, areas: [AreaNeed], end: Int, enter: fn(Cell)) {
   if is_area(ground, end) {
     for cell in areas[end - ground.is_open.size].cells { enter(cell) }
   } else {

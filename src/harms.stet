@@ -7,10 +7,10 @@ import ./timings
 // ## Exits
 
 // Any part of the field, whatever its shape.
-type Area = Set<Spot>
+type Region = Set<Spot>
 
 // Nobody can step from an open place that's inside to one that's outside, or back.
-spec fn is_sealed(inside: Area, is_open: fn(Int, Int) -> Bool) -> Bool {
+spec fn is_sealed(inside: Region, is_open: fn(Int, Int) -> Bool) -> Bool {
   every x in 0..max_side, y in 0..max_side {
     if is_open(x, y) {
       (not is_open(x + 1, y) or inside.has((x + 1, y)) == inside.has((x, y)))
@@ -25,7 +25,7 @@ pub proof fn no_crowd_is_shut_in(
   layout: Layout,
   crowd: Thing,
   gate: Thing,
-  inside: Area,
+  inside: Region,
   x: Coordinate,
   y: Coordinate,
   gate_x: Coordinate,
@@ -79,9 +79,9 @@ spec fn is_in_gate(gate: Rect, side: Int, x: Int, y: Int) -> Bool {
     or (every row in y..y + side { gate.covers(x + side - 1, row) })
 }
 
-// No first aid post is out of a vehicle's reach. Take any area that holds every place where one can
-// stand in a gate, and that it can't drive out of. It also holds a place beside the post.
-pub proof fn no_post_is_out_of_reach(layout: Layout, post: Thing, inside: Area) {
+// No first aid post is out of a vehicle's reach. Take any region that holds every place where one
+// can stand in a gate, and that it can't drive out of. It also holds a place beside the post.
+pub proof fn no_post_is_out_of_reach(layout: Layout, post: Thing, inside: Region) {
   require is_safe_but_for_the_limit(layout), is_placed(layout, post), post.kind is :aid
   require is_sealed(inside, (x, y) => vehicle_fits(layout, x, y))
   require holds_the_gates(layout, inside)
@@ -94,7 +94,7 @@ pub proof fn no_post_is_out_of_reach(layout: Layout, post: Thing, inside: Area) 
   }
 }
 
-spec fn holds_the_gates(layout: Layout, inside: Area) -> Bool {
+spec fn holds_the_gates(layout: Layout, inside: Region) -> Bool {
   every _, gate in layout.things {
     every x in 0..max_side, y in 0..max_side {
       if gate.kind is :gate
@@ -106,7 +106,7 @@ spec fn holds_the_gates(layout: Layout, inside: Area) -> Bool {
   }
 }
 
-spec fn reaches(layout: Layout, post: Rect, inside: Area) -> Bool {
+spec fn reaches(layout: Layout, post: Rect, inside: Region) -> Bool {
   any x in 0..max_side, y in 0..max_side {
     inside.has((x, y)) and vehicle_fits(layout, x, y) and is_beside(post, layout.lane_width, x, y)
   }
@@ -244,7 +244,7 @@ spec fn is_open_leg(leg: Rect, side: Int, is_open: fn(Int, Int) -> Bool) -> Bool
 proof fn leg_keeps_to_one_side(
   leg: Rect,
   side: Int,
-  inside: Area,
+  inside: Region,
   is_open: fn(Int, Int) -> Bool,
   x: Int,
   y: Int,
@@ -264,7 +264,7 @@ proof fn leg_keeps_to_one_side(
 proof fn route_keeps_to_one_side(
   legs: [Rect],
   side: Int,
-  inside: Area,
+  inside: Region,
   is_open: fn(Int, Int) -> Bool,
   at: Int,
   x: Int,
@@ -289,7 +289,7 @@ proof fn route_keeps_to_one_side(
 proof fn is_with_the_tour(
   layout: Layout,
   legs: [Rect],
-  inside: Area,
+  inside: Region,
   thing: Thing,
   x: Int,
   y: Int,
@@ -319,7 +319,7 @@ spec fn nearest_place(leg: Rect, side: Int, rect: Rect) -> (Int, Int) {
   )
 }
 
-proof fn lane_leads_in(layout: Layout, post: Rect, legs: [Rect], inside: Area) {
+proof fn lane_leads_in(layout: Layout, post: Rect, legs: [Rect], inside: Region) {
   require is_lane(layout, post, legs), holds_the_gates(layout, inside)
   require is_sealed(inside, (x, y) => vehicle_fits(layout, x, y))
   claim reaches(layout, post, inside)

@@ -1,4 +1,5 @@
-// Saves a plan as a build would whose rules for exits and lanes were looser.
+// Saves a plan without checking that it's safe, as a build would whose rules for exits, lanes,
+// overcrowding or the limit were looser.
 import server/rules
 import server/saved_state
 import server/store

@@ -12,13 +12,13 @@ pub fn flows_met(layout: Layout) -> List<Name> {
 
   ground = Grid.for_walking(layout)
   gates = ground.cells_of(layout, :gate)
-  var names = List<Name>(), areas = List<flow.Area>()
+  var names = List<Name>(), areas = List<flow.AreaNeed>()
   for (name, crowd) in layout.all_of(:crowd) {
     target = crowd.min_flow else continue
     names.push(name)
 
     // Every file has to cross its area's rim, so it may as well begin there.
-    areas.push(flow.Area {
+    areas.push(flow.AreaNeed {
       cells: ground.rim_of(crowd.rect),
       need: target.ceil_div(layout.flow_rate),
     })

@@ -5,8 +5,8 @@
 // itself, and here the areas share a cell in any proportion, as people do who take turns at a gap.
 import ./grid { Cell, Grid, unreached }
 
-// It has to send this much, from any of its cells.
-pub data Area { cells: List<Cell>, load: Int }
+// An area has to send this much, from any of its cells.
+pub data AreaLoad { cells: List<Cell>, load: Int }
 
 // Some of an area's load, and the way that it takes to a sink. Areas are known by their positions.
 pub data Stream { area: Int, amount: Int, walk: List<Cell> }
@@ -27,7 +27,7 @@ pub data Traffic { per_cell: Int = 0, streams: List<Stream> = [] }
 pub fn Traffic.reroute(
   edit self,
   ground: Grid,
-  areas: [Area],
+  areas: [AreaLoad],
   sinks: [Cell],
   per_cell: Int,
 ) -> Jam? {
@@ -70,7 +70,7 @@ const nowhere: i32 = 0
 
 type Network {
   ground: Grid,
-  areas: List<Area>,
+  areas: List<AreaLoad>,
   sinks: List<Cell>,
   per_cell: Int,
   unsent: List<Int>,  // for each area
@@ -86,7 +86,7 @@ type Network {
 // How the latest search to reach a loose end got there.
 data Visit { search: i32 = 0, from: i32 = nowhere, entered: i32 = nowhere }
 
-fn Network.new(ground: Grid, areas: [Area], sinks: [Cell], per_cell: Int) -> Network {
+fn Network.new(ground: Grid, areas: [AreaLoad], sinks: [Cell], per_cell: Int) -> Network {
   size = ground.is_open.size
   var area_at = List.filled(size, nowhere)
   for i, area in areas {

@@ -8,7 +8,13 @@ fn groups_of(count: Int) -> List<List<Int>> {
   List.filled_by((1 << count) - 1, bits => all.filter(i => ((bits + 1) >> i) % 2 == 1))
 }
 
-fn expect_all_out(ground: Grid, areas: [Area], sinks: [Cell], per_cell: Int, streams: [Stream]) {
+fn expect_all_out(
+  ground: Grid,
+  areas: [AreaLoad],
+  sinks: [Cell],
+  per_cell: Int,
+  streams: [Stream],
+) {
   var loads = Map<Cell, Int>()
   for stream in streams {
     cells = stream.walk
@@ -24,7 +30,7 @@ fn expect_all_out(ground: Grid, areas: [Area], sinks: [Cell], per_cell: Int, str
 }
 
 // The group that's furthest over what its width carries, and the smallest of several.
-fn worst_jam(ground: Grid, areas: [Area], sinks: [Cell], per_cell: Int) -> Jam? {
+fn worst_jam(ground: Grid, areas: [AreaLoad], sinks: [Cell], per_cell: Int) -> Jam? {
   jams = groups_of(areas.size).map(group => {
     width = flow.narrowest(ground, sinks, group.flat_map(i => areas[i].cells)).cells.size
     (width * per_cell - group.sum(i => areas[i].load), Jam { areas: group, width })
@@ -45,7 +51,7 @@ test "all get out unless some group is too much for its width, whatever was sent
       gates = plan.all_of(:gate).filter(_ => turn == 0 or rng.below(4) > 0)
       sinks = gates.flat_map(((_, gate)) => ground.cells_in(gate.rect))
       areas = plan.all_of(:crowd).map(((_, crowd)) => {
-        Area { cells: ground.cells_in(crowd.rect), load: 1 + rng.below(3 * per_cell) }
+        AreaLoad { cells: ground.cells_in(crowd.rect), load: 1 + rng.below(3 * per_cell) }
       })
 
       found = latest.reroute(ground, areas, sinks, per_cell)
