@@ -1,5 +1,6 @@
 // A client for tests. It keeps its own copy of the plan from the news, by README.md's rules alone.
 import random
+import ./reading { word }
 
 // `header` is the first line, and `body` is the rest, without the `end`.
 pub data Block { header: Text, body: List<Text> = [] }
@@ -20,8 +21,6 @@ pub data Client {
   replies: List<Text> = [],
   block: Block? = none,  // the one that's being read
 }
-
-pub fn word(line: Str, index: Int) -> Text { line.words().get(index) else "" }
 
 pub fn Client.hear(edit self, text: Str) {
   for line in text.lines() {

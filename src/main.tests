@@ -5,9 +5,10 @@ import tasks
 import server/scenarios {
   close, power_loss, send_sigterm, set_disk_fault, start, wait, write_bytes, write_bytes_until,
 }
-import ./clients { Block, Client, View, drawn_command, opening_lines, word }
+import ./clients { Block, Client, View, drawn_command, opening_lines }
 import ./lax
 import ./layout { Layout }
+import ./reading { expect_lines, lines_with, times_and_bottlenecks_in, times_in, verdicts_in, word }
 import ./samples { layout_of }
 
 with scenarios
@@ -333,15 +334,11 @@ test "the map draws a gate over the narrowest point that's in it" {
 
 // ## Drags
 
-fn outlines_in(news: Str) -> List<Text> {
-  news.lines().filter(line => line.starts_with("outline")).map(line => copy line)
-}
-
 test "others see a drag as an outline, and nothing moves until it's dropped" {
   with_server(() => {
     lay_out(["place stall tacos 1 1 4 3"])
     for x in [5, 6] { expect ask("ann", "drag move tacos {x} 1") == "ok 1" }
-    expect outlines_in(listen("bo"))
+    expect lines_with(listen("bo"), "outline")
       == ["outline 1 ann stall tacos 5 1 4 3", "outline 1 ann stall tacos 6 1 4 3"]
 
     greeting = send("cy", "hello cy-0123456789abcdef")
@@ -359,7 +356,8 @@ test "an outline goes when its drag is canceled or its connection is lost" {
   with_server(() => {
     expect ask("ann", "drag place fence f 0 0 9 1") == "ok 1"
     if each(true, false) { expect ask("ann", "cancel") == "ok" } else { close("ann") }
-    expect outlines_in(listen("bo")) == ["outline 1 ann fence f 0 0 9 1", "outline-gone 1"]
+    expect lines_with(listen("bo"), "outline")
+      == ["outline 1 ann fence f 0 0 9 1", "outline-gone 1"]
     expect send("bo", "show") == "plan 0\nfield 100 60\nlane-width 4\nflow-rate 66\nend\nok"
   })
 }
@@ -389,7 +387,7 @@ test "an outline reserves no ground, and a drop is judged by what's there by the
     expect ask("ann", "drag place stall tacos 5 5 2 2") == "ok 1"
     expect ask("bo", "place stall beer 6 6 2 2") == "ok 1"
     expect ask("ann", "drop") == "error overlaps beer"
-    expect outlines_in(listen("bo")) == ["outline-gone 1"]
+    expect lines_with(listen("bo"), "outline") == ["outline-gone 1"]
   })
 }
 
@@ -473,7 +471,7 @@ test "a drop that races with its thing's replacement leaves the newer thing alon
     })
 
     expect drop == if removal == "ok 3" { "error missing k" } else { "ok 3" }
-    lines = send("ann", "show").lines().filter(line => line.contains(" k ")).map(line => copy line)
+    lines = lines_with(send("ann", "show"), " k ")
     if placing == "error exists k" {
       expect lines.is_empty()
     } else {
@@ -561,15 +559,6 @@ fn last_block(lines: [Str]) -> Text {
   }
 
   block
-}
-
-fn lines_with(news: Str, part: Str) -> List<Text> {
-  news.lines().filter(line => line.contains(part)).map(line => copy line)
-}
-
-// Each target's thing and verdict, as in "a met".
-fn verdicts_in(news: Str) -> List<Text> {
-  lines_with(news, " target ").map(line => "{word(line, 1)} {word(line, 7)}")
 }
 
 test "two crowds aren't each promised the same gate" {
@@ -745,15 +734,6 @@ test "the time to clear comes before `narrowed` lines, and goes with the last he
   })
 }
 
-// The lines from `clear` to the last `bottleneck`.
-fn times_in(news: Str) -> List<Text> {
-  news.lines()
-    .filter(line => word(line, 0) is "clear" | "clear-without" | "bottleneck")
-    .map(line => copy line)
-}
-
-fn clears_in(news: Str) -> List<Text> { times_in(news).filter(line => line.starts_with("clear")) }
-
 const full_times: List<Str> = [
   "clear 60 width 15 for a b",
   "bottleneck 5 at 25 0 5 1 north:bo",
@@ -766,10 +746,10 @@ test "the field is timed with all its gates, and without the one that matters mo
   with_server(() => {
     block = last_block(two_layout + ["people a 500"])
     expect lines_with(block, "people") == ["people a 500"]
-    expect clears_in(block) == ["clear 31 width 15 for a", "clear-without east 91 width 5 for a"]
+    expect times_in(block) == ["clear 31 width 15 for a", "clear-without east 91 width 5 for a"]
     expect last_block(["people b 490"]).ends_with("\n{full_times.join("\n")}\nend\n")
-    expect times_in(last_block(["target a flow 66"])) == []
-    expect clears_in(last_block(["flow-rate 82"]))
+    expect times_and_bottlenecks_in(last_block(["target a flow 66"])) == []
+    expect times_in(last_block(["flow-rate 82"]))
       == ["clear 49 width 15 for a b", "clear-without east 145 width 5 for a b"]
   })
 }
@@ -779,11 +759,11 @@ test "the slowest group may be behind a gap, and a tie goes to the one with more
     _ = last_block(two_layout + ["place fence n 20 0 1 8", "place fence s 20 12 1 8"])
     _ = last_block(["place crowd c 26 10 8 8", "people a 200", "people b 200", "people c 99"])
     (clear, gap) = ("clear 91 width 4 for a b", "bottleneck 4 at 20 8 1 4 n:bo s:bo")
-    expect times_in(send("ann", "show"))
+    expect times_and_bottlenecks_in(send("ann", "show"))
       == [clear, gap, "clear-without east 91 width 4 for a b", gap]
-    expect clears_in(last_block(["people c 100"]))
+    expect times_in(last_block(["people c 100"]))
       == [clear, "clear-without east 91 width 5 for a b c"]
-    expect clears_in(last_block(["people c 101"]))
+    expect times_in(last_block(["people c 101"]))
       == [clear, "clear-without east 92 width 5 for a b c"]
   })
 }
@@ -797,12 +777,12 @@ test "a long area that's partly fenced in is timed as a whole, and shows longer 
       "place fence barrier 15 10 30 1",
     ])
     whole = last_block(["place crowd pit 10 6 40 4", "people pit 640"])
-    expect clears_in(whole)[0] == "clear 37 width 16 for pit"
+    expect times_in(whole)[0] == "clear 37 width 16 for pit"
 
     _ = last_block(["people pit 480", "move pit 15 6 30 4"])
     _ = last_block(["place crowd left 10 6 5 4", "place crowd right 45 6 5 4"])
     _ = last_block(["people left 80", "people right 80"])
-    expect clears_in(send("ann", "show"))[0] == "clear 55 width 8 for pit"
+    expect times_in(send("ann", "show"))[0] == "clear 55 width 8 for pit"
   })
 }
 
@@ -816,7 +796,7 @@ test "all 32 areas can be one group" {
     }
 
     all = names.join(" ")
-    expect clears_in(block)
+    expect times_in(block)
       == ["clear 455 width 16 for {all}", "clear-without p 1213 width 6 for {all}"]
   })
 }
@@ -853,7 +833,7 @@ test "a limit binds every change until it's lifted, also after a restart" {
     expect_refused("place fence f 20 0 1 20", "cuts-off east a")
     expect last_block(["clear-limit none"])
       == "change 9 bo\n{settings_lines}clear-limit none\nend\n"
-    expect clears_in(last_block(["remove north"]))
+    expect times_in(last_block(["remove north"]))
       == ["clear 90 width 10 for a b", "clear-without east never"]
   })
 }
@@ -863,10 +843,10 @@ test "a preview that keeps the limit turns into a refusal when someone else uses
     _ = last_block(full_layout + ["clear-limit 225"])
     times: List<Text> = ["clear 65 width 14 for a b", "clear-without east 225 width 4 for a b"]
     expect ask("ann", "drag place stall x 26 1 1 1") == "ok 1"
-    expect clears_in(listen("bo")) == times
+    expect times_in(listen("bo")) == times
 
     news = last_block(["place stall y 28 1 1 1"])
-    expect clears_in(news.cut_text("change 9 bo").1 else "") == times
+    expect times_in(news.cut_text("change 9 bo").1 else "") == times
     expect news.ends_with("preview 1 9 x 26 1 1 1\nrefused ann too-slow east 300\nend\n")
     _ = listen("bo")
     expect ask("ann", "drop") == "error too-slow east 300"
@@ -889,10 +869,10 @@ test "of two changes that together break the limit, exactly one is accepted" {
 
 test "a field with one gate is within a limit only while it has no head counts" {
   with_server(() => {
-    expect clears_in(last_block(two_layout + ["remove north", "people a 330"]))
+    expect times_in(last_block(two_layout + ["remove north", "people a 330"]))
       == ["clear 30 width 10 for a", "clear-without east never"]
     expect_refused("clear-limit 600", "too-slow east never")
-    expect clears_in(last_block(["people a none"])) == ["clear none"]
+    expect times_in(last_block(["people a none"])) == ["clear none"]
     _ = last_block(["clear-limit 600"])
     expect_refused("people a 1", "too-slow east never")
   })
@@ -937,7 +917,7 @@ test "a lane needn't survive a lost gate, and its width alters no flow or time" 
 
     news = send("bo", "lane-width 3")
     expect news.contains("\nlane p 34 ") and news.ends_with("\nok 8")
-    expect lines_with(news, "flow ") == [] and times_in(news) == []
+    expect lines_with(news, "flow ") == [] and times_and_bottlenecks_in(news) == []
   })
 }
 
@@ -991,10 +971,6 @@ const site: List<Str> = [
 fn set_up(lines: [Str]) {
   lay_out(lines)
   _ = listen("bo")
-}
-
-fn expect_lines(news: Str, lines: [Str]) {
-  expect lines.filter(line => not news.lines().has(line)) == []
 }
 
 test "a wider field takes its east gate along, and nothing else" {

@@ -6,6 +6,7 @@ import ./model {
   Item, Model, Origin, around, ends_of_group, first_lines, flood, model_of, most_files, organizers,
   plain_seconds, slowest_group, square,
 }
+import ./reading { lines_with }
 import ./refusal { Refusal }
 import ./samples { change_of, counted_plan, crowded_plan, plan_of }
 import ./wording
@@ -247,7 +248,7 @@ test "every flow, walk, lane, narrowest point and `narrowed` line is what the mo
       }
 
       news = wording.change_news(latest, next) else panic("it's one change")
-      told = news.lines().filter(it => it.starts_with("narrowed")).map(it => copy it)
+      told = lines_with(news, "narrowed")
       of_flows = told.filter(it => it.starts_with("narrowed "))
       expect (seed, line, of_flows.sorted()) == (seed, line, narrowed.sorted())
       of_gates = plain_narrowed_gates(plain, draft, organizer)
@@ -293,7 +294,7 @@ test "whoever narrows everyone's way out is named, however many areas share it" 
 
       next = of(plan)
       news = wording.change_news(latest, next) else panic("it's one change")
-      told = news.lines().filter(it => it.starts_with("narrowed-all ")).map(it => copy it)
+      told = lines_with(news, "narrowed-all ")
       expected = plain_narrowed_all(model_of(latest.layout()), model_of(plan.layout), "bo")
       expect (seed, line, told) == (seed, line, expected)
       if not told.is_empty() {
@@ -316,7 +317,7 @@ test "a flow target is met just when every fullest arrangement gives its area al
     plan = crowded_plan(seed)
     plain = model_of(plan.layout)
     text = wording.whole_plan(of(plan))
-    shown = text.lines().filter(it => it.starts_with("flow ")).map(it => copy it)
+    shown = lines_with(text, "flow ")
     expected = plain_lines(plain, plain_widths(plain)).filter(it => it.starts_with("flow "))
     expect (seed, shown) == (seed, expected)
     if text.contains(" met\n") and text.contains(" missed-together\n") { mixed_plans += 1 }
