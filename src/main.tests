@@ -46,6 +46,18 @@ fn ask(connection: Str, line: Str) -> Text {
 // Returns the news that the connection hasn't read yet.
 fn listen(connection: Str) -> Text { write_bytes(connection, "", 1s).bytes().utf8_lossy() }
 
+// Ann makes these changes, all of which have to be accepted, and bo reads the news of them.
+fn set_up(lines: [Str]) {
+  for line in lines { expect ask("ann", line).starts_with("ok ") }
+  _ = listen("bo")
+}
+
+// Bo sends a request, which has to be accepted. Returns what ann hears of it.
+fn news_of_bo(line: Str) -> Text {
+  expect ask("bo", line).starts_with("ok ")
+  listen("ann")
+}
+
 test "a thing that was placed is still there after a power failure" {
   with_server(() => {
     expect ask("ann", "place stall tacos 10 20 4 3") == "ok 1"
@@ -131,7 +143,7 @@ test "the server won't start with a saved plan that isn't safe, and says what's 
 
 test "with DATA_THERE=1, the server won't start an empty plan in place of a folder that's gone" {
   with_server(() => {
-    lay_out(["place stall k 5 5 2 2"])
+    set_up(["place stall k 5 5 2 2"])
     start(["DATA_THERE=1"])
     expect send("second", "hello bo-0123456789abcdef").starts_with("plan 1\n")
 
@@ -170,25 +182,17 @@ fn with_saved(saved: Layout, scenario: fn(scenarios.Checkpoint)) {
   )
 }
 
-// Makes changes as ann, all of which have to be accepted.
-fn lay_out(lines: [Str]) {
-  for line in lines { expect ask("ann", line).starts_with("ok ") }
-}
-
 // A crowd, with a wall between it and the east exit. The wall has a gap of 2 m at each end.
-fn lay_out_two_gaps() {
-  lay_out([
-    "field 20 10",
-    "place gate east 19 2 1 6",
-    "place crowd main 3 3 4 4",
-    "place fence wall 10 2 1 6",
-  ])
-}
+const wall_with_two_gaps: List<Str> = [
+  "field 20 10",
+  "place gate east 19 2 1 6",
+  "place crowd main 3 3 4 4",
+  "place fence wall 10 2 1 6",
+]
 
 test "of two moves that together cut off an exit, exactly one is accepted" {
   with_server(() => {
-    lay_out_two_gaps()
-    lay_out(["place stall tacos 0 0 2 2", "place stall beer 0 8 2 2"])
+    set_up(wall_with_two_gaps + ["place stall tacos 0 0 2 2", "place stall beer 0 8 2 2"])
     (anns, bos) = simulate(only: [], () => {
       tasks.all(() => ask("ann", "move tacos 10 0"), () => ask("bo", "move beer 10 8"))
     })
@@ -203,9 +207,7 @@ test "of two moves that together cut off an exit, exactly one is accepted" {
 
 test "everyone hears at once whose change narrowed an exit" {
   with_server(() => {
-    lay_out_two_gaps()
-    lay_out(["target main flow 200"])
-    _ = listen("bo")
+    set_up(wall_with_two_gaps + ["target main flow 200"])
     bos = send("bo", "place stall beer 10 8 1 2")
     anns = listen("ann")
     expect anns == """
@@ -229,7 +231,7 @@ test "everyone hears at once whose change narrowed an exit" {
 
 test "everyone hears whose change would have blocked a lane, but not of a mere overlap" {
   with_server(() => {
-    lay_out(["place gate east 99 10 1 6", "place aid post 0 0 3 3", "place fence wall 50 0 1 54"])
+    set_up(["place gate east 99 10 1 6", "place aid post 0 0 3 3", "place fence wall 50 0 1 54"])
     expect ask("bo", "place stall beer 50 53 2 3") == "error overlaps wall"
     expect ask("bo", "place stall beer 50 54 2 3") == "error blocks-lane post with wall:ann"
     expect listen("ann") == "refused bo blocks-lane post with wall:ann\n"
@@ -277,7 +279,7 @@ test "a change that can't be saved isn't shown to anyone" {
 
 test "whatever fails, a confirmed change is kept, and what's shown is what's saved" {
   with_server(() => {
-    lay_out(["place stall tacos 1 1 1 1"])
+    set_up(["place stall tacos 1 1 1 1"])
     reply = simulate(() => ask("ann", "move tacos 5 5"))
 
     sign_in("cy")
@@ -319,7 +321,7 @@ test "a shutdown answers the changes that are under way, however slow the disk i
 
 test "the map is of the latest plan" {
   with_server(() => {
-    lay_out(["field 3 2", "place fence f 1 0 2 1"])
+    set_up(["field 3 2", "place fence f 1 0 2 1"])
     expect send("ann", "map") == "map 2\n|.##|\n|...|\nend\nok"
   })
 }
@@ -336,7 +338,7 @@ test "the map draws a gate over the narrowest point that's in it" {
 
 test "others see a drag as an outline, and nothing moves until it's dropped" {
   with_server(() => {
-    lay_out(["place stall tacos 1 1 4 3"])
+    set_up(["place stall tacos 1 1 4 3"])
     for x in [5, 6] { expect ask("ann", "drag move tacos {x} 1") == "ok 1" }
     expect lines_with(listen("bo"), "outline")
       == ["outline 1 ann stall tacos 5 1 4 3", "outline 1 ann stall tacos 6 1 4 3"]
@@ -393,8 +395,7 @@ test "an outline reserves no ground, and a drop is judged by what's there by the
 
 test "a preview shows what a drop would do, and the drop then does just that" {
   with_server(() => {
-    lay_out_two_gaps()
-    _ = listen("bo")
+    set_up(wall_with_two_gaps)
     _ = ask("ann", "drag place stall tacos 10 0 1 1")
     effect = listen("bo")
         .strip_prefix("outline 1 ann stall tacos 10 0 1 1\npreview 1 4 tacos 10 0 1 1\n")
@@ -409,7 +410,7 @@ test "a preview shows what a drop would do, and the drop then does just that" {
 
 test "a harmless preview turns into a warning when someone else's move is accepted" {
   with_server(() => {
-    lay_out_two_gaps()
+    set_up(wall_with_two_gaps)
     _ = ask("ann", "drag place stall tacos 10 0 1 2")
     expect not listen("ann").contains("refused")
 
@@ -423,7 +424,7 @@ test "a harmless preview turns into a warning when someone else's move is accept
 
 test "of two drops that together block a lane, exactly one is accepted" {
   with_server(() => {
-    lay_out([
+    set_up([
       "field 30 12",
       "place gate east 29 4 1 4",
       "place aid post 0 0 2 2",
@@ -440,10 +441,11 @@ test "of two drops that together block a lane, exactly one is accepted" {
 
 test "a drag never passes to a newer thing that has the same name" {
   with_server(() => {
-    lay_out(["place stall k 5 5 2 2"])
+    set_up(["place stall k 5 5 2 2"])
     expect ask("bo", "drag move k 10 10") == "ok 1"
     kind = each("aid", "stall")
-    lay_out(["place gate g 0 0 9 1", "remove k", "place {kind} k 20 20 5 5"])
+    set_up(["place gate g 0 0 9 1", "remove k"])
+    expect ask("ann", "place {kind} k 20 20 5 5") == "ok 4"
     expect listen("bo").ends_with("preview 1 4 k 10 10 2 2\nrefused bo missing k\nend\n")
 
     if each(true, false) { expect ask("bo", "drag move k 11 11") == "error missing k" }
@@ -460,7 +462,7 @@ test "a drag never passes to a newer thing that has the same name" {
 test "a drop that races with its thing's replacement leaves the newer thing alone" {
   with_server(() => {
     sign_in("cy")
-    lay_out(["place gate g 0 0 9 1", "place stall k 5 5 2 2"])
+    set_up(["place gate g 0 0 9 1", "place stall k 5 5 2 2"])
     expect ask("bo", "drag move k 10 10") == "ok 1"
     (removal, placing, drop) = simulate(only: [], () => {
       tasks.all(
@@ -482,9 +484,9 @@ test "a drop that races with its thing's replacement leaves the newer thing alon
 
 test "a drag goes on if someone else only moves its thing" {
   with_server(() => {
-    lay_out(["place stall k 5 5 2 2"])
+    set_up(["place stall k 5 5 2 2"])
     expect ask("bo", "drag move k 10 10") == "ok 1"
-    lay_out(["move k 20 20 5 5"])
+    set_up(["move k 20 20 5 5"])
     expect ask("bo", "drop") == "ok 3"
     expect send("ann", "show").contains("thing stall k 10 10 2 2 bo\n")
   })
@@ -509,18 +511,19 @@ test "`drag move` takes its thing's own size, may pick up another, and goes on a
 
 test "a new thing's outline can be moved on, and keeps its size unless one is given" {
   with_server(() => {
-    lay_out(["field 40 20"])
-    _ = last_block(["drag place stall beer 10 0 2 2"])
+    set_up(["field 40 20"])
+    expect ask("bo", "drag place stall beer 10 0 2 2") == "ok 1"
     expect_lines(send("bo", "drag move beer 20 0"), ["outline 1 bo stall beer 20 0 2 2", "ok 1"])
-    _ = last_block(["drag move beer 20 0 3 3", "drag move beer 25 0"])
+    for rect in ["20 0 3 3", "25 0"] { expect ask("bo", "drag move beer {rect}") == "ok 1" }
     expect_lines(send("bo", "drop"), ["thing stall beer 25 0 3 3 bo", "ok 2"])
   })
 }
 
 test "a new thing's drag never picks up someone else's that has taken its name" {
   with_server(() => {
-    lay_out(["field 40 20", "drag place stall tea 10 0 2 2"])
-    _ = last_block(["place fence tea 0 10 5 1"])
+    set_up(["field 40 20"])
+    expect ask("ann", "drag place stall tea 10 0 2 2") == "ok 1"
+    expect ask("bo", "place fence tea 0 10 5 1") == "ok 2"
     _ = listen("bo")
     expect ask("ann", "drag move tea 20 0") == "ok 1"
     expect listen("bo")
@@ -549,44 +552,34 @@ const gap_layout: List<Str> = [
   "place fence s 20 12 1 8",
 ]
 
-// Makes changes as bo, all of which have to be accepted. Returns the last one's block, as ann hears
-// it.
-fn last_block(lines: [Str]) -> Text {
-  var block = ""
-  for line in lines {
-    expect ask("bo", line).starts_with("ok ")
-    block = listen("ann")
-  }
-
-  block
-}
-
 test "two crowds aren't each promised the same gate" {
   with_server(() => {
-    block = last_block(open_layout + ["target a flow 600", "target b flow 600"])
+    set_up(open_layout + ["target a flow 600"])
+    block = news_of_bo("target b flow 600")
     expect lines_with(block, " target ") == [
       "flow a 660 width 10 target 600 missed-together",
       "flow b 660 width 10 target 600 missed-together",
     ]
-    expect lines_with(last_block(["target b flow none"]), " target ")
+    expect lines_with(news_of_bo("target b flow none"), " target ")
       == ["flow a 660 width 10 target 600 met"]
   })
 }
 
 test "a crowd's need is rounded up to whole metres, at the flow rate" {
   with_server(() => {
-    _ = last_block(open_layout + ["target a flow 330", "target b flow 330"])
+    set_up(open_layout + ["target a flow 330", "target b flow 330"])
     expect verdicts_in(send("ann", "show")) == ["a met", "b met"]
-    expect verdicts_in(last_block(["target b flow 331"]))
+    expect verdicts_in(news_of_bo("target b flow 331"))
       == ["a missed-together", "b missed-together"]
-    expect verdicts_in(last_block(["flow-rate 83"])) == ["a met", "b met"]
+    expect verdicts_in(news_of_bo("flow-rate 83")) == ["a met", "b met"]
   })
 }
 
 test "a crowd that misses its target alone still competes for room, also after a restart" {
   with_server(() => {
     target = each(700, Int.max_value())
-    block = last_block(open_layout + ["target b flow 66", "target a flow {target}"])
+    set_up(open_layout + ["target b flow 66"])
+    block = news_of_bo("target a flow {target}")
     expect verdicts_in(block) == ["a missed", "b missed-together"]
     power_loss()
     start([])
@@ -597,10 +590,10 @@ test "a crowd that misses its target alone still competes for room, also after a
 
 test "a crowd beyond the gap meets its target, until the gate is too narrow for all" {
   with_server(() => {
-    _ = last_block(gap_layout + ["place crowd b 2 10 10 10", "place crowd c 28 0 6 4"])
-    _ = last_block(["target a flow 198", "target b flow 198", "target c flow 396"])
+    set_up(gap_layout + ["place crowd b 2 10 10 10", "place crowd c 28 0 6 4"])
+    set_up(["target a flow 198", "target b flow 198", "target c flow 396"])
     expect verdicts_in(send("ann", "show")) == ["a missed-together", "b missed-together", "c met"]
-    expect verdicts_in(last_block(["target c flow 397"])) == ["c missed-together"]
+    expect verdicts_in(news_of_bo("target c flow 397")) == ["c missed-together"]
     expect verdicts_in(send("ann", "show"))
       == ["a missed-together", "b missed-together", "c missed-together"]
   })
@@ -608,9 +601,9 @@ test "a crowd beyond the gap meets its target, until the gate is too narrow for 
 
 test "a preview warns that a narrower gate won't do for both crowds, and the drop is accepted" {
   with_server(() => {
-    _ = last_block(open_layout + ["target a flow 330", "target b flow 330"])
-    preview = last_block(["drag move east 39 5 1 9"])
-    for block in [preview, last_block(["drop"])] {
+    set_up(open_layout + ["target a flow 330", "target b flow 330"])
+    preview = news_of_bo("drag move east 39 5 1 9")
+    for block in [preview, news_of_bo("drop")] {
       expect lines_with(block, " target ") == [
         "flow a 594 width 9 target 330 missed-together",
         "flow b 594 width 9 target 330 missed-together",
@@ -630,37 +623,40 @@ test "a preview warns that a narrower gate won't do for both crowds, and the dro
 
 test "everyone hears who halved a gate, though a gap further in is narrower still" {
   with_server(() => {
-    block = last_block(gap_layout + ["move east 39 5 1 5"])
+    set_up(gap_layout)
+    block = news_of_bo("move east 39 5 1 5")
     expect block.contains("\nflow east 264 width 4\n")
     expect lines_with(block, "narrowed") == ["narrowed-gate east from 10 to 5 by bo"]
-    expect lines_with(last_block(["move east 39 5 1 10"]), "narrowed") == []
+    expect lines_with(news_of_bo("move east 39 5 1 10"), "narrowed") == []
   })
 }
 
 test "a stall narrows a gate only if it touches it" {
   with_server(() => {
-    block = last_block(gap_layout + ["place stall beer 37 7 2 3"])
+    set_up(gap_layout)
+    block = news_of_bo("place stall beer 37 7 2 3")
     expect lines_with(block, "narrowed") == ["narrowed-gate east from 10 to 7 by bo"]
     for line in ["move beer 36 7", "remove beer", "place stall beer 36 7 2 3"] {
-      expect lines_with(last_block([line]), "narrowed") == []
+      expect lines_with(news_of_bo(line), "narrowed") == []
     }
   })
 }
 
 test "a gate is narrowed even with no crowd area, but not by being placed or removed" {
   with_server(() => {
-    expect lines_with(last_block(["field 40 20", "place gate east 39 5 1 10"]), "narrowed") == []
+    set_up(["field 40 20"])
+    expect lines_with(news_of_bo("place gate east 39 5 1 10"), "narrowed") == []
 
     // Its first cell can still be reached from the north.
-    expect lines_with(last_block(["place stall beer 37 5 2 3"]), "narrowed")
+    expect lines_with(news_of_bo("place stall beer 37 5 2 3"), "narrowed")
       == ["narrowed-gate east from 10 to 8 by bo"]
-    expect lines_with(last_block(["remove east"]), "narrowed") == []
+    expect lines_with(news_of_bo("remove east"), "narrowed") == []
   })
 }
 
 test "each of those who narrow a gate at once is named, however slow the disk, even if they leave" {
   with_server(() => {
-    _ = last_block(gap_layout)
+    set_up(gap_layout)
     sign_in("cy")
     delay = each(1s, 10s, 100s)
     set_disk_fault(:slow(delay))
@@ -692,7 +688,7 @@ const full_layout: List<Str> = two_layout + ["people a 500", "people b 490"]
 
 test "a head count has to fit its area, and stays when the area moves" {
   with_server(() => {
-    _ = last_block(full_layout)
+    set_up(full_layout)
     for line in ["people a 501", "move a 2 0 10 9"] {
       expect ask("bo", line) == "error overcrowded a"
       expect listen("ann") == "refused bo overcrowded a\n"
@@ -706,82 +702,84 @@ test "a head count has to fit its area, and stays when the area moves" {
 
     expect listen("ann") == ""
 
-    block = last_block(["move a 1 0"])
+    block = news_of_bo("move a 1 0")
     expect block.contains("\nthing crowd a 1 0 10 10 bo\npeople a 500\nflow a ")
     expect lines_with(block, "clear") == []
-    expect last_block(["people a none"]).contains("\nthing crowd a 1 0 10 10 bo\nflow a ")
+    expect news_of_bo("people a none").contains("\nthing crowd a 1 0 10 10 bo\nflow a ")
   })
 }
 
 test "a preview warns that an area would be overcrowded, and the drop is refused" {
   with_server(() => {
-    _ = last_block(full_layout)
-    expect last_block(["drag move a 2 0 10 9"]).ends_with("\nrefused bo overcrowded a\nend\n")
+    set_up(full_layout)
+    expect news_of_bo("drag move a 2 0 10 9").ends_with("\nrefused bo overcrowded a\nend\n")
     expect ask("bo", "drop") == "error overcrowded a"
   })
 }
 
 test "the time to clear comes before `narrowed` lines, and goes with the last head count" {
   with_server(() => {
-    _ = last_block(two_layout + ["people a 500"])
-    firsts = last_block(["move north 25 0 4 1"]).lines().map(line => word(line, 0))
+    set_up(two_layout + ["people a 500"])
+    firsts = news_of_bo("move north 25 0 4 1").lines().map(line => word(line, 0))
     expect firsts.find_last_where(it => it == "bottleneck").map(at => at + 1)
       == firsts.find("narrowed")
     expect firsts.has("clear")
 
-    expect last_block([each("people a none", "remove a")]).ends_with("\nclear none\nend\n")
+    expect news_of_bo(each("people a none", "remove a")).ends_with("\nclear none\nend\n")
     expect lines_with(send("ann", "show"), "clear") == []
   })
 }
 
 const full_times: List<Str> = [
   "clear 60 width 15 for a b",
-  "bottleneck 5 at 25 0 5 1 north:bo",
-  "bottleneck 10 at 39 5 1 10 east:bo",
+  "bottleneck 5 at 25 0 5 1 north:ann",
+  "bottleneck 10 at 39 5 1 10 east:ann",
   "clear-without east 180 width 5 for a b",
-  "bottleneck 5 at 25 0 5 1 north:bo",
+  "bottleneck 5 at 25 0 5 1 north:ann",
 ]
 
 test "the field is timed with all its gates, and without the one that matters most" {
   with_server(() => {
-    block = last_block(two_layout + ["people a 500"])
+    set_up(two_layout)
+    block = news_of_bo("people a 500")
     expect lines_with(block, "people") == ["people a 500"]
     expect times_in(block) == ["clear 31 width 15 for a", "clear-without east 91 width 5 for a"]
-    expect last_block(["people b 490"]).ends_with("\n{full_times.join("\n")}\nend\n")
-    expect times_and_bottlenecks_in(last_block(["target a flow 66"])) == []
-    expect times_in(last_block(["flow-rate 82"]))
+    expect news_of_bo("people b 490").ends_with("\n{full_times.join("\n")}\nend\n")
+    expect times_and_bottlenecks_in(news_of_bo("target a flow 66")) == []
+    expect times_in(news_of_bo("flow-rate 82"))
       == ["clear 49 width 15 for a b", "clear-without east 145 width 5 for a b"]
   })
 }
 
 test "the slowest group may be behind a gap, and a tie goes to the one with more areas" {
   with_server(() => {
-    _ = last_block(two_layout + ["place fence n 20 0 1 8", "place fence s 20 12 1 8"])
-    _ = last_block(["place crowd c 26 10 8 8", "people a 200", "people b 200", "people c 99"])
-    (clear, gap) = ("clear 91 width 4 for a b", "bottleneck 4 at 20 8 1 4 n:bo s:bo")
+    set_up(two_layout + ["place fence n 20 0 1 8", "place fence s 20 12 1 8"])
+    set_up(["place crowd c 26 10 8 8", "people a 200", "people b 200", "people c 99"])
+    (clear, gap) = ("clear 91 width 4 for a b", "bottleneck 4 at 20 8 1 4 n:ann s:ann")
     expect times_and_bottlenecks_in(send("ann", "show"))
       == [clear, gap, "clear-without east 91 width 4 for a b", gap]
-    expect times_in(last_block(["people c 100"]))
+    expect times_in(news_of_bo("people c 100"))
       == [clear, "clear-without east 91 width 5 for a b c"]
-    expect times_in(last_block(["people c 101"]))
+    expect times_in(news_of_bo("people c 101"))
       == [clear, "clear-without east 92 width 5 for a b c"]
   })
 }
 
 test "a long area that's partly fenced in is timed as a whole, and shows longer once it's split" {
   with_server(() => {
-    _ = last_block([
+    set_up([
       "field 60 30",
       "place gate south 10 29 40 1",
       "place stage stage 10 0 40 6",
       "place fence barrier 15 10 30 1",
+      "place crowd pit 10 6 40 4",
     ])
-    whole = last_block(["place crowd pit 10 6 40 4", "people pit 640"])
+    whole = news_of_bo("people pit 640")
     expect times_in(whole)[0] == "clear 37 width 16 for pit"
 
-    _ = last_block(["people pit 480", "move pit 15 6 30 4"])
-    _ = last_block(["place crowd left 10 6 5 4", "place crowd right 45 6 5 4"])
-    _ = last_block(["people left 80", "people right 80"])
+    set_up(["people pit 480", "move pit 15 6 30 4"])
+    set_up(["place crowd left 10 6 5 4", "place crowd right 45 6 5 4"])
+    set_up(["people left 80", "people right 80"])
     expect times_in(send("ann", "show"))[0] == "clear 55 width 8 for pit"
   })
 }
@@ -790,9 +788,11 @@ test "all 32 areas can be one group" {
   set_time_limit(120s)
   with_server(() => {
     names = List.filled_by(32, i => "c{i.zero_pad(2)}")
-    var block = last_block(["field 200 40", "place gate p 10 39 10 1", "place gate q 150 39 6 1"])
+    set_up(["field 200 40", "place gate p 10 39 10 1", "place gate q 150 39 6 1"])
+    var block = ""
     for i, name in names {
-      block = last_block(["place crowd {name} {4 + 6 * i} 5 5 10", "people {name} 250"])
+      set_up(["place crowd {name} {4 + 6 * i} 5 5 10"])
+      block = news_of_bo("people {name} 250")
     }
 
     all = names.join(" ")
@@ -813,9 +813,9 @@ fn expect_refused(line: Str, reason: Str) {
 
 test "a limit binds every change until it's lifted, also after a restart" {
   with_server(() => {
-    _ = last_block(full_layout)
+    set_up(full_layout)
     expect_refused("clear-limit 179", "too-slow east 180")
-    expect last_block(["clear-limit 180"]) == "change 8 bo\n{settings_lines}clear-limit 180\nend\n"
+    expect news_of_bo("clear-limit 180") == "change 8 bo\n{settings_lines}clear-limit 180\nend\n"
 
     power_loss()
     for name in ["ann", "bo"] { close(name) }
@@ -831,21 +831,20 @@ test "a limit binds every change until it's lifted, also after a restart" {
     expect_refused("remove north", "too-slow east never")
     expect_refused("people a 501", "overcrowded a")
     expect_refused("place fence f 20 0 1 20", "cuts-off east a")
-    expect last_block(["clear-limit none"])
-      == "change 9 bo\n{settings_lines}clear-limit none\nend\n"
-    expect times_in(last_block(["remove north"]))
+    expect news_of_bo("clear-limit none") == "change 9 bo\n{settings_lines}clear-limit none\nend\n"
+    expect times_in(news_of_bo("remove north"))
       == ["clear 90 width 10 for a b", "clear-without east never"]
   })
 }
 
 test "a preview that keeps the limit turns into a refusal when someone else uses up the room" {
   with_server(() => {
-    _ = last_block(full_layout + ["clear-limit 225"])
+    set_up(full_layout + ["clear-limit 225"])
     times: List<Text> = ["clear 65 width 14 for a b", "clear-without east 225 width 4 for a b"]
     expect ask("ann", "drag place stall x 26 1 1 1") == "ok 1"
     expect times_in(listen("bo")) == times
 
-    news = last_block(["place stall y 28 1 1 1"])
+    news = news_of_bo("place stall y 28 1 1 1")
     expect times_in(news.cut_text("change 9 bo").1 else "") == times
     expect news.ends_with("preview 1 9 x 26 1 1 1\nrefused ann too-slow east 300\nend\n")
     _ = listen("bo")
@@ -856,7 +855,7 @@ test "a preview that keeps the limit turns into a refusal when someone else uses
 
 test "of two changes that together break the limit, exactly one is accepted" {
   with_server(() => {
-    lay_out(full_layout + ["clear-limit 225"])
+    set_up(full_layout + ["clear-limit 225"])
     (line, reason) =
       each(("place stall y 28 1 1 1", "too-slow east 300"), ("people b 491", "too-slow east 226"))
     (anns, bos) = simulate(only: [], () => {
@@ -869,11 +868,12 @@ test "of two changes that together break the limit, exactly one is accepted" {
 
 test "a field with one gate is within a limit only while it has no head counts" {
   with_server(() => {
-    expect times_in(last_block(two_layout + ["remove north", "people a 330"]))
+    set_up(two_layout + ["remove north"])
+    expect times_in(news_of_bo("people a 330"))
       == ["clear 30 width 10 for a", "clear-without east never"]
     expect_refused("clear-limit 600", "too-slow east never")
-    expect times_in(last_block(["people a none"])) == ["clear none"]
-    _ = last_block(["clear-limit 600"])
+    expect times_in(news_of_bo("people a none")) == ["clear none"]
+    set_up(["clear-limit 600"])
     expect_refused("people a 1", "too-slow east never")
   })
 }
@@ -967,12 +967,6 @@ const site: List<Str> = [
   "place crowd a 2 5 10 6",
 ]
 
-// Ann lays out the plan, and bo hears of it.
-fn set_up(lines: [Str]) {
-  lay_out(lines)
-  _ = listen("bo")
-}
-
 test "a wider field takes its east gate along, and nothing else" {
   with_server(() => {
     set_up(site)
@@ -1016,7 +1010,7 @@ test "both edges' gates are carried in one change, which survives a restart and 
 test "a smaller field brings its gates in, and everyone hears who narrowed the way out" {
   with_server(() => {
     set_up(site)
-    expect_lines(last_block(["field 35 18"]), [
+    expect_lines(news_of_bo("field 35 18"), [
       "thing gate east 34 5 1 10 bo",
       "thing gate south 25 17 5 1 bo",
       "walk a 31",
@@ -1044,7 +1038,7 @@ test "a gate in the corner goes both ways, and one that only touches an edge sta
       "place gate top 6 0 4 1",
       "place gate side 0 6 1 4",
     ])
-    _ = last_block(["field 14 12"])
+    expect ask("bo", "field 14 12") == "ok 5"
     expect lines_with(send("bo", "show"), "thing ") == [
       "thing gate corner 13 11 1 1 bo",
       "thing gate side 0 6 1 4 ann",
@@ -1065,7 +1059,7 @@ test "a north gate that a smaller field leaves in the corner then goes with the 
 test "walks, narrowest points and times are measured to where a gate was carried" {
   with_server(() => {
     set_up(["field 40 20", "place gate east 39 5 1 10", "place crowd a 2 5 10 6", "people a 300"])
-    expect_lines(last_block(["field 60 20"]), [
+    expect_lines(news_of_bo("field 60 20"), [
       "walk a 57",
       "narrowest a 10 at 59 5 1 10 east:bo",
       "clear 28 width 10 for a",
@@ -1090,7 +1084,7 @@ test "a drag goes on when its gate is carried, and its outline stays where it wa
 test "a gate that's carried up to a stall is narrowed by whoever resized the field" {
   with_server(() => {
     set_up(site + ["place stall beer 32 7 2 3"])
-    expect lines_with(last_block(["field 35 20"]), "narrowed-gate")
+    expect lines_with(news_of_bo("field 35 20"), "narrowed-gate")
       == ["narrowed-gate east from 10 to 7 by bo"]
   })
 }
@@ -1178,7 +1172,7 @@ test "a gate that can be reached only through another is no way out when that on
 test "a lost gate narrows the way past it, as a fence would" {
   with_server(() => {
     set_up(fenced)
-    block = last_block(["people a 300"])
+    block = news_of_bo("people a 300")
     expect_lines(block, ["clear 55 width 5 for a"])
     expect block.ends_with(
       "\nclear-without e 137 width 2 for a\nbottleneck 2 at 37 10 2 1 e:ann w:ann\nend\n"
@@ -1226,14 +1220,14 @@ const shared_gap: List<Str> = [
 test "everyone hears who halved a gap that two crowds share, though neither alone needs more" {
   with_server(() => {
     set_up(shared_gap)
-    preview = last_block(["drag place stall bar 20 7 2 8"])
+    preview = news_of_bo("drag place stall bar 20 7 2 8")
     expect ask("bo", "place stall bar 20 7 2 8") == "ok 8"
     for news in [preview, listen("ann")] {
       expect lines_with(news, "narrowed") == ["narrowed-all from 16 to 8 by bo"]
     }
 
     expect ask("bo", "cancel") == "ok"
-    expect lines_with(last_block(["move bar 20 7 2 10"]), "narrowed") == [
+    expect lines_with(news_of_bo("move bar 20 7 2 10"), "narrowed") == [
       "narrowed a from 8 to 6 by bo",
       "narrowed b from 8 to 6 by bo",
       "narrowed e from 8 to 6 by bo",
@@ -1241,17 +1235,16 @@ test "everyone hears who halved a gap that two crowds share, though neither alon
       "narrowed-all from 8 to 6 by bo",
     ]
     expect lines_with(send("ann", "show"), "narrowed") == []
-    expect lines_with(last_block(["remove bar"]), "narrowed") == []
+    expect lines_with(news_of_bo("remove bar"), "narrowed") == []
   })
 }
 
 test "everyone's way out isn't narrowed by a change to a crowd area, or when there's only one" {
   with_server(() => {
     set_up(shared_gap)
-    expect lines_with(last_block(["move b 2 22 1 1"]), "narrowed")
-      == ["narrowed b from 8 to 1 by bo"]
-    expect lines_with(last_block(["remove b"]), "narrowed") == []
-    block = last_block(["place stall bar 20 7 2 10"])
+    expect lines_with(news_of_bo("move b 2 22 1 1"), "narrowed") == ["narrowed b from 8 to 1 by bo"]
+    expect lines_with(news_of_bo("remove b"), "narrowed") == []
+    block = news_of_bo("place stall bar 20 7 2 10")
     expect_lines(block, ["narrowed a from 8 to 6 by bo"])
     expect lines_with(block, "narrowed-all") == []
   })
@@ -1262,13 +1255,14 @@ test "everyone's way out isn't narrowed by a change to a crowd area, or when the
 test "putting a thing back where it was takes no blame for it, but resizing it does" {
   with_server(() => {
     set_up(one_gate + ["place fence w 20 2 1 18"])
-    _ = last_block(["drag move w 21 2", "drag move w 20 2"])
+    for x in [21, 20] { expect ask("bo", "drag move w {x} 2") == "ok 1" }
+    _ = listen("ann")
     expect ask("bo", "drop") == "ok 5"
     expect listen("ann") == "change 5 bo\nend\noutline-gone 1\n"
     expect send("bo", each("move w 20 2", "move w 20 2 1 18")) == "change 6 bo\nend\nok 6"
     expect_lines(send("ann", "show"), ["narrowest a 2 at 20 0 1 2 w:ann"])
     expect_refused("place stall x 20 0 1 2", "cuts-off e a with w:ann")
-    expect_lines(last_block(["move w 20 2 1 17"]), ["thing fence w 20 2 1 17 bo"])
+    expect_lines(news_of_bo("move w 20 2 1 17"), ["thing fence w 20 2 1 17 bo"])
   })
 }
 
@@ -1279,7 +1273,7 @@ const team: List<Str> = ["ann", "bo", "cy"]
 // Lays out the opening plan, and returns a client for each of the team, on a connection of that
 // name.
 fn join_team() -> List<Client> {
-  lay_out(opening_lines)
+  set_up(opening_lines)
   sign_in("cy")
   team.map(name => {
     _ = listen(name)
