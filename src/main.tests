@@ -10,52 +10,47 @@ import ./lax
 import ./layout { Layout }
 import ./reading { expect_lines, lines_with, times_and_bottlenecks_in, times_in, verdicts_in, word }
 import ./samples { layout_of }
+import ./scenes/plans {
+  counted_crowds, counted_crowds_times, crowd_behind_a_gap, crowd_with_one_gate,
+  crowd_with_three_gates, crowds_sharing_a_gap, crowds_sharing_a_gate, crowds_with_two_gates,
+  wall_with_two_gaps, way_out_past_a_gate,
+}
+import ./scenes/steps { ask, expect_refused, is_reply, listen, news_of_bo, send, set_up, sign_in }
 
 with scenarios
 
 const organizers = "TOKENS=ann:ann-0123456789abcdef,bo:bo-0123456789abcdef,cy:cy-0123456789abcdef"
 
 // Starts the server, with ann and bo signed in on connections of those names.
-fn with_server(scenario: fn()) {
+pub fn with_server(scenario: fn()) {
   scenarios.run(main, settings: ["--listen", "127.0.0.1:8090", organizers], () => {
     for organizer in ["ann", "bo"] { sign_in(organizer) }
     scenario()
   })
 }
 
-fn sign_in(organizer: Str) {
-  expect send(organizer, "hello {organizer}-0123456789abcdef").ends_with("ok {organizer}")
+// Starts the server on a plan that another build saved.
+pub fn with_saved(saved: Layout, scenario: fn(scenarios.Checkpoint)) {
+  settings: List<Str> = ["--listen", "127.0.0.1:8090", organizers]
+  scenarios.run(
+    () => {
+      lax.save(saved)
+      main()
+    },
+    autostart: false,
+    settings: settings,
+    () => {
+      since = scenarios.checkpoint()
+      start([])
+      scenario(since)
+    },
+  )
 }
 
-fn is_reply(line: Str) -> Bool { line.starts_with("ok") or line.starts_with("error") }
-
-// Sends a line on the named connection, which stays open. Returns all that comes, up to the reply.
-fn send(connection: Str, line: Str) -> Text {
-  arrived = write_bytes_until(connection, "{line}\n", 10s, so_far => {
-    so_far.bytes().ends_with("\n") and so_far.bytes().utf8_lossy().lines().any(is_reply)
+fn expect_no_start(saved: Layout, problem: Str) {
+  with_saved(saved, since => {
+    expect since.exit_codes() == [1] and since.was_logged(problem)
   })
-
-  arrived.bytes().utf8_lossy().trim_end()
-}
-
-// Returns just the reply, which is empty if there wasn't one.
-fn ask(connection: Str, line: Str) -> Text {
-  send(connection, line).lines().first_where(is_reply) else ""
-}
-
-// Returns the news that the connection hasn't read yet.
-fn listen(connection: Str) -> Text { write_bytes(connection, "", 1s).bytes().utf8_lossy() }
-
-// Ann makes these changes, all of which have to be accepted, and bo reads the news of them.
-fn set_up(lines: [Str]) {
-  for line in lines { expect ask("ann", line).starts_with("ok ") }
-  _ = listen("bo")
-}
-
-// Bo sends a request, which has to be accepted. Returns what ann hears of it.
-fn news_of_bo(line: Str) -> Text {
-  expect ask("bo", line).starts_with("ok ")
-  listen("ann")
 }
 
 test "a thing that was placed is still there after a power failure" {
@@ -157,38 +152,6 @@ test "with DATA_THERE=1, the server won't start an empty plan in place of a fold
     expect send("third", "hello bo-0123456789abcdef").starts_with("plan 0\n")
   })
 }
-
-fn expect_no_start(saved: Layout, problem: Str) {
-  with_saved(saved, since => {
-    expect since.exit_codes() == [1] and since.was_logged(problem)
-  })
-}
-
-// Starts the server on a plan that another build saved.
-fn with_saved(saved: Layout, scenario: fn(scenarios.Checkpoint)) {
-  settings: List<Str> = ["--listen", "127.0.0.1:8090", organizers]
-  scenarios.run(
-    () => {
-      lax.save(saved)
-      main()
-    },
-    autostart: false,
-    settings: settings,
-    () => {
-      since = scenarios.checkpoint()
-      start([])
-      scenario(since)
-    },
-  )
-}
-
-// A crowd, with a wall between it and the east exit. The wall has a gap of 2 m at each end.
-const wall_with_two_gaps: List<Str> = [
-  "field 20 10",
-  "place gate east 19 2 1 6",
-  "place crowd main 3 3 4 4",
-  "place fence wall 10 2 1 6",
-]
 
 test "of two moves that together cut off an exit, exactly one is accepted" {
   with_server(() => {
@@ -535,26 +498,9 @@ test "a new thing's drag never picks up someone else's that has taken its name" 
 
 // ## Crowds that leave together
 
-// Two crowds share a gate of 10 m.
-const open_layout: List<Str> = [
-  "field 40 20",
-  "place gate east 39 5 1 10",
-  "place crowd a 2 0 10 10",
-  "place crowd b 2 10 10 10",
-]
-
-// A gap of 4 m lies between a crowd and a gate of 10 m.
-const gap_layout: List<Str> = [
-  "field 40 20",
-  "place gate east 39 5 1 10",
-  "place crowd a 2 0 10 10",
-  "place fence n 20 0 1 8",
-  "place fence s 20 12 1 8",
-]
-
 test "two crowds aren't each promised the same gate" {
   with_server(() => {
-    set_up(open_layout + ["target a flow 600"])
+    set_up(crowds_sharing_a_gate + ["target a flow 600"])
     block = news_of_bo("target b flow 600")
     expect lines_with(block, " target ") == [
       "flow a 660 width 10 target 600 missed-together",
@@ -567,7 +513,7 @@ test "two crowds aren't each promised the same gate" {
 
 test "a crowd's need is rounded up to whole metres, at the flow rate" {
   with_server(() => {
-    set_up(open_layout + ["target a flow 330", "target b flow 330"])
+    set_up(crowds_sharing_a_gate + ["target a flow 330", "target b flow 330"])
     expect verdicts_in(send("ann", "show")) == ["a met", "b met"]
     expect verdicts_in(news_of_bo("target b flow 331"))
       == ["a missed-together", "b missed-together"]
@@ -578,7 +524,7 @@ test "a crowd's need is rounded up to whole metres, at the flow rate" {
 test "a crowd that misses its target alone still competes for room, also after a restart" {
   with_server(() => {
     target = each(700, Int.max_value())
-    set_up(open_layout + ["target b flow 66"])
+    set_up(crowds_sharing_a_gate + ["target b flow 66"])
     block = news_of_bo("target a flow {target}")
     expect verdicts_in(block) == ["a missed", "b missed-together"]
     power_loss()
@@ -590,7 +536,7 @@ test "a crowd that misses its target alone still competes for room, also after a
 
 test "a crowd beyond the gap meets its target, until the gate is too narrow for all" {
   with_server(() => {
-    set_up(gap_layout + ["place crowd b 2 10 10 10", "place crowd c 28 0 6 4"])
+    set_up(crowd_behind_a_gap + ["place crowd b 2 10 10 10", "place crowd c 28 0 6 4"])
     set_up(["target a flow 198", "target b flow 198", "target c flow 396"])
     expect verdicts_in(send("ann", "show")) == ["a missed-together", "b missed-together", "c met"]
     expect verdicts_in(news_of_bo("target c flow 397")) == ["c missed-together"]
@@ -601,7 +547,7 @@ test "a crowd beyond the gap meets its target, until the gate is too narrow for 
 
 test "a preview warns that a narrower gate won't do for both crowds, and the drop is accepted" {
   with_server(() => {
-    set_up(open_layout + ["target a flow 330", "target b flow 330"])
+    set_up(crowds_sharing_a_gate + ["target a flow 330", "target b flow 330"])
     preview = news_of_bo("drag move east 39 5 1 9")
     for block in [preview, news_of_bo("drop")] {
       expect lines_with(block, " target ") == [
@@ -623,7 +569,7 @@ test "a preview warns that a narrower gate won't do for both crowds, and the dro
 
 test "everyone hears who halved a gate, though a gap further in is narrower still" {
   with_server(() => {
-    set_up(gap_layout)
+    set_up(crowd_behind_a_gap)
     block = news_of_bo("move east 39 5 1 5")
     expect block.contains("\nflow east 264 width 4\n")
     expect lines_with(block, "narrowed") == ["narrowed-gate east from 10 to 5 by bo"]
@@ -633,7 +579,7 @@ test "everyone hears who halved a gate, though a gap further in is narrower stil
 
 test "a stall narrows a gate only if it touches it" {
   with_server(() => {
-    set_up(gap_layout)
+    set_up(crowd_behind_a_gap)
     block = news_of_bo("place stall beer 37 7 2 3")
     expect lines_with(block, "narrowed") == ["narrowed-gate east from 10 to 7 by bo"]
     for line in ["move beer 36 7", "remove beer", "place stall beer 36 7 2 3"] {
@@ -656,7 +602,7 @@ test "a gate is narrowed even with no crowd area, but not by being placed or rem
 
 test "each of those who narrow a gate at once is named, however slow the disk, even if they leave" {
   with_server(() => {
-    set_up(gap_layout)
+    set_up(crowd_behind_a_gap)
     sign_in("cy")
     delay = each(1s, 10s, 100s)
     set_disk_fault(:slow(delay))
@@ -675,20 +621,9 @@ test "each of those who narrow a gate at once is named, however slow the disk, e
 
 // ## Head counts
 
-// Two crowds, with a gate of 10 m and one of 5 m.
-const two_layout: List<Str> = [
-  "field 40 20",
-  "place gate east 39 5 1 10",
-  "place gate north 25 0 5 1",
-  "place crowd a 2 0 10 10",
-  "place crowd b 2 10 10 10",
-]
-
-const full_layout: List<Str> = two_layout + ["people a 500", "people b 490"]
-
 test "a head count has to fit its area, and stays when the area moves" {
   with_server(() => {
-    set_up(full_layout)
+    set_up(counted_crowds)
     for line in ["people a 501", "move a 2 0 10 9"] {
       expect ask("bo", line) == "error overcrowded a"
       expect listen("ann") == "refused bo overcrowded a\n"
@@ -711,7 +646,7 @@ test "a head count has to fit its area, and stays when the area moves" {
 
 test "a preview warns that an area would be overcrowded, and the drop is refused" {
   with_server(() => {
-    set_up(full_layout)
+    set_up(counted_crowds)
     expect news_of_bo("drag move a 2 0 10 9").ends_with("\nrefused bo overcrowded a\nend\n")
     expect ask("bo", "drop") == "error overcrowded a"
   })
@@ -719,7 +654,7 @@ test "a preview warns that an area would be overcrowded, and the drop is refused
 
 test "the time to clear comes before `narrowed` lines, and goes with the last head count" {
   with_server(() => {
-    set_up(two_layout + ["people a 500"])
+    set_up(crowds_with_two_gates + ["people a 500"])
     firsts = news_of_bo("move north 25 0 4 1").lines().map(line => word(line, 0))
     expect firsts.find_last_where(it => it == "bottleneck").map(at => at + 1)
       == firsts.find("narrowed")
@@ -730,21 +665,13 @@ test "the time to clear comes before `narrowed` lines, and goes with the last he
   })
 }
 
-const full_times: List<Str> = [
-  "clear 60 width 15 for a b",
-  "bottleneck 5 at 25 0 5 1 north:ann",
-  "bottleneck 10 at 39 5 1 10 east:ann",
-  "clear-without east 180 width 5 for a b",
-  "bottleneck 5 at 25 0 5 1 north:ann",
-]
-
 test "the field is timed with all its gates, and without the one that matters most" {
   with_server(() => {
-    set_up(two_layout)
+    set_up(crowds_with_two_gates)
     block = news_of_bo("people a 500")
     expect lines_with(block, "people") == ["people a 500"]
     expect times_in(block) == ["clear 31 width 15 for a", "clear-without east 91 width 5 for a"]
-    expect news_of_bo("people b 490").ends_with("\n{full_times.join("\n")}\nend\n")
+    expect news_of_bo("people b 490").ends_with("\n{counted_crowds_times.join("\n")}\nend\n")
     expect times_and_bottlenecks_in(news_of_bo("target a flow 66")) == []
     expect times_in(news_of_bo("flow-rate 82"))
       == ["clear 49 width 15 for a b", "clear-without east 145 width 5 for a b"]
@@ -753,7 +680,7 @@ test "the field is timed with all its gates, and without the one that matters mo
 
 test "the slowest group may be behind a gap, and a tie goes to the one with more areas" {
   with_server(() => {
-    set_up(two_layout + ["place fence n 20 0 1 8", "place fence s 20 12 1 8"])
+    set_up(crowds_with_two_gates + ["place fence n 20 0 1 8", "place fence s 20 12 1 8"])
     set_up(["place crowd c 26 10 8 8", "people a 200", "people b 200", "people c 99"])
     (clear, gap) = ("clear 91 width 4 for a b", "bottleneck 4 at 20 8 1 4 n:ann s:ann")
     expect times_and_bottlenecks_in(send("ann", "show"))
@@ -805,15 +732,9 @@ test "all 32 areas can be one group" {
 
 const settings_lines = "field 40 20\nlane-width 4\nflow-rate 66\n"
 
-// Bo is refused, and ann hears of it.
-fn expect_refused(line: Str, reason: Str) {
-  expect ask("bo", line) == "error {reason}"
-  expect listen("ann") == "refused bo {reason}\n"
-}
-
 test "a limit binds every change until it's lifted, also after a restart" {
   with_server(() => {
-    set_up(full_layout)
+    set_up(counted_crowds)
     expect_refused("clear-limit 179", "too-slow east 180")
     expect news_of_bo("clear-limit 180") == "change 8 bo\n{settings_lines}clear-limit 180\nend\n"
 
@@ -824,7 +745,7 @@ test "a limit binds every change until it's lifted, also after a restart" {
     plan = send("ann", "show")
     expect plan.starts_with("plan 8\n{settings_lines}clear-limit 180\nthing ")
     expect lines_with(plan, "people") == ["people a 500", "people b 490"]
-    expect plan.ends_with("\n{full_times.join("\n")}\nend\nok")
+    expect plan.ends_with("\n{counted_crowds_times.join("\n")}\nend\nok")
 
     expect_refused("people b 491", "too-slow east 181")
     expect_refused("flow-rate 65", "too-slow east 183")
@@ -839,7 +760,7 @@ test "a limit binds every change until it's lifted, also after a restart" {
 
 test "a preview that keeps the limit turns into a refusal when someone else uses up the room" {
   with_server(() => {
-    set_up(full_layout + ["clear-limit 225"])
+    set_up(counted_crowds + ["clear-limit 225"])
     times: List<Text> = ["clear 65 width 14 for a b", "clear-without east 225 width 4 for a b"]
     expect ask("ann", "drag place stall x 26 1 1 1") == "ok 1"
     expect times_in(listen("bo")) == times
@@ -855,7 +776,7 @@ test "a preview that keeps the limit turns into a refusal when someone else uses
 
 test "of two changes that together break the limit, exactly one is accepted" {
   with_server(() => {
-    set_up(full_layout + ["clear-limit 225"])
+    set_up(counted_crowds + ["clear-limit 225"])
     (line, reason) =
       each(("place stall y 28 1 1 1", "too-slow east 300"), ("people b 491", "too-slow east 226"))
     (anns, bos) = simulate(only: [], () => {
@@ -868,7 +789,7 @@ test "of two changes that together break the limit, exactly one is accepted" {
 
 test "a field with one gate is within a limit only while it has no head counts" {
   with_server(() => {
-    set_up(two_layout + ["remove north"])
+    set_up(crowds_with_two_gates + ["remove north"])
     expect times_in(news_of_bo("people a 330"))
       == ["clear 30 width 10 for a", "clear-without east never"]
     expect_refused("clear-limit 600", "too-slow east never")
@@ -923,13 +844,13 @@ test "a lane needn't survive a lost gate, and its width alters no flow or time" 
 
 test "the server won't start with a saved plan that's overcrowded, whatever its limit" {
   limit = each("clear-limit none", "clear-limit 179")
-  expect_no_start(layout_of(full_layout + ["people a 501", limit]), "overcrowded a")
+  expect_no_start(layout_of(counted_crowds + ["people a 501", limit]), "overcrowded a")
 }
 
 test "a saved plan that's over its limit opens, and takes only a change that ends that" {
   (line, reason) =
     each(("flow-rate 65", "too-slow east 183"), ("remove north", "too-slow east never"))
-  with_saved(layout_of(full_layout + ["clear-limit 180", line]), since => {
+  with_saved(layout_of(counted_crowds + ["clear-limit 180", line]), since => {
     expect since.was_logged("over its limit of 180 s") and since.was_logged(reason)
     for name in ["ann", "bo"] { sign_in(name) }
     shown = send("ann", "show")
@@ -951,7 +872,7 @@ test "a saved plan that's over its limit opens, and takes only a change that end
 }
 
 test "nothing is logged of a saved plan that's just within its limit" {
-  with_saved(layout_of(full_layout + ["clear-limit 180"]), since => {
+  with_saved(layout_of(counted_crowds + ["clear-limit 180"]), since => {
     sign_in("ann")
     expect not since.was_logged("over its limit")
   })
@@ -959,17 +880,9 @@ test "nothing is logged of a saved plan that's just within its limit" {
 
 // ## Resizing the field
 
-const site: List<Str> = [
-  "field 40 20",
-  "place gate east 39 5 1 10",
-  "place gate south 25 19 5 1",
-  "place gate north 25 0 4 1",
-  "place crowd a 2 5 10 6",
-]
-
 test "a wider field takes its east gate along, and nothing else" {
   with_server(() => {
-    set_up(site)
+    set_up(crowd_with_three_gates)
     expect ask("bo", "field 50 20") == "ok 6"
     expect_lines(listen("ann"), ["change 6 bo", "field 50 20", "thing gate east 49 5 1 10 bo"])
     expect lines_with(send("ann", "show"), "thing ") == [
@@ -983,7 +896,7 @@ test "a wider field takes its east gate along, and nothing else" {
 
 test "both edges' gates are carried in one change, which survives a restart and can be undone" {
   with_server(() => {
-    set_up(site)
+    set_up(crowd_with_three_gates)
     expect ask("bo", "field 50 30") == "ok 6"
     news = listen("ann")
     carried: List<Str> = [
@@ -1009,7 +922,7 @@ test "both edges' gates are carried in one change, which survives a restart and 
 
 test "a smaller field brings its gates in, and everyone hears who narrowed the way out" {
   with_server(() => {
-    set_up(site)
+    set_up(crowd_with_three_gates)
     expect_lines(news_of_bo("field 35 18"), [
       "thing gate east 34 5 1 10 bo",
       "thing gate south 25 17 5 1 bo",
@@ -1021,7 +934,7 @@ test "a smaller field brings its gates in, and everyone hears who narrowed the w
 
 test "a resize that's refused changes nothing, and nor does one to the same size" {
   with_server(() => {
-    set_up(site)
+    set_up(crowd_with_three_gates)
     shown = send("bo", "show")
     expect ask("bo", "field 50 12") == "error outside east"
     expect send("bo", "show") == shown
@@ -1071,7 +984,7 @@ test "walks, narrowest points and times are measured to where a gate was carried
 
 test "a drag goes on when its gate is carried, and its outline stays where it was" {
   with_server(() => {
-    set_up(site)
+    set_up(crowd_with_three_gates)
     expect ask("ann", "drag move east 39 2") == "ok 1"
     _ = listen("ann")
     expect ask("bo", "field 50 20") == "ok 6"
@@ -1083,7 +996,7 @@ test "a drag goes on when its gate is carried, and its outline stays where it wa
 
 test "a gate that's carried up to a stall is narrowed by whoever resized the field" {
   with_server(() => {
-    set_up(site + ["place stall beer 32 7 2 3"])
+    set_up(crowd_with_three_gates + ["place stall beer 32 7 2 3"])
     expect lines_with(news_of_bo("field 35 20"), "narrowed-gate")
       == ["narrowed-gate east from 10 to 7 by bo"]
   })
@@ -1100,7 +1013,7 @@ test "no gate is carried to where it would be cut off, block a lane or break the
       ),
       ("place fence f 33 5 1 10\npeople a 300\nclear-limit 31", "too-slow south 46"),
     )
-    set_up(site + lines.lines())
+    set_up(crowd_with_three_gates + lines.lines())
     shown = send("ann", "show")
     expect_refused("field 35 18", reason)
     expect send("ann", "show") == shown
@@ -1109,7 +1022,7 @@ test "no gate is carried to where it would be cut off, block a lane or break the
 
 test "of a resize and a stall that want the same ground at once, only one gets it" {
   with_server(() => {
-    set_up(site)
+    set_up(crowd_with_three_gates)
     replies = simulate(only: [], () => {
       tasks.all(() => ask("ann", "place stall beer 34 7 1 1"), () => ask("bo", "field 35 18"))
     })
@@ -1127,7 +1040,7 @@ test "of a resize and a stall that want the same ground at once, only one gets i
 
 test "whatever fails, a resize is saved with all its gates or not at all" {
   with_server(() => {
-    set_up(site)
+    set_up(crowd_with_three_gates)
     reply = simulate(() => ask("bo", "field 50 30"))
     power_loss()
     start([])
@@ -1153,14 +1066,9 @@ test "whatever fails, a resize is saved with all its gates or not at all" {
 
 // ## The lost gate
 
-const one_gate: List<Str> = ["field 40 20", "place gate e 39 5 1 10", "place crowd a 2 2 10 6"]
-
-// The fence leaves 3 m to the south gate, one of which is a cell of the east gate.
-const fenced: List<Str> = one_gate + ["place gate s 30 19 5 1", "place fence w 0 10 37 1"]
-
 test "a gate that can be reached only through another is no way out when that one is lost" {
   with_server(() => {
-    set_up(one_gate + ["place gate e2 39 15 1 5", "people a 60", "clear-limit 60"])
+    set_up(crowd_with_one_gate + ["place gate e2 39 15 1 5", "people a 60", "clear-limit 60"])
     expect_refused("place fence f 38 15 1 5", "too-slow e never")
     set_up(["clear-limit none"])
     news = send("bo", "place fence f 38 15 1 5")
@@ -1171,7 +1079,7 @@ test "a gate that can be reached only through another is no way out when that on
 
 test "a lost gate narrows the way past it, as a fence would" {
   with_server(() => {
-    set_up(fenced)
+    set_up(way_out_past_a_gate)
     block = news_of_bo("people a 300")
     expect_lines(block, ["clear 55 width 5 for a"])
     expect block.ends_with(
@@ -1183,7 +1091,7 @@ test "a lost gate narrows the way past it, as a fence would" {
 }
 
 test "a plan that kept its limit only by crossing the lost gate opens, and can be mended" {
-  with_saved(layout_of(fenced + ["people a 300", "clear-limit 100"]), since => {
+  with_saved(layout_of(way_out_past_a_gate + ["people a 300", "clear-limit 100"]), since => {
     expect since.was_logged("over its limit")
     for name in ["ann", "bo"] { sign_in(name) }
     expect_lines(send("ann", "show"), [
@@ -1206,20 +1114,9 @@ test "a plan that kept its limit only by crossing the lost gate opens, and can b
 
 // ## Everyone's way out
 
-// Two crowds and two gates of 8 m, with a gap of 16 m between them.
-const shared_gap: List<Str> = [
-  "field 40 30",
-  "place gate e 39 2 1 8",
-  "place gate e2 39 20 1 8",
-  "place fence n 20 0 1 7",
-  "place fence s 20 23 1 7",
-  "place crowd a 2 2 3 3",
-  "place crowd b 2 22 3 3",
-]
-
 test "everyone hears who halved a gap that two crowds share, though neither alone needs more" {
   with_server(() => {
-    set_up(shared_gap)
+    set_up(crowds_sharing_a_gap)
     preview = news_of_bo("drag place stall bar 20 7 2 8")
     expect ask("bo", "place stall bar 20 7 2 8") == "ok 8"
     for news in [preview, listen("ann")] {
@@ -1241,7 +1138,7 @@ test "everyone hears who halved a gap that two crowds share, though neither alon
 
 test "everyone's way out isn't narrowed by a change to a crowd area, or when there's only one" {
   with_server(() => {
-    set_up(shared_gap)
+    set_up(crowds_sharing_a_gap)
     expect lines_with(news_of_bo("move b 2 22 1 1"), "narrowed") == ["narrowed b from 8 to 1 by bo"]
     expect lines_with(news_of_bo("remove b"), "narrowed") == []
     block = news_of_bo("place stall bar 20 7 2 10")
@@ -1254,7 +1151,7 @@ test "everyone's way out isn't narrowed by a change to a crowd area, or when the
 
 test "putting a thing back where it was takes no blame for it, but resizing it does" {
   with_server(() => {
-    set_up(one_gate + ["place fence w 20 2 1 18"])
+    set_up(crowd_with_one_gate + ["place fence w 20 2 1 18"])
     for x in [21, 20] { expect ask("bo", "drag move w {x} 2") == "ok 1" }
     _ = listen("ann")
     expect ask("bo", "drop") == "ok 5"
