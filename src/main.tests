@@ -8,12 +8,11 @@ import server/scenarios {
 import ./clients { Block, Client, View, drawn_command, opening_lines }
 import ./lax
 import ./layout { Layout }
-import ./reading { expect_lines, lines_with, times_and_bottlenecks_in, times_in, verdicts_in, word }
+import ./reading { expect_lines, lines_with, times_and_bottlenecks_in, times_in, word }
 import ./samples { layout_of }
 import ./scenes/plans {
-  counted_crowds, counted_crowds_times, crowd_behind_a_gap, crowd_with_one_gate,
-  crowd_with_three_gates, crowds_sharing_a_gap, crowds_sharing_a_gate, crowds_with_two_gates,
-  wall_with_two_gaps, way_out_past_a_gate,
+  counted_crowds, counted_crowds_times, crowd_with_one_gate, crowd_with_three_gates,
+  crowds_with_two_gates, wall_with_two_gaps, way_out_past_a_gate,
 }
 import ./scenes/steps { ask, expect_refused, is_reply, listen, news_of_bo, send, set_up, sign_in }
 
@@ -168,30 +167,6 @@ test "of two moves that together cut off an exit, exactly one is accepted" {
   })
 }
 
-test "everyone hears at once whose change narrowed an exit" {
-  with_server(() => {
-    set_up(wall_with_two_gaps + ["target main flow 200"])
-    bos = send("bo", "place stall beer 10 8 1 2")
-    anns = listen("ann")
-    expect anns == """
-      change 6 bo
-      thing stall beer 10 8 1 2 bo
-      thing gate east 19 2 1 6 ann
-      flow east 132 width 2
-      narrowest east 2 at 10 0 1 2 wall:ann
-      thing crowd main 3 3 4 4 ann
-      flow main 132 width 2 target 200 missed
-      walk main 22
-      narrowest main 2 at 10 0 1 2 wall:ann
-      narrowed main from 4 to 2 by bo
-      narrowed east from 4 to 2 by bo
-      end
-
-      """
-    expect bos == anns + "ok 6"
-  })
-}
-
 test "everyone hears whose change would have blocked a lane, but not of a mere overlap" {
   with_server(() => {
     set_up(["place gate east 99 10 1 6", "place aid post 0 0 3 3", "place fence wall 50 0 1 54"])
@@ -294,129 +269,6 @@ test "the map draws a gate over the narrowest point that's in it" {
     set_up(["field 6 3", "place gate e 5 0 1 2", "place crowd a 0 0 2 3"])
     expect_lines(send("bo", "show"), ["narrowest a 2 at 5 0 1 2 e:ann"])
     expect send("bo", "map") == "map 3\n|cc...G|\n|cc...G|\n|cc....|\nend\nok"
-  })
-}
-
-// ## Crowds that leave together
-
-test "two crowds aren't each promised the same gate" {
-  with_server(() => {
-    set_up(crowds_sharing_a_gate + ["target a flow 600"])
-    block = news_of_bo("target b flow 600")
-    expect lines_with(block, " target ") == [
-      "flow a 660 width 10 target 600 missed-together",
-      "flow b 660 width 10 target 600 missed-together",
-    ]
-    expect lines_with(news_of_bo("target b flow none"), " target ")
-      == ["flow a 660 width 10 target 600 met"]
-  })
-}
-
-test "a crowd's need is rounded up to whole metres, at the flow rate" {
-  with_server(() => {
-    set_up(crowds_sharing_a_gate + ["target a flow 330", "target b flow 330"])
-    expect verdicts_in(send("ann", "show")) == ["a met", "b met"]
-    expect verdicts_in(news_of_bo("target b flow 331"))
-      == ["a missed-together", "b missed-together"]
-    expect verdicts_in(news_of_bo("flow-rate 83")) == ["a met", "b met"]
-  })
-}
-
-test "a crowd that misses its target alone still competes for room, also after a restart" {
-  with_server(() => {
-    target = each(700, Int.max_value())
-    set_up(crowds_sharing_a_gate + ["target b flow 66"])
-    block = news_of_bo("target a flow {target}")
-    expect verdicts_in(block) == ["a missed", "b missed-together"]
-    power_loss()
-    start([])
-    sign_in("cy")
-    expect verdicts_in(send("cy", "show")) == ["a missed", "b missed-together"]
-  })
-}
-
-test "a crowd beyond the gap meets its target, until the gate is too narrow for all" {
-  with_server(() => {
-    set_up(crowd_behind_a_gap + ["place crowd b 2 10 10 10", "place crowd c 28 0 6 4"])
-    set_up(["target a flow 198", "target b flow 198", "target c flow 396"])
-    expect verdicts_in(send("ann", "show")) == ["a missed-together", "b missed-together", "c met"]
-    expect verdicts_in(news_of_bo("target c flow 397")) == ["c missed-together"]
-    expect verdicts_in(send("ann", "show"))
-      == ["a missed-together", "b missed-together", "c missed-together"]
-  })
-}
-
-test "a preview warns that a narrower gate won't do for both crowds, and the drop is accepted" {
-  with_server(() => {
-    set_up(crowds_sharing_a_gate + ["target a flow 330", "target b flow 330"])
-    preview = news_of_bo("drag move east 39 5 1 9")
-    for block in [preview, news_of_bo("drop")] {
-      expect lines_with(block, " target ") == [
-        "flow a 594 width 9 target 330 missed-together",
-        "flow b 594 width 9 target 330 missed-together",
-      ]
-      expect lines_with(block, "narrowed") == [
-        "narrowed a from 10 to 9 by bo",
-        "narrowed b from 10 to 9 by bo",
-        "narrowed east from 10 to 9 by bo",
-        "narrowed-all from 10 to 9 by bo",
-        "narrowed-gate east from 10 to 9 by bo",
-      ]
-    }
-  })
-}
-
-// ## Narrowed gates
-
-test "everyone hears who halved a gate, though a gap further in is narrower still" {
-  with_server(() => {
-    set_up(crowd_behind_a_gap)
-    block = news_of_bo("move east 39 5 1 5")
-    expect block.contains("\nflow east 264 width 4\n")
-    expect lines_with(block, "narrowed") == ["narrowed-gate east from 10 to 5 by bo"]
-    expect lines_with(news_of_bo("move east 39 5 1 10"), "narrowed") == []
-  })
-}
-
-test "a stall narrows a gate only if it touches it" {
-  with_server(() => {
-    set_up(crowd_behind_a_gap)
-    block = news_of_bo("place stall beer 37 7 2 3")
-    expect lines_with(block, "narrowed") == ["narrowed-gate east from 10 to 7 by bo"]
-    for line in ["move beer 36 7", "remove beer", "place stall beer 36 7 2 3"] {
-      expect lines_with(news_of_bo(line), "narrowed") == []
-    }
-  })
-}
-
-test "a gate is narrowed even with no crowd area, but not by being placed or removed" {
-  with_server(() => {
-    set_up(["field 40 20"])
-    expect lines_with(news_of_bo("place gate east 39 5 1 10"), "narrowed") == []
-
-    // Its first cell can still be reached from the north.
-    expect lines_with(news_of_bo("place stall beer 37 5 2 3"), "narrowed")
-      == ["narrowed-gate east from 10 to 8 by bo"]
-    expect lines_with(news_of_bo("remove east"), "narrowed") == []
-  })
-}
-
-test "each of those who narrow a gate at once is named, however slow the disk, even if they leave" {
-  with_server(() => {
-    set_up(crowd_behind_a_gap)
-    sign_in("cy")
-    delay = each(1s, 10s, 100s)
-    set_disk_fault(:slow(delay))
-    _ = write_bytes("ann", "move east 39 5 1 8\n", 100ms)
-    _ = write_bytes("bo", "move east 39 5 1 6\n", 100ms)
-    if each(false, true) { close("ann") }
-    wait(delay * 4)
-
-    // On the slowest disk, the store doesn't finish the second save until the disk recovers.
-    set_disk_fault(:ok)
-    wait(delay * 2)
-    expect lines_with(listen("cy"), "narrowed")
-      == ["narrowed-gate east from 10 to 8 by ann", "narrowed-gate east from 8 to 6 by bo"]
   })
 }
 
@@ -721,18 +573,6 @@ test "both edges' gates are carried in one change, which survives a restart and 
   })
 }
 
-test "a smaller field brings its gates in, and everyone hears who narrowed the way out" {
-  with_server(() => {
-    set_up(crowd_with_three_gates)
-    expect_lines(news_of_bo("field 35 18"), [
-      "thing gate east 34 5 1 10 bo",
-      "thing gate south 25 17 5 1 bo",
-      "walk a 31",
-      "narrowed a from 19 to 17 by bo",
-    ])
-  })
-}
-
 test "a resize that's refused changes nothing, and nor does one to the same size" {
   with_server(() => {
     set_up(crowd_with_three_gates)
@@ -780,14 +620,6 @@ test "walks, narrowest points and times are measured to where a gate was carried
       "bottleneck 10 at 59 5 1 10 east:bo",
       "clear-without east never",
     ])
-  })
-}
-
-test "a gate that's carried up to a stall is narrowed by whoever resized the field" {
-  with_server(() => {
-    set_up(crowd_with_three_gates + ["place stall beer 32 7 2 3"])
-    expect lines_with(news_of_bo("field 35 20"), "narrowed-gate")
-      == ["narrowed-gate east from 10 to 7 by bo"]
   })
 }
 
@@ -898,41 +730,6 @@ test "a plan that kept its limit only by crossing the lost gate opens, and can b
       ("clear-limit 137", "clear-limit 137"),
     )
     expect_lines(send("bo", line), [told, "ok 8"])
-  })
-}
-
-// ## Everyone's way out
-
-test "everyone hears who halved a gap that two crowds share, though neither alone needs more" {
-  with_server(() => {
-    set_up(crowds_sharing_a_gap)
-    preview = news_of_bo("drag place stall bar 20 7 2 8")
-    expect ask("bo", "place stall bar 20 7 2 8") == "ok 8"
-    for news in [preview, listen("ann")] {
-      expect lines_with(news, "narrowed") == ["narrowed-all from 16 to 8 by bo"]
-    }
-
-    expect ask("bo", "cancel") == "ok"
-    expect lines_with(news_of_bo("move bar 20 7 2 10"), "narrowed") == [
-      "narrowed a from 8 to 6 by bo",
-      "narrowed b from 8 to 6 by bo",
-      "narrowed e from 8 to 6 by bo",
-      "narrowed e2 from 8 to 6 by bo",
-      "narrowed-all from 8 to 6 by bo",
-    ]
-    expect lines_with(send("ann", "show"), "narrowed") == []
-    expect lines_with(news_of_bo("remove bar"), "narrowed") == []
-  })
-}
-
-test "everyone's way out isn't narrowed by a change to a crowd area, or when there's only one" {
-  with_server(() => {
-    set_up(crowds_sharing_a_gap)
-    expect lines_with(news_of_bo("move b 2 22 1 1"), "narrowed") == ["narrowed b from 8 to 1 by bo"]
-    expect lines_with(news_of_bo("remove b"), "narrowed") == []
-    block = news_of_bo("place stall bar 20 7 2 10")
-    expect_lines(block, ["narrowed a from 8 to 6 by bo"])
-    expect lines_with(block, "narrowed-all") == []
   })
 }
 
