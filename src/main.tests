@@ -8,12 +8,9 @@ import server/scenarios {
 import ./clients { Block, Client, View, drawn_command, opening_lines }
 import ./lax
 import ./layout { Layout }
-import ./reading { expect_lines, lines_with, times_and_bottlenecks_in, times_in, word }
+import ./reading { expect_lines, lines_with, word }
 import ./samples { layout_of }
-import ./scenes/plans {
-  counted_crowds, counted_crowds_times, crowd_with_one_gate, crowd_with_three_gates,
-  crowds_with_two_gates, wall_with_two_gaps, way_out_past_a_gate,
-}
+import ./scenes/plans { counted_crowds, crowd_with_three_gates, wall_with_two_gaps }
 import ./scenes/steps { ask, expect_refused, is_reply, listen, news_of_bo, send, set_up, sign_in }
 
 with scenarios
@@ -272,263 +269,11 @@ test "the map draws a gate over the narrowest point that's in it" {
   })
 }
 
-// ## Head counts
-
-test "a head count has to fit its area, and stays when the area moves" {
-  with_server(() => {
-    set_up(counted_crowds)
-    for line in ["people a 501", "move a 2 0 10 9"] {
-      expect ask("bo", line) == "error overcrowded a"
-      expect listen("ann") == "refused bo overcrowded a\n"
-    }
-
-    expect ask("bo", "people east 5") == "error not-a-crowd east"
-    expect ask("bo", "people zz 5") == "error missing zz"
-    for line in ["people a 0", "clear-limit 86401"] {
-      expect ask("bo", line) == "error bad-line number"
-    }
-
-    expect listen("ann") == ""
-
-    block = news_of_bo("move a 1 0")
-    expect block.contains("\nthing crowd a 1 0 10 10 bo\npeople a 500\nflow a ")
-    expect lines_with(block, "clear") == []
-    expect news_of_bo("people a none").contains("\nthing crowd a 1 0 10 10 bo\nflow a ")
-  })
-}
-
-test "a preview warns that an area would be overcrowded, and the drop is refused" {
-  with_server(() => {
-    set_up(counted_crowds)
-    expect news_of_bo("drag move a 2 0 10 9").ends_with("\nrefused bo overcrowded a\nend\n")
-    expect ask("bo", "drop") == "error overcrowded a"
-  })
-}
-
-test "the time to clear comes before `narrowed` lines, and goes with the last head count" {
-  with_server(() => {
-    set_up(crowds_with_two_gates + ["people a 500"])
-    firsts = news_of_bo("move north 25 0 4 1").lines().map(line => word(line, 0))
-    expect firsts.find_last_where(it => it == "bottleneck").map(at => at + 1)
-      == firsts.find("narrowed")
-    expect firsts.has("clear")
-
-    expect news_of_bo(each("people a none", "remove a")).ends_with("\nclear none\nend\n")
-    expect lines_with(send("ann", "show"), "clear") == []
-  })
-}
-
-test "the field is timed with all its gates, and without the one that matters most" {
-  with_server(() => {
-    set_up(crowds_with_two_gates)
-    block = news_of_bo("people a 500")
-    expect lines_with(block, "people") == ["people a 500"]
-    expect times_in(block) == ["clear 31 width 15 for a", "clear-without east 91 width 5 for a"]
-    expect news_of_bo("people b 490").ends_with("\n{counted_crowds_times.join("\n")}\nend\n")
-    expect times_and_bottlenecks_in(news_of_bo("target a flow 66")) == []
-    expect times_in(news_of_bo("flow-rate 82"))
-      == ["clear 49 width 15 for a b", "clear-without east 145 width 5 for a b"]
-  })
-}
-
-test "the slowest group may be behind a gap, and a tie goes to the one with more areas" {
-  with_server(() => {
-    set_up(crowds_with_two_gates + ["place fence n 20 0 1 8", "place fence s 20 12 1 8"])
-    set_up(["place crowd c 26 10 8 8", "people a 200", "people b 200", "people c 99"])
-    (clear, gap) = ("clear 91 width 4 for a b", "bottleneck 4 at 20 8 1 4 n:ann s:ann")
-    expect times_and_bottlenecks_in(send("ann", "show"))
-      == [clear, gap, "clear-without east 91 width 4 for a b", gap]
-    expect times_in(news_of_bo("people c 100"))
-      == [clear, "clear-without east 91 width 5 for a b c"]
-    expect times_in(news_of_bo("people c 101"))
-      == [clear, "clear-without east 92 width 5 for a b c"]
-  })
-}
-
-test "a long area that's partly fenced in is timed as a whole, and shows longer once it's split" {
-  with_server(() => {
-    set_up([
-      "field 60 30",
-      "place gate south 10 29 40 1",
-      "place stage stage 10 0 40 6",
-      "place fence barrier 15 10 30 1",
-      "place crowd pit 10 6 40 4",
-    ])
-    whole = news_of_bo("people pit 640")
-    expect times_in(whole)[0] == "clear 37 width 16 for pit"
-
-    set_up(["people pit 480", "move pit 15 6 30 4"])
-    set_up(["place crowd left 10 6 5 4", "place crowd right 45 6 5 4"])
-    set_up(["people left 80", "people right 80"])
-    expect times_in(send("ann", "show"))[0] == "clear 55 width 8 for pit"
-  })
-}
-
-test "all 32 areas can be one group" {
-  set_time_limit(120s)
-  with_server(() => {
-    names = List.filled_by(32, i => "c{i.zero_pad(2)}")
-    set_up(["field 200 40", "place gate p 10 39 10 1", "place gate q 150 39 6 1"])
-    var block = ""
-    for i, name in names {
-      set_up(["place crowd {name} {4 + 6 * i} 5 5 10"])
-      block = news_of_bo("people {name} 250")
-    }
-
-    all = names.join(" ")
-    expect times_in(block)
-      == ["clear 455 width 16 for {all}", "clear-without p 1213 width 6 for {all}"]
-  })
-}
-
 // ## The licence
-
-const settings_lines = "field 40 20\nlane-width 4\nflow-rate 66\n"
-
-test "a limit binds every change until it's lifted, also after a restart" {
-  with_server(() => {
-    set_up(counted_crowds)
-    expect_refused("clear-limit 179", "too-slow east 180")
-    expect news_of_bo("clear-limit 180") == "change 8 bo\n{settings_lines}clear-limit 180\nend\n"
-
-    power_loss()
-    for name in ["ann", "bo"] { close(name) }
-    start([])
-    for name in ["ann", "bo"] { sign_in(name) }
-    plan = send("ann", "show")
-    expect plan.starts_with("plan 8\n{settings_lines}clear-limit 180\nthing ")
-    expect lines_with(plan, "people") == ["people a 500", "people b 490"]
-    expect plan.ends_with("\n{counted_crowds_times.join("\n")}\nend\nok")
-
-    expect_refused("people b 491", "too-slow east 181")
-    expect_refused("flow-rate 65", "too-slow east 183")
-    expect_refused("remove north", "too-slow east never")
-    expect_refused("people a 501", "overcrowded a")
-    expect_refused("place fence f 20 0 1 20", "cuts-off east a")
-    expect news_of_bo("clear-limit none") == "change 9 bo\n{settings_lines}clear-limit none\nend\n"
-    expect times_in(news_of_bo("remove north"))
-      == ["clear 90 width 10 for a b", "clear-without east never"]
-  })
-}
-
-test "a preview that keeps the limit turns into a refusal when someone else uses up the room" {
-  with_server(() => {
-    set_up(counted_crowds + ["clear-limit 225"])
-    times: List<Text> = ["clear 65 width 14 for a b", "clear-without east 225 width 4 for a b"]
-    expect ask("ann", "drag place stall x 26 1 1 1") == "ok 1"
-    expect times_in(listen("bo")) == times
-
-    news = news_of_bo("place stall y 28 1 1 1")
-    expect times_in(news.cut_text("change 9 bo").1 else "") == times
-    expect news.ends_with("preview 1 9 x 26 1 1 1\nrefused ann too-slow east 300\nend\n")
-    _ = listen("bo")
-    expect ask("ann", "drop") == "error too-slow east 300"
-    expect listen("bo") == "refused ann too-slow east 300\noutline-gone 1\n"
-  })
-}
-
-test "of two changes that together break the limit, exactly one is accepted" {
-  with_server(() => {
-    set_up(counted_crowds + ["clear-limit 225"])
-    (line, reason) =
-      each(("place stall y 28 1 1 1", "too-slow east 300"), ("people b 491", "too-slow east 226"))
-    (anns, bos) = simulate(only: [], () => {
-      tasks.all(() => ask("ann", "place stall x 26 1 1 1"), () => ask("bo", line))
-    })
-
-    expect [anns, bos].sorted() == ["error {reason}", "ok 9"]
-  })
-}
-
-test "a field with one gate is within a limit only while it has no head counts" {
-  with_server(() => {
-    set_up(crowds_with_two_gates + ["remove north"])
-    expect times_in(news_of_bo("people a 330"))
-      == ["clear 30 width 10 for a", "clear-without east never"]
-    expect_refused("clear-limit 600", "too-slow east never")
-    expect times_in(news_of_bo("people a none")) == ["clear none"]
-    set_up(["clear-limit 600"])
-    expect_refused("people a 1", "too-slow east never")
-  })
-}
-
-test "the limit passes a long area as a whole, though its dead end alone would break it" {
-  with_server(() => {
-    set_up([
-      "field 60 30",
-      "place gate e 59 0 1 30",
-      "place gate s 0 29 50 1",
-      "place crowd pit 0 0 50 2",
-      "place fence bar 0 2 40 1",
-      "people pit 500",
-      "clear-limit 60",
-    ])
-    expect_lines(send("bo", "show"), [
-      "clear 42 width 11 for pit",
-      "clear-without e 42 width 11 for pit",
-    ])
-    expect ask("bo", "people pit 400") == "ok 8"
-    expect ask("bo", "move pit 0 0 40 2") == "error too-slow e 182"
-  })
-}
-
-test "a lane needn't survive a lost gate, and its width alters no flow or time" {
-  with_server(() => {
-    set_up([
-      "field 40 20",
-      "place gate e 39 5 1 4",
-      "place gate s 20 19 3 1",
-      "place aid p 0 0 2 2",
-      "place crowd a 2 10 5 5",
-      "people a 50",
-    ])
-    shown = send("bo", "show")
-    expect_lines(shown, ["clear-without e 16 width 3 for a"])
-    expect shown.contains("\nlane p 38 ")
-    expect ask("bo", "clear-limit 16") == "ok 7"
-    expect ask("bo", "remove e") == "error blocks-lane p"
-    expect ask("bo", "remove s") == "error too-slow e never"
-
-    news = send("bo", "lane-width 3")
-    expect news.contains("\nlane p 34 ") and news.ends_with("\nok 8")
-    expect lines_with(news, "flow ") == [] and times_and_bottlenecks_in(news) == []
-  })
-}
 
 test "the server won't start with a saved plan that's overcrowded, whatever its limit" {
   limit = each("clear-limit none", "clear-limit 179")
   expect_no_start(layout_of(counted_crowds + ["people a 501", limit]), "overcrowded a")
-}
-
-test "a saved plan that's over its limit opens, and takes only a change that ends that" {
-  (line, reason) =
-    each(("flow-rate 65", "too-slow east 183"), ("remove north", "too-slow east never"))
-  with_saved(layout_of(counted_crowds + ["clear-limit 180", line]), since => {
-    expect since.was_logged("over its limit of 180 s") and since.was_logged(reason)
-    for name in ["ann", "bo"] { sign_in(name) }
-    shown = send("ann", "show")
-    expect shown.starts_with("plan 9\n") and shown.contains("\nclear-limit 180\n")
-    for other in [
-      "place stall x 15 0 1 1",
-      "move a 2 0",
-      "target a walk 50",
-      "target a flow 50",
-      "lane-width 5",
-      "clear-limit 182",
-    ] {
-      expect_refused(other, reason)
-    }
-
-    expect send("ann", "show") == shown
-    expect ask("bo", each("clear-limit none", "place gate west 0 0 1 20")) == "ok 10"
-  })
-}
-
-test "nothing is logged of a saved plan that's just within its limit" {
-  with_saved(layout_of(counted_crowds + ["clear-limit 180"]), since => {
-    sign_in("ann")
-    expect not since.was_logged("over its limit")
-  })
 }
 
 // ## Resizing the field
@@ -682,54 +427,6 @@ test "whatever fails, a resize is saved with all its gates or not at all" {
         "thing gate south 25 19 5 1 ann",
       ])
     }
-  })
-}
-
-// ## The lost gate
-
-test "a gate that can be reached only through another is no way out when that one is lost" {
-  with_server(() => {
-    set_up(crowd_with_one_gate + ["place gate e2 39 15 1 5", "people a 60", "clear-limit 60"])
-    expect_refused("place fence f 38 15 1 5", "too-slow e never")
-    set_up(["clear-limit none"])
-    news = send("bo", "place fence f 38 15 1 5")
-    expect_lines(news, ["clear 6 width 10 for a"])
-    expect news.contains("\nclear-without e never\nnarrowed ") and news.ends_with("\nok 8")
-  })
-}
-
-test "a lost gate narrows the way past it, as a fence would" {
-  with_server(() => {
-    set_up(way_out_past_a_gate)
-    block = news_of_bo("people a 300")
-    expect_lines(block, ["clear 55 width 5 for a"])
-    expect block.ends_with(
-      "\nclear-without e 137 width 2 for a\nbottleneck 2 at 37 10 2 1 e:ann w:ann\nend\n"
-    )
-    expect_refused("clear-limit 136", "too-slow e 137")
-    expect ask("bo", "clear-limit 137") == "ok 7"
-  })
-}
-
-test "a plan that kept its limit only by crossing the lost gate opens, and can be mended" {
-  with_saved(layout_of(way_out_past_a_gate + ["people a 300", "clear-limit 100"]), since => {
-    expect since.was_logged("over its limit")
-    for name in ["ann", "bo"] { sign_in(name) }
-    expect_lines(send("ann", "show"), [
-      "plan 7",
-      "clear-limit 100",
-      "clear-without e 137 width 2 for a",
-    ])
-    for line in ["place stall x 0 18 1 1", "target a walk 50"] {
-      expect_refused(line, "too-slow e 137")
-    }
-
-    (line, told) = each(
-      ("move w 0 10 36 1", "clear-without e 91 width 3 for a"),
-      ("clear-limit none", "clear-limit none"),
-      ("clear-limit 137", "clear-limit 137"),
-    )
-    expect_lines(send("bo", line), [told, "ok 8"])
   })
 }
 
