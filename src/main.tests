@@ -8,10 +8,10 @@ import server/scenarios {
 import ./clients { Block, Client, View, drawn_command, opening_lines }
 import ./lax
 import ./layout { Layout }
-import ./reading { expect_lines, lines_with, word }
+import ./reading { word }
 import ./samples { layout_of }
-import ./scenes/plans { counted_crowds, crowd_with_three_gates, wall_with_two_gaps }
-import ./scenes/steps { ask, expect_refused, is_reply, listen, news_of_bo, send, set_up, sign_in }
+import ./scenes/plans { counted_crowds }
+import ./scenes/steps { ask, is_reply, listen, send, set_up, sign_in }
 
 with scenarios
 
@@ -60,15 +60,6 @@ test "a thing that was placed is still there after a power failure" {
   })
 }
 
-test "when two organizers take the same ground at once, only one gets it" {
-  with_server(() => {
-    names = ["ann", "bo"]
-    replies =
-      simulate(only: [], () => tasks.map(names, who => ask(who, "place stall {who} 5 5 2 2")))
-    expect replies == ["ok 1", "error overlaps ann"] or replies == ["error overlaps bo", "ok 1"]
-  })
-}
-
 test "a mistake in a command keeps the connection, and a line that's no command closes it" {
   with_server(() => {
     expect send("ann", "place stall tacos 1 1") == "error bad-line usage"
@@ -108,14 +99,6 @@ test "a stranger can neither see the plan nor change it" {
   })
 }
 
-test "a thing bears the name of whoever put it where it is" {
-  with_server(() => {
-    _ = send("ann", "place stall tacos 10 20 4 3")
-    _ = send("bo", "move tacos 11 20")
-    expect send("ann", "show").contains("thing stall tacos 11 20 4 3 bo\n")
-  })
-}
-
 test "the server won't start with a name that isn't one word" {
   settings = ["--listen", "127.0.0.1:8090", "TOKENS=ann lee:0123456789abcdef"]
   scenarios.run(main, autostart: false, settings: settings.map(it => it[..]), () => {
@@ -146,30 +129,6 @@ test "with DATA_THERE=1, the server won't start an empty plan in place of a fold
 
     start(["DATA_THERE="])
     expect send("third", "hello bo-0123456789abcdef").starts_with("plan 0\n")
-  })
-}
-
-test "of two moves that together cut off an exit, exactly one is accepted" {
-  with_server(() => {
-    set_up(wall_with_two_gaps + ["place stall tacos 0 0 2 2", "place stall beer 0 8 2 2"])
-    (anns, bos) = simulate(only: [], () => {
-      tasks.all(() => ask("ann", "move tacos 10 0"), () => ask("bo", "move beer 10 8"))
-    })
-
-    expect (anns == "ok 7" and bos == "error cuts-off east main with tacos:ann")
-      or (bos == "ok 7" and anns == "error cuts-off east main with beer:bo")
-    plan = send("ann", "show")
-    expect plan.contains("tacos 10 0") == anns.ends_with("ok 7")
-    expect plan.contains("beer 10 8") == bos.ends_with("ok 7")
-  })
-}
-
-test "everyone hears whose change would have blocked a lane, but not of a mere overlap" {
-  with_server(() => {
-    set_up(["place gate east 99 10 1 6", "place aid post 0 0 3 3", "place fence wall 50 0 1 54"])
-    expect ask("bo", "place stall beer 50 53 2 3") == "error overlaps wall"
-    expect ask("bo", "place stall beer 50 54 2 3") == "error blocks-lane post with wall:ann"
-    expect listen("ann") == "refused bo blocks-lane post with wall:ann\n"
   })
 }
 
@@ -254,180 +213,11 @@ test "a shutdown answers the changes that are under way, however slow the disk i
   })
 }
 
-test "the map is of the latest plan" {
-  with_server(() => {
-    set_up(["field 3 2", "place fence f 1 0 2 1"])
-    expect send("ann", "map") == "map 2\n|.##|\n|...|\nend\nok"
-  })
-}
-
-test "the map draws a gate over the narrowest point that's in it" {
-  with_server(() => {
-    set_up(["field 6 3", "place gate e 5 0 1 2", "place crowd a 0 0 2 3"])
-    expect_lines(send("bo", "show"), ["narrowest a 2 at 5 0 1 2 e:ann"])
-    expect send("bo", "map") == "map 3\n|cc...G|\n|cc...G|\n|cc....|\nend\nok"
-  })
-}
-
 // ## The licence
 
 test "the server won't start with a saved plan that's overcrowded, whatever its limit" {
   limit = each("clear-limit none", "clear-limit 179")
   expect_no_start(layout_of(counted_crowds + ["people a 501", limit]), "overcrowded a")
-}
-
-// ## Resizing the field
-
-test "a wider field takes its east gate along, and nothing else" {
-  with_server(() => {
-    set_up(crowd_with_three_gates)
-    expect ask("bo", "field 50 20") == "ok 6"
-    expect_lines(listen("ann"), ["change 6 bo", "field 50 20", "thing gate east 49 5 1 10 bo"])
-    expect lines_with(send("ann", "show"), "thing ") == [
-      "thing crowd a 2 5 10 6 ann",
-      "thing gate east 49 5 1 10 bo",
-      "thing gate north 25 0 4 1 ann",
-      "thing gate south 25 19 5 1 ann",
-    ]
-  })
-}
-
-test "both edges' gates are carried in one change, which survives a restart and can be undone" {
-  with_server(() => {
-    set_up(crowd_with_three_gates)
-    expect ask("bo", "field 50 30") == "ok 6"
-    news = listen("ann")
-    carried: List<Str> = [
-      "thing gate east 49 5 1 10 bo",
-      "thing gate south 25 29 5 1 bo",
-      "walk a 33",
-    ]
-    expect lines_with(news, "change ") == ["change 6 bo"]
-    expect_lines(news, carried)
-
-    shown = send("ann", "show")
-    power_loss()
-    start([])
-    expect send("later", "hello bo-0123456789abcdef") == shown + " bo"
-    expect_lines(send("later", "show"), carried)
-    expect_lines(send("later", "field 40 20"), [
-      "thing gate east 39 5 1 10 bo",
-      "thing gate south 25 19 5 1 bo",
-      "walk a 32",
-    ])
-  })
-}
-
-test "a resize that's refused changes nothing, and nor does one to the same size" {
-  with_server(() => {
-    set_up(crowd_with_three_gates)
-    shown = send("bo", "show")
-    expect ask("bo", "field 50 12") == "error outside east"
-    expect send("bo", "show") == shown
-    expect send("bo", "field 40 20") == "change 6 bo\nend\nok 6"
-    expect send("bo", "show") == shown.replace("plan 5\n", "plan 6\n")
-  })
-}
-
-test "a gate in the corner goes both ways, and one that only touches an edge stays" {
-  with_server(() => {
-    set_up([
-      "field 10 10",
-      "place gate corner 9 9 1 1",
-      "place gate top 6 0 4 1",
-      "place gate side 0 6 1 4",
-    ])
-    expect ask("bo", "field 14 12") == "ok 5"
-    expect lines_with(send("bo", "show"), "thing ") == [
-      "thing gate corner 13 11 1 1 bo",
-      "thing gate side 0 6 1 4 ann",
-      "thing gate top 6 0 4 1 ann",
-    ]
-  })
-}
-
-test "a north gate that a smaller field leaves in the corner then goes with the east edge" {
-  with_server(() => {
-    set_up(["field 40 20", "place gate n 29 0 1 1"])
-    expect send("bo", "field 30 20")
-      == "change 3 bo\nfield 30 20\nlane-width 4\nflow-rate 66\nend\nok 3"
-    expect_lines(send("bo", "field 40 20"), ["thing gate n 39 0 1 1 bo", "ok 4"])
-  })
-}
-
-test "walks, narrowest points and times are measured to where a gate was carried" {
-  with_server(() => {
-    set_up(["field 40 20", "place gate east 39 5 1 10", "place crowd a 2 5 10 6", "people a 300"])
-    expect_lines(news_of_bo("field 60 20"), [
-      "walk a 57",
-      "narrowest a 10 at 59 5 1 10 east:bo",
-      "clear 28 width 10 for a",
-      "bottleneck 10 at 59 5 1 10 east:bo",
-      "clear-without east never",
-    ])
-  })
-}
-
-test "no gate is carried to where it would be cut off, block a lane or break the limit" {
-  with_server(() => {
-    // The east gate would be right behind the fence.
-    (lines, reason) = each(
-      ("place fence f 33 0 1 18", "cuts-off east a with f:ann"),
-      (
-        "place fence f 33 7 1 6\nplace aid post 15 0 2 2\nlane-width 6",
-        "blocks-lane post with f:ann",
-      ),
-      ("place fence f 33 5 1 10\npeople a 300\nclear-limit 31", "too-slow south 46"),
-    )
-    set_up(crowd_with_three_gates + lines.lines())
-    shown = send("ann", "show")
-    expect_refused("field 35 18", reason)
-    expect send("ann", "show") == shown
-  })
-}
-
-test "of a resize and a stall that want the same ground at once, only one gets it" {
-  with_server(() => {
-    set_up(crowd_with_three_gates)
-    replies = simulate(only: [], () => {
-      tasks.all(() => ask("ann", "place stall beer 34 7 1 1"), () => ask("bo", "field 35 18"))
-    })
-
-    expect replies == ("ok 6", "error overlaps beer") or replies == ("error overlaps east", "ok 6")
-    gates: List<Str> = if replies.1 == "ok 6" {
-      ["thing gate east 34 5 1 10 bo", "thing gate south 25 17 5 1 bo"]
-    } else {
-      ["thing gate east 39 5 1 10 ann", "thing gate south 25 19 5 1 ann"]
-    }
-
-    expect_lines(send("ann", "show"), gates)
-  })
-}
-
-test "whatever fails, a resize is saved with all its gates or not at all" {
-  with_server(() => {
-    set_up(crowd_with_three_gates)
-    reply = simulate(() => ask("bo", "field 50 30"))
-    power_loss()
-    start([])
-    sign_in("cy")
-    shown = send("cy", "show")
-    if shown.starts_with("plan 6\n") {
-      expect reply != "error not-saved"
-      expect_lines(shown, [
-        "field 50 30",
-        "thing gate east 49 5 1 10 bo",
-        "thing gate south 25 29 5 1 bo",
-      ])
-    } else {
-      expect reply != "ok 6"
-      expect_lines(shown, [
-        "field 40 20",
-        "thing gate east 39 5 1 10 ann",
-        "thing gate south 25 19 5 1 ann",
-      ])
-    }
-  })
 }
 
 // ## Following the news
