@@ -6,14 +6,13 @@ import pathlib
 import random
 import sys
 import tempfile
-import time
 
 TOP = pathlib.Path(__file__).resolve().parent.parent
 os.environ["PROGRAM"] = str(TOP / "tmp/main")
 os.environ.setdefault("PORT", "7391")
 sys.dont_write_bytecode = True
 sys.path.insert(0, str(TOP / "test"))
-from largest import NAMES, Client, start_server, time_settings, timed
+from harness import NAMES, Client, Server, check_restart, time_settings, timed
 
 
 def place_fences(client, count):
@@ -82,19 +81,9 @@ for lay_out in [lay_out_winding_plan, lay_out_uneven_plan, lay_out_scattered_pla
     print(f"## {lay_out.__doc__}", flush=True)
     with tempfile.TemporaryDirectory() as folder:
         os.chdir(folder)
-        server = start_server()
-        try:
+        with Server() as server:
             client = Client(NAMES[0])
             client.do("field 500 500")
             lay_out(client)
             check_changes(client)
-            server.kill()
-            server.wait()
-            began = time.monotonic()
-            server = start_server()
-            print(f"starting: {time.monotonic() - began:.2f} s", flush=True)
-            afresh = Client(NAMES[1])
-            assert (afresh.plan, afresh.times) == (client.plan, client.times), "the lines were stale"
-        finally:
-            server.kill()
-            server.wait()
+            check_restart(server, client)
