@@ -1,6 +1,10 @@
 # Festival Ground Plan
 
-A TCP server on which organizers lay out one festival field together. After each change it works out how far each crowd has to walk and how many people a minute can get out, compares that with the organizers' targets, and tells everyone where the narrowest points are and whose change narrowed them. Given head counts, it also says how long the field takes to clear, even with one gate lost. Others see a drag as an outline, with a preview of its effect. A change that would cut off an exit, block a first aid post's vehicle lane, overcrowd an area or break the licence's time limit is refused.
+This is a TCP server on which a festival's organizers lay out one field together, and see at once whose change narrows an exit or blocks a vehicle lane.
+
+After each change, the server works out how far each crowd has to walk and how many people a minute can get out. It compares those with the organizers' targets, and tells everyone where the narrowest points are and who narrowed them. Given head counts, it also says how long the field takes to clear, even with one gate lost. While someone drags a thing, the others see its outline and a preview of its effect.
+
+A missed target is only a warning. But the server refuses a change that would cut off an exit, block a first aid post's vehicle lane, overcrowd an area or break the licence's limit on the time to clear. Before you rely on its figures, read [what they can't promise](#what-the-figures-cant-promise).
 
 ## Running it
 
@@ -9,45 +13,116 @@ A TCP server on which organizers lay out one festival field together. After each
 
 `TOKENS` lists the organizers, each with a secret token. Use random ones. The connection isn't encrypted, so put a tunnel in front of it on a network that you don't trust. The plan is saved in the `--data` folder.
 
-Connect with any line client, such as `nc 127.0.0.1 7000`, and send:
+To keep that data safe:
+- Set the environment variable `DATA_THERE=1` once there's a plan. The server then refuses to start if its folder is missing. Without it, the server starts an empty plan, with only a warning in its log.
+- Don't swap or replace the folder while the server is running. It can confirm one more change that's then lost.
+- Don't trust a partial copy of a killed server's folder. It can open at an earlier revision, with only a line in the log to say so. Stop the server cleanly, and then copy the whole folder.
+
+## An example
+Start the server with a new data folder, and connect with any line client, such as `nc 127.0.0.1 7000`. These lines sign in as ann, and lay out two gates, a fence, a first aid post and a crowd of 300. She'd like 450 people a minute to be able to leave, and the field has to clear in 60 seconds with either gate lost.
 
     hello change-me-0123456789
-    field 40 14
-    place gate east 39 3 1 8
-    place crowd main 4 2 10 6
-    place aid post 0 10 3 3
-    place fence wall 24 3 1 6
+    field 30 12
+    place gate east 29 2 1 8
+    place gate south 22 11 5 1
+    place fence wall 16 3 1 4
+    place aid post 0 9 3 3
+    place crowd main 2 1 10 6
     target main flow 450
+    people main 300
+    clear-limit 60
 
-On a second connection, send `hello change-me-9876543210` and `drag place stall beer 24 0 3 2`. Both get this, with a few more lines about the gate:
+The server answers each change with what it made different, and then `ok 1` to `ok 9`.
 
-    outline 1 bo stall beer 24 0 3 2
-    preview 1 6 beer 24 0 3 2
-    thing stall beer 24 0 3 2 bo
-    thing crowd main 4 2 10 6 ann
-    flow main 396 width 6 target 450 missed
-    walk main 39
-    narrowest main 1 at 24 2 1 1 beer:bo wall:ann
-    narrowest main 5 at 24 9 1 5 wall:ann
-    narrowed main from 8 to 6 by bo
+Now sign in as bo on a second connection. From here on, every line of his session is shown, and `>` marks those that he sends. He first gets ann's whole plan. The crowd's way out is 8 m wide, and it clears in 35 seconds, or 55 without the east gate.
+
+    > hello change-me-9876543210
+    plan 9
+    field 30 12
+    lane-width 4
+    flow-rate 66
+    clear-limit 60
+    thing gate east 29 2 1 8 ann
+    flow east 528 width 8
+    narrowest east 8 at 29 2 1 8 east:ann
+    thing crowd main 2 1 10 6 ann
+    people main 300
+    flow main 528 width 8 target 450 met
+    walk main 28
+    narrowest main 3 at 16 0 1 3 wall:ann
+    narrowest main 5 at 16 7 1 5 wall:ann
+    thing aid post 0 9 3 3 ann
+    lane post 19 3,8,23,4
+    thing gate south 22 11 5 1 ann
+    flow south 330 width 5
+    narrowest south 5 at 22 11 5 1 south:ann
+    thing fence wall 16 3 1 4 ann
+    clear 35 width 8 for main
+    bottleneck 3 at 16 0 1 3 wall:ann
+    bottleneck 5 at 16 7 1 5 wall:ann
+    clear-without east 55 width 5 for main
+    bottleneck 5 at 22 11 5 1 south:ann
     end
+    ok bo
 
-`drop` makes that change. `place stall tacos 24 12 3 2` then gets `error blocks-lane post with wall:ann`, and `map` draws the field, with `!` for the narrowest points and `=` for the lane:
+His beer stall takes 2 m of the gap north of the fence. It's accepted, but the target is now missed. Ann gets the same block, which says that bo narrowed the way out.
 
-    |........................SSS.............|
-    |........................SSS.............|
-    |....cccccccccc..........!...............|
-    |....cccccccccc..........#..............G|
-    |....cccccccccc..........#..............G|
-    |....cccccccccc..........#..............G|
-    |....cccccccccc..........#..............G|
-    |....cccccccccc..........#...........===G|
-    |........................#...........===G|
-    |...=====================!==============G|
-    |+++=====================!==============G|
-    |+++=====================!===============|
-    |+++=====================!===============|
-    |........................!...............|
+    > place stall beer 16 0 3 2
+    change 10 bo
+    thing stall beer 16 0 3 2 bo
+    thing gate east 29 2 1 8 ann
+    flow east 396 width 6
+    narrowest east 1 at 16 2 1 1 beer:bo wall:ann
+    narrowest east 5 at 16 7 1 5 wall:ann
+    thing crowd main 2 1 10 6 ann
+    people main 300
+    flow main 396 width 6 target 450 missed
+    walk main 28
+    narrowest main 1 at 16 2 1 1 beer:bo wall:ann
+    narrowest main 5 at 16 7 1 5 wall:ann
+    clear 46 width 6 for main
+    bottleneck 1 at 16 2 1 1 beer:bo wall:ann
+    bottleneck 5 at 16 7 1 5 wall:ann
+    clear-without east 55 width 5 for main
+    bottleneck 5 at 22 11 5 1 south:ann
+    narrowed main from 8 to 6 by bo
+    narrowed east from 8 to 6 by bo
+    end
+    ok 10
+
+He tries the next stall as a drag. The preview warns that it would block the post's lane, so he sends `cancel` and not `drop`. A narrower south gate is refused, since the field would then need 69 seconds without the east one.
+
+    > drag place stall tacos 16 10 3 2
+    outline 1 bo stall tacos 16 10 3 2
+    ok 1
+    preview 1 10 tacos 16 10 3 2
+    refused bo blocks-lane post with wall:ann
+    end
+    > cancel
+    outline-gone 1
+    ok
+    > move south 22 11 4 1
+    refused bo too-slow east 69
+    error too-slow east 69
+
+The map draws the field, with `!` for the narrowest points and `=` for the lane.
+
+    > map
+    map 10
+    |................SSS...........|
+    |..cccccccccc....SSS...........|
+    |..cccccccccc....!............G|
+    |..cccccccccc....#............G|
+    |..cccccccccc....#............G|
+    |..cccccccccc....#............G|
+    |..cccccccccc....#............G|
+    |................!............G|
+    |...=============!=========...G|
+    |+++=============!=========...G|
+    |+++=============!=========....|
+    |+++=============!=====GGGGG...|
+    end
+    ok
 
 ## The protocol
 A cell is one metre square. A RECT is `X Y WIDTH HEIGHT`, from the north-west corner at 0 0. A name is 1 to 32 of `a-z`, `0-9`, `-` and `_`.
