@@ -189,14 +189,23 @@ A flow's figures are for its area alone, but flow targets are judged with everyo
 
 A gate's opening is the number of its cells that share a side with a cell that people can walk on, outside that gate. So an obstacle that doesn't touch the gate shows only in the flows.
 
-A group is one or more areas with head counts. Its width is the narrowest cross-section between the whole group and the gates, and its time is its people × 60 ÷ (width × flow rate) seconds. The field's time is the slowest group's, rounded up. Groups are compared before rounding, and a tie goes to the one with the most areas. **Flow targets and walking time play no part,** so it's only the time spent passing the bottleneck. Unlike a target, the limit binds every change, including the one that sets it.
+A group is one or more areas with head counts. Its width is the narrowest cross-section between the whole group and the gates, and its time is its people × 60 ÷ (width × flow rate) seconds. The field's time is the slowest group's, rounded up. Groups are compared before rounding, and a tie goes to the one with the most areas. Flow targets play no part in it. The limit binds every change, including the one that sets it.
 
-A lost gate counts as a fence would, so nobody walks on its cells, and `bottleneck` lines may name it. **Gates are lost one at a time, and two gates side by side count as two,** even if one mishap would shut both. So lay out each opening as one gate.
+A lost gate counts as a fence would, so nobody walks on its cells, and `bottleneck` lines may name it.
 
-**A long area that's partly fenced in can show too short a time,** since a group is made of whole areas, and its people may set out from any of their cells. Splitting the area gives a truer one. A 40 by 4 m pit with 640 people, between a stage and a 30 m barrier, shows 37 seconds as one area, and 55 when it's split at the barrier's ends. The limit is judged by the same times.
+A plan that's read from disk is checked again for overlaps, edges, exits, lanes and overcrowding, and the server won't start if it fails. One that's over its limit opens unchanged, with its true times, and the log says that it's over. Every change then gets `too-slow`, unless it leaves the plan within its limit or lifts the limit.
+
+## What the figures can't promise
+A real crowd can be slower than the flows, targets and times say, and the limit is judged by those same times.
+- **A long area that's partly fenced in can show far too short a time.** People may set out from any cell of their area, so a narrow place that holds up only part of it is missed. A full pit of 50 by 2 m behind a 40 m barrier shows 42 seconds, though the 400 people in its dead end need 182. Its flow is overstated in the same way. Split such an area at the barrier's ends.
+- **Walking takes no time.** A time to clear is only the time spent passing the bottleneck.
+- **Only the people that the plan knows of are counted.** An area with no head count plays no part in the times or the limit, so a lost gate may even leave it with no way out. An area with no flow target takes no room from those that have one.
+- **Any organizer can get round the limit,** by raising the flow rate or lowering a head count. Those who are connected see who did it, but the plan doesn't keep that name.
+- **Gates are lost one at a time, and two gates side by side count as two,** even if one mishap would shut both. So lay out each opening as one gate.
+- **A lane may have turns that no ambulance could make.** A vehicle is taken to be a square as wide as the lane, which needs no more room to turn. A lane may also fill a gate that a crowd needs, and it needn't survive the loss of a gate.
 
 ## What's proved, checked and tested
-**Proved:**
+**These are proved,** for every plan and every change:
 - No two placed things share a cell, all are on the field, and every gate lies along one of its sides.
 - No change is saved that leaves an area with more than 5 people a cell.
 - An accepted change does what was asked, under its organizer's name, and leaves every other thing and setting alone, apart from the gates that a resize carries. A refused change leaves the plan as it was.
@@ -209,7 +218,7 @@ A lost gate counts as a fence would, so nobody walks on its cells, and `bottlene
 
 These proofs cover the plan itself. What leads to it and from it is only tested: reading a request, knowing who sent it, remembering what a drag picked up, choosing which error to name, and writing and sending every line, including its figures.
 
-**Checked on every change:** a search finds each of these, and a small check goes over what it found. It's proved that the check passes only what's true, and that no saved change, measured flow or time can skip it, in a plan or a preview. A change that leaves the field, the flow rate, the head counts and every thing's place and size as they are keeps the widths and times that were checked before, and it's proved that those still hold. A failed check is a panic, and that the searches always pass is only tested.
+**These are checked on every change.** A search finds each of them, and a small check goes over what it found. It's proved that the check passes only what's true, and that no saved change, measured flow or time can skip it, in a plan or a preview. A change that leaves the field, the flow rate, the head counts and every thing's place and size as they are keeps the widths and times that were checked before, and it's proved that those still hold. A failed check is a panic, and that the searches always pass is only tested.
 - Every crowd area can walk to every gate. It's proved to follow that no enclosure, of any shape, has part of a crowd area on one side and part of a gate on the other.
 - Each first aid post has a clear lane of the required width from its side to a gate. It's proved to follow that a vehicle of that width can get from a gate to the post's side. That the `lane` line and the map show such a lane is only tested.
 - For each flow by itself, as many people as its width can walk out side by side. It's proved to follow that no cross-section of that way out lets fewer people through than the flow.
@@ -217,36 +226,33 @@ These proofs cover the plan itself. What leads to it and from it is only tested:
 - After any change that leaves a limit set, the ways out have room to pass everyone counted within it, at the flow rate, whichever one gate is lost, with nobody setting foot in that gate. It's proved to follow that no cross-section needs longer than the limit for the whole areas that are behind it.
 - The same goes for the `clear` time with all gates, and for the `clear-without` time with any one lost.
 
-**A real crowd can be slower than these flows, targets and times.** They assume that people may set out from any cell of their area, so a narrow place that holds up only part of an area can be missed. Walking takes no time. An area with no head count plays no part in the times or the limit, and one with no flow target takes no room from those that have one.
+**These are only tested:**
+- Thousands of random changes on small fields are compared with a plain model. That tests that a change is refused as unsafe only when it has to be, that a flow isn't understated, and that `met` and `missed-together` go to just the right areas. It also tests each walk, lane, target and narrowest point, and each `narrowed`, `narrowed-all` or `narrowed-gate` line.
+- The same changes test that widths and times that are kept give the same lines as measuring afresh.
+- A model that measures every group tests that a time isn't overstated, that it names the right group, width, gate and bottleneck, and that `never` and `too-slow` come only when they have to.
+- Random changes and drags go through the whole server. They test that a client who follows the news has what `show` sends, and that each drop does what its preview said. They also test that all hear the same changes in the same order and under the right names, even when they act at once, and that waiting for a reply delays nobody's news.
+- Examples and simulated faults test the protocol, signing in, which thing a refusal blames, a client that falls behind, and `DATA_THERE`. They also test that a saved plan opens over its limit, that a confirmed change survives a crash or a power failure, and that a resize is saved with all its gates or not at all.
 
-A plan that's read from disk is checked again for overlaps, edges, exits, lanes and overcrowding, and the server won't start if it fails. One that's over its limit opens unchanged, with its true times, and the log says that it's over. Every change then gets `too-slow`, unless it leaves the plan within its limit or lifts the limit.
+`stet prove` checks the proofs, and `stet test --thorough --scripts` runs the tests.
 
-**Only tested:**
-- Against a plain model, over thousands of drawn changes on small fields: that a change is refused as unsafe only when it has to be, that a flow isn't understated, that `met` and `missed-together` go to just the right areas, and each walk, lane, target, narrowest point, and `narrowed`, `narrowed-all` or `narrowed-gate` line.
-- Over the same changes, that widths and times that are kept give the same lines as measuring afresh.
-- Against a model that measures every group: that a time isn't overstated, that it names the right group, width, gate and bottleneck, and that `never` and `too-slow` come only when they have to.
-- Through the whole server, over drawn changes and drags: that a client who follows the news has what `show` sends, that all hear the same changes in the same order and under the right names, even when they act at once, that waiting for a reply delays nobody's news, and that each drop does what its preview said.
-- By examples and simulated faults: the protocol, signing in, which thing a refusal blames, a client that falls behind, that a saved plan opens over its limit, that a confirmed change survives a crash or a power failure, and that a resize is saved with all its gates or not at all.
+## How long a change takes
+| Plan, on four cores | A change | Under a limit with no time to spare |
+|-|-|-|
+| 300 by 200 m, with 200 stalls, 8 counted areas and 8 gates | 0.2 s | 0.25 s |
+| The largest: 500 by 500 m with every quota used up, but no head counts | 0.4 s | |
+| The same, with all 32 areas counted | 2 to 4 s | 3 to 8 s |
+| 500 by 500 m, with 32 gates, and 32 unevenly counted areas behind 290 scattered stalls | 11 s | 16 s |
+| The same, behind six staggered 445 m fences instead | 15 s | 30 s |
 
-On four cores, a change to a 300 by 200 m field with 200 stalls is announced in about 10 ms, and one to the largest plan in 0.4 s. The worst layout that was tried, with 2,000 one-metre gaps, took 5 s. Judging flow targets together added up to 0.2 s, on six plans of the largest field with 32 crowd areas.
+**These aren't upper bounds, and they vary a lot with the layout and the machine.** On another four-core machine, the changes in slow/slowest.py took about twice as long, up to 64 s. That script times the last two plans, and slow/counted.sh times the largest.
 
-Head counts cost more. With 200 stalls, 8 counted areas and 8 gates on that 300 by 200 m field, a change is announced in 0.1 to 0.2 s, or up to 0.25 s under a limit with no time to spare. Wider gates take longer: at 30 to 60 m each, it's 0.3 s, or up to 0.5 s under such a limit. The largest plan, with all 32 areas counted and 32 gates of 12 m, takes 2 to 4 s, or 3 to 6 s under such a limit. With gates of 58 m, it took 5 s and 6.5 s. Resizing the largest plan took 0.6 s with no head counts, and 6 to 7.5 s with all of them under such a limit. Other changes wait their turn meanwhile, but outlines and other replies don't. `slow/counted.sh` times that plan.
-
-**Winding or cluttered plans are much slower.** Each of these is a 500 by 500 m field with 32 counted areas in the west and 32 gates. `slow/slowest.py` times them, in about 13 minutes.
-
-| Plan | Placing a stall | A change under a limit with no time to spare | Starting the server |
-|-|-|-|-|
-| Six staggered 445 m fences, and 3,000 people in each area | 3 s | 6 s | 4 s |
-| The same, with uneven head counts | 15 s | 30 s | 13 s |
-| 290 scattered stalls, gates of 4 to 27 m and uneven head counts | 11 s | 16 s | 11 s |
-| The same, with three of those fences | 2 s | 2.5 s | 2.5 s |
-
-These aren't upper bounds, and they vary a lot with the layout and the machine. On the plans in REVIEWS.md, which are like these, a change took 13 to 21 s, and checking a tight limit as well made that 25 to 51 s. A preview takes as long as its change, and previews wait for one another.
-
-A `target`, `lane-width` or `clear-limit` measures no width or time again. Once its turn has come, it was answered within 0.1 s on those four plans, or 0.3 s during someone's preview, and in 0.2 s on the largest plan.
+Other changes wait their turn meanwhile, but outlines and other replies don't. A preview or a restart takes about as long as a change, and previews wait for one another. A `target`, `lane-width` or `clear-limit` measures no width or time again, so it takes a few tenths of a second at most, once its turn has come.
 
 ## The code
 - layout.stet keeps things apart, and safety.stet has the rules for exits, lanes, overcrowding and the limit. Its routes come from routes.stet. effects.stet says what each change has to do, and harms.stet what must never happen. Only proofs use those two.
-- survey.stet measures a plan, with flow.stet and pinches.stet, and capacity.stet checks each flow and the targets that are met. gates.stet measures a gate's opening.
-- clearing.stet finds the times to clear, with traffic.stet, and evacuation.stet checks each one. sameness.stet says when the widths and times that were found still hold after a change.
+- survey.stet gathers a plan's figures, and keeps the last ones when sameness.stet says that they still hold.
+- widths.stet measures the ways out and targets.stet judges the flow targets, with flow.stet and pinches.stet. capacity.stet checks what they find.
+- clearing.stet finds the times to clear and the worst gate to lose, with traffic.stet, and evacuation.stet checks each time. timings.stet adds their bottlenecks.
+- narrowings.stet decides what a change narrowed, and gates.stet measures a gate's opening for it.
 - changes.stet and previews.stet put news in room.stet's feed, and sessions.stet and talk.stet serve one connection. protocol.stet reads lines, and wording.stet writes them.
+- main.tests and scenes/ test the whole server on a simulated machine. The scripts in test/ run the built one, and those in slow/ are run by hand.
