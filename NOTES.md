@@ -19,23 +19,21 @@ None.
 ## Other rules
 - Every gate is an exit, and every crowd area must be able to walk to each one, even if others are open. A gate serves people and, if it's wide enough, vehicles. An opening in an inner fence is just a gap.
 - Someone who missed a change isn't told later who narrowed a gate or everyone's way out. Those lines are only in the change's block, so a client that's sent the whole plan in its place doesn't get them.
-- First aid lanes needn't survive the loss of a gate, and nor need the way out of an area with no head count.
-- A missed target warns, and never stops a change. That goes for `missed-together` too.
 - People may walk through any crowd area, but no lane crosses one, and nothing stands in one.
-- A refusal looks for the thing after `with` among the 16 obstacles that were placed or moved last, and names the newest that matters. An older one goes unnamed, and putting a thing back where it was doesn't make it newer. Only exits and lanes count there, so a thing is named even if the change would still be `overcrowded` or `too-slow` without it.
+- The thing after `with` in a refusal is the newest that matters, and putting a thing back where it was doesn't make it newer. Only exits and lanes count there, so a thing is named even if the change would still be `overcrowded` or `too-slow` without it.
 - People walk from cell to cell, never diagonally. So a slanting walk is overstated and a slanting gap counts as its longer side, both of which err on the safe side.
 - A flow is the narrowest cross-section's width times the flow rate. Of several that are equally narrow, the one nearest the gates is shown.
 - Another gate's cells count as ground that people can walk on, so two gates that touch each keep an opening there. `narrowed-gate` lines come in order of the gates' names.
 - A field with no crowd area has no flows, and needs no gate. So place a gate before the first crowd area or first aid post.
-- A vehicle is a square as wide as the lane, and needs no more room to turn. It has to reach a side of the post, and fit through one gate. Lanes may overlap, and one is rerouted whenever there's another way.
+- A vehicle has to reach a side of the post, and fit through one gate. Lanes may overlap, and one is rerouted whenever there's another way.
 - Every organizer may change anything, including the settings and others' things. If two move the same thing, the later move stands.
 - An outline reserves no ground and locks nothing. A drop puts the thing where its outline is, at that size, and ends the drag even if it's refused.
 - A drag belongs to the thing that it picked up. Once that's removed, the drag's preview, its further moves and its drop all get `missing`, even if a newer thing has the same name.
 - A drag that moves faster than the field can be measured gets previews for only some of its positions, but always for the one where it rests.
-- A `drag move` of a thing that's on the field takes that thing's size unless one is given, even if the drag had resized its outline.
+- A `drag move` of a thing that's on the field takes that thing's size unless one is given, even if the drag had resized its outline. One that names another thing picks that up in the same drag, and one that gets an error leaves the drag as it was.
 - The map draws things over narrowest points, so one that's in a gate or a crowd area has no `!`.
 - A resize is judged with all its gates in their new places, so one may land where another was. If one would land on something, the resize gets `overlaps` with that thing's name, as a `move` would. `outside` comes first.
 - Only where a gate is now decides whether it's carried. So a one-cell gate in the north-east corner goes with the east edge, as does every gate of a field that's one cell wide.
 - A drag of a gate goes on when a resize carries the gate, and its outline stays where it was.
 - A client that falls more than 1 MiB of news behind is sent the whole plan in place of what it missed. A block counts for at most 256 KiB of that. A client that reads nothing for a minute while news is waiting is disconnected.
-- A request may be 1,024 bytes long. One that takes over 30 s to arrive ends its connection.
+- A request may be 1,024 bytes long, not counting its newline. One that's longer, or takes over 30 s to arrive, ends its connection.
