@@ -61,6 +61,7 @@ pub fn Survey.next(self, plan: SafeLayout) -> Survey {
   layout = plan.layout
   if not capacity.is_like(@layout(), layout) { return of(plan) }
 
+  // The files and streams that showed the old widths and times can still be walked.
   prove every name, passage in @passages { capacity.has_room_for(layout, name, passage.width) } by {
     capacity.widths_carry_over(@plan.layout, layout, name, passage.width)
   }

@@ -60,7 +60,9 @@ pub proof fn clearance_carries_over(a: Layout, b: Layout, clearance: Clearance) 
   claim is_enough_time(b, clearance)
 
   capacity.times_carry_over(a, b, none, clearance.time.seconds)
+
   if clearance.worst_loss is :delays(_, time) {
+    // The worst loss's time was enough without each gate in turn, and each of those carries over.
     prove every gate, thing in b.things {
       if thing.kind is :gate { capacity.can_clear(b, gate, time.seconds) }
     } by {

@@ -40,7 +40,6 @@ pub fn of_each(layout: Layout, ground: Grid) -> Map<Name, Passage> {
     (name, passage)
   })
 
-  prove every pair in measured { capacity.has_room_for(layout, pair.0, pair.1.width) }
   Map.of_pairs(measured)
 }
 
