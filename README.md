@@ -205,7 +205,7 @@ A real crowd can be slower than the flows, targets and times say, and the limit 
 - **A lane may have turns that no ambulance could make.** A vehicle is taken to be a square as wide as the lane, which needs no more room to turn. A lane may also fill a gate that a crowd needs, and it needn't survive the loss of a gate.
 
 ## What's proved, checked and tested
-**These are proved,** for every plan and every change:
+**These are proved:**
 - No two placed things share a cell, all are on the field, and every gate lies along one of its sides.
 - No change is saved that leaves an area with more than 5 people a cell.
 - An accepted change does what was asked, under its organizer's name, and leaves every other thing and setting alone, apart from the gates that a resize carries. A refused change leaves the plan as it was.
